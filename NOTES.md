@@ -1,0 +1,51 @@
+# Notes
+
+## Open questions about the spec
+The brief doesn't settle these. Each says what the app does today.
+
+- **Is the last speech too strong?** It can move the House twenty units with no reply, so its member wins whenever their target is within reach. The rules are kept as written, and who speaks first, and so last, is drawn by lot.
+- **When does the Speaker rule?** On every speech, before the next one. So the last speech is ruled on before any target is shown.
+- **Does a speech that's ruled out use up a turn?** Yes. It's one of that member's three.
+- **What if two targets are equally near?** Those members share the win.
+- **Can the House sink below its starting height of 0?** Yes, since every repeat subtracts one. Some targets are down there.
+- **What's a word?** Whatever lies between spaces or long dashes (– and —), if it has a letter or a digit. Other punctuation and symbols are dropped, so "Ice-cream!" is "icecream". Accents count, and "cat" and "cats" differ. There's no dictionary: nonsense is for the Speaker to rule out.
+
+## Rules that must always hold
+
+### Who may see and do what
+- A visitor who hasn't signed in sees no debate.
+- Anyone who has signed in may propose a motion, and is the Speaker of that debate for good.
+- Anyone who has signed in and has a debate's code may watch it, and may take a seat until it opens.
+- Only the Speaker opens a debate, rules on a speech, skips a turn or abandons the debate.
+- Only the member whose turn it is speaks or passes.
+- Nobody is seated by someone else. Only a member or the Speaker can give up that member's seat.
+- Staff and admins look after accounts. In a debate they're like anyone else.
+
+### Seats
+- The Speaker never has a seat, and nobody has two.
+- A debate opens with two to eight members, and its seats and their order never change after that.
+- The motion never changes.
+
+### Targets
+- Each member is dealt one target when the debate opens, and it never changes.
+- No two members of a debate have the same target.
+- Until the debate ends, nobody but its member can find out a target, not even the Speaker.
+
+### Speeches
+- A speech has one to twenty words.
+- Members take turns in the same order for three rounds, and then the debate ends.
+- A speech or a ruling is never changed or taken back.
+- Nothing more is said in a debate that has ended or been abandoned.
+
+### Height
+- A word's first use in the debate adds one unit, and each later use subtracts one, even in the same speech. Case and punctuation make no difference.
+- A speech that's ruled out counts for nothing. The House stays where it was, and that speech uses up no words.
+- The member whose target is nearest to the final height wins.
+
+## Other rules that a user would notice
+- Targets are multiples of 5 other than 0. The lowest is −15, and the highest is 20 plus 10 for each member.
+- A member may pass, and the Speaker may skip a member who is away. Either uses up the turn.
+- An abandoned debate has no winner, and its targets stay secret.
+- A motion has up to 140 characters, and a speech up to 400.
+- A code may be typed in either case, with or without spaces and hyphens.
+- Someone whom the Speaker has unseated may sit down again.
