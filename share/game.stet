@@ -5,6 +5,8 @@ import ./words { words_in }
 pub type Motion = Text
   where not it.is_blank() and it.char_count() <= 140, "Enter a motion of up to 140 characters."
 
+pub const min_members = 2
+pub const max_members = 8
 pub const max_words = 20
 pub const max_speech_length = 400
 
@@ -14,3 +16,15 @@ pub type Speech = Text
 
 // How a member's turn ended. A member passes by choice, and is skipped by the Speaker.
 pub type Turn = allowed(Speech) | ruled_out(Speech) | passed | skipped
+
+// What someone is to one debate.
+pub type Part = speaker | member | onlooker
+
+// Everyone knows which targets can be dealt, though not which were.
+pub const target_step = 5
+pub const lowest_target = -15
+
+// More members say more words, so their House can go higher.
+pub fn highest_target(member_count: Int) -> Int { 20 + 10 * member_count }
+
+pub type Phase = gathering | sitting

@@ -1,10 +1,45 @@
 // Who may see and do what. Queries and mutations get their rows from these functions, and don't
 // test the user themselves.
 import calls
+import server/backend { User }
+import server/private_rows
+import ../share/game { Part }
 import ./debate { Debate }
 import ./state { State }
+
+pub fn part_in(debate: Debate, user: User) -> Part {
+  if user.id == debate.speaker_id { return :speaker }
+  if debate.member_ids.has(user.id) { :member } else { :onlooker }
+}
 
 // A debate's code is its invitation, so anyone who has signed in and knows it may watch.
 pub fn debate_to_watch(db: State, code: Str) -> Debate {
   db.debates.get(code) else fail calls.not_found("No debate has that code.")
+}
+
+pub fn debate_to_sit_in(db: State, user: User, code: Str) -> Debate {
+  debate = debate_to_watch(db, code)
+  if user.id == debate.speaker_id { fail calls.forbidden("The Speaker can't take a seat.") }
+  debate
+}
+
+pub fn debate_to_unseat_from(db: State, user: User, code: Str, member_id: Str) -> Debate {
+  debate = debate_to_watch(db, code)
+  if user.id != member_id and user.id != debate.speaker_id {
+    fail calls.forbidden("Only the Speaker can unseat someone else.")
+  }
+
+  debate
+}
+
+pub fn debate_to_chair(db: State, user: User, code: Str) -> Debate {
+  debate = debate_to_watch(db, code)
+  if user.id != debate.speaker_id { fail calls.forbidden("Only the Speaker can do that.") }
+  debate
+}
+
+// Returns a member's target if `user` may see it. This is the only way for a reply to get one.
+pub fn target(db: State, user: User, code: Str, member_id: Str) -> Int? {
+  stored = try db.targets.get((code, member_id))
+  stored.read(private_rows.read_as(user.id))
 }

@@ -1,9 +1,12 @@
 import server/access_test { Customer }
-import server/scenarios { anonymous }
+import server/scenarios { TestClient, anonymous }
 import server/two_worlds
 import ./account { joined, signed_in }
 import ./main { play }
 import ./people { invited }
+import ./seats
+import ./motions
+import ./chair
 
 // This fails if a user can see or change what's another's, or use what's only for staff. It finds
 // each export by itself. A debate's code is meant to work for whoever has it.
@@ -13,6 +16,7 @@ test "each route keeps users apart" with scenarios {
     :shared("/_calls/account/join"),
     :shared("/_calls/reset/*"),
     :shared_input("/_calls/debates/show", "code"),
+    :shared_input("/_calls/seats/sit_down", "code"),
   ])
 }
 
@@ -44,11 +48,20 @@ fn set_up_users(name: Str) -> Customer {
   expect signed_out.post("/_calls/sign_out", "").status() == 204
   ((clerk, _), (leaver, leaver_id)) =
     (invited("clerk-{name}", :staff), invited("left-{name}", :staff))
+  members = [joined("friend-{name}"), joined("rival-{name}")]
+  _ = gather(user, members, "Tea for {name}")
+  user.send(Server.chair.open(gather(user, members, "Cake for {name}")))
   Customer {
-    people: [user],
+    people: [user] + members,
     staff: [copy admin, copy clerk],  // They may see every user's data.
     staff_only: ["/_calls/people/*"],
     refused: [(signed_out, "/_calls/account/my_name"), (clerk, only_for_admins)],
     leavers: [(leaver, admin.new_call(Server.people.set_disabled(leaver_id, true)))],
   }
+}
+
+fn gather(speaker: TestClient, members: [TestClient], motion: Text) -> Text {
+  code = speaker.send(Server.motions.propose(motion))
+  for member in members { member.send(Server.seats.sit_down(code)) }
+  code
 }

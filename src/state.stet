@@ -1,9 +1,11 @@
 // What the server saves, and the rules that it follows. Rows are held in memory, and each change is
 // synced to a log on disk before the reply is sent.
 import server/members
+import server/private_rows { Private }
 import server/saved_state
 import server/store
 import ./debate { Debate }
+import ./procedure
 import ./roles { Role }
 
 // A form shows the message that follows each `where`.
@@ -14,6 +16,9 @@ pub type State {
   // By user id. Show these to others, and not email addresses.
   pub names: store.Table<Text, UserName> = store.Table(),
   pub debates: store.Table<Text, Debate> = store.Table(),  // by code
+
+  // By the debate's code and the member's id. Each is owned by its member.
+  pub targets: store.Table<(Text, Text), Private<Int>> = store.Table(),
 }
 
 pub State is store.Tables
@@ -40,12 +45,53 @@ pub State is saved_state.Stored {
   // nothing is saved.
   fn rules(before: State, after: State, edit tx: saved_state.Tx) {
     // A new table won't compile until it's listed here. Give it a rule, or write `name: _`.
-    State { names, debates: _ } = after
+    State { names, debates, targets } = after
 
     only_own_name = names.all_changes(before.names, (member_id, _, _) => member_id == tx.user_id)
     tx.guard_rule(
       "only staff can set someone else's name",
       only_own_name or tx.role >= Role.staff.rank(),
     )
+
+    has_one_speaker = debates.all_changes(before.debates, (_, old_row, new_row) => {
+      now = new_row else return false
+      was = old_row else return procedure.begins_in_order(now, tx.user_id)
+      procedure.keeps_speaker_and_motion(was, now)
+    })
+
+    kept_speaker =
+      tx.keeps_rule("a debate keeps its motion, and its proposer as Speaker", has_one_speaker)
+    proved require kept_speaker
+
+    seated_in_order =
+      every_edit(before, after, (was, now) => procedure.seats_are_in_order(was, now, tx.user_id))
+    kept_seats = tx.keeps_rule("members seat themselves, until the debate opens", seated_in_order)
+    proved require kept_seats
+
+    opened_in_order =
+      every_edit(before, after, (was, now) => procedure.status_is_in_order(was, now, tx.user_id))
+    kept_status = tx.keeps_rule("only the Speaker opens a debate, and only once", opened_in_order)
+    proved require kept_status
+
+    dealt_once = targets.all_changes(before.targets, ((code, member_id), old_target, target) => {
+      old_target is none
+        and target?.owner == member_id
+        and before.debates.get(code)?.status == :gathering
+        and debates.get(code)?.status == :opened
+    })
+
+    kept_targets = tx.keeps_rule(
+      "a target is dealt to its member as the debate opens, and never changes",
+      dealt_once,
+    )
+    proved require kept_targets
   }
+}
+
+// Tests each debate that a change has edited, as it was and as it is now.
+fn every_edit(before: State, after: State, is_in_order: fn(Debate, Debate) -> Bool) -> Bool {
+  after.debates.all_changes(before.debates, (_, old_row, new_row) => {
+    (some(was), some(now)) = (old_row, new_row) else return true
+    is_in_order(was, now)
+  })
 }

@@ -1,16 +1,100 @@
 // These tests break each rule in `State.rules` on purpose. The mutations never do, so nothing else
 // would notice if a rule were weakened or removed.
 
-fn is_allowed(user_id: Str, role: Int = 0, make_edit: fn(edit State)) -> Bool {
-  before = State {}
+fn is_allowed(before: State, user_id: Str, role: Int = 0, make_edit: fn(edit State)) -> Bool {
   var after = copy before, tx = saved_state.fake_tx(user_id, Moment.epoch(), role)
   make_edit(edit after)
   saved_state.run_rules(before, after, edit tx)
-  tx.broken_rule is none  // It's an Error, whose text() is the rule's message, or else its name.
+  tx.broken_rule is none
+}
+
+const code = "TEA"
+
+fn may_edit(before: State, user_id: Str, make_edit: fn(edit Debate)) -> Bool {
+  is_allowed(before, user_id, db => edit_debate(edit db, make_edit))
+}
+
+fn edit_debate(edit db: State, make_edit: fn(edit Debate)) {
+  var debate = db.debates.get(code) else panic("every sample has it")
+  make_edit(edit debate)
+  db.debates.put(code, debate)
+}
+
+fn proposed_by(speaker_id: Str) -> Debate {
+  Debate { motion: "More tea", speaker_id, proposed_at: Moment.epoch() }
+}
+
+// Sam is the Speaker, and Ann and Bo have sat down.
+fn gathering() -> State {
+  var db = State {}
+  db.debates.insert(code, Debate { ..proposed_by("sam"), member_ids: ["ann", "bo"] })
+  db
+}
+
+// Ann speaks first.
+fn open_and_deal(edit db: State) {
+  edit_debate(edit db, debate => debate.status = :opened)
+  db.targets.put((code, "ann"), Private("ann", 10))
+  db.targets.put((code, "bo"), Private("bo", 30))
+}
+
+fn opened() -> State {
+  var db = gathering()
+  open_and_deal(edit db)
+  db
 }
 
 test "only staff can set someone else's name" {
-  expect is_allowed("ann", current => current.names.put("ann", "Ann"))
-  expect not is_allowed("bo", current => current.names.put("ann", "Ann"))
-  expect is_allowed("bo", Role.staff.rank(), current => current.names.put("ann", "Ann"))
+  expect is_allowed(State {}, "ann", db => db.names.put("ann", "Ann"))
+  expect not is_allowed(State {}, "bo", db => db.names.put("ann", "Ann"))
+  expect is_allowed(State {}, "bo", Role.staff.rank(), db => db.names.put("ann", "Ann"))
+}
+
+test "a debate keeps its motion, and its proposer as Speaker" {
+  expect is_allowed(State {}, "sam", db => db.debates.put(code, proposed_by("sam")))
+  expect not is_allowed(State {}, "ann", db => db.debates.put(code, proposed_by("sam")))
+  expect not may_edit(gathering(), each("sam", "cy"), debate => debate.speaker_id = "cy")
+  expect not may_edit(gathering(), "sam", debate => debate.motion = "Less tea")
+  expect not is_allowed(gathering(), "sam", db => db.debates.remove(code))
+}
+
+test "members seat themselves, and only the Speaker unseats another" {
+  expect may_edit(gathering(), "cy", debate => debate.member_ids.push("cy"))
+  expect not may_edit(gathering(), each("sam", "ann"), debate => debate.member_ids.push("cy"))
+  expect may_edit(gathering(), each("sam", "bo"), debate => debate.member_ids = ["ann"])
+  expect not may_edit(gathering(), each("ann", "cy"), debate => debate.member_ids = ["ann"])
+
+  packed = Debate { ..proposed_by("sam"), member_ids: ["ann"] }
+  expect not is_allowed(State {}, "sam", db => db.debates.put(code, packed))
+}
+
+test "once a debate has opened, its seats and their order are fixed" {
+  expect not may_edit(opened(), "cy", debate => debate.member_ids.push("cy"))
+  expect not may_edit(opened(), "bo", debate => debate.member_ids = ["ann"])
+  expect not may_edit(opened(), "sam", debate => debate.member_ids.reverse())
+  expect not may_edit(opened(), "sam", debate => debate.first_seat = 1)
+}
+
+test "only the Speaker opens a debate, once, and with two members or more" {
+  expect is_allowed(gathering(), "sam", db => open_and_deal(edit db))
+  expect not is_allowed(gathering(), "ann", db => open_and_deal(edit db))
+  expect not may_edit(opened(), "sam", debate => debate.status = :gathering)
+  expect not may_edit(gathering(), "sam", debate => {
+    debate.member_ids = ["ann"]
+    debate.status = :opened
+  })
+}
+
+test "a target is dealt to its member as the debate opens, and never changes" {
+  key: (Text, Text) = (code, "ann")
+  expect not is_allowed(
+    each(gathering(), opened()),
+    "sam",
+    db => db.targets.put(key, Private("ann", 5)),
+  )
+  expect not is_allowed(opened(), "ann", db => db.targets.remove(key))
+  expect not is_allowed(gathering(), "sam", db => {
+    open_and_deal(edit db)
+    db.targets.put(key, Private("sam", 10))
+  })
 }

@@ -1,0 +1,32 @@
+// What the Speaker does.
+import calls
+import server/backend { After, User }
+import server/private_rows { Private }
+import ../share/game { min_members }
+import ./access
+import ./dealing { Lots }
+import ./state { State }
+
+export mutation open(_user: User, code: Text) -> After<Opening, ()> {
+  After(Opening { code, lots: dealing.draw_lots() })
+}
+
+data Opening { code: Text, lots: Lots }
+
+Opening is backend.Change {
+  fn save(self, user: User, edit db: State, edit _tx: backend.Tx) {
+    var debate = access.debate_to_chair(db, user, @code)
+    debate.check_gathering()
+    member_count = debate.member_ids.size
+    if member_count < min_members { fail calls.invalid("A debate needs at least two members.") }
+
+    for seat, target in dealing.deal(member_count, @lots) {
+      member_id = debate.member_ids[seat]
+      db.targets.insert((@code, member_id), Private(member_id, target))
+    }
+
+    debate.status = :opened
+    debate.first_seat = @lots.for_first_seat % member_count
+    db.debates.put(@code, debate)
+  }
+}

@@ -1,0 +1,41 @@
+// Sets up a debate for a scene, and plays its turns.
+import server/scenarios { TestClient }
+import ./account { joined }
+import ./chair
+import ./debates { ShownDebate }
+import ./motions
+import ./seats
+
+pub data Player { name: Text, client: TestClient }
+pub data House { code: Text, speaker: TestClient, members: List<Player> }
+
+// Sam proposes a motion, and these people sit down.
+pub fn gathered(names: [Str]) -> House {
+  speaker = joined("Sam")
+  code = speaker.send(Server.motions.propose("This House would give every cat a hat"))
+  members = names.map(name => Player { name, client: joined(name) })
+  for member in members { member.client.send(Server.seats.sit_down(code)) }
+  House { code, speaker, members }
+}
+
+// Sam opens the debate too. Its members are then in the order that was drawn.
+pub fn opened(names: [Str]) -> House {
+  var house = gathered(names)
+  house.speaker.send(Server.chair.open(house.code))
+  order = house.shown().members.map(member => member.name)
+  house.members.sort_by(member => order.find(member.name) else panic("they sat down"))
+  house
+}
+
+pub fn House.shown_to(self, viewer: TestClient) -> ShownDebate {
+  viewer.send(Server.debates.show(@code))
+}
+
+pub fn House.shown(self) -> ShownDebate { @shown_to(@speaker) }
+
+pub fn House.member(self, position: Int) -> TestClient { @members[position].client }
+
+// A member's target, as they see it themselves.
+pub fn House.target(self, position: Int) -> Int {
+  @shown_to(@member(position)).members[position].target else panic("it hasn't been dealt")
+}
