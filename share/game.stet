@@ -7,6 +7,7 @@ pub type Motion = Text
 
 pub const min_members = 2
 pub const max_members = 8
+pub const rounds = 3
 pub const max_words = 20
 pub const max_speech_length = 400
 
@@ -27,4 +28,4 @@ pub const lowest_target = -15
 // More members say more words, so their House can go higher.
 pub fn highest_target(member_count: Int) -> Int { 20 + 10 * member_count }
 
-pub type Phase = gathering | sitting
+pub type Phase = gathering | sitting | ended

@@ -38,8 +38,16 @@ pub fn debate_to_chair(db: State, user: User, code: Str) -> Debate {
   debate
 }
 
+pub fn debate_to_speak_in(db: State, user: User, code: Str, turn: Int) -> Debate {
+  debate = debate_to_watch(db, code)
+  debate.check_turn_is(turn)
+  if debate.floor_holder() != user.id { fail calls.forbidden("It isn't your turn.") }
+  debate
+}
+
 // Returns a member's target if `user` may see it. This is the only way for a reply to get one.
 pub fn target(db: State, user: User, code: Str, member_id: Str) -> Int? {
   stored = try db.targets.get((code, member_id))
-  stored.read(private_rows.read_as(user.id))
+  has_ended = (try db.debates.get(code)).phase() is :ended
+  stored.read(private_rows.read_as(if has_ended { stored.owner } else { user.id }))
 }

@@ -7,6 +7,8 @@ import ./people { invited }
 import ./seats
 import ./motions
 import ./chair
+import ./debates
+import ./floor
 
 // This fails if a user can see or change what's another's, or use what's only for staff. It finds
 // each export by itself. A debate's code is meant to work for whoever has it.
@@ -50,7 +52,7 @@ fn set_up_users(name: Str) -> Customer {
     (invited("clerk-{name}", :staff), invited("left-{name}", :staff))
   members = [joined("friend-{name}"), joined("rival-{name}")]
   _ = gather(user, members, "Tea for {name}")
-  user.send(Server.chair.open(gather(user, members, "Cake for {name}")))
+  play_some_turns(user, members, gather(user, members, "Cake for {name}"))
   Customer {
     people: [user] + members,
     staff: [copy admin, copy clerk],  // They may see every user's data.
@@ -64,4 +66,13 @@ fn gather(speaker: TestClient, members: [TestClient], motion: Text) -> Text {
   code = speaker.send(Server.motions.propose(motion))
   for member in members { member.send(Server.seats.sit_down(code)) }
   code
+}
+
+fn play_some_turns(speaker: TestClient, members: [TestClient], code: Str) {
+  speaker.send(Server.chair.open(code))
+  first = if members[0].send(Server.debates.show(code)).members[0].is_me { 0 } else { 1 }
+  members[first].send(Server.floor.speak(code, 0, "Let them eat cake"))
+  speaker.send(Server.chair.rule(code, 0, :allow))
+  speaker.send(Server.chair.skip(code, 1))
+  members[first].send(Server.floor.pass(code, 2))
 }

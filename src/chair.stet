@@ -1,6 +1,6 @@
 // What the Speaker does.
 import calls
-import server/backend { After, User }
+import server/backend { After, Tx, User }
 import server/private_rows { Private }
 import ../share/game { min_members }
 import ./access
@@ -14,7 +14,7 @@ export mutation open(_user: User, code: Text) -> After<Opening, ()> {
 data Opening { code: Text, lots: Lots }
 
 Opening is backend.Change {
-  fn save(self, user: User, edit db: State, edit _tx: backend.Tx) {
+  fn save(self, user: User, edit db: State, edit _tx: Tx) {
     var debate = access.debate_to_chair(db, user, @code)
     debate.check_gathering()
     member_count = debate.member_ids.size
@@ -29,4 +29,27 @@ Opening is backend.Change {
     debate.first_seat = @lots.for_first_seat % member_count
     db.debates.put(@code, debate)
   }
+}
+
+pub type Ruling = allow | rule_out
+
+export mutation rule(user: User, edit db: State, code: Text, turn: Int, ruling: Ruling) {
+  var debate = access.debate_to_chair(db, user, code)
+  debate.check_turn_is(turn)
+  speech =
+    debate.awaiting_ruling.take() else fail calls.invalid("There's no speech to rule on yet.")
+  debate.turns.push(if ruling is :allow { :allowed(speech) } else { :ruled_out(speech) })
+  db.debates.put(code, debate)
+}
+
+// Keeps the debate going when a member has wandered off.
+export mutation skip(user: User, edit db: State, code: Text, turn: Int) {
+  var debate = access.debate_to_chair(db, user, code)
+  debate.check_turn_is(turn)
+  if debate.awaiting_ruling is not none {
+    fail calls.invalid("They've just spoken, so rule on their speech instead.")
+  }
+
+  debate.turns.push(:skipped)
+  db.debates.put(code, debate)
 }

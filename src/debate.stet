@@ -1,6 +1,6 @@
 // A debate as it's saved.
 import calls
-import ../share/game { Motion, Phase, max_members }
+import ../share/game { Motion, Phase, Speech, Turn, max_members, rounds }
 
 pub type Status = gathering | opened
 
@@ -10,7 +10,9 @@ pub data Debate {
   proposed_at: Moment,
   member_ids: List<Text> = [],  // in the order that they sat down
   status: Status = :gathering,
-  first_seat: Size = 0,  // who speaks first, which is drawn when it opens
+  first_seat: Size = 0,    // who speaks first, which is drawn when it opens
+  turns: List<Turn> = [],  // A turn's position says whose it was.
+  awaiting_ruling: Speech? = none,
 }
   where member_ids.size <= max_members
     and not member_ids.has(speaker_id)
@@ -19,7 +21,7 @@ pub data Debate {
 pub fn Debate.phase(self) -> Phase {
   match @status {
     :gathering => :gathering
-    :opened => :sitting
+    :opened => if @turns.size < rounds * @member_ids.size { :sitting } else { :ended }
   }
 }
 
@@ -27,8 +29,29 @@ pub fn Debate.check_gathering(self) {
   if @status is :opened { fail calls.invalid("The debate has already opened.") }
 }
 
+// A call says which turn it's for, counting from 0, so that a late one can't land on another.
+pub fn Debate.check_turn_is(self, turn: Int) {
+  match @phase() {
+    :gathering => fail calls.invalid("The debate hasn't opened yet.")
+    :ended => fail calls.invalid("The debate has ended.")
+    :sitting => if turn != @turns.size {
+      fail calls.invalid("The debate has moved on from that turn.")
+    }
+  }
+}
+
+// The member whose turn it is.
+pub fn Debate.floor_holder(self) -> Text? {
+  if @phase() is not :sitting { return none }
+  @member_for(@turns.size)
+}
+
+fn Debate.member_for(self, turn: Size) -> Text {
+  @member_ids[(@first_seat + turn) % @member_ids.size]
+}
+
 pub fn Debate.speaking_order(self) -> List<Text> {
-  List.filled_by(@member_ids.size, i => copy @member_ids[(@first_seat + i) % @member_ids.size])
+  List.filled_by(@member_ids.size, turn => @member_for(turn))
 }
 
 pub fn has_no_repeats<T: Equal>(items: [T]) -> Bool {

@@ -1,6 +1,6 @@
 // What the screens are told about debates.
 import server/backend { User }
-import ../share/game { Part, Phase }
+import ../share/game { Part, Phase, Turn }
 import ./access
 import ./account
 import ./state { State }
@@ -15,6 +15,8 @@ pub data ShownDebate {
   my_part: Part,
   phase: Phase,
   members: List<Member>,  // in the order that they speak
+  turns: List<Turn>,
+  awaiting_ruling: Text?,
 }
 
 export query show(user: User, db: State, code: Text) -> ShownDebate {
@@ -31,5 +33,7 @@ export query show(user: User, db: State, code: Text) -> ShownDebate {
       is_me: id == user.id,
       target: access.target(db, user, code, id),
     }),
+    turns: debate.turns,
+    awaiting_ruling: debate.awaiting_ruling,
   }
 }

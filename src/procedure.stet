@@ -5,7 +5,11 @@ import ../share/game { min_members }
 import ./debate { Debate }
 
 pub fn begins_in_order(debate: Debate, user_id: Str) -> Bool {
-  debate.speaker_id == user_id and debate.member_ids.is_empty() and debate.status is :gathering
+  debate.speaker_id == user_id
+    and debate.member_ids.is_empty()
+    and debate.status is :gathering
+    and debate.turns.is_empty()
+    and debate.awaiting_ruling is none
 }
 
 pub fn keeps_speaker_and_motion(was: Debate, now: Debate) -> Bool {
@@ -26,5 +30,28 @@ pub fn status_is_in_order(was: Debate, now: Debate, user_id: Str) -> Bool {
   match (was.status, now.status) {
     (:gathering, :opened) => user_id == was.speaker_id and now.member_ids.size >= min_members
     else => now.status == was.status
+  }
+}
+
+pub fn keeps_the_record(was: Debate, now: Debate) -> Bool {
+  now.turns.size >= was.turns.size and now.turns[..was.turns.size] == was.turns
+}
+
+// A change may add a speech, or end one turn.
+pub fn turn_is_in_order(was: Debate, now: Debate, user_id: Str) -> Bool {
+  turns_ended = now.turns.size - was.turns.size
+  if turns_ended == 0 and now.awaiting_ruling == was.awaiting_ruling { return true }
+
+  seats = was.member_ids
+  if was.status is not :opened or was.turns.size >= 3 * seats.size { return false }
+  has_floor = user_id == seats[(was.first_seat + was.turns.size) % seats.size]
+  is_speaker = user_id == was.speaker_id
+  if turns_ended == 0 { return has_floor and was.awaiting_ruling is none }
+
+  if turns_ended != 1 or now.awaiting_ruling is not none { return false }
+  match now.turns[was.turns.size] {
+    :allowed(speech) | :ruled_out(speech) => is_speaker and was.awaiting_ruling == speech
+    :skipped => is_speaker and was.awaiting_ruling is none
+    :passed => has_floor and was.awaiting_ruling is none
   }
 }

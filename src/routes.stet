@@ -5,6 +5,7 @@ import ./account
 import ./account_mail
 import ./chair
 import ./debates
+import ./floor
 import ./motions
 import ./people
 import ./reset
@@ -23,6 +24,7 @@ pub fn add(edit router: backend.Router) {
   account.add_routes(edit router)
   chair.add_routes(edit router)
   debates.add_routes(edit router)
+  floor.add_routes(edit router)
   motions.add_routes(edit router)
   people.add_routes(edit router)
   reset.add_routes(edit router)

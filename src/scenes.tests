@@ -1,7 +1,9 @@
 // Sets up a debate for a scene, and plays its turns.
 import server/scenarios { TestClient }
 import ./account { joined }
-import ./chair
+import ../share/game { Speech }
+import ./chair { Ruling }
+import ./floor
 import ./debates { ShownDebate }
 import ./motions
 import ./seats
@@ -38,4 +40,20 @@ pub fn House.member(self, position: Int) -> TestClient { @members[position].clie
 // A member's target, as they see it themselves.
 pub fn House.target(self, position: Int) -> Int {
   @shown_to(@member(position)).members[position].target else panic("it hasn't been dealt")
+}
+
+// Whoever has the floor gives this speech.
+pub fn House.speak(self, speech: Speech) {
+  turn = @shown().turns.size
+  @member(turn % @members.size).send(Server.floor.speak(@code, turn, speech))
+}
+
+pub fn House.take_turn(self, speech: Speech, ruling: Ruling = :allow) {
+  @speak(speech)
+  @speaker.send(Server.chair.rule(@code, @shown().turns.size, ruling))
+}
+
+pub fn House.skip_turns(self, count: Int) {
+  first = @shown().turns.size
+  for turn in first..first + count { @speaker.send(Server.chair.skip(@code, turn)) }
 }

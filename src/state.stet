@@ -73,6 +73,15 @@ pub State is saved_state.Stored {
     kept_status = tx.keeps_rule("only the Speaker opens a debate, and only once", opened_in_order)
     proved require kept_status
 
+    taken_in_turn =
+      every_edit(before, after, (was, now) => procedure.turn_is_in_order(was, now, tx.user_id))
+    kept_turns = tx.keeps_rule("members speak in turn, and only the Speaker rules", taken_in_turn)
+    proved require kept_turns
+
+    only_added_to = every_edit(before, after, (was, now) => procedure.keeps_the_record(was, now))
+    kept_record = tx.keeps_rule("the record is never rewritten", only_added_to)
+    proved require kept_record
+
     dealt_once = targets.all_changes(before.targets, ((code, member_id), old_target, target) => {
       old_target is none
         and target?.owner == member_id

@@ -1,5 +1,6 @@
 // These tests break each rule in `State.rules` on purpose. The mutations never do, so nothing else
 // would notice if a rule were weakened or removed.
+import ../share/game { Speech, Turn }
 
 fn is_allowed(before: State, user_id: Str, role: Int = 0, make_edit: fn(edit State)) -> Bool {
   var after = copy before, tx = saved_state.fake_tx(user_id, Moment.epoch(), role)
@@ -42,6 +43,23 @@ fn opened() -> State {
   var db = gathering()
   open_and_deal(edit db)
   db
+}
+
+fn sitting(turns: List<Turn>, awaiting_ruling: Speech? = none) -> State {
+  var db = opened()
+  edit_debate(edit db, debate => debate = Debate { ..debate, turns, awaiting_ruling })
+  db
+}
+
+fn may_end_turn(before: State, user_id: Str, turn: Turn) -> Bool {
+  may_edit(before, user_id, debate => {
+    debate.awaiting_ruling = none
+    debate.turns.push(turn)
+  })
+}
+
+fn may_speak(before: State, user_id: Str) -> Bool {
+  may_edit(before, user_id, debate => debate.awaiting_ruling = "Biscuits")
 }
 
 test "only staff can set someone else's name" {
@@ -97,4 +115,35 @@ test "a target is dealt to its member as the debate opens, and never changes" {
     open_and_deal(edit db)
     db.targets.put(key, Private("sam", 10))
   })
+}
+
+test "only the member whose turn it is speaks or passes, and only once" {
+  expect may_speak(opened(), "ann") and may_speak(sitting([:passed]), "bo")
+  expect may_end_turn(opened(), "ann", :passed)
+  expect not may_speak(opened(), each("bo", "sam", "cy"))
+  expect not may_end_turn(opened(), each("bo", "sam"), :passed)
+  expect not may_speak(sitting([], "Tea"), "ann")
+  expect not may_end_turn(sitting([], "Tea"), "ann", :passed)
+  expect not may_edit(opened(), "ann", debate => debate.turns = [:passed, :passed])
+}
+
+test "nobody speaks before the opening or after three rounds" {
+  expect not may_speak(gathering(), "ann")
+  expect may_speak(sitting(List.filled(5, Turn.passed)), "bo")
+  expect not may_speak(sitting(List.filled(6, Turn.passed)), "ann")
+}
+
+test "only the Speaker rules or skips, and a ruling is on the speech as it was given" {
+  spoken = sitting([], "Tea")
+  expect may_end_turn(spoken, "sam", each(:allowed("Tea"), :ruled_out("Tea")))
+  expect not may_end_turn(spoken, each("ann", "bo"), :allowed("Tea"))
+  expect not may_end_turn(spoken, "sam", each(:allowed("Coffee"), :skipped))
+  expect may_end_turn(opened(), "sam", :skipped) and not may_end_turn(opened(), "bo", :skipped)
+}
+
+test "the record is never rewritten" {
+  ruled = sitting([:allowed("Tea")])
+  expect not may_edit(ruled, "sam", debate => debate.turns = [:ruled_out("Tea")])
+  expect not may_edit(ruled, "sam", debate => debate.turns = [])
+  expect not may_edit(sitting([], "Tea"), "ann", debate => debate.awaiting_ruling = none)
 }

@@ -1,0 +1,105 @@
+import tasks
+import server/scenarios { kill, start }
+import ./account { joined }
+import ./chair
+import ./main { play }
+import ./scenes { gathered, opened }
+
+with scenarios
+
+test "only the member whose turn it is can speak or pass, and only the Speaker can rule or skip" {
+  play(() => {
+    house = opened(["Ann", "Bo"])
+    (code, stranger) = (house.code, joined("Cy"))
+    for other in [house.member(1), copy house.speaker, copy stranger] {
+      expect other.send(Server.floor.speak(code, 0, "Hats")) fails e and e.kind is :forbidden
+      expect other.send(Server.floor.pass(code, 0)) fails e and e.message == "It isn't your turn."
+    }
+
+    house.speak("Hats")
+    for other in [house.member(0), house.member(1), stranger] {
+      expect other.send(Server.chair.rule(code, 0, :allow)) fails e and e.kind is :forbidden
+      expect other.send(Server.chair.skip(code, 0)) fails e and e.kind is :forbidden
+    }
+  })
+}
+
+test "a speech waits for its ruling, and can't be replaced, withdrawn or skipped" {
+  play(() => {
+    house = opened(["Ann", "Bo"])
+    (code, first, speaker) = (house.code, house.member(0), house.speaker)
+    expect speaker.post_call(Server.chair.rule(code, 0, :allow)).contains("no speech to rule on")
+    house.speak("Hats")
+    expect first.post_call(Server.floor.speak(code, 0, "Caps")).contains("given your speech")
+    expect first.post_call(Server.floor.pass(code, 0)).contains("given your speech")
+    expect speaker.post_call(Server.chair.skip(code, 0)).contains("just spoken")
+    expect house.shown().awaiting_ruling == "Hats" and house.shown().turns.is_empty()
+  })
+}
+
+test "a late call doesn't land on a later turn" {
+  play(() => {
+    house = opened(["Ann", "Bo"])
+    house.skip_turns(2)
+    expect house.member(0).post_call(Server.floor.speak(house.code, 0, "Hats")).contains("moved on")
+    expect house.speaker.post_call(Server.chair.skip(house.code, 1)).contains("moved on")
+    house.speak("Caps")
+    expect house.speaker.post_call(Server.chair.rule(house.code, 0, :rule_out)).contains("moved on")
+  })
+}
+
+test "nobody speaks before the debate opens" {
+  play(() => {
+    house = gathered(["Ann", "Bo"])
+    expect house.member(0).send(Server.floor.speak(house.code, 0, "Hats")) fails e
+      and e.message == "The debate hasn't opened yet."
+  })
+}
+
+test "the ruling on the last speech ends the debate, and only then are the targets shown" {
+  play(() => {
+    house = opened(["Ann", "Bo", "Cy"])
+    dealt = [0, 1, 2].map(position => house.target(position))
+    house.skip_turns(8)
+    house.speak("The last word")
+    expect house.shown().phase is :sitting
+    expect house.shown().members.all(member => member.target is none)
+
+    house.speaker.send(Server.chair.rule(house.code, 8, :allow))
+    expect house.shown().phase is :ended
+    expect house.shown().members.filter_map(member => member.target) == dealt
+    expect house.member(0).send(Server.floor.speak(house.code, 9, "More")) fails e
+      and e.message == "The debate has ended."
+  })
+}
+
+test "if a member speaks just as the Speaker skips them, exactly one of the two happens" {
+  play(() => {
+    house = opened(["Ann", "Bo"])
+    clients = [house.member(0), copy house.speaker]
+    racing = [Server.floor.speak(house.code, 0, "Hats"), Server.chair.skip(house.code, 0)]
+    simulate(only: [], () => {
+      worked = tasks.map_index(2, i => clients[i].post_call(racing[i]).status() == 200)
+      expect worked[0] != worked[1]
+      shown = house.shown()
+      expect (shown.awaiting_ruling == "Hats") == worked[0]
+      expect (shown.turns == [:skipped]) == worked[1]
+    })
+  })
+}
+
+test "a restart loses nothing, and a pass that's sent again isn't taken twice" {
+  play(() => {
+    house = opened(["Ann", "Bo"])
+    house.take_turn("Hats")
+    same_call = house.member(1).with_header("idempotency-key", "first-pass")
+    same_call.send(Server.floor.pass(house.code, 1))
+    house.speak("Caps")
+    before = house.shown_to(house.member(0))
+    kill()
+    start([])
+    same_call.send(Server.floor.pass(house.code, 1))
+    expect house.shown_to(house.member(0)) == before
+    expect before.turns == [:allowed("Hats"), :passed]
+  })
+}
