@@ -47,6 +47,11 @@ pub fn debate_to_speak_in(db: State, user: User, code: Str, turn: Int) -> Debate
 
 // Returns a member's target if `user` may see it. This is the only way for a reply to get one.
 pub fn target(db: State, user: User, code: Str, member_id: Str) -> Int? {
+  claim (result is not none)
+    == (db.targets.get((code, member_id)) is some(dealt)
+      and db.debates.get(code) is some(debate)
+      and (dealt.owner == user.id or debate.phase() is :ended))
+
   stored = try db.targets.get((code, member_id))
   has_ended = (try db.debates.get(code)).phase() is :ended
   stored.read(private_rows.read_as(if has_ended { stored.owner } else { user.id }))

@@ -19,6 +19,9 @@ pub data Debate {
     and has_no_repeats(member_ids)
 
 pub fn Debate.phase(self) -> Phase {
+  // Targets are shown at the end, so this spells out when that is.
+  claim (result is :ended) == (@status is :opened and @turns.size >= 3 * @member_ids.size)
+
   match @status {
     :gathering => :gathering
     :opened => if @turns.size < rounds * @member_ids.size { :sitting } else { :ended }

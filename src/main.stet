@@ -15,10 +15,11 @@ import server/saved_state
 import ./access
 import ./people
 import ./routes
+import ./secrecy  // so that its claim is proved
 import ./state { database }
 
-// Only access.target can look at a saved target.
-claim never uses private_rows.read_as except [access.target]
+// Only these can look at a saved target, and the rules send nothing to anyone.
+claim never uses private_rows.read_as except [access.target, state.State.rules]
 
 fn main() {
   system.private_file_modes()  // so that this machine's other users can't read what it saves

@@ -4,7 +4,7 @@ import server/members
 import server/private_rows { Private }
 import server/saved_state
 import server/store
-import ./debate { Debate }
+import ./debate { Debate, has_no_repeats }
 import ./procedure
 import ./roles { Role }
 
@@ -94,6 +94,17 @@ pub State is saved_state.Stored {
       dealt_once,
     )
     proved require kept_targets
+
+    all_differ = debates.all_changes(before.debates, (code, was, now) => {
+      if was?.status != :gathering or now?.status != :opened { return true }
+      member_ids = now?.member_ids else []
+      dealt = member_ids.filter_map(
+        id => copy (try targets.get((code, id))).read(private_rows.read_as(id))
+      )
+      dealt.size == member_ids.size and has_no_repeats(dealt)
+    })
+
+    tx.guard_rule("every member is dealt a different target", all_differ)
   }
 }
 

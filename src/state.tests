@@ -147,3 +147,11 @@ test "the record is never rewritten" {
   expect not may_edit(ruled, "sam", debate => debate.turns = [])
   expect not may_edit(sitting([], "Tea"), "ann", debate => debate.awaiting_ruling = none)
 }
+
+test "every member is dealt a different target" {
+  expect not may_edit(gathering(), "sam", debate => debate.status = :opened)
+  expect not is_allowed(gathering(), "sam", db => {
+    open_and_deal(edit db)
+    db.targets.put((code, "bo"), Private("bo", 10))
+  })
+}
