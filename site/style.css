@@ -7,10 +7,31 @@
   --font-heading: "Iowan Old Style", "Palatino Linotype", Palatino, Georgia, "Liberation Serif", serif;
   --font-size: 16px;
   --radius: 0.625rem;
+  --brass: light-dark(#8a6412, #e2bb5e);
 }
 
 .brand { font-family: var(--font-heading); font-size: 1.25rem }
 .account-link { color: inherit; text-decoration: none }
+
+.eyebrow {
+  display: block;
+  color: var(--muted-foreground);
+  font-size: 0.75rem;
+  font-weight: 600;
+  letter-spacing: 0.08em;
+  text-transform: uppercase;
+}
+
+/* Each member keeps one color on the benches, in the record and on the chart. */
+.seat-0 { --seat: #b4372f }
+.seat-1 { --seat: #2457b8 }
+.seat-2 { --seat: #96620a }
+.seat-3 { --seat: #7a3fb0 }
+.seat-4 { --seat: #0c7478 }
+.seat-5 { --seat: #b32d78 }
+.seat-6 { --seat: #52720f }
+.seat-7 { --seat: #566070 }
+.seat-avatar { background: var(--seat); color: white }
 
 .sign-in { width: 100%; max-width: 24rem; margin-inline: auto }
 .signed-out { visibility: hidden }

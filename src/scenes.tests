@@ -1,4 +1,5 @@
 // Sets up a debate for a scene, and plays its turns.
+import test_tabs { BrowserTab }
 import server/scenarios { TestClient }
 import ./account { joined }
 import ../share/game { Speech }
@@ -34,6 +35,8 @@ pub fn House.shown_to(self, viewer: TestClient) -> ShownDebate {
 }
 
 pub fn House.shown(self) -> ShownDebate { @shown_to(@speaker) }
+
+pub fn House.tab(self, viewer: TestClient) -> BrowserTab { viewer.open_tab("/debates/{@code}") }
 
 pub fn House.member(self, position: Int) -> TestClient { @members[position].client }
 

@@ -1,9 +1,11 @@
 import tasks
+import test_tabs { css }
 import server/scenarios { TestClient, becomes_true }
 import ./account { joined }
 import ./debates
 import ./main { play }
 import ./motions
+import ./scenes { gathered }
 
 with scenarios
 
@@ -41,5 +43,27 @@ test "a member can't unseat another" {
     expect bo.send(unseat_ann) fails e and e.kind is :forbidden
     sam.send(unseat_ann)
     expect seated(sam, code) == ["bo"]
+  })
+}
+
+test "the Speaker watches the benches fill, and can open the debate once two have sat down"
+    with test_tabs {
+  play(() => {
+    house = gathered(["Ann"])
+    (sam, bo) = (house.tab(house.speaker), house.tab(joined("Bo")))
+    expect sam.is_disabled("Open the debate") and sam.has_text(css("#floor"), "1 more member.")
+    sam.click("Copy link")
+    expect sam.copied() is some(link)
+      and link.starts_with("http")
+      and link.ends_with("/debates/{house.code}")
+
+    bo.click("Take a seat")
+    expect bo.texts(css(".benches .name")) == ["Ann", "Bo (you)"]
+    expect not bo.is_visible("Unseat Ann") and not bo.is_visible("Open the debate")
+    expect becomes_true(5s, () => sam.is_enabled("Open the debate"))
+
+    bo.click("Give up my seat")
+    sam.click("Unseat Ann")
+    expect becomes_true(5s, () => sam.is_visible("The benches are empty."))
   })
 }

@@ -1,15 +1,29 @@
 // One debate, from the taking of seats to the result.
 import ../../src/debates
+import ./benches { Benches }
+import ./how_to_play { HowToPlay }
 import ./layout { Shell }
+import ./lobby { Lobby }
 
 view DebateScreen(code: Text) at "/debates/{code}" in Shell {
   live debate = await Server.debates.show(code)
 
   <title>{@debate.motion}</title>
   <main class="flow">
-    <hgroup>
-      <h1>{@debate.motion}</h1>
-      <p>"Speaker: {@debate.speaker}"</p>
-    </hgroup>
+    <header>
+      <hgroup>
+        <h1>{@debate.motion}</h1>
+        <p>"Speaker: {@debate.speaker}"</p>
+      </hgroup>
+    </header>
+    <div class="chamber">
+      <div class="business stack">
+        <section class="card stack" id="floor" aria-label="The floor" tabindex="-1">
+          if @debate.phase is :gathering { <Lobby debate={@debate}/> }
+        </section>
+        <Benches debate={@debate}/>
+      </div>
+      <div class="papers stack"><HowToPlay/></div>
+    </div>
   </main>
 }

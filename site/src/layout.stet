@@ -1,6 +1,7 @@
 // What the screens share.
 import avatar { Avatar }
 import icons { Icon }
+import widgets/toasts
 import ../../src/account
 import ./sign_in { SignInAgain }
 
@@ -39,6 +40,7 @@ pub view Shell(children: view()) in Layout {
       </div>
     </header>
     children()
+    <toasts.ToastList/>
   </div>
 }
 

@@ -1,0 +1,47 @@
+// The list of a debate's members.
+import avatar { Avatar }
+import icons { Icon }
+import ../../share/game { max_members }
+import ../../src/debates { Member, ShownDebate }
+import ../../src/seats
+
+pub view Benches(debate: ShownDebate) {
+  <section class="card stack" aria-label="Members">
+    <h2>
+      if debate.phase is :gathering {
+        "Members ({debate.members.size} of {max_members})"
+      } else {
+        "Order of speaking"
+      }
+    </h2>
+    if debate.members.is_empty() { <p class="empty">"The benches are empty."</p> }
+    <ol class="benches" tabindex="-1">
+      for position, member in debate.members key member.id {
+        <li class="seat-{position}">
+          <Avatar name={member.name} class="seat-avatar"/>
+          <span class="name">
+            {member.name}
+            if member.is_me { " (you)" }
+          </span>
+          if debate.phase is :gathering { <SeatButton debate={debate} member={member}/> }
+        </li>
+      }
+    </ol>
+  </section>
+}
+
+view SeatButton(debate: ShownDebate, member: Member) {
+  if member.is_me {
+    <button class="ghost small" on.click={await Server.seats.unseat(debate.code, member.id)}>
+      "Give up my seat"
+    </button>
+  } else if debate.my_part is :speaker {
+    <button
+      class="ghost icon small"
+      aria-label="Unseat {member.name}"
+      on.click={await Server.seats.unseat(debate.code, member.id)}
+    >
+      <Icon name={icons.x}/>
+    </button>
+  }
+}

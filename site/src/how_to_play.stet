@@ -1,0 +1,25 @@
+// The rules, for someone who hasn't played.
+import icons { Icon }
+
+pub view HowToPlay() {
+  <ol class="rules" aria-label="How to play">
+    <li>
+      <h3><Icon name={icons.target}/>"Keep a secret"</h3>
+      <p>"Each member is dealt a different target height. Not even the Speaker knows yours."</p>
+    </li>
+    <li>
+      <h3><Icon name={icons.arrow_up_down}/>"Talk it up, or down"</h3>
+      <p>
+        "Say up to twenty words. Each word that's new to the debate lifts the House by one, and each repeat lowers it by one."
+      </p>
+    </li>
+    <li>
+      <h3><Icon name={icons.gavel}/>"Mind the Speaker"</h3>
+      <p>"Stick to the motion. A speech that's ruled off topic counts for nothing."</p>
+    </li>
+    <li>
+      <h3><Icon name={icons.trophy}/>"Finish nearest"</h3>
+      <p>"After three speeches each, the member whose target is nearest to the House wins."</p>
+    </li>
+  </ol>
+}
