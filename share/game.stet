@@ -1,6 +1,6 @@
 // The terms of the game, which the server and the page both use. A form shows the message that
 // follows each `where`.
-import ./words { words_in }
+import ./words { word_count }
 
 pub type Motion = Text
   where not it.is_blank() and it.char_count() <= 140, "Enter a motion of up to 140 characters."
@@ -12,7 +12,7 @@ pub const max_words = 20
 pub const max_speech_length = 400
 
 pub type Speech = Text
-  where it.char_count() <= max_speech_length and 1 <= words_in(it).size <= max_words,
+  where it.char_count() <= max_speech_length and 1 <= word_count(it) <= max_words,
     "A speech has 1 to 20 words, in up to 400 characters."
 
 // How a member's turn ended. A member passes by choice, and is skipped by the Speaker.

@@ -5,7 +5,7 @@ import ./words { words_in }
 // Every use of a word that counts, in the order that they were said.
 pub fn words_said(turns: [Turn]) -> List<Text> { turns.flat_map(turn => words_that_count(turn)) }
 
-fn words_that_count(turn: Turn) -> List<Text> {
+pub fn words_that_count(turn: Turn) -> List<Text> {
   if turn is :allowed(speech) { words_in(speech) } else { [] }
 }
 

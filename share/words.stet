@@ -13,13 +13,18 @@ pub fn pieces(text: Str) -> List<Text> {
 
 // Returns the piece without its case and punctuation, or none if nothing else is in it.
 pub fn word_in(piece: Str) -> Text? {
+  letters = spelling(piece)
+  if letters.is_empty() { return none }
+  unicode.nfc(unicode.fold_full(unicode.nfkc(letters)))
+}
+
+fn spelling(piece: Str) -> Text {
   var letters = ""
   for c in piece.chars {
     if is_spelling(c) { letters.push_char(c) }
   }
 
-  if letters.is_empty() { return none }
-  unicode.nfc(unicode.fold_full(unicode.nfkc(letters)))
+  letters
 }
 
 // An invisible character is dropped too, or it would disguise a repeat from the Speaker.
@@ -28,3 +33,9 @@ fn is_spelling(c: Char) -> Bool {
 }
 
 pub fn words_in(text: Str) -> List<Text> { pieces(text).filter_map(piece => word_in(piece)) }
+
+pub fn word_count(text: Str) -> Int {
+  claim result == words_in(text).size
+
+  pieces(text).count(piece => not spelling(piece).is_empty())
+}

@@ -1,5 +1,6 @@
 import tasks
-import server/scenarios { kill, start }
+import test_tabs { css }
+import server/scenarios { becomes_true, kill, start, wait }
 import ./account { joined }
 import ./chair
 import ./main { play }
@@ -101,5 +102,85 @@ test "a restart loses nothing, and a pass that's sent again isn't taken twice" {
     same_call.send(Server.floor.pass(house.code, 1))
     expect house.shown_to(house.member(0)) == before
     expect before.turns == [:allowed("Hats"), :passed]
+  })
+}
+
+test "the server refuses a speech of no words or of 21, whatever the page does" {
+  play(() => {
+    house = opened(["Ann", "Bo"])
+    word_count = each(0, 20, 21)
+    body = `{"code":"` + house.code + `","turn":0,"speech":"` + "aye ".repeat(word_count) + `!"}`
+    reply = house.member(0).post("/_calls/floor/speak", body)
+    expect reply.contains("A speech has 1 to 20 words") == (word_count != 20)
+    expect (house.shown().awaiting_ruling is none) == (word_count != 20)
+  })
+}
+
+// ## Through the page
+
+test "a member sees what each word will do, and the Speaker rules on it" with test_tabs {
+  play(() => {
+    house = opened(["Ann", "Bo"])
+    house.take_turn("Cats deserve fine hats")
+    (member, sam) = (house.tab(house.member(1)), house.tab(house.speaker))
+    expect not sam.is_visible("Your speech") and not member.is_visible("Skip this turn")
+
+    member.type("Your speech", "HATS? Never - never, I say, sir!")
+    expect member.is_visible("6 of 20 words")
+    expect member.texts(css("#floor .word.repeat")) == ["HATS?", "never,"]
+    expect member.texts(css(".forecast > *")) == ["+2", "4 fresh, 2 repeated", "To 6"]
+    member.click("Give the speech")
+    expect member.is_visible("You have spoken") and not member.is_visible("Allow it")
+
+    expect becomes_true(5s, () => sam.is_visible("{house.members[1].name} has spoken"))
+    expect sam.texts(css(".forecast > *")) == ["+2", "4 fresh, 2 repeated", "To 6"]
+    is_allowed = each(true, false)
+    sam.click(if is_allowed { "Allow it" } else { "Rule it off topic" })
+    expect (house.shown().turns[1] is :allowed(_)) == is_allowed
+    expect becomes_true(5s, () => member.is_visible("{house.members[0].name} has the floor"))
+  })
+}
+
+test "a speech that's too long is explained, and stays to be cut down" with test_tabs {
+  play(() => {
+    house = opened(["Ann", "Bo"])
+    tab = house.tab(house.member(0))
+    tab.type("Your speech", "aye ".repeat(21))
+    tab.click("Give the speech")
+    expect tab.is_visible("21 of 20 words") and tab.value("Your speech") == "aye ".repeat(21)
+    expect tab.is_visible("A speech has 1 to 20 words, in up to 400 characters.")
+  })
+}
+
+test "a speech is given once whatever the network does, and the next starts blank" with test_tabs {
+  play(() => {
+    house = opened(["Ann", "Bo"])
+    tab = house.tab(house.member(0))
+    tab.type("Your speech", "Hats")
+    tab.set_network(each(:lost_request(1), :lost_reply(1), :repeat(5s)))
+    tab.click("Give the speech")
+    wait(45s)
+    house.speaker.send(Server.chair.rule(house.code, 0, :allow))
+    house.skip_turns(1)
+    expect becomes_true(45s, () => tab.is_visible("You have the floor"))
+    expect tab.value("Your speech") == "" and house.shown().turns == [:allowed("Hats"), :skipped]
+  })
+}
+
+test "a member is told if they were skipped while their speech was on its way" with test_tabs {
+  play(() => {
+    house = opened(["Ann", "Bo"])
+    (slow, sam) = (house.tab(house.member(0)), house.tab(house.speaker))
+    slow.type("Your speech", "Hats")
+    slow.set_network(:late_request(3s))
+    slow.click("Give the speech")
+    sam.click("Skip this turn")
+    sam.click("Skip them")
+    expect becomes_true(10s, () => slow.has_text(css("body"), "The debate has moved on"))
+
+    next = house.tab(house.member(1))
+    next.click("Pass")
+    next.click("Pass my turn")
+    expect house.shown().turns == [:skipped, :passed]
   })
 }

@@ -1,6 +1,7 @@
 // One debate, from the taking of seats to the result.
 import ../../src/debates
 import ./benches { Benches }
+import ./floor { Floor }
 import ./how_to_play { HowToPlay }
 import ./layout { Shell }
 import ./lobby { Lobby }
@@ -19,7 +20,11 @@ view DebateScreen(code: Text) at "/debates/{code}" in Shell {
     <div class="chamber">
       <div class="business stack">
         <section class="card stack" id="floor" aria-label="The floor" tabindex="-1">
-          if @debate.phase is :gathering { <Lobby debate={@debate}/> }
+          match @debate.phase {
+            :gathering => <Lobby debate={@debate}/>
+            :sitting => <Floor debate={@debate}/>
+            :ended => <h2>"The debate has ended"</h2>
+          }
         </section>
         <Benches debate={@debate}/>
       </div>

@@ -1,0 +1,63 @@
+// Works out the story of the flight from a debate's turns.
+import ../../share/game { Turn }
+import ../../share/scoring
+import ../../share/words
+import ../../src/debates { Member, ShownDebate }
+
+pub table Effect | lift: Int {
+  fresh          | 1
+  repeat         | -1
+  no_word        | 0
+}
+
+pub data Piece { text: Text, effect: Effect }
+
+// Marks what each piece of a speech does, if it follows the words that have been `said`.
+pub fn mark(speech: Str, said: [Text]) -> List<Piece> {
+  var heard = Set.of(said), marked = List<Piece>()
+  for text in words.pieces(speech) {
+    effect: Effect = match words.word_in(text) {
+      some(word) => if heard.add(word) { :fresh } else { :repeat }
+      none => :no_word
+    }
+
+    marked.push(Piece { text, effect })
+  }
+
+  marked
+}
+
+pub fn lift(pieces: [Piece]) -> Int { pieces.sum(piece => piece.effect.lift) }
+
+// A turn that's over. `position` is its member's in the order of speaking, and `height` is where it
+// left the House. Only a speech that was allowed has `pieces`.
+pub data Leg {
+  key number: Size,
+  turn: Turn,
+  position: Size,
+  name: Text,
+  pieces: List<Piece>,
+  height: Int,
+}
+
+pub fn legs(debate: ShownDebate) -> List<Leg> {
+  var flown = List<Leg>(), said = List<Text>()
+  for number, turn in debate.turns {
+    pieces = if turn is :allowed(speech) { mark(speech, said) } else { [] }
+    said.append(scoring.words_that_count(turn))
+    position = number % debate.members.size
+    name = debate.members[position].name
+    flown.push(Leg { number, turn, position, name, pieces, height: scoring.height_of(said) })
+  }
+
+  flown
+}
+
+// These two write a real minus sign.
+pub fn height_text(height: Int) -> Text {
+  if height < 0 { "−{-height}" } else { "{height}" }
+}
+
+pub fn change_text(change: Int) -> Text {
+  if change > 0 { "+{change}" } else { height_text(change) }
+}

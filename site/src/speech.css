@@ -1,0 +1,21 @@
+.speech { font: 1.125rem/1.75 var(--font-heading); overflow-wrap: anywhere }
+
+.word { padding: 0.0625rem 0.1875rem; border-radius: 0.25rem }
+
+.change {
+  min-width: 2.5rem;
+  padding: 0.125rem 0.5rem;
+  border-radius: 1rem;
+  background: var(--muted);
+  font-weight: 700;
+  text-align: center;
+}
+
+.fresh { background: light-dark(#e0f3ea, #143528); color: light-dark(#0d5236, #a4e8c6) }
+.repeat { background: light-dark(#fbe6dc, #46211a); color: light-dark(#933012, #ffb9a0) }
+
+/* A repeat sags and is underlined, so that color isn't the only sign of one. */
+.word.repeat { position: relative; top: 0.125rem; border-bottom: 2px solid }
+
+.forecast { display: flex; align-items: center; gap: 0.5rem; font-size: 0.9375rem }
+.sums { flex: 1; color: var(--muted-foreground) }
