@@ -8,8 +8,11 @@
   --font-size: 16px;
   --radius: 0.625rem;
   --brass: light-dark(#8a6412, #e2bb5e);
+  --sky-ink: light-dark(#23405a, #d3e0f2);
 }
 
+h2 { font-family: var(--font-heading); font-size: 1.375rem }
+.card :is(h2, p, form) { margin-block: 0 }
 .brand { font-family: var(--font-heading); font-size: 1.25rem }
 .account-link { color: inherit; text-decoration: none }
 
@@ -21,6 +24,26 @@
   letter-spacing: 0.08em;
   text-transform: uppercase;
 }
+
+.sky {
+  position: relative;
+  isolation: isolate;
+  overflow: hidden;
+  border-radius: calc(var(--radius) * 1.5);
+  background: linear-gradient(
+    light-dark(#a5d2f0, #0e1a36),
+    light-dark(#daedf8, #1d3357) 60%,
+    light-dark(#fcefd6, #433f63)
+  );
+}
+
+.cloud { position: absolute; z-index: -1; fill: light-dark(#ffffffb0, #ffffff14) }
+
+@media (prefers-reduced-motion: no-preference) {
+  .bobbing { animation: bob 3s ease-in-out infinite alternate }
+}
+
+@keyframes bob { from { rotate: -1.5deg } to { rotate: 1.5deg; translate: 0 -3% } }
 
 /* Each member keeps one color on the benches, in the record and on the chart. */
 .seat-0 { --seat: #b4372f }

@@ -1,7 +1,6 @@
-main { max-width: 80rem }
 h1 { font-size: clamp(1.5rem, 1rem + 1.75vw, 2.25rem); overflow-wrap: anywhere }
 
-.chamber { display: grid; grid-template-columns: minmax(0, 1fr); align-items: start; gap: 1.25rem }
+.chamber { display: grid; grid-template-columns: minmax(0, 1fr); align-items: start; gap: 1.24rem }
 
 @media (min-width: 56rem) {
   .chamber { grid-template: auto 1fr / minmax(0, 1fr) 25rem }

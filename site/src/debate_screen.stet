@@ -1,6 +1,8 @@
 // One debate, from the taking of seats to the result.
 import ../../src/debates
 import ./benches { Benches }
+import ./chart { Chart }
+import ./flight
 import ./floor { Floor }
 import ./how_to_play { HowToPlay }
 import ./layout { Shell }
@@ -8,6 +10,7 @@ import ./lobby { Lobby }
 
 view DebateScreen(code: Text) at "/debates/{code}" in Shell {
   live debate = await Server.debates.show(code)
+  live legs = flight.legs(@debate)
 
   <title>{@debate.motion}</title>
   <main class="flow">
@@ -18,6 +21,7 @@ view DebateScreen(code: Text) at "/debates/{code}" in Shell {
       </hgroup>
     </header>
     <div class="chamber">
+      <Chart debate={@debate} legs={@legs}/>
       <div class="business stack">
         <section class="card stack" id="floor" aria-label="The floor" tabindex="-1">
           match @debate.phase {
