@@ -6,7 +6,7 @@ import ./account
 import ./state { State }
 
 // `target` is none while it's hidden from whoever is asking.
-pub data Member { key id: Text, name: Text, is_me: Bool, target: Int? }
+pub data Member { key id: Text, name: Text, is_me: Bool, has_floor: Bool, target: Int? }
 
 pub data ShownDebate {
   code: Text,
@@ -31,6 +31,7 @@ export query show(user: User, db: State, code: Text) -> ShownDebate {
       id,
       name: account.name_of(db, id),
       is_me: id == user.id,
+      has_floor: debate.floor_holder() == id,
       target: access.target(db, user, code, id),
     }),
     turns: debate.turns,

@@ -50,3 +50,38 @@ test "a member's chart has their target, which they can cover, and the Speaker's
     expect tab.count(css(".target, #my-target, #gap")) == 0
   })
 }
+
+test "the record has every turn, newest first, with what it did to the House" with test_tabs {
+  play(() => {
+    house = opened(["Ann", "Bo"])
+    play_five_turns(house)
+    (tab, first, second) = (house.tab(house.speaker), house.members[0].name, house.members[1].name)
+    expect tab.texts(css(".byline")) == [
+      "{first} · Round 3",
+      "{second} · Round 2",
+      "{first} · Round 2",
+      "{second} · Round 1",
+      "{first} · Round 1",
+    ]
+    expect tab.texts(css(".outcome"))
+      == ["−18 at −2", "0 at 16", "+6 at 16", "0 at 10", "+10 at 10"]
+    expect tab.texts(css(".void"))
+      == ["Skipped by the Speaker.", "My dog prefers sausages. Off topic"]
+    expect tab.texts(css(".record li:nth-child(3) .word.repeat")) == ["CAT,"]
+
+    expect tab.texts(css(".benches .change")) == ["+10", "+6", "−18", "0", "0"]
+    expect tab.texts(css(".benches [aria-current] .name")) == [second]
+  })
+}
+
+test "the words used leave out a speech that's ruled out or still waiting" with test_tabs {
+  play(() => {
+    house = opened(["Ann", "Bo"])
+    house.take_turn("Hats, HATS for cats!")
+    house.take_turn("Dogs for hats", :rule_out)
+    house.speak("Caps for cats")
+    tab = house.tab(house.member(1))
+    tab.click("Words used")
+    expect tab.texts(css(".words-used li")) == ["cats", "for", "hats ×2"]
+  })
+}

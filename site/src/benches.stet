@@ -1,11 +1,13 @@
 // The list of a debate's members.
 import avatar { Avatar }
 import icons { Icon }
-import ../../share/game { max_members }
+import ../../share/game { max_members, rounds }
 import ../../src/debates { Member, ShownDebate }
 import ../../src/seats
+import ./flight { Leg }
+import ./speech { Change }
 
-pub view Benches(debate: ShownDebate) {
+pub view Benches(debate: ShownDebate, legs: [Leg]) {
   <section class="card stack" aria-label="Members">
     <h2>
       if debate.phase is :gathering {
@@ -17,17 +19,29 @@ pub view Benches(debate: ShownDebate) {
     if debate.members.is_empty() { <p class="empty">"The benches are empty."</p> }
     <ol class="benches" tabindex="-1">
       for position, member in debate.members key member.id {
-        <li class="seat-{position}">
+        <li class="seat-{position}" aria-current={if member.has_floor { "step" }}>
           <Avatar name={member.name} class="seat-avatar"/>
           <span class="name">
             {member.name}
             if member.is_me { " (you)" }
           </span>
-          if debate.phase is :gathering { <SeatButton debate={debate} member={member}/> }
+          if debate.phase is :gathering {
+            <SeatButton debate={debate} member={member}/>
+          } else {
+            <Moves legs={legs.filter(leg => leg.position == position)}/>
+          }
         </li>
       }
     </ol>
   </section>
+}
+
+// How a member has moved the House in each round, which is the best clue to their target.
+view Moves(legs: [Leg]) {
+  <span class="moves">
+    for leg in legs { <Change change={flight.lift(leg.pieces)}/> }
+    for _round in legs.size..rounds { <span class="to-come"></span> }
+  </span>
 }
 
 view SeatButton(debate: ShownDebate, member: Member) {

@@ -7,6 +7,7 @@ import ./floor { Floor }
 import ./how_to_play { HowToPlay }
 import ./layout { Shell }
 import ./lobby { Lobby }
+import ./papers { Papers }
 
 view DebateScreen(code: Text) at "/debates/{code}" in Shell {
   live debate = await Server.debates.show(code)
@@ -30,9 +31,15 @@ view DebateScreen(code: Text) at "/debates/{code}" in Shell {
             :ended => <h2>"The debate has ended"</h2>
           }
         </section>
-        <Benches debate={@debate}/>
+        <Benches debate={@debate} legs={@legs}/>
       </div>
-      <div class="papers stack"><HowToPlay/></div>
+      <div>
+        if @debate.phase is :gathering {
+          <HowToPlay/>
+        } else {
+          <Papers debate={@debate} legs={@legs}/>
+        }
+      </div>
     </div>
   </main>
 }

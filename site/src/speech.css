@@ -1,4 +1,4 @@
-.speech { font: 1.125rem/1.75 var(--font-heading); overflow-wrap: anywhere }
+.speech { margin: 0; font: 1.125rem/1.75 var(--font-heading); overflow-wrap: anywhere }
 
 .word { padding: 0.0625rem 0.1875rem; border-radius: 0.25rem }
 
