@@ -7,8 +7,30 @@
   --font-heading: "Iowan Old Style", "Palatino Linotype", Palatino, Georgia, "Liberation Serif", serif;
   --font-size: 16px;
   --radius: 0.625rem;
-  --brass: light-dark(#8a6412, #e2bb5e);
-  --sky-ink: light-dark(#23405a, #d3e0f2);
+
+  --brass: #8a6412;
+  --sky: linear-gradient(#a5d2f0, #daedf8 60%, #fcefd6);
+  --sky-ink: #23405a;
+  --cloud: #ffffffb0;
+  --trail-glow: 0%;
+  --fresh: #e0f3ea;
+  --fresh-ink: #0d5236;
+  --repeat: #fbe6dc;
+  --repeat-ink: #933012;
+}
+
+@media screen and (prefers-color-scheme: dark) {
+  :root {
+    --brass: #e2bb5e;
+    --sky: linear-gradient(#0e1a36, #1d3357 60%, #433f63);
+    --sky-ink: #d3e0f2;
+    --cloud: #ffffff14;
+    --trail-glow: 45%;
+    --fresh: #143528;
+    --fresh-ink: #a4e8c6;
+    --repeat: #46211a;
+    --repeat-ink: #ffb9a0;
+  }
 }
 
 h2 { font-family: var(--font-heading); font-size: 1.375rem }
@@ -30,14 +52,10 @@ h2 { font-family: var(--font-heading); font-size: 1.375rem }
   isolation: isolate;
   overflow: hidden;
   border-radius: calc(var(--radius) * 1.5);
-  background: linear-gradient(
-    light-dark(#a5d2f0, #0e1a36),
-    light-dark(#daedf8, #1d3357) 60%,
-    light-dark(#fcefd6, #433f63)
-  );
+  background: var(--sky);
 }
 
-.cloud { position: absolute; z-index: -1; fill: light-dark(#ffffffb0, #ffffff14) }
+.cloud { position: absolute; z-index: -1; fill: var(--cloud) }
 
 @media (prefers-reduced-motion: no-preference) {
   .bobbing { animation: bob 3s ease-in-out infinite alternate }

@@ -28,7 +28,7 @@ text { fill: var(--sky-ink); font-size: 0.8125rem }
 .tick { text-anchor: end; dominant-baseline: central }
 .round { text-anchor: middle }
 
-.leg, .stop, .target { --trail: color-mix(in srgb, var(--seat), white var(--glow, 0%)) }
+.leg, .stop, .target { --trail: color-mix(in srgb, var(--seat), white var(--trail-glow)) }
 .leg { stroke: var(--trail); stroke-width: 3.5; stroke-linecap: round }
 .leg.idle { stroke-dasharray: 0 7 }
 .stop { fill: var(--trail); stroke: var(--card); stroke-width: 2 }
@@ -60,10 +60,6 @@ text { fill: var(--sky-ink); font-size: 0.8125rem }
 @media (prefers-reduced-motion: no-preference) {
   .house { transition: left 1.4s ease-in-out, top 1.4s ease-in-out }
   .leg, .stop, .target { animation: appear 1.4s }
-}
-
-@media (prefers-color-scheme: dark) {
-  figure { --glow: 45% }
 }
 
 @keyframes appear { from { opacity: 0 } }

@@ -11,8 +11,8 @@
   text-align: center;
 }
 
-.fresh { background: light-dark(#e0f3ea, #143528); color: light-dark(#0d5236, #a4e8c6) }
-.repeat { background: light-dark(#fbe6dc, #46211a); color: light-dark(#933012, #ffb9a0) }
+.fresh { background: var(--fresh); color: var(--fresh-ink) }
+.repeat { background: var(--repeat); color: var(--repeat-ink) }
 
 /* A repeat sags and is underlined, so that color isn't the only sign of one. */
 .word.repeat { position: relative; top: 0.125rem; border-bottom: 2px solid }
