@@ -8,6 +8,7 @@ import ./how_to_play { HowToPlay }
 import ./layout { Shell }
 import ./lobby { Lobby }
 import ./papers { Papers }
+import ./result { Result }
 
 view DebateScreen(code: Text) at "/debates/{code}" in Shell {
   live debate = await Server.debates.show(code)
@@ -28,7 +29,7 @@ view DebateScreen(code: Text) at "/debates/{code}" in Shell {
           match @debate.phase {
             :gathering => <Lobby debate={@debate}/>
             :sitting => <Floor debate={@debate}/>
-            :ended => <h2>"The debate has ended"</h2>
+            :ended => <Result debate={@debate}/>
           }
         </section>
         <Benches debate={@debate} legs={@legs}/>
