@@ -38,6 +38,9 @@ h2 { font-family: var(--font-heading); font-size: 1.375rem }
 .brand { font-family: var(--font-heading); font-size: 1.25rem }
 .account-link { color: inherit; text-decoration: none }
 
+.choices { display: flex; flex-wrap: wrap; gap: 0.5rem }
+.choices .primary { flex: 1 1 auto }
+
 .eyebrow {
   display: block;
   color: var(--muted-foreground);
@@ -74,6 +77,7 @@ h2 { font-family: var(--font-heading); font-size: 1.375rem }
 .seat-7 { --seat: #566070 }
 .seat-avatar { background: var(--seat); color: white }
 
+.masthead { font: 700 1.75rem var(--font-heading) }
 .sign-in { width: 100%; max-width: 24rem; margin-inline: auto }
 .signed-out { visibility: hidden }
 .sign-in-again { width: 26rem; border: 0; background: none; box-shadow: none }

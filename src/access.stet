@@ -3,6 +3,7 @@
 import calls
 import server/backend { User }
 import server/private_rows
+import server/store
 import ../share/game { Part }
 import ./debate { Debate }
 import ./state { State }
@@ -10,6 +11,21 @@ import ./state { State }
 pub fn part_in(debate: Debate, user: User) -> Part {
   if user.id == debate.speaker_id { return :speaker }
   if debate.member_ids.has(user.id) { :member } else { :onlooker }
+}
+
+pub type OwnDebates = store.Iter<Text, Debate, store.InMemory, store.ByIndex<(Text, Moment)>>
+
+// These two have only the debates in which `user` is the Speaker or a member, newest first.
+pub fn current_debates(db: State, user: User) -> OwnDebates {
+  from db
+
+  db.debates.all_by(it => it.current).under(user.id).reversed()
+}
+
+pub fn past_debates(db: State, user: User) -> OwnDebates {
+  from db
+
+  db.debates.all_by(it => it.past).under(user.id).reversed()
 }
 
 // A debate's code is its invitation, so anyone who has signed in and knows it may watch.

@@ -1,5 +1,6 @@
 // A debate as it's saved.
 import calls
+import server/store
 import ../share/game { Motion, Phase, Speech, Turn, max_members, rounds }
 
 pub type Status = gathering | opened
@@ -17,6 +18,17 @@ pub data Debate {
   where member_ids.size <= max_members
     and not member_ids.has(speaker_id)
     and has_no_repeats(member_ids)
+
+// These find a person's debates, by their id and then by when each was proposed.
+pub data DebateIndexes { current: store.Index<(Text, Moment)>, past: store.Index<(Text, Moment)> }
+
+pub DebateIndexes is store.Indexes<Text, Debate> {
+  fn add_keys(edit self, _code: Text, debate: Debate) {
+    edit index = if debate.phase() is :gathering | :sitting { @current } else { @past }
+    index.add((debate.speaker_id, debate.proposed_at))
+    for id in debate.member_ids { index.add((id, debate.proposed_at)) }
+  }
+}
 
 pub fn Debate.phase(self) -> Phase {
   // Targets are shown at the end, so this spells out when that is.
@@ -47,6 +59,12 @@ pub fn Debate.check_turn_is(self, turn: Int) {
 pub fn Debate.floor_holder(self) -> Text? {
   if @phase() is not :sitting { return none }
   @member_for(@turns.size)
+}
+
+// Who has to act for the debate to go on.
+pub fn Debate.waiting_for(self) -> Text? {
+  member_id = try @floor_holder()
+  if @awaiting_ruling is none { member_id } else { @speaker_id }
 }
 
 fn Debate.member_for(self, turn: Size) -> Text {

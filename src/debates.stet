@@ -5,6 +5,7 @@ import ../share/game { Part, Phase, Turn }
 import ../share/scoring
 import ./access
 import ./account
+import ./debate { Debate }
 import ./state { State }
 
 // `target` is none while it's hidden from whoever is asking.
@@ -19,6 +20,7 @@ pub data ShownDebate {
   motion: Text,
   speaker: Text,
   my_part: Part,
+  is_my_move: Bool,
   phase: Phase,
   members: List<Member>,  // in the order that they speak
   turns: List<Turn>,
@@ -27,7 +29,10 @@ pub data ShownDebate {
 }
 
 export query show(user: User, db: State, code: Text) -> ShownDebate {
-  debate = access.debate_to_watch(db, code)
+  describe(user, db, code, access.debate_to_watch(db, code))
+}
+
+pub fn describe(user: User, db: State, code: Str, debate: Debate) -> ShownDebate {
   members = debate.speaking_order().map(id => Member {
     id,
     name: account.name_of(db, id),
@@ -41,6 +46,7 @@ export query show(user: User, db: State, code: Text) -> ShownDebate {
     motion: debate.motion,
     speaker: account.name_of(db, debate.speaker_id),
     my_part: access.part_in(debate, user),
+    is_my_move: debate.waiting_for() == user.id,
     phase: debate.phase(),
     members,
     turns: debate.turns,

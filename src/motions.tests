@@ -30,3 +30,17 @@ test "watching a debate takes an account and its code" {
     expect anonymous().send(Server.debates.show(code)) fails e and e.kind is :signed_out
   })
 }
+
+test "a Speaker with no ideas can ask for one after another" with test_tabs {
+  play(() => {
+    tab = joined("sam").open_tab("/")
+    tab.click("Suggest")
+    first = tab.value("Your motion")
+    tab.click("Suggest")
+    second = tab.value("Your motion")
+    tab.click("Propose the motion")
+    expect second != first and tab.texts(css("h1")) == [second]
+    tab.click("The Rising House")
+    expect tab.value("Your motion") == ""
+  })
+}

@@ -7,6 +7,7 @@ import ./chair
 import ./debates
 import ./floor
 import ./motions
+import ./order_paper
 import ./people
 import ./reset
 import ./seats
@@ -26,6 +27,7 @@ pub fn add(edit router: backend.Router) {
   debates.add_routes(edit router)
   floor.add_routes(edit router)
   motions.add_routes(edit router)
+  order_paper.add_routes(edit router)
   people.add_routes(edit router)
   reset.add_routes(edit router)
   seats.add_routes(edit router)

@@ -4,7 +4,7 @@ import server/members
 import server/private_rows { Private }
 import server/saved_state
 import server/store
-import ./debate { Debate, has_no_repeats }
+import ./debate { Debate, DebateIndexes, has_no_repeats }
 import ./procedure
 import ./roles { Role }
 
@@ -15,7 +15,9 @@ pub type UserName = Text
 pub type State {
   // By user id. Show these to others, and not email addresses.
   pub names: store.Table<Text, UserName> = store.Table(),
-  pub debates: store.Table<Text, Debate> = store.Table(),  // by code
+
+  // By code.
+  pub debates: store.Table<Text, Debate, store.InMemory, DebateIndexes> = store.Table(),
 
   // By the debate's code and the member's id. Each is owned by its member.
   pub targets: store.Table<(Text, Text), Private<Int>> = store.Table(),

@@ -5,7 +5,9 @@ import site
 import ./layout { Layout }
 import ./account_screen
 import ./debate_screen
+import ./hero { Hero }
 import ./home_screen
+import ./how_to_play { HowToPlay }
 import ./people_screen
 import ./reset_screens
 import ./sign_in { SignInForm }
@@ -18,7 +20,11 @@ const config = site.Config {}
 view ErrorPage(error: CallError) at else in Layout {
   // If a session has just ended, the layout is already offering a sign-in.
   if error.kind is :signed_out and not Server.session_ended {
-    <main class="flow narrow"><SignInForm/></main>
+    <main class="flow">
+      <p class="masthead">"The Rising House"</p>
+      <Hero><SignInForm/></Hero>
+      <HowToPlay/>
+    </main>
   } else {
     <main class="flow narrow">
       <h1>{error.message}</h1>

@@ -14,7 +14,7 @@ view DebateScreen(code: Text) at "/debates/{code}" in Shell {
   live debate = await Server.debates.show(code)
   live legs = flight.legs(@debate)
 
-  <title>{@debate.motion}</title>
+  <title>"{if @debate.is_my_move { "Your move · " } else { "" }}{@debate.motion}"</title>
   <main class="flow">
     <header>
       <hgroup>

@@ -1,0 +1,53 @@
+import test_tabs { css }
+import server/scenarios { TestClient, becomes_true, wait }
+import ./account { joined }
+import ./main { play }
+import ./motions
+import ./scenes { gathered, opened }
+
+with scenarios
+
+fn badges(person: TestClient) -> List<Text> { person.open_tab("/").texts(css("#current .badge")) }
+
+test "the first screen says whose move it is, and lists nobody else's debates" with test_tabs {
+  play(() => {
+    house = opened(["Ann", "Bo"])
+    people = [copy house.speaker, house.member(0), house.member(1)]
+    expect people.flat_map(it => badges(it)) == ["In flight", "Your move", "In flight"]
+    house.speak("Hats")
+    expect people.flat_map(it => badges(it)) == ["Your move", "In flight", "In flight"]
+    expect joined("Cy").open_tab("/").is_visible("You aren't in a debate at the moment.")
+  })
+}
+
+test "debates are listed newest first, and move to the past with their winner" with test_tabs {
+  play(() => {
+    house = opened(["Ann", "Bo"])
+    wait(1m)
+    _ = house.speaker.send(Server.motions.propose("More tea"))
+    tab = house.speaker.open_tab("/")
+    expect tab.texts(css("#current a")) == ["More tea", "This House would give every cat a hat"]
+
+    house.take_turn("Hats")
+    house.skip_turns(5)
+    winner = if (house.target(0) - 1).abs() < (house.target(1) - 1).abs() { 0 } else { 1 }
+    expect becomes_true(5s, () => tab.texts(css("#current a")) == ["More tea"])
+    expect tab.texts(css("#past .badge")) == ["{house.members[winner].name} wins"]
+  })
+}
+
+test "a debate is found by its code as the lobby shows it, in any case" with test_tabs {
+  play(() => {
+    house = gathered([])
+    tab = joined("Ann").open_tab("/")
+    tab.type("Debate code", "BBBB-BBBB")
+    tab.click("Find it")
+    expect tab.is_visible("No debate has that code.")
+    tab.type(
+      "Debate code",
+      house.tab(house.speaker).texts(css(".invitation strong"))[0].lower_ascii(),
+    )
+    tab.click("Find it")
+    expect tab.is_visible("Take a seat")
+  })
+}
