@@ -28,4 +28,4 @@ pub const lowest_target = -15
 // More members say more words, so their House can go higher.
 pub fn highest_target(member_count: Int) -> Int { 20 + 10 * member_count }
 
-pub type Phase = gathering | sitting | ended
+pub type Phase = gathering | sitting | ended | abandoned

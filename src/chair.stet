@@ -53,3 +53,10 @@ export mutation skip(user: User, edit db: State, code: Text, turn: Int) {
   debate.turns.push(:skipped)
   db.debates.put(code, debate)
 }
+
+export mutation abandon(user: User, edit db: State, code: Text) {
+  var debate = access.debate_to_chair(db, user, code)
+  debate.check_not_over()
+  debate.status = :abandoned
+  db.debates.put(code, debate)
+}

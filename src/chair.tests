@@ -1,8 +1,10 @@
+import test_tabs
 import server/scenarios
 import ./account { joined, signed_in }
 import ./scenes { gathered, opened }
 import ./main { play }
 import ./seats
+import ./floor
 
 with scenarios
 
@@ -45,5 +47,30 @@ test "a member sees their own target, and the Speaker, an onlooker and an admin 
     for outsider in [copy house.speaker, joined("Di"), signed_in("admin")] {
       expect house.shown_to(outsider).members.all(member => member.target is none)
     }
+  })
+}
+
+test "only the Speaker can abandon a debate, which stops it and shows no targets" with test_tabs {
+  play(() => {
+    house = opened(["Ann", "Bo"])
+    expect not house.tab(house.member(0)).is_visible("Abandon the debate")
+    expect house.member(0).send(Server.chair.abandon(house.code)) fails e and e.kind is :forbidden
+
+    tab = house.tab(house.speaker)
+    tab.click("Abandon the debate")
+    tab.click("Abandon it")
+    expect tab.is_visible("The Speaker abandoned this debate")
+    expect house.shown().members.all(member => member.target is none)
+    expect house.member(0).send(Server.floor.speak(house.code, 0, "Wait!")) fails e
+      and e.message == "The Speaker has abandoned the debate."
+  })
+}
+
+test "the Speaker can't take a win away by abandoning a debate that has ended" {
+  play(() => {
+    house = opened(["Ann", "Bo"])
+    house.skip_turns(6)
+    expect house.speaker.send(Server.chair.abandon(house.code)) fails e
+      and e.message == "The debate has ended."
   })
 }

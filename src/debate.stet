@@ -3,7 +3,7 @@ import calls
 import server/store
 import ../share/game { Motion, Phase, Speech, Turn, max_members, rounds }
 
-pub type Status = gathering | opened
+pub type Status = gathering | opened | abandoned
 
 pub data Debate {
   motion: Motion,
@@ -24,7 +24,7 @@ pub data DebateIndexes { current: store.Index<(Text, Moment)>, past: store.Index
 
 pub DebateIndexes is store.Indexes<Text, Debate> {
   fn add_keys(edit self, _code: Text, debate: Debate) {
-    edit index = if debate.phase() is :gathering | :sitting { @current } else { @past }
+    edit index = if debate.is_over() { @past } else { @current }
     index.add((debate.speaker_id, debate.proposed_at))
     for id in debate.member_ids { index.add((id, debate.proposed_at)) }
   }
@@ -36,22 +36,29 @@ pub fn Debate.phase(self) -> Phase {
 
   match @status {
     :gathering => :gathering
+    :abandoned => :abandoned
     :opened => if @turns.size < rounds * @member_ids.size { :sitting } else { :ended }
   }
 }
 
+pub fn Debate.is_over(self) -> Bool { @phase() is :ended | :abandoned }
+
+pub fn Debate.check_not_over(self) {
+  if @phase() is :ended { fail calls.invalid("The debate has ended.") }
+  if @phase() is :abandoned { fail calls.invalid("The Speaker has abandoned the debate.") }
+}
+
 pub fn Debate.check_gathering(self) {
+  @check_not_over()
   if @status is :opened { fail calls.invalid("The debate has already opened.") }
 }
 
 // A call says which turn it's for, counting from 0, so that a late one can't land on another.
 pub fn Debate.check_turn_is(self, turn: Int) {
-  match @phase() {
-    :gathering => fail calls.invalid("The debate hasn't opened yet.")
-    :ended => fail calls.invalid("The debate has ended.")
-    :sitting => if turn != @turns.size {
-      fail calls.invalid("The debate has moved on from that turn.")
-    }
+  @check_not_over()
+  if @status is :gathering { fail calls.invalid("The debate hasn't opened yet.") }
+  if turn != @turns.size {
+    fail calls.invalid("The debate has moved on from that turn.")
   }
 }
 

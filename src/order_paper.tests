@@ -4,6 +4,7 @@ import ./account { joined }
 import ./main { play }
 import ./motions
 import ./scenes { gathered, opened }
+import ./chair
 
 with scenarios
 
@@ -49,5 +50,20 @@ test "a debate is found by its code as the lobby shows it, in any case" with tes
     )
     tab.click("Find it")
     expect tab.is_visible("Take a seat")
+  })
+}
+
+test "past debates come ten at a time" with test_tabs {
+  play(() => {
+    sam = joined("Sam")
+    for number in 1..=12 {
+      sam.send(Server.chair.abandon(sam.send(Server.motions.propose("Motion {number}"))))
+      wait(1s)
+    }
+
+    tab = sam.open_tab("/")
+    expect tab.count(css("#past li")) == 10 and tab.texts(css("#past li a"))[0] == "Motion 12"
+    tab.click("Older")
+    expect tab.texts(css("#past li a")) == ["Motion 2", "Motion 1"]
   })
 }

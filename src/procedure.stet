@@ -29,6 +29,8 @@ pub fn seats_are_in_order(was: Debate, now: Debate, user_id: Str) -> Bool {
 pub fn status_is_in_order(was: Debate, now: Debate, user_id: Str) -> Bool {
   match (was.status, now.status) {
     (:gathering, :opened) => user_id == was.speaker_id and now.member_ids.size >= min_members
+    (:gathering, :abandoned) => user_id == was.speaker_id
+    (:opened, :abandoned) => user_id == was.speaker_id and not was.is_over()
     else => now.status == was.status
   }
 }

@@ -72,7 +72,7 @@ pub State is saved_state.Stored {
 
     opened_in_order =
       every_edit(before, after, (was, now) => procedure.status_is_in_order(was, now, tx.user_id))
-    kept_status = tx.keeps_rule("only the Speaker opens a debate, and only once", opened_in_order)
+    kept_status = tx.keeps_rule("only the Speaker opens or abandons a debate", opened_in_order)
     proved require kept_status
 
     taken_in_turn =

@@ -51,6 +51,8 @@ fn sitting(turns: List<Turn>, awaiting_ruling: Speech? = none) -> State {
   db
 }
 
+fn ended() -> State { sitting(List.filled(6, Turn.passed)) }
+
 fn may_end_turn(before: State, user_id: Str, turn: Turn) -> Bool {
   may_edit(before, user_id, debate => {
     debate.awaiting_ruling = none
@@ -130,7 +132,7 @@ test "only the member whose turn it is speaks or passes, and only once" {
 test "nobody speaks before the opening or after three rounds" {
   expect not may_speak(gathering(), "ann")
   expect may_speak(sitting(List.filled(5, Turn.passed)), "bo")
-  expect not may_speak(sitting(List.filled(6, Turn.passed)), "ann")
+  expect not may_speak(ended(), "ann")
 }
 
 test "only the Speaker rules or skips, and a ruling is on the speech as it was given" {
@@ -154,4 +156,15 @@ test "every member is dealt a different target" {
     open_and_deal(edit db)
     db.targets.put((code, "bo"), Private("bo", 10))
   })
+}
+
+test "only the Speaker abandons a debate, before its end and for good" {
+  expect may_edit(each(gathering(), opened()), "sam", debate => debate.status = :abandoned)
+  expect not may_edit(each(gathering(), opened()), "ann", debate => debate.status = :abandoned)
+  expect not may_edit(ended(), "sam", debate => debate.status = :abandoned)
+
+  var abandoned = opened()
+  edit_debate(edit abandoned, debate => debate.status = :abandoned)
+  expect not may_speak(abandoned, "ann")
+  expect not may_edit(abandoned, "sam", debate => debate.status = :opened)
 }

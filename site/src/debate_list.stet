@@ -29,6 +29,7 @@ view Progress(listing: Listing) {
     :gathering => <span class="badge">"Taking seats"</span>
     :sitting if listing.is_my_move => <span class="badge warning">"Your move"</span>
     :sitting => <span class="badge">"In flight"</span>
+    :abandoned => <span class="badge">"Abandoned"</span>
     :ended => <span class="badge success">{verdict(listing.winners)}</span>
   }
 }

@@ -1,4 +1,6 @@
 // One debate, from the taking of seats to the result.
+import widgets/dialog
+import ../../src/chair
 import ../../src/debates
 import ./benches { Benches }
 import ./chart { Chart }
@@ -21,6 +23,9 @@ view DebateScreen(code: Text) at "/debates/{code}" in Shell {
         <h1>{@debate.motion}</h1>
         <p>"Speaker: {@debate.speaker}"</p>
       </hgroup>
+      if @debate.my_part is :speaker and @debate.phase is :gathering | :sitting {
+        <AbandonButton code={code}/>
+      }
     </header>
     <div class="chamber">
       <Chart debate={@debate} legs={@legs}/>
@@ -30,6 +35,10 @@ view DebateScreen(code: Text) at "/debates/{code}" in Shell {
             :gathering => <Lobby debate={@debate}/>
             :sitting => <Floor debate={@debate}/>
             :ended => <Result debate={@debate}/>
+            :abandoned => {
+              <h2>"The Speaker abandoned this debate"</h2>
+              <p class="muted">"Nobody wins, and the targets stay secret."</p>
+            }
           }
         </section>
         <Benches debate={@debate} legs={@legs}/>
@@ -43,4 +52,21 @@ view DebateScreen(code: Text) at "/debates/{code}" in Shell {
       </div>
     </div>
   </main>
+}
+
+view AbandonButton(code: Text) {
+  <button
+    class="ghost"
+    on.click={
+      is_sure = await dialog.confirm(
+        "Abandon this debate?",
+        detail: "It stops for everyone, and nobody wins.",
+        accept: "Abandon it",
+        is_destructive: true,
+      )
+      if is_sure { await Server.chair.abandon(code) }
+    }
+  >
+    "Abandon the debate"
+  </button>
 }
