@@ -49,3 +49,4 @@ The brief doesn't settle these. Each says what the app does today.
 - A motion has up to 140 characters, and a speech up to 400.
 - A code may be typed in either case, with or without spaces and hyphens.
 - Someone whom the Speaker has unseated may sit down again.
+- When a debate is over, the first who took part to propose another motion is its Speaker. Anyone with the old debate's code is shown the way to the new one, and takes a seat afresh.

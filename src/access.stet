@@ -33,6 +33,12 @@ pub fn debate_to_watch(db: State, code: Str) -> Debate {
   db.debates.get(code) else fail calls.not_found("No debate has that code.")
 }
 
+// Whoever may watch a debate is given the code of its sequel too.
+pub fn sequel_to(db: State, debate: Debate) -> (Text, Debate)? {
+  code = try debate.sequel_code
+  (code, try db.debates.get(code))
+}
+
 pub fn debate_to_sit_in(db: State, user: User, code: Str) -> Debate {
   debate = debate_to_watch(db, code)
   if user.id == debate.speaker_id { fail calls.forbidden("The Speaker can't take a seat.") }
@@ -58,6 +64,15 @@ pub fn debate_to_speak_in(db: State, user: User, code: Str, turn: Int) -> Debate
   debate = debate_to_watch(db, code)
   debate.check_turn_is(turn)
   if debate.floor_holder() != user.id { fail calls.forbidden("It isn't your turn.") }
+  debate
+}
+
+pub fn debate_to_follow(db: State, user: User, code: Str) -> Debate {
+  debate = debate_to_watch(db, code)
+  if part_in(debate, user) is :onlooker {
+    fail calls.forbidden("Only someone who took part can propose the next motion.")
+  }
+
   debate
 }
 

@@ -14,6 +14,7 @@ pub data Debate {
   first_seat: Size = 0,    // who speaks first, which is drawn when it opens
   turns: List<Turn> = [],  // A turn's position says whose it was.
   awaiting_ruling: Speech? = none,
+  sequel_code: Text? = none,  // the debate that these people went on to
 }
   where member_ids.size <= max_members
     and not member_ids.has(speaker_id)

@@ -15,6 +15,8 @@ pub data Standing { member_id: Text, place: Int, name: Text, target: Int, distan
 
 pub Standing is fields.Fields
 
+pub data Sequel { code: Text, motion: Text, speaker: Text }
+
 pub data ShownDebate {
   code: Text,
   motion: Text,
@@ -26,6 +28,7 @@ pub data ShownDebate {
   turns: List<Turn>,
   awaiting_ruling: Text?,
   standings: List<Standing>,  // empty until the end, and then the winners first
+  sequel: Sequel?,
 }
 
 export query show(user: User, db: State, code: Text) -> ShownDebate {
@@ -56,7 +59,13 @@ pub fn describe(user: User, db: State, code: Str, debate: Debate) -> ShownDebate
     } else {
       []
     },
+    sequel: sequel_to(db, debate),
   }
+}
+
+fn sequel_to(db: State, debate: Debate) -> Sequel? {
+  (code, next) = try access.sequel_to(db, debate)
+  Sequel { code, motion: next.motion, speaker: account.name_of(db, next.speaker_id) }
 }
 
 fn rank(members: [Member], height: Int) -> List<Standing> {

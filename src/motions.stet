@@ -4,6 +4,7 @@ import server/backend { After, Tx, User }
 import ../share/game { Motion }
 import ./debate { Debate }
 import ./state { State }
+import ./access
 
 // Codes are read aloud, so these can't spell a word or be mistaken for each other.
 const code_alphabet = "BCDFGHJKMNPQRSTVWXZ346789"
@@ -18,12 +19,16 @@ fn draw_code() -> Text {
   code
 }
 
-// Returns the new debate's code.
-export mutation propose(_user: User, motion: Motion) -> After<Proposal, Text> {
-  After(Proposal { code: draw_code(), motion })
+// Returns the new debate's code. If it `follows` one that's over, everyone there is invited to it.
+export mutation propose(
+  _user: User,
+  motion: Motion,
+  follows: Text? = none,
+) -> After<Proposal, Text> {
+  After(Proposal { code: draw_code(), motion, follows })
 }
 
-data Proposal { code: Text, motion: Motion }
+data Proposal { code: Text, motion: Motion, follows: Text? }
 
 Proposal is backend.Change {
   fn save(self, user: User, edit db: State, edit tx: Tx) -> Text {
@@ -31,7 +36,19 @@ Proposal is backend.Change {
       fail calls.invalid("That didn't work. Please propose it again.")
     }
 
+    if @follows is some(earlier_code) { set_sequel(edit db, user, earlier_code, @code) }
     db.debates.insert(@code, Debate { motion: @motion, speaker_id: user.id, proposed_at: tx.now })
     @code
   }
+}
+
+fn set_sequel(edit db: State, user: User, code: Str, sequel_code: Text) {
+  var debate = access.debate_to_follow(db, user, code)
+  if not debate.is_over() { fail calls.invalid("This debate isn't over yet.") }
+  if debate.sequel_code is not none {
+    fail calls.invalid("Someone has just proposed the next motion.")
+  }
+
+  debate.sequel_code = sequel_code
+  db.debates.put(code, debate)
 }

@@ -1,8 +1,9 @@
 import test_tabs { css, open_tab }
-import server/scenarios { anonymous }
+import server/scenarios { anonymous, becomes_true }
 import ./account { join_by_form, joined }
 import ./debates
 import ./main { play }
+import ./scenes { opened }
 
 with scenarios
 
@@ -42,5 +43,35 @@ test "a Speaker with no ideas can ask for one after another" with test_tabs {
     expect second != first and tab.texts(css("h1")) == [second]
     tab.click("The Rising House")
     expect tab.value("Your motion") == ""
+  })
+}
+
+test "of two people who propose the next motion, the slower is invited to the other's"
+    with test_tabs {
+  play(() => {
+    house = opened(["Ann", "Bo"])
+    house.skip_turns(6)
+    (slow, quick) = (house.tab(house.speaker), house.tab(house.member(0)))
+    slow.type("Your motion", "More tea")
+    quick.type("Your motion", "More cake")
+    slow.set_network(:late_request(3s))
+    slow.click("Propose the motion")
+    quick.click("Propose the motion")
+    expect quick.texts(css("h1")) == ["More cake"] and quick.is_visible("You're the Speaker")
+
+    expect becomes_true(10s, () => slow.has_text(css("body"), "Someone has just proposed"))
+    slow.set_network(:ok)
+    slow.click("Go to the next debate")
+    expect slow.address() == quick.address() and slow.is_visible("Take a seat")
+  })
+}
+
+test "the next motion waits for the end, and can't come from the gallery" {
+  play(() => {
+    house = opened(["Ann", "Bo"])
+    proposing = Server.motions.propose("More tea", house.code)
+    expect house.speaker.send(proposing) fails e and e.message == "This debate isn't over yet."
+    house.skip_turns(6)
+    expect joined("Cy").send(proposing) fails e and e.kind is :forbidden
   })
 }

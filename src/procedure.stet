@@ -57,3 +57,8 @@ pub fn turn_is_in_order(was: Debate, now: Debate, user_id: Str) -> Bool {
     :passed => has_floor and was.awaiting_ruling is none
   }
 }
+
+pub fn sequel_is_in_order(was: Debate, now: Debate, user_id: Str) -> Bool {
+  took_part = user_id == was.speaker_id or was.member_ids.has(user_id)
+  now.sequel_code == was.sequel_code or (was.sequel_code is none and was.is_over() and took_part)
+}

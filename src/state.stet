@@ -84,6 +84,12 @@ pub State is saved_state.Stored {
     kept_record = tx.keeps_rule("the record is never rewritten", only_added_to)
     proved require kept_record
 
+    followed_once =
+      every_edit(before, after, (was, now) => procedure.sequel_is_in_order(was, now, tx.user_id))
+    kept_sequel =
+      tx.keeps_rule("a debate has one sequel, from someone who took part", followed_once)
+    proved require kept_sequel
+
     dealt_once = targets.all_changes(before.targets, ((code, member_id), old_target, target) => {
       old_target is none
         and target?.owner == member_id

@@ -168,3 +168,13 @@ test "only the Speaker abandons a debate, before its end and for good" {
   expect not may_speak(abandoned, "ann")
   expect not may_edit(abandoned, "sam", debate => debate.status = :opened)
 }
+
+test "a debate has one sequel, from someone who took part" {
+  expect may_edit(ended(), each("sam", "bo"), debate => debate.sequel_code = "CAKE")
+  expect not may_edit(ended(), "cy", debate => debate.sequel_code = "CAKE")
+  expect not may_edit(opened(), "sam", debate => debate.sequel_code = "CAKE")
+
+  var followed = ended()
+  edit_debate(edit followed, debate => debate.sequel_code = "CAKE")
+  expect not may_edit(followed, "sam", debate => debate.sequel_code = "JAM")
+}

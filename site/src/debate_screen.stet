@@ -9,6 +9,7 @@ import ./floor { Floor }
 import ./how_to_play { HowToPlay }
 import ./layout { Shell }
 import ./lobby { Lobby }
+import ./next_debate { NextDebate }
 import ./papers { Papers }
 import ./result { Result }
 
@@ -41,6 +42,7 @@ view DebateScreen(code: Text) at "/debates/{code}" in Shell {
             }
           }
         </section>
+        if @debate.phase is :ended | :abandoned { <NextDebate debate={@debate}/> }
         <Benches debate={@debate} legs={@legs}/>
       </div>
       <div>
