@@ -184,3 +184,29 @@ test "a member is told if they were skipped while their speech was on its way" w
     expect house.shown().turns == [:skipped, :passed]
   })
 }
+
+test "a member drafts ahead, and sees their words go stale as others say them" with test_tabs {
+  play(() => {
+    house = opened(["Ann", "Bo"])
+    tab = house.tab(house.member(1))
+    tab.type("Draft your next speech", "Hats keep ears warm")
+    expect tab.texts(css(".sums")) == ["4 fresh, 0 repeated"]
+      and not tab.is_visible("Give the speech")
+
+    house.take_turn("Cats deserve hats")
+    expect becomes_true(5s, () => tab.title().starts_with("Your move"))
+    expect tab.texts(css(".forecast > *")) == ["+2", "3 fresh, 1 repeated", "To 5"]
+    tab.click("Give the speech")
+    expect house.shown().awaiting_ruling == "Hats keep ears warm"
+    expect tab.value("Draft your next speech") == ""
+  })
+}
+
+test "there's nothing to draft after a member's third speech" with test_tabs {
+  play(() => {
+    house = opened(["Ann", "Bo"])
+    house.skip_turns(4)
+    house.speak("Hats")
+    expect [0, 1].map(at => house.tab(house.member(at)).count(css("textarea"))) == [0, 1]
+  })
+}

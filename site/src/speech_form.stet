@@ -1,0 +1,71 @@
+// Where a member writes their next speech, which they can begin before their turn comes.
+import icons { Icon }
+import widgets/dialog
+import ../../share/game { max_words, rounds }
+import ../../share/scoring
+import ../../src/debates { ShownDebate }
+import ../../src/floor
+import ./flight
+import ./speech { Forecast, MarkedSpeech }
+
+// The next turn on which this person will speak, if they have one left.
+pub fn my_next_turn(debate: ShownDebate) -> Int? {
+  first_open = debate.turns.size + if debate.awaiting_ruling is none { 0 } else { 1 }
+  for turn in first_open..rounds * debate.members.size {
+    if debate.members[turn % debate.members.size].is_me { return turn }
+  }
+
+  none
+}
+
+pub view SpeechForm(code: Text, turn: Int, has_floor: Bool, said: [Text]) {
+  var draft = ""
+  live pieces = flight.mark(@draft, said)
+  live word_count = @pieces.count(piece => piece.effect is not :no_word)
+
+  // allow(unchecked-edit): A speech starts blank, and replaces nothing.
+  <form key={turn} on.submit={await Server.floor.speak(code, turn, form)}>
+    <div>
+      <label>
+        if has_floor { "Your speech" } else { "Draft your next speech" }
+        <textarea
+          name="speech"
+          placeholder="Honorable members…"
+          rows="3"
+          value={edit @draft}
+        ></textarea>
+      </label>
+      <small class="word-count" class.danger={@word_count > max_words}>
+        "{@word_count} of {max_words} words"
+      </small>
+    </div>
+    if @word_count > 0 {
+      <MarkedSpeech pieces={@pieces}/>
+      <Forecast pieces={@pieces} height={scoring.height_of(said)}/>
+    }
+    if has_floor {
+      <div class="choices">
+        <button class="primary"><Icon name={icons.megaphone}/>"Give the speech"</button>
+        <PassButton code={code} turn={turn}/>
+      </div>
+    }
+  </form>
+}
+
+view PassButton(code: Text, turn: Int) {
+  <button
+    type="button"
+    on.click={
+      asked_about = turn
+      if await dialog.confirm(
+        "Say nothing?",
+        detail: "That uses up one of your three turns.",
+        accept: "Pass my turn",
+      ) {
+        await Server.floor.pass(code, asked_about)
+      }
+    }
+  >
+    "Pass"
+  </button>
+}
