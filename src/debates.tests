@@ -15,7 +15,8 @@ fn play_five_turns(house: House) {
   house.take_turn("hat ".repeat(18))
 }
 
-// With two members, the chart runs from 40 at the top to -20 at the bottom.
+// With two members, the chart runs from 40 at the top to -20 at the bottom, and each turn
+// is 15% wide, starting from 10%.
 test "the chart follows the flight as it happens" with test_tabs {
   play(() => {
     house = opened(["Ann", "Bo"])
@@ -27,8 +28,8 @@ test "the chart follows the flight as it happens" with test_tabs {
     stops = [1, 2, 3, 4, 5].map(number => css(".stop:nth-of-type({number})"))
     expect stops.filter_map(stop => tab.attribute(stop, "cy"))
       == ["50%", "50%", "40%", "40%", "70%"]
-    expect tab.attribute(stops[2], "cx") == "50%"
-    third_leg = css(".leg[x2='50%']")
+    expect tab.attribute(stops[2], "cx") == "55%"
+    third_leg = css(".leg[x2='55%']")
     expect tab.attribute(third_leg, "y1") == "50%" and tab.attribute(third_leg, "y2") == "40%"
     expect tab.count(css(".leg.idle")) == 2
     expect tab.attribute(css(".house"), "style") is some(style) and style.contains("top: 70%")

@@ -138,6 +138,7 @@ test "a member sees what each word will do, and the Speaker rules on it" with te
     sam.click(if is_allowed { "Allow it" } else { "Rule it off topic" })
     expect (house.shown().turns[1] is :allowed(_)) == is_allowed
     expect becomes_true(5s, () => member.is_visible("{house.members[0].name} has the floor"))
+    expect member.has_text(css("body"), "'s speech was off topic.") != is_allowed
   })
 }
 

@@ -66,5 +66,6 @@ text { fill: var(--sky-ink); font-size: 0.8125rem }
 
 @media (max-width: 40rem) {
   figure { --house-width: 3rem; height: 21rem }
+  figure.ended { height: 26rem }
   .gauge strong { font-size: 1.5rem }
 }

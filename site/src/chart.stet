@@ -12,7 +12,7 @@ pub view Chart(debate: ShownDebate, legs: [Leg]) {
   live height = legs.last()?.height else 0
   live my_target = debate.members.first_where(member => member.is_me)?.target
 
-  <figure class="sky" aria-label="The flight so far">
+  <figure class="sky" class.ended={debate.phase is :ended} aria-label="The flight so far">
     <Cloud class="cloud high"/>
     <Cloud class="cloud low"/>
     <figcaption>
@@ -121,9 +121,10 @@ view Targets(debate: ShownDebate, scale: Scale) {
 
 type LabelPlace = behind | indented | ahead
 
-// A label keeps clear of the House. At the end, every other height's is moved along, so that
-// neighbors don't overlap.
+// A label keeps clear of the House, and of two neighboring targets' labels, one is moved along.
 fn label_place(debate: ShownDebate, target: Int) -> LabelPlace {
-  if debate.phase is :ended and target % (2 * target_step) != 0 { return :indented }
+  shown = debate.members.filter_map(member => member.target)
+  has_neighbor = shown.has(target - target_step) or shown.has(target + target_step)
+  if has_neighbor and target % (2 * target_step) != 0 { return :indented }
   if 2 * debate.turns.size < rounds * debate.members.size { :ahead } else { :behind }
 }

@@ -1,6 +1,10 @@
 h1 { font-size: clamp(1.5rem, 1rem + 1.75vw, 2.25rem); overflow-wrap: anywhere }
 
 .chamber { display: grid; grid-template-columns: minmax(0, 1fr); align-items: start; gap: 1.24rem }
+.gathering .business { order: -1 }
+.papers { display: grid; grid-template-columns: minmax(0, 1fr); gap: 1rem }
+.business { overflow-wrap: anywhere }
+.my-move { box-shadow: 0 0 0 2px var(--primary) }
 
 @media (min-width: 56rem) {
   .chamber { grid-template: auto 1fr / minmax(0, 1fr) 25rem }

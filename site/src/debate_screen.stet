@@ -2,6 +2,7 @@
 import widgets/dialog
 import ../../src/chair
 import ../../src/debates
+import ./announcer { Announcer }
 import ./benches { Benches }
 import ./chart { Chart }
 import ./flight
@@ -18,6 +19,7 @@ view DebateScreen(code: Text) at "/debates/{code}" in Shell {
   live legs = flight.legs(@debate)
 
   <title>"{if @debate.is_my_move { "Your move · " } else { "" }}{@debate.motion}"</title>
+  <Announcer legs={@legs}/>
   <main class="flow">
     <header>
       <hgroup>
@@ -28,10 +30,16 @@ view DebateScreen(code: Text) at "/debates/{code}" in Shell {
         <AbandonButton code={code}/>
       }
     </header>
-    <div class="chamber">
+    <div class="chamber" class.gathering={@debate.phase is :gathering}>
       <Chart debate={@debate} legs={@legs}/>
       <div class="business stack">
-        <section class="card stack" id="floor" aria-label="The floor" tabindex="-1">
+        <section
+          class="card stack"
+          class.my-move={@debate.is_my_move}
+          id="floor"
+          aria-label="The floor"
+          tabindex="-1"
+        >
           match @debate.phase {
             :gathering => <Lobby debate={@debate}/>
             :sitting => <Floor debate={@debate}/>
@@ -45,7 +53,7 @@ view DebateScreen(code: Text) at "/debates/{code}" in Shell {
         if @debate.phase is :ended | :abandoned { <NextDebate debate={@debate}/> }
         <Benches debate={@debate} legs={@legs}/>
       </div>
-      <div>
+      <div class="papers">
         if @debate.phase is :gathering {
           <HowToPlay/>
         } else {

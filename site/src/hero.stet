@@ -3,7 +3,7 @@ import ./floating_house { Cloud, FloatingHouse }
 
 pub view Hero(children: view()) {
   <div class="sky hero">
-    <Cloud class="cloud high"/>
+    <Cloud class="cloud high wide-only"/>
     <Cloud class="cloud low"/>
     <div class="pitch">
       <div class="bobbing"><FloatingHouse/></div>

@@ -2,7 +2,7 @@
   display: grid;
   grid-template-columns: repeat(auto-fit, minmax(min(15rem, 100%), 1fr));
   gap: 1.25rem 2rem;
-  padding: 0;
+  padding: 0.5rem 0 0;
   list-style: none;
 }
 

@@ -25,11 +25,12 @@ const ideas: [Str] = [
 
 pub view MotionForm(on.propose: Motion) {
   var motion = ""
-  var last_idea = Random.below(ideas.size)
+  var last_idea: Int? = none
 
   fn suggest() {
-    @last_idea = (@last_idea + 1) % ideas.size
-    @motion = ideas[@last_idea]
+    idea = ((@last_idea else Random.below(ideas.size)) + 1) % ideas.size
+    @last_idea = idea
+    @motion = ideas[idea]
   }
 
   <form

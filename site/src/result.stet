@@ -39,6 +39,7 @@ view Standings(standings: List<Standing>) {
   <data_table.Table table={@table} label="Standings" cards={false}>
     view cell(standing, field) {
       match field {
+        "name" => <span class="name">{standing.name}</span>
         "target" => "{height_text(standing.target)}"
         else => "{@table.cell_text(standing, field)}"
       }

@@ -12,8 +12,9 @@ pub fn Scale.new(member_count: Int, heights: [Int]) -> Scale {
   Scale { low: low - 5, high, turns_per_round }
 }
 
+// The flight starts a little way in, so that the House doesn't cover the labels.
 pub fn Scale.x(self, turns_taken: Int) -> F64 {
-  F64(100 * turns_taken) / F64(rounds * @turns_per_round)
+  10.0 + F64(90 * turns_taken) / F64(rounds * @turns_per_round)
 }
 
 pub fn Scale.y(self, height: Int) -> F64 { F64(100 * (@high - height)) / F64(@high - @low) }
