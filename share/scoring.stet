@@ -43,6 +43,15 @@ pub proof fn only_allowed_speeches_count(turns: [Turn]) {
     == if turns[turns.size - 1] is :allowed(speech) { earlier + words_in(speech) } else { earlier }
 }
 
+// However a speech is worded, it can't move the House by more units than it has words.
+pub proof fn moves_at_most_one_per_word(said: [Text], earlier: Size) {
+  require earlier <= said.size
+  claim (height_by_the_book(said) - height_by_the_book(said[..earlier])).abs()
+    <= said.size - earlier
+
+  if earlier < said.size { moves_at_most_one_per_word(said[..said.size - 1], earlier) }
+}
+
 pub fn distance(target: Int, height: Int) -> Int { (target - height).abs() }
 
 // A target's place in the result, where 1 wins. Targets that are equally near share a place.

@@ -1,4 +1,5 @@
 import server/access_test { Customer }
+import server/request_search
 import server/scenarios { TestClient, anonymous }
 import server/two_worlds
 import ./account { joined, signed_in }
@@ -28,13 +29,21 @@ test "only staff can tell what a member's email address is" with scenarios {
   set_time_limit(5m)
   two_worlds.run(play, worlds => {
     (admin, (bo, _)) = (signed_in("admin"), invited("bo"))
+    members = [joined("cy"), joined("di")]
     _ = worlds.secretly_either(
       owner: admin,
-      outsiders: [bo, anonymous()],
+      outsiders: [copy bo, anonymous()] + members,
       () => admin.post_call(Server.people.invite("Ann", "ann@example.com", :member)),
       () => admin.post_call(Server.people.invite("Ann", "amy@example.com", :member)),
     )
+    play_some_turns(bo, members, gather(bo, members, "More tea"))
   })
+}
+
+// A call that the rules have to stop gets a 500, where it should have had a refusal in words.
+test "no request breaks a rule" (seed: request_search.Seed) with scenarios {
+  set_time_limit(5m)
+  request_search.run(play, seed, set_up_users)
 }
 
 // List what a lower role may use after `except`, so that a route that's added later is refused too.
@@ -75,4 +84,8 @@ fn play_some_turns(speaker: TestClient, members: [TestClient], code: Str) {
   speaker.send(Server.chair.rule(code, 0, :allow))
   speaker.send(Server.chair.skip(code, 1))
   members[first].send(Server.floor.pass(code, 2))
+  members[1 - first].send(Server.floor.speak(code, 3, "Sausages"))
+  speaker.send(Server.chair.rule(code, 3, :rule_out))
+  speaker.send(Server.chair.abandon(code))
+  _ = speaker.send(Server.motions.propose("Start again", code))
 }

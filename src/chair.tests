@@ -1,3 +1,4 @@
+import tasks
 import test_tabs
 import server/scenarios
 import ./account { joined, signed_in }
@@ -5,6 +6,8 @@ import ./scenes { gathered, opened }
 import ./main { play }
 import ./seats
 import ./floor
+import ./motions
+import ./debates
 
 with scenarios
 
@@ -72,5 +75,46 @@ test "the Speaker can't take a win away by abandoning a debate that has ended" {
     house.skip_turns(6)
     expect house.speaker.send(Server.chair.abandon(house.code)) fails e
       and e.message == "The debate has ended."
+  })
+}
+
+test "either member may be drawn to speak first" {
+  play(() => {
+    (sam, members) = (joined("Sam"), [joined("Ann"), joined("Bo")])
+    var openers = Set<Text>()
+    for _ in 0..40 {
+      code = sam.send(Server.motions.propose("More tea"))
+      for member in members { member.send(Server.seats.sit_down(code)) }
+      sam.send(Server.chair.open(code))
+      openers.add(sam.send(Server.debates.show(code)).members[0].name)
+      if openers.size == 2 { break }
+    }
+
+    expect openers.size == 2
+  })
+}
+
+test "someone who sits down as the debate opens has either a seat and a target, or neither" {
+  play(() => {
+    house = gathered(["Ann", "Bo"])
+    clients = [joined("Cy"), copy house.speaker]
+    racing = [Server.seats.sit_down(house.code), Server.chair.open(house.code)]
+    simulate(only: [], () => {
+      worked = tasks.map_index(2, i => clients[i].post_call(racing[i]).status() == 200)
+      seat = house.shown_to(clients[0]).members.first_where(member => member.is_me)
+      expect worked[1]
+        and (seat is not none) == worked[0]
+        and (seat?.target is not none) == worked[0]
+    })
+  })
+}
+
+test "every member is dealt a target, even if the server crashes as the debate opens" {
+  play(() => {
+    house = gathered(["Ann", "Bo"])
+    same_call = house.speaker.with_header("idempotency-key", "opening")
+    _ = simulate(() => same_call.post_call(Server.chair.open(house.code)))
+    same_call.send(Server.chair.open(house.code))
+    expect house.target(0) != house.target(1)
   })
 }

@@ -65,6 +65,11 @@ pub fn Debate.check_turn_is(self, turn: Int) {
 
 // The member whose turn it is.
 pub fn Debate.floor_holder(self) -> Text? {
+  // A debate that's sitting is never left with nobody to speak, and the floor is never the
+  // Speaker's.
+  claim (result is not none) == (@phase() is :sitting)
+  claim if result is some(id) { @member_ids.has(id) and id != @speaker_id }
+
   if @phase() is not :sitting { return none }
   @member_for(@turns.size)
 }

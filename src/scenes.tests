@@ -42,7 +42,8 @@ pub fn House.member(self, position: Int) -> TestClient { @members[position].clie
 
 // A member's target, as they see it themselves.
 pub fn House.target(self, position: Int) -> Int {
-  @shown_to(@member(position)).members[position].target else panic("it hasn't been dealt")
+  me = @shown_to(@member(position)).members.first_where(member => member.is_me)
+  me?.target else panic("it hasn't been dealt")
 }
 
 // Whoever has the floor gives this speech.

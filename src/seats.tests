@@ -1,7 +1,7 @@
 import tasks
 import test_tabs { css }
-import server/scenarios { TestClient, becomes_true }
-import ./account { joined }
+import server/scenarios { TestClient, anonymous, becomes_true }
+import ./account { join_by_form, joined }
 import ./debates
 import ./main { play }
 import ./motions
@@ -65,5 +65,16 @@ test "the Speaker watches the benches fill, and can open the debate once two hav
     bo.click("Give up my seat")
     sam.click("Unseat Ann")
     expect becomes_true(5s, () => sam.is_visible("The benches are empty."))
+  })
+}
+
+test "a newcomer who follows an invitation joins, and lands in that debate" with test_tabs {
+  play(() => {
+    house = gathered(["Ann"])
+    tab = house.tab(anonymous())
+    expect not tab.has_text(css("body"), "every cat")
+    join_by_form(tab, "Bo")
+    tab.click("Take a seat")
+    expect seated(house.speaker, house.code) == ["Ann", "Bo"]
   })
 }

@@ -1,0 +1,22 @@
+test "whoever is drawn first, everyone gets three turns, in the order that's shown" {
+  member_count = each(2..=8)
+  member_ids = List.filled_by(member_count, seat => Text("member {seat}"))
+  var debate = Debate {
+    motion: "More tea",
+    speaker_id: "sam",
+    proposed_at: Moment.epoch(),
+    member_ids,
+    status: :opened,
+    first_seat: each(0..member_count),
+  }
+
+  var called = List<Text>()
+  while debate.floor_holder() is some(id) {
+    called.push(id)
+    debate.turns.push(:passed)
+  }
+
+  order = debate.speaking_order()
+  expect order.sorted() == member_ids and order[0] == member_ids[debate.first_seat]
+  expect called == order + order + order
+}
