@@ -62,6 +62,9 @@ fn set_up_users(name: Str) -> Customer {
   members = [joined("friend-{name}"), joined("rival-{name}")]
   _ = gather(user, members, "Tea for {name}")
   play_some_turns(user, members, gather(user, members, "Cake for {name}"))
+  abandoned = user.send(Server.motions.propose("Jam for {name}"))
+  user.send(Server.chair.abandon(abandoned))
+  _ = user.send(Server.motions.propose("Toast for {name}", abandoned))
   Customer {
     people: [user] + members,
     staff: [copy admin, copy clerk],  // They may see every user's data.
@@ -86,6 +89,4 @@ fn play_some_turns(speaker: TestClient, members: [TestClient], code: Str) {
   members[first].send(Server.floor.pass(code, 2))
   members[1 - first].send(Server.floor.speak(code, 3, "Sausages"))
   speaker.send(Server.chair.rule(code, 3, :rule_out))
-  speaker.send(Server.chair.abandon(code))
-  _ = speaker.send(Server.motions.propose("Start again", code))
 }

@@ -86,7 +86,9 @@ test "either member may be drawn to speak first" {
       code = sam.send(Server.motions.propose("More tea"))
       for member in members { member.send(Server.seats.sit_down(code)) }
       sam.send(Server.chair.open(code))
-      openers.add(sam.send(Server.debates.show(code)).members[0].name)
+      order = sam.send(Server.debates.show(code)).members
+      expect order.map(member => member.has_floor) == [true, false]
+      openers.add(order[0].name)
       if openers.size == 2 { break }
     }
 

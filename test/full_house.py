@@ -1,0 +1,69 @@
+#!/usr/bin/env python3
+"""Plays the largest game against the built server: eight members, who each give three speeches of
+twenty long words that nobody has said before."""
+import http.cookiejar, json, os, re, subprocess, time, urllib.request
+
+origin = os.environ["URL"].rstrip("/")
+
+
+def eventually(find):
+    for _ in range(600):
+        if found := find():
+            return found
+        time.sleep(0.05)
+    raise TimeoutError(log_text())
+
+
+def log_text():
+    with open("log") as log:
+        return log.read()
+
+
+def joined(name):
+    """Returns a function that calls the server as a new user."""
+    opener = urllib.request.build_opener(
+        urllib.request.ProxyHandler({}),
+        urllib.request.HTTPCookieProcessor(http.cookiejar.CookieJar()),
+    )
+
+    def call(export, **arguments):
+        headers = {"content-type": "application/json", "origin": origin}
+        request = urllib.request.Request(f"{origin}/_calls/{export}", json.dumps(arguments).encode(), headers)
+        return json.loads(opener.open(request, timeout=30).read() or "null")
+
+    account = {"name": name, "email": f"{name}@example.com", "password": "a-long-password"}
+    already_logged = len(log_text())
+    call("account/join", **account)
+    code = eventually(lambda: re.search(r"mail: +(\w+-\w+-\w+)\n", log_text()[already_logged:]))
+    call("account/join", **account, code=code[1])
+    return call
+
+
+def play():
+    speaker = joined("sam")
+    members = {name: joined(name) for name in "ann bo cy di ed flo gwen hal".split()}
+    code = speaker("motions/propose", motion="This House would reach the Moon")
+    for member in members.values():
+        member("seats/sit_down", code=code)
+    speaker("chair/open", code=code)
+
+    order = [member["name"] for member in speaker("debates/show", code=code)["members"]]
+    for turn, name in enumerate(order * 3):
+        speech = " ".join(f"{turn * 20 + word:é>19}" for word in range(20))
+        members[name]("floor/speak", code=code, turn=turn, speech=speech)
+        speaker("chair/rule", code=code, turn=turn, ruling="allow")
+
+    standings = speaker("debates/show", code=code)["standings"]
+    assert [standing["place"] for standing in standings] == [1, 2, 3, 4, 5, 6, 7, 8], standings
+    assert all(standing["target"] + standing["distance"] == 480 for standing in standings), standings
+
+
+with open("log", "w") as output:
+    settings = {**os.environ, "SMTP": "log"}
+    server = subprocess.Popen([os.environ["PROGRAM"]], env=settings, stdout=output, stderr=output)
+    try:
+        eventually(lambda: f"ready {os.environ['PORT']}" in log_text())
+        play()
+    finally:
+        server.terminate()
+        server.wait()
