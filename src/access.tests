@@ -20,6 +20,10 @@ test "each route keeps users apart" with scenarios {
     :shared("/_calls/reset/*"),
     :shared_input("/_calls/debates/show", "code"),
     :shared_input("/_calls/seats/sit_down", "code"),
+
+    // This test can't repeat a speech, since each of its servers draws afresh for who speaks first.
+    // floor.tests has a stranger, the Speaker and the wrong member try one.
+    :untested("/_calls/floor/speak"),
   ])
 }
 
@@ -62,6 +66,7 @@ fn set_up_users(name: Str) -> Customer {
   members = [joined("friend-{name}"), joined("rival-{name}")]
   _ = gather(user, members, "Tea for {name}")
   play_some_turns(user, members, gather(user, members, "Cake for {name}"))
+  user.send(Server.chair.open(gather(user, members, "Scones for {name}")))
   abandoned = user.send(Server.motions.propose("Jam for {name}"))
   user.send(Server.chair.abandon(abandoned))
   _ = user.send(Server.motions.propose("Toast for {name}", abandoned))
@@ -89,4 +94,5 @@ fn play_some_turns(speaker: TestClient, members: [TestClient], code: Str) {
   members[first].send(Server.floor.pass(code, 2))
   members[1 - first].send(Server.floor.speak(code, 3, "Sausages"))
   speaker.send(Server.chair.rule(code, 3, :rule_out))
+  members[first].send(Server.floor.speak(code, 4, "More cake"))
 }
