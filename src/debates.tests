@@ -47,6 +47,7 @@ test "a member's chart has their target, which they can cover, and the Speaker's
     expect tab.texts(css("#my-target, .target")) == [copy written, "{written} · You"]
     expect tab.attribute(css(".target"), "style") is some(style)
       and style.contains("top: {(40 - target) * 100 / 60}")
+    expect tab.texts(css("#gap")) == [if target > 0 { "climb {target}" } else { "sink {-target}" }]
     tab.click("Cover my target")
     expect tab.count(css(".target, #my-target, #gap")) == 0
   })

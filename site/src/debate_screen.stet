@@ -17,6 +17,7 @@ import ./result { Result }
 view DebateScreen(code: Text) at "/debates/{code}" in Shell {
   live debate = await Server.debates.show(code)
   live legs = flight.legs(@debate)
+  live is_over = @debate.phase is :ended | :abandoned
 
   <title>"{if @debate.is_my_move { "Your move · " } else { "" }}{@debate.motion}"</title>
   <Announcer legs={@legs}/>
@@ -26,9 +27,6 @@ view DebateScreen(code: Text) at "/debates/{code}" in Shell {
         <h1>{@debate.motion}</h1>
         <p>"Speaker: {@debate.speaker}"</p>
       </hgroup>
-      if @debate.my_part is :speaker and @debate.phase is :gathering | :sitting {
-        <AbandonButton code={code}/>
-      }
     </header>
     <div class="chamber" class.gathering={@debate.phase is :gathering}>
       <Chart debate={@debate} legs={@legs}/>
@@ -50,8 +48,9 @@ view DebateScreen(code: Text) at "/debates/{code}" in Shell {
             }
           }
         </section>
-        if @debate.phase is :ended | :abandoned { <NextDebate debate={@debate}/> }
+        if @is_over { <NextDebate debate={@debate}/> }
         <Benches debate={@debate} legs={@legs}/>
+        if @debate.my_part is :speaker and not @is_over { <AbandonButton code={code}/> }
       </div>
       <div class="papers">
         if @debate.phase is :gathering {
@@ -66,7 +65,7 @@ view DebateScreen(code: Text) at "/debates/{code}" in Shell {
 
 view AbandonButton(code: Text) {
   <button
-    class="ghost"
+    class="link end"
     on.click={
       is_sure = await dialog.confirm(
         "Abandon this debate?",
