@@ -4,7 +4,7 @@ A speechmaking game for a Speaker and two to eight members, each on their own ph
 
     stet run --watch    # then open http://127.0.0.1:8081. It needs Node 22.15 or later.
 
-Create an account with the code that it prints in place of an email. Propose a motion, and give your friends its link or its code. To try it alone, use three browser profiles. Anyone else with the code can watch, which suits a shared screen, since it shows no targets.
+Create an account with the code that it prints in place of an email. Propose a motion, and give your friends its link or its code. To try it alone, use three browser profiles. Anyone else who signs in and has the code can watch. Their screen, like the Speaker's, shows no targets until the end, so it can go on a TV.
 
 To play on a local network with no mail relay, run this, and read each friend their sign-up code from its log:
 
