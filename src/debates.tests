@@ -32,7 +32,11 @@ test "the chart follows the flight as it happens" with test_tabs {
     third_leg = css(".leg[x2='55%']")
     expect tab.attribute(third_leg, "y1") == "50%" and tab.attribute(third_leg, "y2") == "40%"
     expect tab.count(css(".leg.idle")) == 2
-    expect tab.attribute(css(".house"), "style") is some(style) and style.contains("top: 70%")
+    expect tab.attribute(css(".house"), "style") is some(style)
+      and style.contains("top: 70%")
+      and style.contains("left: 85%")
+    expect tab.texts(css(".tick[y='50%']")) == ["10"] and tab.texts(css(".tick[y='0%']")) == ["40"]
+    expect tab.texts(css(".round[x='55%']")) == ["Round 2"]
   })
 }
 
