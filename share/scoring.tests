@@ -13,6 +13,14 @@ test "a speech that's ruled out neither moves the House nor uses up its words" {
   expect height_after([:ruled_out("tea and cake"), :allowed("tea and cake")]) == 3
 }
 
+test "a repeat counts when no space follows the punctuation" {
+  first: Turn = :allowed("Well, cats and hats")
+  expect height_after([copy first]) == 4
+  expect height_after([first, :allowed("Well...cats hate hats,and I agree")]) == 3
+  expect height_after([:ruled_out("hats,and,cats")]) == 0
+  expect height_after([:ruled_out("hats,and,cats"), :allowed("Hats.And.Cats")]) == 3
+}
+
 test "the nearest target comes first, from above or below, and a tie shares its place" {
   targets = [-10, 10, 20, 45]
   expect targets.map(target => place(target, targets, 19)) == [4, 2, 1, 3]
