@@ -29,3 +29,87 @@ test "a mark of punctuation changes nothing, wherever it's put" (start: Text, en
   mark = each(",", "-", "'", "!", "…", "”")
   expect words_in("{start}{mark}{end}") == words_in("{start}{end}")
 }
+
+// ## Wherever a word may end
+// These lists are the tests' own, so that a slip in the code's doesn't change what's expected.
+
+const apostrophes: [Str] = ["'", "’", "‘", "‛", "´", "`", "ʼ", "′", "＇", "\u{ff40}", "΄", "՚", "׳"]
+const hyphens: [Str] = ["-", "\u{2010}", "\u{2011}", "﹣", "－", "\u{58a}", "\u{5be}"]
+const blank_symbols: [Str] = ["\u{2800}", "\u{1d159}"]
+
+test "every mark, symbol and emoji in Unicode ends a word, but for the exceptions" {
+  ranges = unicode.property_ranges(each("P", "S", "Extended_Pictographic")) else panic("it's known")
+  for range in ranges.chunks(2) {
+    for code in range[0]..=range[1] {
+      mark = "{Char.of(u32(code)) else panic("it's a character")}"
+      is_ignored = apostrophes.has(mark) or hyphens.has(mark) or blank_symbols.has(mark)
+      expected = if is_ignored { "catsdogs" } else { "cats dogs" }
+      expect (mark, words_in("cats{mark}dogs").join(" ")) == (mark, expected)
+    }
+  }
+}
+
+type Kind = letter | digit | space | mark | emoji | apostrophe | hyphen | comma_or_stop | invisible
+
+fn ways_to_type(kind: Kind) -> List<Str> {
+  match kind {
+    :letter => ["a", "A", "é", "Ж"]
+    :digit => ["1", "0", "٣"]
+    :space => [" ", "\n", "\u{a0}"]
+    :mark => ["!", "/", "_", "…", "—", "”", "$", "=\u{338}"]
+    :emoji => ["🎩", "❤️", "👩🏽‍⚖️", "🇬🇧", "ℹ️", "#️⃣", "1️⃣"]
+    :apostrophe => apostrophes.map(way => way)
+    :hyphen => hyphens.map(way => way)
+    :comma_or_stop => [",", ".", "，", "．"]
+    :invisible => ["\u{200b}", "\u{200d}", "\u{ad}", "\u{fe0f}", "\u{3164}", "\u{7}", "\u{2800}"]
+  }
+}
+
+data Keystroke { kind: Kind, way: u8 }
+
+fn Keystroke.text(self) -> Text {
+  ways = ways_to_type(@kind)
+  ways[Int(@way) % ways.size]
+}
+
+fn typed(keys: [Keystroke]) -> Text { keys.map(key => key.text()).join("") }
+
+// README.md's rule. It's told what kind each keystroke is, so it needs nothing from words.stet.
+fn words_by_the_book(keys: [Keystroke]) -> List<Text> {
+  seen = keys.filter(key => key.kind is not :invisible)
+  var spaced = ""
+  for at, key in seen {
+    (before, after) = (seen.get(at - 1)?.kind, seen.get(at + 1)?.kind)
+    spaced += match key.kind {
+      :letter | :digit => unicode.lower(key.text())
+      :apostrophe => ""
+      :hyphen if before != :hyphen and after != :hyphen => ""
+      :comma_or_stop if before == :digit and after == :digit => ""
+      else => " "
+    }
+  }
+
+  spaced.words().list().map(word => Text(word))
+}
+
+test "whatever is typed, its words are the ones that the rule gives" (keys: List<Keystroke>) {
+  expect words_in(typed(keys)) == words_by_the_book(keys)
+}
+
+test "so are the words of any four kinds of keystroke in a row, between two letters" {
+  var rows: List<List<Kind>> = [[:letter]]
+  for _ in 0..4 {
+    rows = rows.flat_map(row => Kind.all.map(kind => row + [kind]))
+  }
+
+  for number, row in rows {
+    keys = (row + [Kind.letter]).map(kind => Keystroke { kind, way: u8(number % 251) })
+    expect words_in(typed(keys)) == words_by_the_book(keys)
+  }
+}
+
+test "a space beside the mark that ends a word changes nothing" (start: Text, end: Text) {
+  mark = each(",", "...", "--", "!", "…", "”", "/", "🎩")
+  gap = each("{mark}", "{mark} ", " {mark}", " {mark} ")
+  expect words_in("{start}cats{gap}dogs{end}") == words_in("{start}cats") + words_in("dogs{end}")
+}
