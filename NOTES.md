@@ -8,7 +8,6 @@ The brief doesn't settle these. Each says what the app does today.
 - **Does a speech that's ruled out use up a turn?** Yes. It's one of that member's three.
 - **What if two targets are equally near?** Those members share the win.
 - **Can the House sink below its starting height of 0?** Yes, since every repeat subtracts one. Some targets are down there.
-- **What's a word?** Whatever lies between spaces or long dashes (– and —), if it has a letter or a digit. Other punctuation and symbols are dropped, so "Ice-cream!" is "icecream". Accents count, and "cat" and "cats" differ. There's no dictionary: nonsense is for the Speaker to rule out.
 
 ## Rules that must always hold
 
@@ -33,12 +32,14 @@ The brief doesn't settle these. Each says what the app does today.
 
 ### Speeches
 - A speech has one to twenty words.
+- Each word gets its own mark, and no punctuation is lost from a speech as it's shown.
 - Members take turns in the same order for three rounds, and then the debate ends.
 - A speech or a ruling is never changed or taken back.
 - Nothing more is said in a debate that has ended or been abandoned.
 
 ### Height
-- A word's first use in the debate adds one unit, and each later use subtracts one, even in the same speech. Case and punctuation make no difference.
+- A word's first use in the debate adds one unit, and each later use subtracts one, even in the same speech. Case makes no difference, and nor does a space beside the punctuation that ends the word. README.md says what a word is.
+- What the page forecasts for a speech is what the House does when it's allowed.
 - A speech that's ruled out counts for nothing. The House stays where it was, and that speech uses up no words.
 - The member whose target is nearest to the final height wins.
 
@@ -47,6 +48,10 @@ The brief doesn't settle these. Each says what the app does today.
 - A member may pass, and the Speaker may skip a member who is away. Either uses up the turn.
 - An abandoned debate has no winner, and its targets stay secret.
 - A motion has up to 140 characters, and a speech up to 400.
+- "Cat" and "cats" are different words. There's no dictionary: nonsense is for the Speaker to rule out.
+- The apostrophes are ' ’ ‘ ‛ ´ \` ʼ ′, the full-width forms, and those on Greek, Armenian and Hebrew keyboards. They're ignored even as quotation marks. A dash (– or —) or a minus sign isn't a hyphen, so it ends a word.
+- Anything visible that isn't a letter, a digit or an accent counts as punctuation or a symbol, including ½ and ². Emoji such as 1️⃣ and ℹ️ aren't words, and an accent on a symbol is part of that symbol.
+- An invisible character doesn't part two hyphens, or a comma from its digits.
 - A code may be typed in either case, with or without spaces and hyphens.
 - Someone whom the Speaker has unseated may sit down again.
 - When a debate is over, the first who took part to propose another motion is its Speaker. Anyone with the old debate's code is shown the way to the new one, and takes a seat afresh.

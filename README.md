@@ -10,6 +10,14 @@ To play on a local network with no mail relay, run this, and read each friend th
 
     stet build && SMTP=log HOST=0.0.0.0 STET_BEHIND_PROXY=none tmp/main    # on port 8080
 
+## What counts as a word
+Any visible punctuation mark, symbol or emoji ends a word, as a space does, so "hats,and" is two words. These are the exceptions, which are ignored:
+- an apostrophe, however the keyboard types it, so "don't" and "don’t" are both "dont"
+- a single hyphen, so "ice-cream" is "icecream". Two or more together end a word.
+- a comma or full stop directly between two digits, so "1,000" is "1000".
+
+Typing can't always show where a word ends, so the rule has its limits: "U.S.A." is three words, and "hats-hats" is one, for the Speaker to judge. Case and invisible characters make no difference, but accents do.
+
 ## What's proved, and what's only tested
 `stet prove --thorough` proves these. It trusts Stet's store and its sign-in.
 - **Targets are secret.** Until a debate ends, no query can read a target for anyone but its member, and nothing that the debate screen is sent depends on anyone else's.

@@ -1,41 +1,105 @@
 // What counts as a word, and when two words are the same.
 import unicode
 
-// Unicode calls this apostrophe a letter, but some keyboards type it in "don't".
-const letter_apostrophe = '\u{2bc}'
-
-// Splits text at its spaces and after its long dashes, and leaves each piece as it was typed.
-pub fn pieces(text: Str) -> List<Text> {
-  spaced = text.replace("—", "— ").replace("–", "– ")
-  parts = unicode.split_where(spaced, c => c.is_space())
-  parts.filter(part => not part.is_empty()).map(part => Text(part))
-}
+// A word as it was typed, with the punctuation around it. `letters` is what spells the word, and is
+// empty if the piece is punctuation that stands alone.
+pub data Piece { text: Text = "", letters: Text = "" }
 
 // Returns the piece without its case and punctuation, or none if nothing else is in it.
-pub fn word_in(piece: Str) -> Text? {
-  letters = spelling(piece)
-  if letters.is_empty() { return none }
-  unicode.nfc(unicode.fold_full(unicode.nfkc(letters)))
+pub fn Piece.word(self) -> Text? {
+  if @letters.is_empty() { return none }
+  unicode.nfc(unicode.fold_full(unicode.nfkc(@letters)))
 }
 
-fn spelling(piece: Str) -> Text {
-  var letters = ""
-  for c in piece.chars {
-    if is_spelling(c) { letters.push_char(c) }
-  }
-
-  letters
-}
-
-// An invisible character is dropped too, or it would disguise a repeat from the Speaker.
-fn is_spelling(c: Char) -> Bool {
-  unicode.is_word_char(c) and not unicode.is_default_ignorable(c) and c != letter_apostrophe
-}
-
-pub fn words_in(text: Str) -> List<Text> { pieces(text).filter_map(piece => word_in(piece)) }
+pub fn words_in(text: Str) -> List<Text> { pieces(text).filter_map(piece => piece.word()) }
 
 pub fn word_count(text: Str) -> Int {
   claim result == words_in(text).size
 
-  pieces(text).count(piece => not spelling(piece).is_empty())
+  pieces(text).count(piece => not piece.letters.is_empty())
+}
+
+pub fn pieces(text: Str) -> List<Piece> {
+  runs = unicode.split_where(text, c => c.is_space()).filter(run => not run.is_empty())
+  runs.flat_map(run => split_at_punctuation(run))
+}
+
+// Splits text that has no spaces. Punctuation between two words stays with the first.
+fn split_at_punctuation(run: Str) -> List<Piece> {
+  var done = List<Piece>(), piece = Piece {}, has_word_ended = false
+  var before: Char? = none, role = Role.ignored
+  for (at, c) in unicode.char_indices(run) {
+    if is_visible(c) {
+      // A combining mark on a symbol, such as the frame of a keycap emoji, is part of that symbol.
+      is_on_symbol = role is :ends_word and unicode.mark_category(c) is not none
+      if not is_on_symbol {
+        role = role_of(before, c, first_visible(run[at + c.utf8_size()..]))
+      }
+
+      before = c
+
+      if role is :ends_word { has_word_ended = not piece.letters.is_empty() }
+      if role is :spells {
+        if has_word_ended { done.push(replace(edit piece, Piece {})) }
+        has_word_ended = false
+        piece.letters.push_char(c)
+      }
+    }
+
+    piece.text.push_char(c)
+  }
+
+  done.push(piece)
+  done
+}
+
+type Role = spells | ignored | ends_word
+
+// Unicode calls these a letter and an accent, but one is an emoji and the other makes a digit one.
+const information_emoji = '\u{2139}'
+const keycap_frame = '\u{20e3}'
+
+// What a visible character does, given the visible ones on either side of it.
+fn role_of(before: Char?, c: Char, after: Char?) -> Role {
+  if is_apostrophe(c) { return :ignored }
+  if is_hyphen(c) and not is_hyphen(before) and not is_hyphen(after) { return :ignored }
+  if is_comma_or_stop(c) and is_digit(before) and is_digit(after) { return :ignored }
+  if c == information_emoji or (c.is_digit() and after == keycap_frame) { return :ends_word }
+  if unicode.is_word_char(c) { :spells } else { :ends_word }
+}
+
+// Keyboards also type one as a quotation mark, a lone accent, a letter or a prime. The second line
+// has the full-width forms, and those on Greek, Armenian and Hebrew keyboards.
+fn is_apostrophe(c: Char) -> Bool {
+  c is '\'' | '’' | '‘' | '‛' | '´' | '`' | '\u{2bc}' | '′'
+    or c is '\u{ff07}' | '\u{ff40}' | '\u{384}' | '\u{55a}' | '\u{5f3}'
+}
+
+// These are the plain, typeset, non-breaking, small, full-width, Armenian and Hebrew hyphens.
+fn is_hyphen(c: Char?) -> Bool {
+  c is some('-' | '\u{2010}' | '\u{2011}' | '\u{fe63}' | '\u{ff0d}' | '\u{58a}' | '\u{5be}')
+}
+
+fn is_comma_or_stop(c: Char) -> Bool { c is ',' | '.' | '，' | '．' }
+
+fn is_digit(c: Char?) -> Bool { c is some(found) and unicode.is_digit(found) }
+
+// Unicode calls these symbols, but they draw nothing.
+const blank_braille = '\u{2800}'
+const blank_note = '\u{1d159}'
+
+// An invisible character makes no difference, or it would disguise a repeat from the Speaker.
+fn is_visible(c: Char) -> Bool {
+  not unicode.is_default_ignorable(c)
+    and unicode.category(c) is not :control | :format
+    and c != blank_braille
+    and c != blank_note
+}
+
+fn first_visible(text: Str) -> Char? {
+  for c in text.chars {
+    if is_visible(c) { return c }
+  }
+
+  none
 }

@@ -1,14 +1,14 @@
 test "case and punctuation make no difference" {
   expect words_in("Order, ORDER! (order)") == ["order", "order", "order"]
   expect words_in("don't don’t don´t don\u{2bc}t dont") == List.filled(5, Text("dont"))
-  expect words_in("Ice-cream! U.S.A. 1,000") == ["icecream", "usa", "1000"]
+  expect words_in("Ice-cream! U.S.A. 1,000") == ["icecream", "u", "s", "a", "1000"]
   expect words_in("STRASSE Straße ÉCLAIR") == ["strasse", "strasse", "éclair"]
 }
 
 test "any space or long dash ends a word" {
   expect words_in(" tea\tand\ncake\u{a0}now—or–never ")
     == ["tea", "and", "cake", "now", "or", "never"]
-  expect pieces("Now—or  never!") == ["Now—", "or", "never!"]
+  expect pieces("Now—or  never!").map(piece => piece.text) == ["Now—", "or", "never!"]
 }
 
 test "punctuation and pictures aren't words" {
@@ -23,11 +23,26 @@ test "a repeat can't be disguised by how it's encoded" {
 
 test "accents and endings make a different word" {
   expect words_in("résumé resume resumes") == ["résumé", "resume", "resumes"]
+  expect words_in("cafe\u{301},cafe,हिंदी") == ["café", "cafe", "हिंदी"]
 }
 
-test "a mark of punctuation changes nothing, wherever it's put" (start: Text, end: Text) {
-  mark = each(",", "-", "'", "!", "…", "”")
-  expect words_in("{start}{mark}{end}") == words_in("{start}{end}")
+test "an apostrophe or a single hyphen changes nothing inside a word" (start: Text, end: Text) {
+  expect words_in("{start}a{each("-", "'")}b{end}") == words_in("{start}ab{end}")
+}
+
+test "an invisible character changes nothing, wherever it's put" (start: Text, end: Text) {
+  unseen = each("\u{200b}", "\u{ad}", "\u{fe0f}", "\u{3164}", "\u{7}", "\u{fff9}")
+  expect words_in("{start}{unseen}{end}") == words_in("{start}{end}")
+}
+
+test "a comma or full stop is ignored only directly between two digits" {
+  expect words_in("1,000,000.50") == ["100000050"]
+  expect words_in(each("1, 2", "1 ,2", "1..2", "1,-2", "1',2", "1:2")) == ["1", "2"]
+  expect words_in("tea,2,tea") == ["tea", "2", "tea"]
+}
+
+test "a fraction, a raised digit or a phone maker's own picture is a symbol" {
+  expect words_in("cats{each("½", "²", "①", "\u{f8ff}")}dogs") == ["cats", "dogs"]
 }
 
 // ## Wherever a word may end

@@ -23,7 +23,13 @@ pub type State {
   pub targets: store.Table<(Text, Text), Private<Int>> = store.Table(),
 }
 
-pub State is store.Tables
+// The removed tables hold debates whose words were counted by another rule, so that a speech in
+// them may no longer be a Speech.
+pub State is store.Tables {
+  debates as "debates_2"
+  targets as "targets_2"
+  removed = ["debates", "targets"]
+}
 
 pub const database = saved_state.Database<State>.new()
 

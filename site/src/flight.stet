@@ -15,13 +15,13 @@ pub data Piece { text: Text, effect: Effect }
 // Marks what each piece of a speech does, if it follows the words that have been `said`.
 pub fn mark(speech: Str, said: [Text]) -> List<Piece> {
   var heard = Set.of(said), marked = List<Piece>()
-  for text in words.pieces(speech) {
-    effect: Effect = match words.word_in(text) {
+  for piece in words.pieces(speech) {
+    effect: Effect = match piece.word() {
       some(word) => if heard.add(word) { :fresh } else { :repeat }
       none => :no_word
     }
 
-    marked.push(Piece { text, effect })
+    marked.push(Piece { text: piece.text, effect })
   }
 
   marked
