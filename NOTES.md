@@ -1,13 +1,7 @@
 # Notes
 
 ## Open questions about the spec
-The brief doesn't settle these. Each says what the app does today.
-
-- **Is the last speech too strong?** It can move the House twenty units with no reply, so its member wins whenever their target is within reach. The rules are kept as written, and who speaks first, and so last, is drawn by lot.
-- **When does the Speaker rule?** On every speech, before the next one. So the last speech is ruled on before any target is shown.
-- **Does a speech that's ruled out use up a turn?** Yes. It's one of that member's three.
-- **What if two targets are equally near?** Those members share the win.
-- **Can the House sink below its starting height of 0?** Yes, since every repeat subtracts one. Some targets are down there.
+There are none.
 
 ## Rules that must always hold
 
@@ -34,6 +28,8 @@ The brief doesn't settle these. Each says what the app does today.
 - A speech has one to twenty words.
 - Each word gets its own mark, and no punctuation is lost from a speech as it's shown.
 - Members take turns in the same order for three rounds, and then the debate ends.
+- The Speaker rules on every speech before the next one, and on the last before any target is shown.
+- A speech that's ruled out uses up the turn.
 - A speech or a ruling is never changed or taken back.
 - Nothing more is said in a debate that has ended or been abandoned.
 
@@ -41,10 +37,12 @@ The brief doesn't settle these. Each says what the app does today.
 - A word's first use in the debate adds one unit, and each later use subtracts one, even in the same speech. Case makes no difference, and nor does a space beside the punctuation that ends the word. README.md says what a word is.
 - What the page forecasts for a speech is what the House does when it's allowed.
 - A speech that's ruled out counts for nothing. The House stays where it was, and that speech uses up no words.
-- The member whose target is nearest to the final height wins.
+- The House starts at 0, and may sink below it.
+- The member whose target is nearest to the final height wins. Equally near targets share the win.
 
 ## Other rules that a user would notice
 - Targets are multiples of 5 other than 0. The lowest is −15, and the highest is 20 plus 10 for each member.
+- The last speech counts like any other, though nobody can reply to it. Who speaks first, and so last, is drawn by lot.
 - A member may pass, and the Speaker may skip a member who is away. Either uses up the turn.
 - An abandoned debate has no winner, and its targets stay secret.
 - A motion has up to 140 characters, and a speech up to 400.
