@@ -2,8 +2,8 @@
 import unicode
 
 // A word as it was typed, with the punctuation around it. `letters` is what spells the word, and is
-// empty if the piece is punctuation that stands alone.
-pub data Piece { text: Text = "", letters: Text = "" }
+// empty if the piece is punctuation that stands alone. It `touches_next` if no space parts the two.
+pub data Piece { text: Text = "", letters: Text = "", touches_next: Bool = false }
 
 // Returns the piece without its case and punctuation, or none if nothing else is in it.
 pub fn Piece.word(self) -> Text? {
@@ -40,8 +40,12 @@ fn split_at_punctuation(run: Str) -> List<Piece> {
 
       if role is :ends_word { has_word_ended = not piece.letters.is_empty() }
       if role is :spells {
-        if has_word_ended { done.push(replace(edit piece, Piece {})) }
-        has_word_ended = false
+        if has_word_ended {
+          done.push(Piece { ..piece, touches_next: true })
+          piece = Piece {}
+          has_word_ended = false
+        }
+
         piece.letters.push_char(c)
       }
     }

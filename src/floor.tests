@@ -1,10 +1,10 @@
 import tasks
-import test_tabs { css }
+import test_tabs { BrowserTab, css }
 import server/scenarios { becomes_true, kill, start, wait }
 import ./account { joined }
 import ./chair
 import ./main { play }
-import ./scenes { gathered, opened }
+import ./scenes { House, gathered, opened }
 
 with scenarios
 
@@ -140,6 +140,79 @@ test "a member sees what each word will do, and the Speaker rules on it" with te
     expect (house.shown().turns[1] is :allowed(_)) == is_allowed
     expect becomes_true(5s, () => member.is_visible("{house.members[0].name} has the floor"))
     expect member.has_text(css("body"), "'s speech was off topic.") != is_allowed
+  })
+}
+
+// Follows a speech from its typing to the record. `marks` is the text of each word's mark, with
+// spaces between them, and `repeats` is the same for the repeats alone.
+fn expect_speech(house: House, speech: Str, marks: Str, repeats: Str, height: Str) {
+  member = house.tab(house.member(house.shown().turns.size % 2))
+  member.type("Your speech", speech)
+  expect member.is_visible("{marks.words().list().size} of 20 words")
+  expect_marks(member, "#floor", speech, marks, repeats)
+  forecast = member.texts(css(".destination"))
+  expect forecast is [only] and only.ends_with(" {height}")
+  member.click("Give the speech")
+
+  sam = house.tab(house.speaker)
+  expect_marks(sam, "#floor", speech, marks, repeats)
+  expect sam.texts(css(".destination")) == forecast
+  sam.click("Allow it")
+  expect sam.texts(css("#height")) == [height]
+  expect_marks(sam, ".record li:first-child", speech, marks, repeats)
+}
+
+fn expect_marks(tab: BrowserTab, within: Str, speech: Str, marks: Str, repeats: Str) {
+  expect tab.texts(css("{within} .speech")) == [speech]
+  expect tab.texts(css("{within} .word")).join(" ") == marks
+  expect tab.texts(css("{within} .word.repeat")).join(" ") == repeats
+}
+
+test "repeats are marked and counted with no space after their punctuation" with test_tabs {
+  play(() => {
+    house = opened(["Ann", "Bo"])
+    expect_speech(house, "Well, cats and hats", "Well, cats and hats", "", "4")
+    marks = "Well... cats hate hats, and I agree"
+    expect_speech(house, "Well...cats hate hats,and I agree", marks, "Well... cats hats, and", "3")
+  })
+}
+
+test "the count, the marks, the forecast and the record agree on where words end" with test_tabs {
+  play(() => {
+    exceptions = "Don't don’t dont ice-cream icecream 1,000 1000"
+    (speech, marks, repeats, height) = each(
+      (
+        "cats/dogs cats--dogs cats🎩dogs cats…dogs",
+        "cats/ dogs cats-- dogs cats🎩 dogs cats… dogs",
+        "cats-- dogs cats🎩 dogs cats… dogs",
+        "−4",
+      ),
+      (exceptions, exceptions, "don’t dont icecream 1000", "−1"),
+      ("U.S.A. USA a", "U. S. A. USA a", "a", "3"),
+      ("tea,2,tea", "tea, 2, tea", "tea", "1"),
+    )
+    expect_speech(opened(["Ann", "Bo"]), speech, marks, repeats, height)
+  })
+}
+
+test "the words used and the result count both words of Hear,hear" with test_tabs {
+  play(() => {
+    house = opened(["Ann", "Bo"])
+    expect_speech(house, "Hear,hear!", "Hear, hear!", "hear!", "0")
+    house.skip_turns(5)
+    tab = house.tab(house.speaker)
+    tab.click("Words used")
+    expect tab.texts(css(".words-used li")) == ["hear ×2"]
+    expect tab.is_visible("The House came to rest at 0.")
+  })
+}
+
+test "words joined by commas stay fresh if they're ruled out" with test_tabs {
+  play(() => {
+    house = opened(["Ann", "Bo"])
+    house.take_turn("hats,and,cats", :rule_out)
+    expect house.tab(house.speaker).texts(css("#height, .void del")) == ["0", "hats,and,cats"]
+    expect_speech(house, "Hats.And.Cats", "Hats. And. Cats", "", "3")
   })
 }
 

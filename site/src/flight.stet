@@ -10,7 +10,7 @@ pub table Effect | lift: Int {
   no_word        | 0
 }
 
-pub data Piece { text: Text, effect: Effect }
+pub data Piece { text: Text, effect: Effect, touches_next: Bool }
 
 // Marks what each piece of a speech does, if it follows the words that have been `said`.
 pub fn mark(speech: Str, said: [Text]) -> List<Piece> {
@@ -21,7 +21,7 @@ pub fn mark(speech: Str, said: [Text]) -> List<Piece> {
       none => :no_word
     }
 
-    marked.push(Piece { text: piece.text, effect })
+    marked.push(Piece { text: piece.text, effect, touches_next: piece.touches_next })
   }
 
   marked

@@ -2,6 +2,9 @@
 
 .word { padding: 0.0625rem 0.1875rem; border-radius: 0.25rem }
 
+/* Words with no space between them still have marks of their own. */
+wbr + .word { margin-inline-start: 0.125rem }
+
 .change {
   min-width: 2.5rem;
   padding: 0.125rem 0.5rem;

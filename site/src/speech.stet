@@ -5,7 +5,7 @@ pub view MarkedSpeech(pieces: [Piece]) {
   <p class="speech">
     for i, piece in pieces key i {
       <span class="word {piece.effect.name}">{piece.text}</span>
-      " "
+      if piece.touches_next { <wbr/> } else { " " }
     }
   </p>
 }
