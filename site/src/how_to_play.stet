@@ -22,4 +22,9 @@ pub view HowToPlay() {
       <p>"After three speeches each, the member whose target is nearest to the House wins."</p>
     </li>
   </ol>
+  <p class="word-rule">
+    <strong>"What's a word? "</strong>
+    "Any punctuation, symbol or emoji ends one, as a space does, except an apostrophe, a single hyphen, or a comma or full stop between two digits. "
+    "So “U.S.A.” is three words, and “hats-hats” is one, for the Speaker to judge."
+  </p>
 }
