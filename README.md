@@ -24,6 +24,7 @@ Typing can't always show where a word ends, so the rule has its limits: "U.S.A."
 - **Targets are fixed.** They're dealt only as a debate opens, and never change. The deal makes a different one for each seat. That every member is given one of those is checked on each opening.
 - **No call breaks the procedure.** Nobody is seated by someone else, or once the debate has opened. Members speak only in their turn, and for three rounds at most. Only the Speaker opens, rules, skips or abandons. No speech or ruling is changed afterward.
 - **The height follows the brief.** A word's first use adds one, each later use subtracts one, and a speech that's ruled out adds no words. Splitting a speech into words, and ignoring case and punctuation, are only tested.
+- **A speech's marks add up to what the House does.** Its fresh words less its repeats, as the page marks them, are how far it moves the House if it's allowed. Giving the marking the words said so far, and drawing the forecast from it, are only tested.
 - **A target is placed first exactly when none is nearer.** Building the standings from the saved targets and speeches is only tested.
 
 The limits of twenty words and eight seats, and that the Speaker has no seat, are checked on every call.

@@ -10,7 +10,7 @@ pub fn words_that_count(turn: Turn) -> List<Text> {
 }
 
 // The brief's rule, a word at a time: a first use adds one, and each later use subtracts one.
-spec fn height_by_the_book(said: [Text]) -> Int {
+pub spec fn height_by_the_book(said: [Text]) -> Int {
   word = said.last() else return 0
   earlier = said[..said.size - 1]
   height_by_the_book(earlier) + if earlier.has(word) { -1 } else { 1 }

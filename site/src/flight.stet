@@ -1,6 +1,6 @@
 // Works out the story of the flight from a debate's turns.
 import ../../share/game { Turn }
-import ../../share/scoring
+import ../../share/scoring { height_by_the_book }
 import ../../share/words
 import ../../src/debates { Member, ShownDebate }
 
@@ -14,8 +14,18 @@ pub data Piece { text: Text, effect: Effect, touches_next: Bool }
 
 // Marks what each piece of a speech does, if it follows the words that have been `said`.
 pub fn mark(speech: Str, said: [Text]) -> List<Piece> {
+  // The marks add up to what the House does if the speech is allowed.
+  claim height_by_the_book(said) + lift(result) == height_by_the_book(said + words.words_in(speech))
+
+  pieces = words.pieces(speech)
   var heard = Set.of(said), marked = List<Piece>()
-  for piece in words.pieces(speech) {
+  for at, piece in pieces {
+    invariant height_by_the_book(said) + lift(marked)
+      == height_by_the_book(said + pieces[..at].filter_map(it => it.word()))
+    invariant every other: Text {
+      heard.has(other) == (said + pieces[..at].filter_map(it => it.word())).has(other)
+    }
+
     effect: Effect = match piece.word() {
       some(word) => if heard.add(word) { :fresh } else { :repeat }
       none => :no_word
