@@ -49,7 +49,8 @@ def play():
 
     order = [member["name"] for member in speaker("debates/show", code=code)["members"]]
     for turn, name in enumerate(order * 3):
-        speech = " ".join(f"{turn * 20 + word:é>19}" for word in range(20))
+        gap = [" ", ",", "🎩"][turn % 3]
+        speech = gap.join(f"{turn * 20 + word:é>19}" for word in range(20))
         members[name]("floor/speak", code=code, turn=turn, speech=speech)
         speaker("chair/rule", code=code, turn=turn, ruling="allow")
 
