@@ -21,6 +21,7 @@ pub fn height_of(said: [Text]) -> Int {
 
   var heard = Set<Text>(), height = 0
   for at, word in said {
+    // The height is right for the words so far, and `heard` has just those.
     invariant height == height_by_the_book(said[..at])
     invariant every other: Text { heard.has(other) == said[..at].has(other) }
 
