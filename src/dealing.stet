@@ -15,6 +15,8 @@ fn draw_lot() -> Size { Random.below(1 << 48) }
 
 // The House starts at 0, so that would be a win for saying nothing.
 fn possible_targets(member_count: Int) -> List<Int> {
+  claim every target: Int { result.has(target) == is_fair_target(target, member_count) }
+
   var targets = List<Int>()
   for height in lowest_target..=highest_target(member_count) by target_step {
     if height != 0 { targets.push(height) }
@@ -23,9 +25,15 @@ fn possible_targets(member_count: Int) -> List<Int> {
   targets
 }
 
+// These are NOTES.md's numbers, written out so that a slip in a constant can't change them too.
+pub spec fn is_fair_target(target: Int, member_count: Int) -> Bool {
+  target % 5 == 0 and target != 0 and -15 <= target <= 20 + 10 * member_count
+}
+
 // Returns a target for each seat.
 pub fn deal(member_count: Size, lots: Lots) -> List<Int> {
   claim result.size == member_count and has_no_repeats(result)
+  claim every target in result { is_fair_target(target, member_count) }
 
   var dealt = List<Int>()
   for seat in 0..member_count {

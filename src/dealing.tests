@@ -9,3 +9,14 @@ test "any seat can be dealt any target" {
   expect possible_targets(3).all(target => dealt.has(target))
   expect dealt.all(target => possible_targets(3).has(target))
 }
+
+test "there are targets enough for a House of any size, whatever is drawn" (lots: Lots) {
+  member_count = each(2..=8)
+  expect deal(member_count, lots).size == member_count
+}
+
+// If one lot were used twice, who speaks first or one's own target would be a clue to another's.
+test "every lot is drawn afresh" {
+  lots = [draw_lots(), draw_lots()].flat_map(drawn => drawn.for_targets + [drawn.for_first_seat])
+  expect Set.of(lots).size == 18
+}
