@@ -12,10 +12,26 @@ pub table Effect | lift: Int {
 
 pub data Piece { text: Text, effect: Effect, touches_next: Bool }
 
+// The brief's rule for one word, which follows those said `earlier`.
+spec fn effect_by_the_book(word: Text?, earlier: [Text]) -> Effect {
+  spoken = word else return :no_word
+  if earlier.has(spoken) { :repeat } else { :fresh }
+}
+
 // Marks what each piece of a speech does, if it follows the words that have been `said`.
 pub fn mark(speech: Str, said: [Text]) -> List<Piece> {
   // The marks add up to what the House does if the speech is allowed.
   claim height_by_the_book(said) + lift(result) == height_by_the_book(said + words.words_in(speech))
+
+  // Each piece is shown as it was typed, with the mark that its own word has earned.
+  spec typed = words.pieces(speech)
+  claim result.size == typed.size
+  claim every at, piece in typed {
+    result[at].text == piece.text
+      and result[at].touches_next == piece.touches_next
+      and result[at].effect
+        == effect_by_the_book(piece.word(), said + typed[..at].filter_map(it => it.word()))
+  }
 
   pieces = words.pieces(speech)
   var heard = Set.of(said), marked = List<Piece>()
