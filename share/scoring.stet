@@ -32,7 +32,12 @@ pub fn height_of(said: [Text]) -> Int {
   height
 }
 
-pub fn height_after(turns: [Turn]) -> Int { height_of(words_said(turns)) }
+// This is the height that decides the winner.
+pub fn height_after(turns: [Turn]) -> Int {
+  claim result == height_by_the_book(words_said(turns))
+
+  height_of(words_said(turns))
+}
 
 // A speech that's ruled out adds no words. So it neither moves the House nor makes a later word a
 // repeat.

@@ -55,6 +55,17 @@ pub fn mark(speech: Str, said: [Text]) -> List<Piece> {
 
 pub fn lift(pieces: [Piece]) -> Int { pieces.sum(piece => piece.effect.lift) }
 
+// A forecast is worked out from the words said `earlier`, and is where the speech leaves the House
+// once it's allowed.
+pub proof fn forecasts_come_true(turns: [Turn]) {
+  require turns.size > 0
+
+  spec earlier = scoring.words_said(turns[..turns.size - 1])
+  claim if turns[turns.size - 1] is :allowed(speech) {
+    scoring.height_of(earlier) + lift(mark(speech, earlier)) == scoring.height_after(turns)
+  }
+}
+
 // A turn that's over. `position` is its member's in the order of speaking, and `height` is where it
 // left the House. Only a speech that was allowed has `pieces`.
 pub data Leg {
@@ -67,8 +78,58 @@ pub data Leg {
 }
 
 pub fn legs(debate: ShownDebate) -> List<Leg> {
+  // Every turn has a leg, in order and under its member's name.
+  claim result.size == debate.turns.size
+  claim every at, leg in result {
+    leg.number == at
+      and leg.turn == debate.turns[at]
+      and leg.position == at % debate.members.size
+      and leg.name == debate.members[leg.position].name
+  }
+
+  // Each ends at the height that would decide the winner, if the debate ended there.
+  claim every at, leg in result { leg.height == scoring.height_after(debate.turns[..at + 1]) }
+  claim (result.last()?.height else 0) == scoring.height_after(debate.turns)
+
+  // An allowed speech is marked against all that was said before it, and no other turn is marked.
+  claim every at, leg in result {
+    leg.pieces
+      == if leg.turn is :allowed(speech) {
+        mark(speech, scoring.words_said(debate.turns[..at]))
+      } else {
+        []
+      }
+  }
+
+  // The change that's shown beside a turn is how far the chart moves for it.
+  claim every at, leg in result {
+    lift(leg.pieces) == leg.height - if at == 0 { 0 } else { result[at - 1].height }
+  }
+
   var flown = List<Leg>(), said = List<Text>()
   for number, turn in debate.turns {
+    // `said` has the words of the turns so far, and the claims hold for their legs.
+    invariant every earlier in debate.turns[..number] {
+      scoring.words_that_count(earlier) returns _
+    }
+
+    invariant said == debate.turns[..number].flat_map(it => scoring.words_that_count(it))
+    invariant flown.size == number
+    invariant (flown.last()?.height else 0) == height_by_the_book(said)
+    invariant every at, leg in flown {
+      if scoring.height_after(debate.turns[..at + 1]) returns height { leg.height == height }
+    }
+
+    invariant every at, leg in flown {
+      lift(leg.pieces) == leg.height - if at == 0 { 0 } else { flown[at - 1].height }
+    }
+
+    invariant every at, leg in flown {
+      if scoring.words_said(debate.turns[..at]) returns earlier {
+        leg.pieces == if leg.turn is :allowed(speech) { mark(speech, earlier) } else { [] }
+      }
+    }
+
     pieces = if turn is :allowed(speech) { mark(speech, said) } else { [] }
     said.append(scoring.words_that_count(turn))
     position = number % debate.members.size
