@@ -85,7 +85,13 @@ fn Debate.member_for(self, turn: Size) -> Text {
 }
 
 pub fn Debate.speaking_order(self) -> List<Text> {
-  List.filled_by(@member_ids.size, turn => @member_for(turn))
+  // The page says whose each turn is by counting round this list.
+  claim is_permutation(result, @member_ids)
+  claim if @floor_holder() is some(id) { id == result[@turns.size % result.size] }
+
+  if @member_ids.is_empty() { return [] }
+  first = @first_seat % @member_ids.size
+  @member_ids[first..] + @member_ids[..first]
 }
 
 pub fn has_no_repeats<T: Equal>(items: [T]) -> Bool {

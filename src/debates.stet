@@ -7,6 +7,7 @@ import ./access
 import ./account
 import ./debate { Debate }
 import ./state { State }
+import ./verdict
 
 // `target` is none while it's hidden from whoever is asking.
 pub data Member { key id: Text, name: Text, is_me: Bool, has_floor: Bool, target: Int? }
@@ -32,10 +33,32 @@ pub data ShownDebate {
 }
 
 export query show(user: User, db: State, code: Text) -> ShownDebate {
+  claim succeeds == (db.debates.row(code) is not none)
+  claim if succeeds and db.debates.row(code) is some(debate) {
+    result.turns == debate.turns and verdict.are_the_standings(result.standings, db, code, debate)
+  }
+
+  // Members are listed in the order that they speak. Each is shown the target that they'll be
+  // judged by, and nobody else is until the end.
+  claim if succeeds and db.debates.row(code) is some(debate) {
+    result.members.map(member => member.id) == debate.speaking_order()
+      and every member in result.members {
+        is_own = db.targets.row((code, member.id))?.owner == user.id
+        member.target
+          == if is_own or debate.phase() is :ended {
+            verdict.saved_target(db, code, member.id)
+          } else {
+            none
+          }
+      }
+  }
+
   describe(user, db, code, access.debate_to_watch(db, code))
 }
 
 pub fn describe(user: User, db: State, code: Str, debate: Debate) -> ShownDebate {
+  claim verdict.are_the_standings(result.standings, db, code, debate)
+
   members = debate.speaking_order().map(id => Member {
     id,
     name: account.name_of(db, id),
@@ -43,6 +66,24 @@ pub fn describe(user: User, db: State, code: Str, debate: Debate) -> ShownDebate
     has_floor: debate.floor_holder() == id,
     target: access.target(db, user, code, id),
   })
+
+  standings: List<Standing> = if debate.phase() is :ended {
+    height = scoring.height_after(debate.turns)
+    ranked = rank(members, height)
+
+    // The targets that were ranked are the saved ones, in another order.
+    spec ranked_targets = verdict.saved_targets(db, code, debate.speaking_order())
+    spec targets = verdict.saved_targets(db, code, debate.member_ids)
+    prove members.map(member => member.id) == debate.speaking_order()
+    prove members.map(member => member.target else 0) == ranked_targets
+    prove every it in ranked { it.place == verdict.place_among(targets, it.target, height) } by {
+      verdict.order_changes_no_place(ranked_targets, targets, it.target, height)
+    }
+
+    ranked
+  } else {
+    []
+  }
 
   ShownDebate {
     code,
@@ -54,11 +95,7 @@ pub fn describe(user: User, db: State, code: Str, debate: Debate) -> ShownDebate
     members,
     turns: debate.turns,
     awaiting_ruling: debate.awaiting_ruling,
-    standings: if debate.phase() is :ended {
-      rank(members, scoring.height_after(debate.turns))
-    } else {
-      []
-    },
+    standings,
     sequel: sequel_to(db, debate),
   }
 }
@@ -69,9 +106,27 @@ fn sequel_to(db: State, debate: Debate) -> Sequel? {
 }
 
 fn rank(members: [Member], height: Int) -> List<Standing> {
-  targets = members.filter_map(member => member.target)
+  claim is_permutation(result.map(standing => standing.member_id), members.map(member => member.id))
+  claim every standing in result {
+    any member in members {
+      member.id == standing.member_id
+        and member.name == standing.name
+        and member.target == standing.target
+    }
+  }
+
+  claim every standing in result { standing.distance == (standing.target - height).abs() }
+  claim every standing in result {
+    standing.place
+      == verdict.place_among(members.map(member => member.target else 0), standing.target, height)
+  }
+
+  claim every at in 1..result.size { result[at - 1].place <= result[at].place }
+
+  targets = members.map(member => member.shown_target())
+  prove targets == members.map(member => member.target else 0)
   standings = members.map(member => {
-    target = member.target else panic("every target is shown at the end")
+    target = member.shown_target()
     Standing {
       member_id: member.id,
       place: scoring.place(target, targets, height),
@@ -83,3 +138,5 @@ fn rank(members: [Member], height: Int) -> List<Standing> {
 
   standings.sorted_by(standing => standing.place)
 }
+
+fn Member.shown_target(self) -> Int { @target else panic("every target is shown at the end") }

@@ -5,6 +5,7 @@ import ./access
 import ./debate { Debate }
 import ./debates
 import ./state { State }
+import ./verdict
 
 pub data Listing {
   key code: Text,
@@ -22,14 +23,27 @@ pub data OrderPaper { current: List<Listing>, past: List<Listing>, older: Text? 
 const page_size = 10
 
 export query mine(user: User, db: State, before: Text?) -> OrderPaper {
-  current = access.current_debates(db, user).map(row => listing(user, db, row.key(), row.value()))
+  claim succeeds and every listed in result.current + result.past {
+    db.debates.row(listed.code) is some(debate)
+      and verdict.are_the_winners(listed.winners, db, listed.code, debate)
+  }
+
+  // The rows are collected before any target is read, so that a proof can follow the walks.
+  current = access.current_debates(db, user).to_list()
   past = access.past_debates(db, user)
-    .page(before else "", page_size, (code, debate) => listing(user, db, code, debate))
-  OrderPaper { current, past: past.items, older: past.next }
+    .page(before else "", page_size, (code, debate) => some((code, debate)))
+  OrderPaper {
+    current: current.map(((code, debate)) => listing(user, db, code, debate)),
+    past: past.items.map(((code, debate)) => listing(user, db, code, debate)),
+    older: past.next,
+  }
 }
 
 fn listing(user: User, db: State, code: Text, debate: Debate) -> Listing {
+  claim verdict.are_the_winners(result.winners, db, code, debate)
+
   shown = debates.describe(user, db, code, debate)
+  proof verdict.winners_are_placed_first(shown.standings, db, code, debate)
   Listing {
     code,
     motion: shown.motion,
