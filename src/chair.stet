@@ -2,12 +2,18 @@
 import calls
 import server/backend { After, Tx, User }
 import server/private_rows { Private }
+import server/store
 import ../share/game { min_members }
 import ./access
 import ./dealing { Lots }
+import ./debate { Debate }
+import ./fair_moves { edits_only_debate, ends_turn }
 import ./state { State }
+import ./verdict { saved_target }
 
 export mutation open(_user: User, code: Text) -> After<Opening, ()> {
+  claim succeeds and result.value.code == code
+
   After(Opening { code, lots: dealing.draw_lots() })
 }
 
@@ -15,6 +21,25 @@ data Opening { code: Text, lots: Lots }
 
 Opening is backend.Change {
   fn save(self, user: User, edit db: State, edit _tx: Tx) {
+    spec found = (old db).debates.row(@code)
+    claim succeeds == (found is some(was) and fair_moves.may_open(was, user.id))
+    claim db.debates.differs_only_at(old db.debates, @code) and identical(db.names, old db.names)
+    claim if succeeds and found is some(was) {
+      db.debates.row(@code)
+        == Debate { ..was, status: :opened, first_seat: @lots.for_first_seat % was.member_ids.size }
+    }
+
+    // Every member is dealt a fair target, which no other has.
+    claim if succeeds and found is some(was) {
+      every id in was.member_ids {
+        saved_target(db, @code, id) is some(target)
+          and dealing.is_fair_target(target, was.member_ids.size)
+          and every rival in was.member_ids {
+            rival == id or saved_target(db, @code, rival) != target
+          }
+      }
+    }
+
     var debate = access.debate_to_chair(db, user, @code)
     debate.check_gathering()
     member_count = debate.member_ids.size
@@ -34,6 +59,16 @@ Opening is backend.Change {
 pub type Ruling = allow | rule_out
 
 export mutation rule(user: User, edit db: State, code: Text, turn: Int, ruling: Ruling) {
+  spec found = (old db).debates.row(code)
+  claim succeeds == (found is some(was) and fair_moves.may_rule(was, user.id, turn))
+  claim edits_only_debate(old db, db, code)
+  claim never panics except [store.panic_key_has_wrong_type]
+  claim if succeeds and found is some(was) {
+    db.debates.row(code) is some(now)
+      and was.awaiting_ruling is some(speech)
+      and ends_turn(was, now, if ruling is :allow { :allowed(speech) } else { :ruled_out(speech) })
+  }
+
   var debate = access.debate_to_chair(db, user, code)
   debate.check_turn_is(turn)
   speech =
@@ -44,6 +79,14 @@ export mutation rule(user: User, edit db: State, code: Text, turn: Int, ruling: 
 
 // Keeps the debate going when a member has wandered off.
 export mutation skip(user: User, edit db: State, code: Text, turn: Int) {
+  spec found = (old db).debates.row(code)
+  claim succeeds == (found is some(was) and fair_moves.may_skip(was, user.id, turn))
+  claim edits_only_debate(old db, db, code)
+  claim never panics except [store.panic_key_has_wrong_type]
+  claim if succeeds and found is some(was) {
+    db.debates.row(code) is some(now) and ends_turn(was, now, :skipped)
+  }
+
   var debate = access.debate_to_chair(db, user, code)
   debate.check_turn_is(turn)
   if debate.awaiting_ruling is not none {
@@ -55,6 +98,14 @@ export mutation skip(user: User, edit db: State, code: Text, turn: Int) {
 }
 
 export mutation abandon(user: User, edit db: State, code: Text) {
+  spec found = (old db).debates.row(code)
+  claim succeeds == (found is some(was) and fair_moves.may_abandon(was, user.id))
+  claim edits_only_debate(old db, db, code)
+  claim never panics except [store.panic_key_has_wrong_type]
+  claim if succeeds and found is some(was) {
+    db.debates.row(code) == Debate { ..was, status: :abandoned }
+  }
+
   var debate = access.debate_to_chair(db, user, code)
   debate.check_not_over()
   debate.status = :abandoned

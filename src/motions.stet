@@ -1,8 +1,10 @@
 // Proposing a motion, which begins a debate.
 import calls
 import server/backend { After, Tx, User }
+import server/store
 import ../share/game { Motion }
 import ./debate { Debate }
+import ./fair_moves
 import ./state { State }
 import ./access
 
@@ -25,6 +27,8 @@ export mutation propose(
   motion: Motion,
   follows: Text? = none,
 ) -> After<Proposal, Text> {
+  claim succeeds and result.value.motion == motion and result.value.follows == follows
+
   After(Proposal { code: draw_code(), motion, follows })
 }
 
@@ -32,6 +36,33 @@ data Proposal { code: Text, motion: Motion, follows: Text? }
 
 Proposal is backend.Change {
   fn save(self, user: User, edit db: State, edit tx: Tx) -> Text {
+    spec before = old db.debates
+    claim succeeds
+      == (before.row(@code) is none
+        and if @follows is some(earlier) {
+          before.row(earlier) is some(was) and fair_moves.may_follow(was, user.id)
+        })
+
+    claim identical(db.targets, old db.targets) and identical(db.names, old db.names)
+    claim never panics except [store.panic_key_has_wrong_type]
+    claim if succeeds {
+      result == @code
+        and db.debates.row(@code)
+          == Debate { motion: @motion, speaker_id: user.id, proposed_at: tx.now }
+    }
+
+    // The debate that it follows gets the new code, and no other is changed.
+    claim if succeeds {
+      every other: Text {
+        if before.row(other) is some(was) {
+          db.debates.row(other)
+            == if other == @follows { Debate { ..was, sequel_code: @code } } else { was }
+        } else {
+          other == @code or db.debates.row(other) is none
+        }
+      }
+    }
+
     if db.debates.has(@code) {
       fail calls.invalid("That didn't work. Please propose it again.")
     }

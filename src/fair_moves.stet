@@ -1,0 +1,70 @@
+// Which moves NOTES.md allows. Each mutation claims to succeed exactly when its move is fair, and
+// to save what was asked for. None of this runs, and it shares no code with the mutations' checks.
+//
+// A panic would refuse a fair move too, so most also claim to have none. They leave out the store's
+// own test that a key has its table's type, which a proof can't follow.
+import ../share/game { Turn }
+import ./debate { Debate }
+import ./state { State }
+
+spec fn is_sitting(debate: Debate) -> Bool {
+  debate.status is :opened and debate.turns.size < 3 * debate.member_ids.size
+}
+
+spec fn is_under_way(debate: Debate) -> Bool { debate.status is :gathering or is_sitting(debate) }
+
+// Sitting down again is harmless, and changes nothing.
+pub spec fn may_sit_down(debate: Debate, user_id: Text) -> Bool {
+  debate.member_ids.has(user_id)
+    or (user_id != debate.speaker_id and debate.status is :gathering and debate.member_ids.size < 8)
+}
+
+pub spec fn may_unseat(debate: Debate, user_id: Text, member_id: Text) -> Bool {
+  (user_id == member_id or user_id == debate.speaker_id)
+    and debate.status is :gathering
+    and debate.member_ids.has(member_id)
+}
+
+pub spec fn may_open(debate: Debate, user_id: Text) -> Bool {
+  user_id == debate.speaker_id and debate.status is :gathering and debate.member_ids.size >= 2
+}
+
+pub spec fn may_speak_or_pass(debate: Debate, user_id: Text, turn: Int) -> Bool {
+  is_sitting(debate)
+    and turn == debate.turns.size
+    and user_id == debate.member_ids[(debate.first_seat + turn) % debate.member_ids.size]
+    and debate.awaiting_ruling is none
+}
+
+spec fn may_end_turn(debate: Debate, user_id: Text, turn: Int) -> Bool {
+  user_id == debate.speaker_id and is_sitting(debate) and turn == debate.turns.size
+}
+
+pub spec fn may_rule(debate: Debate, user_id: Text, turn: Int) -> Bool {
+  may_end_turn(debate, user_id, turn) and debate.awaiting_ruling is not none
+}
+
+pub spec fn may_skip(debate: Debate, user_id: Text, turn: Int) -> Bool {
+  may_end_turn(debate, user_id, turn) and debate.awaiting_ruling is none
+}
+
+pub spec fn may_abandon(debate: Debate, user_id: Text) -> Bool {
+  user_id == debate.speaker_id and is_under_way(debate)
+}
+
+pub spec fn may_follow(debate: Debate, user_id: Text) -> Bool {
+  (user_id == debate.speaker_id or debate.member_ids.has(user_id))
+    and not is_under_way(debate)
+    and debate.sequel_code is none
+}
+
+pub spec fn edits_only_debate(before: State, after: State, code: Text) -> Bool {
+  after.debates.differs_only_at(before.debates, code)
+    and identical(after.targets, before.targets)
+    and identical(after.names, before.names)
+}
+
+// The turn goes on the record, and the floor is left free.
+pub spec fn ends_turn(was: Debate, now: Debate, turn: Turn) -> Bool {
+  now.turns == was.turns + [turn] and now == Debate { ..was, turns: now.turns, awaiting_ruling: none }
+}
