@@ -5,7 +5,7 @@ import server/backend { User }
 import server/private_rows
 import server/store
 import ../share/game { Part }
-import ./debate { Debate }
+import ./debate { Debate, Debates }
 import ./state { State }
 
 pub fn part_in(debate: Debate, user: User) -> Part {
@@ -16,16 +16,16 @@ pub fn part_in(debate: Debate, user: User) -> Part {
 pub type OwnDebates = store.Iter<Text, Debate, store.InMemory, store.ByIndex<(Text, Moment)>>
 
 // These two have only the debates in which `user` is the Speaker or a member, newest first.
-pub fn current_debates(db: State, user: User) -> OwnDebates {
-  from db
+pub fn current_debates(debates: Debates, user: User) -> OwnDebates {
+  from debates
 
-  db.debates.all_by(it => it.current).under(user.id).reversed()
+  debates.all_by(it => it.current).under(user.id).reversed()
 }
 
-pub fn past_debates(db: State, user: User) -> OwnDebates {
-  from db
+pub fn past_debates(debates: Debates, user: User) -> OwnDebates {
+  from debates
 
-  db.debates.all_by(it => it.past).under(user.id).reversed()
+  debates.all_by(it => it.past).under(user.id).reversed()
 }
 
 // A debate's code is its invitation, so anyone who has signed in and knows it may watch.

@@ -6,7 +6,7 @@ import server/store
 import ../share/game { min_members }
 import ./access
 import ./dealing { Lots }
-import ./debate { Debate }
+import ./debate { Debate, has_no_repeats }
 import ./fair_moves { edits_only_debate, ends_turn }
 import ./state { State }
 import ./verdict { saved_target }
@@ -17,9 +17,9 @@ export mutation open(_user: User, code: Text) -> After<Opening, ()> {
   After(Opening { code, lots: dealing.draw_lots() })
 }
 
-data Opening { code: Text, lots: Lots }
+pub data Opening { code: Text, lots: Lots }
 
-Opening is backend.Change {
+pub Opening is backend.Change {
   fn save(self, user: User, edit db: State, edit _tx: Tx) {
     spec found = (old db).debates.row(@code)
     claim succeeds == (found is some(was) and fair_moves.may_open(was, user.id))
@@ -27,6 +27,19 @@ Opening is backend.Change {
     claim if succeeds and found is some(was) {
       db.debates.row(@code)
         == Debate { ..was, status: :opened, first_seat: @lots.for_first_seat % was.member_ids.size }
+    }
+
+    // The deal is saved as it fell, and no other target is touched.
+    claim every key: (Text, Text) {
+      db.targets.row(key)
+        == if succeeds
+            and key.0 == @code
+            and found is some(was)
+            and was.member_ids.find(key.1) is some(seat) {
+              some(Private(key.1, dealing.deal(was.member_ids.size, @lots)[seat]))
+            } else {
+              (old db).targets.row(key)
+            }
     }
 
     // Every member is dealt a fair target, which no other has.
@@ -45,15 +58,26 @@ Opening is backend.Change {
     member_count = debate.member_ids.size
     if member_count < min_members { fail calls.invalid("A debate needs at least two members.") }
 
-    for seat, target in dealing.deal(member_count, @lots) {
-      member_id = debate.member_ids[seat]
-      db.targets.insert((@code, member_id), Private(member_id, target))
-    }
-
+    hand_out(edit db.targets, @code, debate.member_ids, dealing.deal(member_count, @lots))
     debate.status = :opened
     debate.first_seat = @lots.for_first_seat % member_count
     db.debates.put(@code, debate)
   }
+}
+
+type Targets = store.Table<(Text, Text), Private<Int>>
+
+fn hand_out(edit targets: Targets, code: Text, member_ids: [Text], dealt: [Int]) {
+  proved require has_no_repeats(member_ids) and dealt.size == member_ids.size
+  claim every seat, id in member_ids {
+    targets.row((code, id)) == Private(id, dealt[seat]) and (old targets).row((code, id)) is none
+  }
+
+  claim every key: (Text, Text) {
+    (key.0 == code and member_ids.has(key.1)) or targets.row(key) == (old targets).row(key)
+  }
+
+  for seat, id in member_ids { targets.insert((code, id), Private(id, dealt[seat])) }
 }
 
 pub type Ruling = allow | rule_out

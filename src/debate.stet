@@ -20,6 +20,8 @@ pub data Debate {
     and not member_ids.has(speaker_id)
     and has_no_repeats(member_ids)
 
+pub type Debates = store.Table<Text, Debate, store.InMemory, DebateIndexes>
+
 // These find a person's debates, by their id and then by when each was proposed.
 pub data DebateIndexes { current: store.Index<(Text, Moment)>, past: store.Index<(Text, Moment)> }
 

@@ -66,5 +66,6 @@ pub spec fn edits_only_debate(before: State, after: State, code: Text) -> Bool {
 
 // The turn goes on the record, and the floor is left free.
 pub spec fn ends_turn(was: Debate, now: Debate, turn: Turn) -> Bool {
-  now.turns == was.turns + [turn] and now == Debate { ..was, turns: now.turns, awaiting_ruling: none }
+  now.turns == was.turns + [turn]
+    and now == Debate { ..was, turns: now.turns, awaiting_ruling: none }
 }

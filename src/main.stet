@@ -13,13 +13,18 @@ import server/http
 import server/private_rows
 import server/saved_state
 import ./access
+import ./debates
+import ./order_paper
 import ./people
 import ./routes
-import ./secrecy  // so that its claim is proved
+import ./secrecy  // so that its claims are proved
 import ./state { database }
 
 // Only these can look at a saved target, and the rules send nothing to anyone.
 claim never uses private_rows.read_as except [access.target, state.State.rules]
+
+// Only these can ask for one. Before listing another, give it a proof in secrecy.stet.
+claim never uses access.target except [debates.show, order_paper.mine]
 
 fn main() {
   system.private_file_modes()  // so that this machine's other users can't read what it saves

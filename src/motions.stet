@@ -32,9 +32,9 @@ export mutation propose(
   After(Proposal { code: draw_code(), motion, follows })
 }
 
-data Proposal { code: Text, motion: Motion, follows: Text? }
+pub data Proposal { code: Text, motion: Motion, follows: Text? }
 
-Proposal is backend.Change {
+pub Proposal is backend.Change {
   fn save(self, user: User, edit db: State, edit tx: Tx) -> Text {
     spec before = old db.debates
     claim succeeds

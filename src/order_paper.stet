@@ -1,8 +1,9 @@
 // A person's own debates, for their first screen.
 import server/backend { User }
+import server/store
 import ../share/game { Phase }
 import ./access
-import ./debate { Debate }
+import ./debate { Debate, Debates }
 import ./debates
 import ./state { State }
 import ./verdict
@@ -28,15 +29,25 @@ export query mine(user: User, db: State, before: Text?) -> OrderPaper {
       and verdict.are_the_winners(listed.winners, db, listed.code, debate)
   }
 
-  // The rows are collected before any target is read, so that a proof can follow the walks.
-  current = access.current_debates(db, user).to_list()
-  past = access.past_debates(db, user)
-    .page(before else "", page_size, (code, debate) => some((code, debate)))
+  (current, past) = own_debates(db.debates, user, before else "")
   OrderPaper {
-    current: current.map(((code, debate)) => listing(user, db, code, debate)),
-    past: past.items.map(((code, debate)) => listing(user, db, code, debate)),
+    current: listings(user, db, current),
+    past: listings(user, db, past.items),
     older: past.next,
   }
+}
+
+pub type Row = (Text, Debate)
+
+// This isn't given the targets, so which debates are listed can't depend on one.
+fn own_debates(table: Debates, user: User, cursor: Str) -> (List<Row>, store.Page<Row>) {
+  current = access.current_debates(table, user).to_list()
+  past = access.past_debates(table, user).page(cursor, page_size, (code, it) => some((code, it)))
+  (current, past)
+}
+
+pub fn listings(user: User, db: State, rows: [Row]) -> List<Listing> {
+  rows.map(((code, debate)) => listing(user, db, code, debate))
 }
 
 fn listing(user: User, db: State, code: Text, debate: Debate) -> Listing {
