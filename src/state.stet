@@ -118,7 +118,8 @@ pub State is saved_state.Stored {
       dealt.size == member_ids.size and has_no_repeats(dealt)
     })
 
-    tx.guard_rule("every member is dealt a different target", all_differ)
+    kept_apart = tx.keeps_rule("every member is dealt a different target", all_differ)
+    proved require kept_apart
   }
 }
 
