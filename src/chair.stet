@@ -5,7 +5,7 @@ import server/private_rows { Private }
 import server/store
 import ../share/game { min_members }
 import ./access
-import ./dealing { Lots }
+import ./dealing { Lots, Lottery }
 import ./debate { Debate, has_no_repeats }
 import ./fair_moves { edits_only_debate, ends_turn }
 import ./state { State }
@@ -14,7 +14,7 @@ import ./verdict { saved_target }
 export mutation open(_user: User, code: Text) -> After<Opening, ()> {
   claim succeeds and result.value.code == code
 
-  After(Opening { code, lots: dealing.draw_lots() })
+  After(Opening { code, lots: Lottery.draw() })
 }
 
 pub data Opening { code: Text, lots: Lots }

@@ -8,6 +8,7 @@ import ./seats
 import ./floor
 import ./motions
 import ./debates
+import ./dealing { stack_next_deal }
 
 with scenarios
 
@@ -118,5 +119,14 @@ test "every member is dealt a target, even if the server crashes as the debate o
     _ = simulate(() => same_call.post_call(Server.chair.open(house.code)))
     same_call.send(Server.chair.open(house.code))
     expect house.target(0) != house.target(1)
+  })
+}
+
+test "the lots decide who speaks first, and each seat's target" {
+  play(() => {
+    stack_next_deal([5, 50, -15], first_seat: 1)
+    house = opened(["Ann", "Bo", "Cy"])
+    expect house.members.map(member => member.name) == ["Bo", "Cy", "Ann"]
+    expect [0, 1, 2].map(position => house.target(position)) == [50, -15, 5]
   })
 }

@@ -7,7 +7,20 @@ import ./debate { has_no_repeats }
 pub data Lots { for_first_seat: Size, for_targets: List<Size> }
   where for_targets.size == max_members
 
-pub fn draw_lots() -> Lots {
+// This is a port so that a test can choose the lots.
+pub port Lottery {
+  draw() -> Lots
+}
+
+default Lottery = RandomLottery {}
+
+type RandomLottery {}
+
+RandomLottery is Lottery {
+  fn draw(self) -> Lots { draw_lots() }
+}
+
+fn draw_lots() -> Lots {
   Lots { for_first_seat: draw_lot(), for_targets: List.filled_by(max_members, _ => draw_lot()) }
 }
 

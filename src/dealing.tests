@@ -1,3 +1,14 @@
+// The next debate to open deals these targets, in the order that its members sat down.
+pub fn stack_next_deal(targets: [Int], first_seat: Size = 0) {
+  var for_targets = List.filled(max_members, Size(0)), left = possible_targets(targets.size)
+  for seat, target in targets {
+    for_targets[seat] = left.find(target) else panic("that target can't be dealt")
+    _ = left.remove(for_targets[seat])
+  }
+
+  Lottery.draw.answer_next(Lots { for_first_seat: first_seat, for_targets })
+}
+
 test "two members' targets run from -15 to 40, and eight members' to 100" {
   expect possible_targets(2) == [-15, -10, -5, 5, 10, 15, 20, 25, 30, 35, 40]
   expect possible_targets(8).last() == 100

@@ -1,6 +1,7 @@
 // Reads back what the debate screen shows.
 import test_tabs { css }
 import server/scenarios { becomes_true }
+import ./dealing { stack_next_deal }
 import ./main { play }
 import ./scenes { House, opened }
 
@@ -140,5 +141,22 @@ test "at the end, everyone sees every target and who won" with test_tabs {
     }
 
     expect tab.count(css(".target")) == 2
+  })
+}
+
+test "targets that are equally far above and below share the win, on both screens" with test_tabs {
+  play(() => {
+    stack_next_deal([5, 20, -15], first_seat: 2)
+    house = opened(["Ann", "Bo", "Cy"])
+    house.take_turn("No, no, no, no, no, no, no!")
+    house.take_turn("These words would have lifted us to Ann", :rule_out)
+    house.skip_turns(7)
+
+    tab = house.tab(house.member(2))
+    expect tab.is_visible("The House came to rest at −5.")
+    expect tab.texts(css(".verdict h2")) == ["Cy and Ann share the win"]
+    expect tab.texts(css("tbody tr > *")).join(" ") == "1 Cy −15 10 1 Ann 5 10 3 Bo 20 25"
+    tab.visit("/")
+    expect tab.texts(css("#past .badge")) == ["Cy and Ann share the win"]
   })
 }
