@@ -8,22 +8,28 @@ import ./people { invited }
 import ./seats
 import ./motions
 import ./chair
+import ./dealing { Lots, Lottery }
 import ./debates
 import ./floor
 
+// The next test repeats a speech on many servers, so the same member has to be first on each.
+type SameLots {}
+
+SameLots is Lottery {
+  fn draw(self) -> Lots {
+    Lots { for_first_seat: 0, for_targets: List.filled(8, Size(0)) }
+  }
+}
+
 // This fails if a user can see or change what's another's, or use what's only for staff. It finds
 // each export by itself. A debate's code is meant to work for whoever has it.
-test "each route keeps users apart" with scenarios {
+test "each route keeps users apart" with scenarios, Lottery = SameLots {} {
   set_time_limit(5m)
   access_test.run(play, set_up_users, [
     :shared("/_calls/account/join"),
     :shared("/_calls/reset/*"),
     :shared_input("/_calls/debates/show", "code"),
     :shared_input("/_calls/seats/sit_down", "code"),
-
-    // This test can't repeat a speech, since each of its servers draws afresh for who speaks first.
-    // floor.tests has a stranger, the Speaker and the wrong member try one.
-    :untested("/_calls/floor/speak"),
   ])
 }
 
