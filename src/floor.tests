@@ -3,6 +3,7 @@ import test_tabs { BrowserTab, css }
 import server/scenarios { becomes_true, kill, start, wait }
 import ./account { joined }
 import ./chair
+import ./dealing { stack_next_deal }
 import ./main { play }
 import ./scenes { House, gathered, opened }
 
@@ -46,6 +47,16 @@ test "a late call doesn't land on a later turn" {
     expect house.speaker.post_call(Server.chair.skip(house.code, 1)).contains("moved on")
     house.speak("Caps")
     expect house.speaker.post_call(Server.chair.rule(house.code, 0, :rule_out)).contains("moved on")
+  })
+}
+
+test "a turn has no time limit" {
+  play(() => {
+    house = opened(["Ann", "Bo"])
+    wait(72h)
+    house.member(0).send(Server.floor.speak(house.code, 0, "Hats"))
+    wait(72h)
+    expect house.shown().awaiting_ruling == "Hats" and house.shown().turns.is_empty()
   })
 }
 
@@ -195,6 +206,19 @@ test "the count, the marks, the forecast and the record agree on where words end
   })
 }
 
+// The proofs are about the source, which the page runs as JavaScript and the server as native code.
+test "the page and the server see through the same disguises" with test_tabs {
+  play(() => {
+    stack_next_deal([-5, 5])
+    house = opened(["Ann", "Bo"])
+    repeats = "STRASSE ｔｅａ 𝐓𝐞𝐚 te\u{ad}a cafe\u{301} οδος 𐐨"
+    speech = "Straße tea café cafe ΟΔΟΣ 𐐀 {repeats}"
+    expect_speech(house, speech, speech, repeats, "−1")
+    house.skip_turns(5)
+    expect house.shown().standings.map(it => "{it.name} {it.distance}") == ["Ann 4", "Bo 6"]
+  })
+}
+
 test "the words used and the result count both words of Hear,hear" with test_tabs {
   play(() => {
     house = opened(["Ann", "Bo"])
@@ -290,6 +314,19 @@ test "a member drafts ahead, and sees their words go stale as others say them" w
     tab.click("Give the speech")
     expect house.shown().awaiting_ruling == "Hats keep ears warm"
     expect tab.value("Draft your next speech") == ""
+  })
+}
+
+test "nobody else sees a draft" with test_tabs {
+  play(() => {
+    house = opened(["Ann", "Bo"])
+    (first, second) = (house.tab(house.member(0)), house.tab(house.member(1)))
+    first.type("Your speech", "Bonnets")
+    second.type("Draft your next speech", "Fedoras")
+    wait(1m)
+    expect first.screen().contains("Bonnets") and not first.screen().contains("Fedoras")
+    expect second.screen().contains("Fedoras") and not second.screen().contains("Bonnets")
+    expect not house.tab(house.speaker).screen().contains(each("Bonnets", "Fedoras"))
   })
 }
 

@@ -75,3 +75,15 @@ test "the next motion waits for the end, and can't come from the gallery" {
     expect joined("Cy").send(proposing) fails e and e.kind is :forbidden
   })
 }
+
+test "the gallery is shown the way to the next debate too, where every seat is free" {
+  play(() => {
+    house = opened(["Ann", "Bo"])
+    house.skip_turns(6)
+    code = house.member(0).send(Server.motions.propose("More tea", house.code))
+    cy = joined("Cy")
+    expect house.shown_to(cy).sequel?.code == code
+    next = cy.send(Server.debates.show(code))
+    expect next.speaker == house.members[0].name and next.members.is_empty()
+  })
+}

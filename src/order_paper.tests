@@ -5,6 +5,7 @@ import ./main { play }
 import ./motions
 import ./scenes { gathered, opened }
 import ./chair
+import ./seats
 
 with scenarios
 
@@ -65,5 +66,35 @@ test "past debates come ten at a time" with test_tabs {
     expect tab.count(css("#past li")) == 10 and tab.texts(css("#past li a"))[0] == "Motion 12"
     tab.click("Older")
     expect tab.texts(css("#past li a")) == ["Motion 2", "Motion 1"]
+  })
+}
+
+// A listing has its debate's code, which is all that it takes to watch.
+test "a debate isn't listed for someone who only watched, or who gave up their seat" {
+  play(() => {
+    house = gathered(["Ann", "Bo"])
+    (ann, cy) = (house.member(0), joined("Cy"))
+    ann.send(Server.seats.unseat(house.code, house.shown_to(cy).members[0].id))
+    if each(false, true) { house.speaker.send(Server.chair.abandon(house.code)) }
+
+    listed = Server.order_paper.mine(none)
+    expect [ann, house.member(1), cy].map(it => it.post_call(listed).contains(house.code))
+      == [false, true, false]
+  })
+}
+
+test "one person's link to older debates shows another only their own" {
+  play(() => {
+    (sam, ann) = (joined("Sam"), joined("Ann"))
+    for speaker in [copy sam, copy ann] {
+      for _ in 0..11 {
+        speaker.send(Server.chair.abandon(speaker.send(Server.motions.propose("More tea"))))
+      }
+    }
+
+    older = sam.send(Server.order_paper.mine(none)).older
+    expect sam.send(Server.order_paper.mine(older)).past.size == 1
+    expect ann.send(Server.order_paper.mine(older)).past.map(it => it.speaker)
+      == List.filled(10, Text("Ann"))
   })
 }
