@@ -1,5 +1,5 @@
 import test_tabs { css, open_tab }
-import server/scenarios { anonymous, becomes_true }
+import server/scenarios { anonymous, becomes_true, wait }
 import ./account { join_by_form, joined }
 import ./debates
 import ./main { play }
@@ -87,3 +87,19 @@ test "the gallery is shown the way to the next debate too, where every seat is f
     expect next.speaker == house.members[0].name and next.members.is_empty()
   })
 }
+
+// Debates are kept for good, and a full server refuses everyone's.
+test "one account can propose 100 motions a day and no more, which holds up nobody else" {
+  play(() => {
+    (sam, ann) = (joined("Sam"), joined("Ann"))
+    for _ in 0..100 { _ = sam.send(Server.motions.propose("More tea")) }
+    expect sam.send(Server.motions.propose("More tea")) fails e and e.message == too_many
+    _ = ann.send(Server.motions.propose("More cake"))
+    wait(23h)
+    expect sam.send(Server.motions.propose("More tea")) fails e and e.message == too_many
+    wait(2h)
+    _ = sam.send(Server.motions.propose("More tea"))
+  })
+}
+
+const too_many = "You can propose up to 100 motions a day. Please try again tomorrow."
