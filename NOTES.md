@@ -46,6 +46,7 @@ There are none.
 - A member may pass, and the Speaker may skip a member who is away. Either uses up the turn.
 - An abandoned debate has no winner, and its targets stay secret.
 - A motion has up to 140 characters, and a speech up to 400.
+- An account may propose 100 motions in any 24 hours. A next motion that's refused counts too, and a restart of the server clears the count.
 - "Cat" and "cats" are different words. There's no dictionary: nonsense is for the Speaker to rule out.
 - The apostrophes are ' ’ ‘ ‛ ´ \` ʼ ′, the full-width forms, and those on Greek, Armenian and Hebrew keyboards. They're ignored even as quotation marks. A dash (– or —) or a minus sign isn't a hyphen, so it ends a word.
 - Anything visible that isn't a letter, a digit or an accent counts as punctuation or a symbol, including ½ and ². Emoji such as 1️⃣ and ℹ️ aren't words, and an accent on a symbol is part of that symbol.

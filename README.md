@@ -21,7 +21,7 @@ Typing can't always show where a word ends, so the rule has its limits: "U.S.A."
 ## What's proved, and what's only tested
 `stet prove --thorough` proves what follows. It trusts Stet's store, its sign-in, and its carrying of calls between the page and the server. Unless it says so, a proof is about calls that return, and doesn't rule out a panic.
 - **No call breaks the procedure,** even one that's added later. Nobody is seated by someone else, or once the debate has opened. Members speak only in their turn, and for three rounds at most. Only the Speaker opens, rules, skips or abandons. No motion, speech or ruling is changed afterward.
-- **A move is accepted exactly when it's fair, and saves what was asked for.** That covers proposing, sitting down, unseating, opening, speaking, passing, ruling, skipping and abandoning. A proposal is also refused if the code that's drawn for it is taken. The code that saves a move can't panic, apart from the store's own check of a key's type. For an opening, that's only tested.
+- **A move is accepted exactly when it's fair, and saves what was asked for.** That covers proposing, sitting down, unseating, opening, speaking, passing, ruling, skipping and abandoning. A proposal is also refused if the code that's drawn for it is taken, or if its proposer is over the day's limit. Counting toward that limit is only tested. The code that saves a move can't panic, apart from the store's own check of a key's type. For an opening, that's only tested.
 - **Targets are fair and fixed.** As a debate opens, each member is dealt a different one, which never changes. It's a multiple of 5 other than 0, in the range that NOTES.md gives. That the lots are drawn afresh, and that any target can come up, is only tested.
 - **Targets are secret.**
   - Until a debate ends, nothing that the debate screen or the list of debates is sent depends on anyone else's target. A member is always sent their own.

@@ -1,6 +1,7 @@
 // Proposing a motion, which begins a debate.
 import calls
 import server/backend { After, Tx, User }
+import server/rate
 import server/store
 import ../share/game { Motion }
 import ./debate { Debate }
@@ -21,13 +22,25 @@ fn draw_code() -> Text {
   code
 }
 
+// Debates are kept for good, so without this one account could fill the server.
+const proposals = rate.Rate { name: "proposals", n: 100, per: 24h }
+
 // Returns the new debate's code. If it `follows` one that's over, everyone there is invited to it.
 export mutation propose(
-  _user: User,
+  user: User,
   motion: Motion,
   follows: Text? = none,
 ) -> After<Proposal, Text> {
-  claim succeeds and result.value.motion == motion and result.value.follows == follows
+  claim succeeds == (rate.spend(key: user.id) returned true)
+  claim if succeeds {
+    result.value.motion == motion and result.value.follows == follows
+  }
+
+  if not rate.spend(proposals, user.id, 1) {
+    fail calls.invalid(
+      "You can propose up to {proposals.n} motions a day. Please try again tomorrow."
+    )
+  }
 
   After(Proposal { code: draw_code(), motion, follows })
 }
