@@ -69,6 +69,23 @@ test "past debates come ten at a time" with test_tabs {
   })
 }
 
+test "debates that are under way come fifty at a time" with test_tabs {
+  play(() => {
+    sam = joined("Sam")
+    for number in 1..=52 {
+      _ = sam.send(Server.motions.propose("Motion {number}"))
+      wait(1s)
+    }
+
+    tab = sam.open_tab("/")
+    expect tab.count(css("#current li")) == 50 and tab.texts(css("#current li a"))[0] == "Motion 52"
+    tab.click("Older")
+    expect tab.texts(css("#current li a")) == ["Motion 2", "Motion 1"]
+    tab.click("Newest")
+    expect tab.count(css("#current li")) == 50
+  })
+}
+
 // A listing has its debate's code, which is all that it takes to watch.
 test "a debate isn't listed for someone who only watched, or who gave up their seat" {
   play(() => {
