@@ -29,6 +29,9 @@ export query mine(user: User, db: State, before: Text?) -> OrderPaper {
       and verdict.are_the_winners(listed.winners, db, listed.code, debate)
   }
 
+  // The reply doesn't grow with a person's history.
+  claim succeeds and result.current.size <= 50 and result.past.size <= 10
+
   (current, past) = own_debates(db.debates, user, before else "")
   OrderPaper {
     current: listings(user, db, current),
