@@ -18,12 +18,24 @@ pub data Listing {
   winners: List<Text>,
 }
 
-// Each list has the newest first. `older` is what to pass as `before` for more that are past.
-pub data OrderPaper { current: List<Listing>, past: List<Listing>, older: Text? }
+// Each list has the newest first. For more that are past, pass `older` as `before`, and for more
+// that are current, pass `older_current` as `current_before`.
+pub data OrderPaper {
+  current: List<Listing>,
+  past: List<Listing>,
+  older: Text?,
+  older_current: Text?,
+}
 
-const page_size = 10
+const current_page_size = 50
+const past_page_size = 10
 
-export query mine(user: User, db: State, before: Text?) -> OrderPaper {
+export query mine(
+  user: User,
+  db: State,
+  before: Text?,
+  current_before: Text? = none,
+) -> OrderPaper {
   claim succeeds and every listed in result.current + result.past {
     db.debates.row(listed.code) is some(debate)
       and verdict.are_the_winners(listed.winners, db, listed.code, debate)
@@ -32,20 +44,28 @@ export query mine(user: User, db: State, before: Text?) -> OrderPaper {
   // The reply doesn't grow with a person's history.
   claim succeeds and result.current.size <= 50 and result.past.size <= 10
 
-  (current, past) = own_debates(db.debates, user, before else "")
+  (current, past) = own_debates(db.debates, user, current_before else "", before else "")
   OrderPaper {
-    current: listings(user, db, current),
+    current: listings(user, db, current.items),
     past: listings(user, db, past.items),
     older: past.next,
+    older_current: current.next,
   }
 }
 
 pub type Row = (Text, Debate)
 
 // This isn't given the targets, so which debates are listed can't depend on one.
-fn own_debates(table: Debates, user: User, cursor: Str) -> (List<Row>, store.Page<Row>) {
-  current = access.current_debates(table, user).to_list()
-  past = access.past_debates(table, user).page(cursor, page_size, (code, it) => some((code, it)))
+fn own_debates(
+  table: Debates,
+  user: User,
+  current_cursor: Str,
+  past_cursor: Str,
+) -> (store.Page<Row>, store.Page<Row>) {
+  current = access.current_debates(table, user)
+    .page(current_cursor, current_page_size, (code, it) => some((code, it)))
+  past = access.past_debates(table, user)
+    .page(past_cursor, past_page_size, (code, it) => some((code, it)))
   (current, past)
 }
 

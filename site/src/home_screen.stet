@@ -11,8 +11,8 @@ import ./how_to_play { HowToPlay }
 import ./layout { Shell }
 import ./motion_form { MotionForm }
 
-view HomeScreen(before: Text? = none) at "/" in Shell {
-  live paper = await Server.order_paper.mine(before)
+view HomeScreen(before: Text? = none, current_before: Text? = none) at "/" in Shell {
+  live paper = await Server.order_paper.mine(before, current_before)
 
   <main class="flow">
     <Hero>
@@ -32,6 +32,12 @@ view HomeScreen(before: Text? = none) at "/" in Shell {
       <section id="current">
         <h2>"On the order paper"</h2>
         <DebateList listings={@paper.current} empty="You aren't in a debate at the moment."/>
+        <nav class="row" aria-label="Current debates">
+          if current_before is not none { <a href="/">"Newest"</a> }
+          if @paper.older_current is some(older) {
+            <a href="/?current_before={older}" class="end">"Older"</a>
+          }
+        </nav>
       </section>
       <section id="past">
         <h2>"Past debates"</h2>
