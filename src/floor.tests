@@ -219,6 +219,18 @@ test "the page and the server see through the same disguises" with test_tabs {
   })
 }
 
+test "words that are typed backward can't be drawn as if they weren't" with test_tabs {
+  play(() => {
+    house = opened(["Ann", "Bo"])
+    house.take_turn("Cats deserve hats")
+    house.speak("\u{202e}stah evresed staC")  // That character means "draw this right to left".
+    sam = house.tab(house.speaker)
+    expect sam.texts(css("#floor .speech")) == ["stah evresed staC"]
+    sam.click(each("Allow it", "Rule it off topic"))
+    expect sam.texts(css(".record .speech, .record del"))[0] == "stah evresed staC"
+  })
+}
+
 test "the words used and the result count both words of Hear,hear" with test_tabs {
   play(() => {
     house = opened(["Ann", "Bo"])
