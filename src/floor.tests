@@ -1,5 +1,6 @@
 import tasks
 import test_tabs { BrowserTab, css }
+import unicode
 import server/scenarios { becomes_true, kill, start, wait }
 import ./account { joined }
 import ./chair
@@ -229,6 +230,36 @@ test "words that are typed backward can't be drawn as if they weren't" with test
     sam.click(each("Allow it", "Rule it off topic"))
     expect sam.texts(css(".record .speech, .record del"))[0] == "stah evresed staC"
   })
+}
+
+// Digits have no direction of their own, so the weakest of these characters can move them.
+test "no invisible character changes the order in which a browser draws a speech" with test_tabs {
+  set_time_limit(3m)
+  play(() => {
+    house = opened(["Ann", "Bo"])
+    tab = house.tab(house.member(0))
+
+    // Some format characters, such as the Arabic number sign, can be seen, so they have to be
+    // shown.
+    formats = characters_in("Format").filter(it => unicode.is_default_ignorable(it))
+    for unseen in formats + characters_in("Control").filter(it => not it.is_space()) {
+      tab.type("Your speech", "{unseen}1 {unseen}2 {unseen}a {unseen}b")
+      lefts = tab.bounding_boxes(css("#floor .word")).map(box => box.x)
+      is_in_order = lefts is [first, second, third, fourth] and first < second < third < fourth
+      expect (unseen, is_in_order) == (unseen, true)
+    }
+  })
+}
+
+fn characters_in(category: Str) -> List<Char> {
+  var found = List<Char>()
+  for range in (unicode.property_ranges(category) else panic("it's known")).chunks(2) {
+    for code in range[0]..=range[1] {
+      found.push(Char.of(u32(code)) else panic("it's a character"))
+    }
+  }
+
+  found
 }
 
 test "the words used and the result count both words of Hear,hear" with test_tabs {
