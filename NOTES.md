@@ -27,6 +27,7 @@ There are none.
 ### Speeches
 - A speech has one to twenty words.
 - Each word gets its own mark, and no punctuation is lost from a speech as it's shown.
+- No invisible character changes the order in which a speech's letters and words are shown.
 - Members take turns in the same order for three rounds, and then the debate ends.
 - The Speaker rules on every speech before the next one, and on the last before any target is shown.
 - A speech that's ruled out uses up the turn.

@@ -5,7 +5,7 @@ import ../../share/scoring
 import ../../src/debates { ShownDebate }
 import ./flight { Leg, height_text }
 import ./how_to_play { HowToPlay }
-import ./speech { Change, MarkedSpeech }
+import ./speech { Change, MarkedSpeech, in_typed_order }
 
 table Paper | title: Str {
   record    | "The record"
@@ -52,7 +52,7 @@ view Entry(debate: ShownDebate, leg: Leg) {
       match leg.turn {
         :allowed(_) => <MarkedSpeech pieces={leg.pieces}/>
         :ruled_out(speech) => <p class="void">
-          <del>{speech}</del> " " <span class="badge danger">"Off topic"</span>
+          <del>{in_typed_order(speech)}</del> " " <span class="badge danger">"Off topic"</span>
         </p>
         :passed => <p class="void">"Passed."</p>
         :skipped => <p class="void">"Skipped by the Speaker."</p>
