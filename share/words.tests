@@ -5,6 +5,10 @@ test "case and punctuation make no difference" {
   expect words_in("STRASSE Straße ÉCLAIR") == ["strasse", "strasse", "éclair"]
 }
 
+test "the capital that a Turkish keyboard gives an i is still an i" {
+  expect words_in(each("İyi", "İYİ", "I\u{307}yi", "i\u{307}yi")) == ["iyi"]
+}
+
 test "any space or long dash ends a word" {
   expect words_in(" tea\tand\ncake\u{a0}now—or–never ")
     == ["tea", "and", "cake", "now", "or", "never"]
