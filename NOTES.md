@@ -1,7 +1,7 @@
 # Notes
 
 ## Open questions about the spec
-There are none.
+- **Should the Turkish dotless ı count as i?** I is the capital of both, and is taken as i's, so "Işık" and "ışık" are different words. Making the two letters one would mend that, but "kır" would then repeat "kir".
 
 ## Rules that must always hold
 

@@ -9,6 +9,24 @@ test "the capital that a Turkish keyboard gives an i is still an i" {
   expect words_in(each("İyi", "İYİ", "I\u{307}yi", "i\u{307}yi")) == ["iyi"]
 }
 
+// The dotless ı is left out, since its capital is also i's. NOTES.md asks about that.
+test "every letter in Unicode spells the same word in any case" {
+  ranges = unicode.property_ranges("Cased_Letter") else panic("it's known")
+  for range in ranges.chunks(2) {
+    for code in range[0]..=range[1] {
+      letter = Char.of(u32(code)) else panic("it's a character")
+      if letter == 'ı' { continue }
+      for recased in [
+        unicode.lower_char(letter),
+        unicode.upper_char(letter),
+        unicode.title_char(letter),
+      ] {
+        expect (letter, words_in("a{recased}a")) == (letter, words_in("a{letter}a"))
+      }
+    }
+  }
+}
+
 test "any space or long dash ends a word" {
   expect words_in(" tea\tand\ncake\u{a0}now—or–never ")
     == ["tea", "and", "cake", "now", "or", "never"]
