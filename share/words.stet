@@ -8,7 +8,9 @@ pub data Piece { text: Text = "", letters: Text = "", touches_next: Bool = false
 // Returns the piece without its case and punctuation, or none if nothing else is in it.
 pub fn Piece.word(self) -> Text? {
   if @letters.is_empty() { return none }
-  unicode.nfc(unicode.fold_full(unicode.nfkc(@letters)))
+
+  // Folding turns İ into an i with a second dot.
+  unicode.nfc(unicode.fold_full(unicode.nfkc(@letters)).replace("i\u{307}", "i"))
 }
 
 pub fn words_in(text: Str) -> List<Text> { pieces(text).filter_map(piece => piece.word()) }
