@@ -58,6 +58,28 @@ test "a member's chart has their target, which they can cover, and the Speaker's
   })
 }
 
+test "a target stays covered until its member shows it, however they come back" with test_tabs {
+  play(() => {
+    house = opened(["Ann", "Bo"])
+    var tab = house.tab(house.member(0))
+    tab.click("Cover my target")
+    match each(WayBack.all) {
+      :reload => tab.reload()
+      :new_tab => tab = house.tab(house.member(0))
+      :back_button => {
+        tab.click("The Rising House")
+        tab.back()
+      }
+    }
+
+    expect tab.count(css(".target, #my-target, #gap")) == 0
+    tab.click("Show my target")
+    expect tab.count(css(".target, #my-target, #gap")) == 3
+  })
+}
+
+type WayBack = reload | new_tab | back_button
+
 test "the record has every turn, newest first, with what it did to the House" with test_tabs {
   play(() => {
     house = opened(["Ann", "Bo"])
