@@ -55,5 +55,6 @@
 - A code may be typed in either case, with or without spaces and hyphens.
 - Someone whom the Speaker has unseated may sit down again.
 - When a debate is over, the first who took part to propose another motion is its Speaker. Anyone with the old debate's code is shown the way to the new one, and takes a seat afresh.
+- A member may cover their target. That browser then keeps it covered until they show it, in later debates too.
 - A member may draft their next speech before their turn. Nobody else sees it until they give it.
 - Turns have no time limit, and nobody can stand in for a Speaker who has left.

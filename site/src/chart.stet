@@ -1,5 +1,6 @@
 // The chart of the flight. It's laid out in percent, so its text is the same size on any screen.
 import icons { Icon }
+import storage
 import ../../share/game { rounds, target_step }
 import ../../src/debates { ShownDebate }
 import ./flight { Leg, height_text }
@@ -7,7 +8,8 @@ import ./floating_house { Cloud, FloatingHouse }
 import ./scale { Scale }
 
 pub view Chart(debate: ShownDebate, legs: [Leg]) {
-  var is_target_covered = false
+  // The browser keeps this, so that a reload doesn't show the target to a rival.
+  live is_target_covered = storage.slot("is_target_covered", false)
   live scale = Scale(debate.members.size, legs.map(leg => leg.height))
   live height = legs.last()?.height else 0
   live my_target = debate.members.first_where(member => member.is_me)?.target
@@ -20,7 +22,7 @@ pub view Chart(debate: ShownDebate, legs: [Leg]) {
         <small class="eyebrow">"Height"</small><strong id="height">{height_text(@height)}</strong>
       </p>
       if debate.phase is :sitting and @my_target is some(target) {
-        <TargetGauge target={target} height={@height} is_covered={edit @is_target_covered}/>
+        <TargetGauge target={target} height={@height} is_covered={@is_target_covered.value} on.cover={@is_target_covered.set(value)}/>
       }
     </figcaption>
 
@@ -30,7 +32,7 @@ pub view Chart(debate: ShownDebate, legs: [Leg]) {
         <Grid scale={@scale}/>
         <FlightPath scale={@scale} legs={legs}/>
       </svg>
-      if debate.phase is :ended or not @is_target_covered {
+      if debate.phase is :ended or not @is_target_covered.value {
         <Targets debate={debate} scale={@scale}/>
       }
       <div class="house" style.left="{@scale.x(legs.size)}%" style.top="{@scale.y(@height)}%">
@@ -41,11 +43,11 @@ pub view Chart(debate: ShownDebate, legs: [Leg]) {
 }
 
 // A member can cover their target when a rival is sitting beside them.
-view TargetGauge(target: Int, height: Int, edit is_covered: Bool) {
+view TargetGauge(target: Int, height: Int, is_covered: Bool, on.cover: Bool) {
   <div class="gauge row">
     <p>
       <small class="eyebrow">"Your secret target"</small>
-      if @is_covered {
+      if is_covered {
         <strong>"••"</strong>
       } else {
         <strong id="my-target">{height_text(target)}</strong>
@@ -54,10 +56,10 @@ view TargetGauge(target: Int, height: Int, edit is_covered: Bool) {
     </p>
     <button
       class="ghost icon"
-      aria-label={if @is_covered { "Show my target" } else { "Cover my target" }}
-      on.click={@is_covered = not @is_covered}
+      aria-label={if is_covered { "Show my target" } else { "Cover my target" }}
+      on.click={on.cover(not is_covered)}
     >
-      <Icon name={if @is_covered { icons.eye } else { icons.eye_off }}/>
+      <Icon name={if is_covered { icons.eye } else { icons.eye_off }}/>
     </button>
   </div>
 }
