@@ -360,6 +360,21 @@ test "a member drafts ahead, and sees their words go stale as others say them" w
   })
 }
 
+test "a tab that's in the background says when it's your move" with test_tabs {
+  play(() => {
+    house = opened(["Ann", "Bo"])
+    tabs = [house.tab(house.speaker), house.tab(house.member(1))]
+    for tab in tabs { tab.hide() }
+    wait(2m)
+    house.speak("Hats")
+    wait(15s)
+    expect tabs.map(tab => tab.title().starts_with("Your move")) == [true, false]
+    house.speaker.send(Server.chair.rule(house.code, 0, :allow))
+    wait(15s)
+    expect tabs.map(tab => tab.title().starts_with("Your move")) == [false, true]
+  })
+}
+
 test "nobody else sees a draft" with test_tabs {
   play(() => {
     house = opened(["Ann", "Bo"])
