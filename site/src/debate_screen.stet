@@ -1,4 +1,5 @@
 // One debate, from the taking of seats to the result.
+import tab
 import widgets/dialog
 import ../../src/chair
 import ../../src/debates
@@ -18,6 +19,16 @@ view DebateScreen(code: Text) at "/debates/{code}" in Shell {
   live debate = await Server.debates.show(code)
   live legs = flight.legs(@debate)
   live is_over = @debate.phase is :ended | :abandoned
+
+  // A hidden tab doesn't follow changes, but its title still has to say whose move it is.
+  task refresh_while_hidden {
+    run while not tab.visible and not @is_over
+
+    loop {
+      await sleep(10s)
+      Server.refresh()
+    }
+  }
 
   <title>"{if @debate.is_my_move { "Your move · " } else { "" }}{@debate.motion}"</title>
   <Announcer legs={@legs}/>
