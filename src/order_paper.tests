@@ -54,6 +54,30 @@ test "a debate is found by its code as the lobby shows it, in any case" with tes
   })
 }
 
+test "a debate is found by its link as a chat app passes it on" with test_tabs {
+  play(() => {
+    house = gathered([])
+    tab = joined("Ann").open_tab("/")
+    tab.type("Debate code", "https://app.example/debates/{house.code}?fbclid=IwAR3")
+    tab.click("Find it")
+    expect tab.is_visible("Take a seat")
+  })
+}
+
+test "a code works in the address as the lobby shows it, in any case" with test_tabs {
+  play(() => {
+    house = gathered([])
+    shown = house.tab(house.speaker).texts(css(".invitation strong"))[0].lower_ascii()
+    (ann, sam) =
+      (joined("Ann").open_tab("/debates/{shown}"), house.speaker.open_tab("/debates/{shown}"))
+    ann.click("Take a seat")
+    wait(5s)
+    sam.click("Abandon the debate")
+    sam.click("Abandon it")
+    expect house.shown().members.size == 1 and house.shown().phase is :abandoned
+  })
+}
+
 test "past debates come ten at a time" with test_tabs {
   play(() => {
     sam = joined("Sam")
