@@ -1,4 +1,5 @@
 // A debate's code, as people read it and type it.
+import unicode
 
 pub fn grouped(code: Str) -> Text {
   half = code.size / 2
@@ -7,8 +8,9 @@ pub fn grouped(code: Str) -> Text {
 
 // Takes a code however it's typed, or a whole link that's been pasted.
 pub fn from_typed(typed: Str) -> Text {
-  code = typed.cut_last('/').1 else typed
-  code.replace("-", "").replace(" ", "").upper_ascii()
+  path = typed.cut('#').0.cut('?').0
+  code = path.cut_text("/debates/").1 else path
+  unicode.split_where(code.upper_ascii(), c => c is not 'A'..='Z' | '0'..='9').join("")
 }
 
 expect grouped("B7KBD6HV") == "B7KB-D6HV"

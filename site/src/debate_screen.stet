@@ -6,6 +6,7 @@ import ../../src/debates
 import ./announcer { Announcer }
 import ./benches { Benches }
 import ./chart { Chart }
+import ./codes
 import ./flight
 import ./floor { Floor }
 import ./how_to_play { HowToPlay }
@@ -15,8 +16,8 @@ import ./next_debate { NextDebate }
 import ./papers { Papers }
 import ./result { Result }
 
-view DebateScreen(code: Text) at "/debates/{code}" in Shell {
-  live debate = await Server.debates.show(code)
+view DebateScreen(typed_code: Text) at "/debates/{typed_code}" in Shell {
+  live debate = await Server.debates.show(codes.from_typed(typed_code))
   live legs = flight.legs(@debate)
   live is_over = @debate.phase is :ended | :abandoned
 
@@ -61,7 +62,7 @@ view DebateScreen(code: Text) at "/debates/{code}" in Shell {
         </section>
         if @is_over { <NextDebate debate={@debate}/> }
         <Benches debate={@debate} legs={@legs}/>
-        if @debate.my_part is :speaker and not @is_over { <AbandonButton code={code}/> }
+        if @debate.my_part is :speaker and not @is_over { <AbandonButton code={@debate.code}/> }
       </div>
       <div class="papers">
         if @debate.phase is :gathering {
