@@ -13,6 +13,7 @@ import server/http
 import server/private_rows
 import server/saved_state
 import ./access
+import ./chair
 import ./debates
 import ./order_paper
 import ./people
@@ -22,6 +23,10 @@ import ./state { database }
 
 // Only these can look at a saved target, and the rules send nothing to anyone.
 claim never uses private_rows.read_as except [access.target, state.State.rules]
+
+// These are the ways round that: opening a target as an index would, and making one to compare.
+claim never uses private_rows.Private.read_for_index
+claim never uses private_rows.Private.new except [chair.Opening.save]
 
 // Only these can ask for one. Before listing another, give it a proof in secrecy.stet.
 claim never uses access.target except [debates.show, order_paper.mine]

@@ -58,12 +58,18 @@ pub fn show_keeps_secret(swap: Swap, edit db: State, user: User, code: Text) -> 
   query_ignores(swap, edit db, user, it => debates.show(user, it, code))
 }
 
-pub fn mine_keeps_secret(swap: Swap, edit db: State, user: User, before: Text?, current_before: Text?) -> Holds
-    fails nothing {
+pub fn mine_keeps_secret(
+  swap: Swap,
+  edit db: State,
+  user: User,
+  before: Text?,
+  current_before: Text?,
+) -> Holds fails nothing {
   claim result
 
   spec real = db
-  holds = query_ignores(swap, edit db, user, it => order_paper.mine(user, it, before, current_before))
+  holds =
+    query_ignores(swap, edit db, user, it => order_paper.mine(user, it, before, current_before))
   prove every rows: List<Row> { are_listed_alike(user, real, db, rows) } by {
     same_targets_list_alike(user, real, db, rows)
   }

@@ -22,7 +22,12 @@ pub view Chart(debate: ShownDebate, legs: [Leg]) {
         <small class="eyebrow">"Height"</small><strong id="height">{height_text(@height)}</strong>
       </p>
       if debate.phase is :sitting and @my_target is some(target) {
-        <TargetGauge target={target} height={@height} is_covered={@is_target_covered.value} on.cover={@is_target_covered.set(value)}/>
+        <TargetGauge
+          target={target}
+          height={@height}
+          is_covered={@is_target_covered.value}
+          on.cover={@is_target_covered.set(value)}
+        />
       }
     </figcaption>
 
