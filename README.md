@@ -22,13 +22,14 @@ Typing can't always show where a word ends, so the rule has its limits: "U.S.A."
 `stet prove --thorough` proves what follows. It trusts Stet's store, its sign-in, and its carrying of calls between the page and the server. Unless it says so, a proof is about calls that return, and doesn't rule out a panic.
 - **No call breaks the procedure,** even one that's added later. Nobody is seated by someone else, or once the debate has opened. Members speak only in their turn, and for three rounds at most. Only the Speaker opens, rules, skips or abandons. No motion, speech or ruling is changed afterward.
 - **A move is accepted exactly when it's fair, and saves what was asked for.** That covers proposing, sitting down, unseating, opening, speaking, passing, ruling, skipping and abandoning. A proposal is also refused if the code that's drawn for it is taken, or if its proposer is over the day's limit. Counting toward that limit is only tested. The code that saves a move can't panic, apart from the store's own check of a key's type. For an opening, that's only tested.
+- **The debate screen is sent what's saved:** the motion, the turns, and the whole of the speech that awaits a ruling. It's told that it's your move exactly when you may speak or rule.
 - **Targets are fair and fixed.** As a debate opens, each member is dealt a different one, which never changes. It's a multiple of 5 other than 0, in the range that NOTES.md gives. That the lots are drawn afresh, and that any target can come up, is only tested.
 - **Targets are secret.**
   - Until a debate ends, nothing that the debate screen or the list of debates is sent depends on anyone else's target. A member is always sent their own.
   - No move's reply or refusal depends on a target, even one that it has just dealt, and no move copies one to anywhere else that's saved. The same goes for giving a role, disabling an account and withdrawing an invitation.
   - No other route can open a saved target, or make one from a guess to compare with it, though one could compare two that are saved. That the rest give nothing away, such as joining, signing in and inviting, is only tested, by playing a game with two different deals. That test doesn't reach setting a password by a mailed link. Nothing checks how long a reply takes.
 - **The height follows the brief.** A word's first use adds one, each later use subtracts one, and only a speech that's allowed adds words. Splitting a speech into words, and ignoring case and punctuation, are only tested.
-- **The nearest target wins.** At the end, the standings that are sent have each member once, with their saved target, its distance from the final height, and a place behind all who came nearer. A listed debate's winners are just the members whose targets came nearest. A debate that hasn't ended has neither. Which debates are in a person's list is only tested.
+- **The nearest target wins.** At the end, the standings that are sent have each member once, with their saved target, its distance from the final height, and a place behind all who came nearer. A listed debate's winners are just the members whose targets came nearest. A debate that hasn't ended has neither. A person is sent at most 50 current debates and 10 past ones at a time. Which those are is only tested.
 - **Each word gets its own mark.** It's marked fresh exactly when it isn't in an earlier allowed speech, or earlier in its own. The marks add up to how far the speech moves the House if it's allowed. That the floor gives its marks and forecast the words said so far is only tested.
 - **The chart and the record end at the height that decides the winner.** Each turn that they're given has the height after it by the same rule, and marks that add up to the change. Drawing those is only tested.
 

@@ -6,6 +6,7 @@ import ../share/scoring
 import ./access
 import ./account
 import ./debate { Debate }
+import ./fair_moves
 import ./state { State }
 import ./verdict
 
@@ -51,6 +52,26 @@ export query show(user: User, db: State, code: Text) -> ShownDebate {
             none
           }
       }
+  }
+
+  // The Speaker is sent the whole of the speech that they'll rule on, and the motion to judge it
+  // by.
+  claim if succeeds and db.debates.row(code) is some(debate) {
+    result.code == code
+      and result.motion == debate.motion
+      and result.awaiting_ruling == debate.awaiting_ruling
+  }
+
+  // The page offers a move by these, so a slip in one would leave the debate stuck.
+  claim if succeeds and db.debates.row(code) is some(debate) {
+    turn = debate.turns.size
+    result.phase == debate.phase()
+      and (result.my_part is :speaker) == (user.id == debate.speaker_id)
+      and (result.my_part is :member) == debate.member_ids.has(user.id)
+      and result.is_my_move
+        == (fair_moves.may_speak_or_pass(debate, user.id, turn)
+          or fair_moves.may_rule(debate, user.id, turn))
+      and every member in result.members { member.is_me == (member.id == user.id) }
   }
 
   describe(user, db, code, access.debate_to_watch(db, code))
