@@ -27,7 +27,7 @@ Typing can't always show where a word ends, so the rule has its limits: "U.S.A."
 - **Targets are secret.**
   - Until a debate ends, nothing that the debate screen or the list of debates is sent depends on anyone else's target. A member is always sent their own.
   - No move's reply or refusal depends on a target, even one that it has just dealt, and no move copies one to anywhere else that's saved. The same goes for giving a role, disabling an account and withdrawing an invitation.
-  - No other route can open a saved target, or make one from a guess to compare with it, though one could compare two that are saved. That the rest give nothing away, such as joining, signing in and inviting, is only tested, by playing a game with two different deals. That test doesn't reach setting a password by a mailed link. Nothing checks how long a reply takes.
+  - No other route can open a saved target, or make one from a guess to compare with it, though one could compare two that are saved. That the rest give nothing away, such as joining, signing in and inviting, is only tested, by playing a game with two different deals. Nothing checks how long a reply takes.
 - **The height follows the brief.** A word's first use adds one, each later use subtracts one, and only a speech that's allowed adds words. Splitting a speech into words, and ignoring case and punctuation, are only tested.
 - **The nearest target wins.** At the end, the standings that are sent have each member once, with their saved target, its distance from the final height, and a place behind all who came nearer. A listed debate's winners are just the members whose targets came nearest. A debate that hasn't ended has neither. A person is sent at most 50 current debates and 10 past ones at a time. Which those are is only tested.
 - **Each word gets its own mark.** It's marked fresh exactly when it isn't in an earlier allowed speech, or earlier in its own. The marks add up to how far the speech moves the House if it's allowed. That the floor gives its marks and forecast the words said so far is only tested.

@@ -1,12 +1,14 @@
 // secrecy.stet's proofs cover the exports that it lists. This tries every route of the real server,
 // including those for accounts and any that's added later.
-import server/scenarios { Reply, anonymous }
+import server/scenarios { Reply, TestClient, anonymous, checkpoint }
 import server/two_worlds
-import ./account { joined, signed_in }
+import ./account { joined, mailed_code, signed_in }
 import ./chair
 import ./dealing { stack_next_deal }
 import ./floor
 import ./main { play }
+import ./people
+import ./reset
 import ./scenes { House, gathered }
 
 type Stage = awaiting_speech | awaiting_ruling | awaiting_last_ruling | abandoned
@@ -19,21 +21,17 @@ test "until the end, only Ann can tell what her target is" with scenarios {
   except: List<Str> = if stage is :awaiting_last_ruling { ["POST /_calls/chair/rule"] } else { [] }
   two_worlds.run(play, worlds => {
     house = gathered(["Ann", "Bo"])
+    outsiders = [house.member(1), copy house.speaker, joined("Cy"), signed_in("admin"), anonymous()]
 
     // Once the House is at 3, Ann is nearer than Bo in one world, and further off in the other.
     _ = worlds.secretly_either(
       owner: house.member(0),
-      outsiders: [
-        house.member(1),
-        copy house.speaker,
-        joined("Cy"),
-        signed_in("admin"),
-        anonymous(),
-      ],
+      outsiders: outsiders,
       () => open_with(house, [5, 15]),
       () => open_with(house, [40, 15]),
     )
     play_until(house, stage)
+    for number, outsider in outsiders { accept_invitation(outsider, "guest{number}") }
   }, except: except)
 }
 
@@ -48,4 +46,11 @@ fn play_until(house: House, stage: Stage) {
   house.skip_turns(if stage is :awaiting_last_ruling { 3 } else { 1 })
   if stage is not :awaiting_speech { house.speak("Dogs too") }
   if stage is :abandoned { house.speaker.send(Server.chair.abandon(house.code)) }
+}
+
+// two_worlds can't make up the code in a mailed link.
+fn accept_invitation(browser: TestClient, name: Str) {
+  since = checkpoint()
+  signed_in("admin").send(Server.people.invite(name, "{name}@example.com", :member))
+  browser.send(Server.reset.set_password(mailed_code(name, since), "a-password"))
 }
