@@ -1,7 +1,15 @@
 # Notes
 
 ## Open questions about the spec
+- **Should a look-alike letter count as the one that it looks like?** "hats" with a Cyrillic а is fresh after "hats", and the Speaker's only clue is its green mark. The page could warn of a word that mixes alphabets, or such letters could count as the same.
+- **How do members get out of a debate whose Speaker has gone, or been disabled?** They can't. It stays on their order paper for good, though they can begin another. They could be allowed to abandon it after a day with no move.
+- **Should the Speaker be able to keep someone out?** Whoever is unseated can sit down again at once, even just as the debate opens, and is shown the way to the next debate too. Unseating could bar them.
+- **Should two people in a debate be able to have the same name?** They can, and "Ann wins" doesn't say which. A name or a motion can also be invisible, or be drawn backward. The page could number namesakes.
+- **Is an accent with no letter under it a word?** It is now, so twenty different specks lift the House by 20 unless they're ruled out. It could count as punctuation.
+- **What's a word in a language without spaces?** A Chinese, Japanese or Thai phrase is one word until the next space or punctuation, so it hardly ever repeats. Finding its words would take a dictionary.
 - **Should the Turkish dotless ı count as i?** I is the capital of both, and is taken as i's, so "Işık" and "ışık" are different words. Making the two letters one would mend that, but "kır" would then repeat "kir".
+- **Should a result be saved when its debate ends?** It's worked out from the speeches each time, so a change to what counts as a word can change who won a past debate.
+- **Is 100 motions a day the right limit, and should old debates ever be removed?** None is, so someone with many accounts could still fill the server.
 
 ## Rules that must always hold
 
@@ -52,7 +60,7 @@
 - The apostrophes are ' ’ ‘ ‛ ´ \` ʼ ′, the full-width forms, and those on Greek, Armenian and Hebrew keyboards. They're ignored even as quotation marks. A dash (– or —) or a minus sign isn't a hyphen, so it ends a word.
 - Anything visible that isn't a letter, a digit or an accent counts as punctuation or a symbol, including ½ and ². Emoji such as 1️⃣ and ℹ️ aren't words, and an accent on a symbol is part of that symbol.
 - An invisible character doesn't part two hyphens, or a comma from its digits.
-- A code may be typed in either case, with or without spaces and hyphens.
+- A code may be typed in either case, with or without spaces and hyphens, in the form or in the address. The form takes a pasted link too.
 - Someone whom the Speaker has unseated may sit down again.
 - When a debate is over, the first who took part to propose another motion is its Speaker. Anyone with the old debate's code is shown the way to the new one, and takes a seat afresh.
 - A member may cover their target. That browser then keeps it covered until they show it, in later debates too.
