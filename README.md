@@ -16,7 +16,9 @@ Any visible punctuation mark, symbol or emoji ends a word, as a space does, so "
 - a single hyphen, so "ice-cream" is "icecream". Two or more together end a word.
 - a comma or full stop directly between two digits, so "1,000" is "1000".
 
-Typing can't always show where a word ends, so the rule has its limits: "U.S.A." is three words, and "hats-hats" is one, for the Speaker to judge. Case and invisible characters make no difference, but accents do.
+Typing can't always show where a word ends, so the rule has its limits: "U.S.A." is three words, and "hats-hats" is one, for the Speaker to judge. A phrase with no spaces or punctuation, as in Chinese, Japanese or Thai, is one word too.
+
+Case and invisible characters make no difference, but accents do. The Turkish dotless ı isn't i, and I is taken as the capital of i, so "Işık" and "ışık" are different words.
 
 ## What's proved, and what's only tested
 `stet prove --thorough` proves what follows. It trusts Stet's store, its sign-in, and its carrying of calls between the page and the server. Unless it says so, a proof is about calls that return, and doesn't rule out a panic.

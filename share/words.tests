@@ -9,7 +9,12 @@ test "the capital that a Turkish keyboard gives an i is still an i" {
   expect words_in(each("İyi", "İYİ", "I\u{307}yi", "i\u{307}yi")) == ["iyi"]
 }
 
-// The dotless ı is left out, since its capital is also i's. NOTES.md asks about that.
+test "the dotless ı isn't i, and a phrase with no spaces or punctuation is one word" {
+  expect words_in("kır kir Işık ışık") == ["kır", "kir", "işık", "ışık"]
+  expect words_in("猫に帽子を、猫に") == ["猫に帽子を", "猫に"]
+}
+
+// The dotless ı is left out, since its capital is also i's. README.md gives that limit.
 test "every letter in Unicode spells the same word in any case" {
   ranges = unicode.property_ranges("Cased_Letter") else panic("it's known")
   for range in ranges.chunks(2) {
