@@ -15,8 +15,10 @@ pub type Speech = Text
   where it.char_count() <= max_speech_length and 1 <= word_count(it) <= max_words,
     "A speech has 1 to 20 words, in up to 400 characters."
 
-// How a member's turn ended. A member passes by choice, and is skipped by the Speaker.
-pub type Turn = allowed(Speech) | ruled_out(Speech) | passed | skipped
+// How a member's turn ended. A member passes by choice, and is skipped by the Speaker. What they
+// said was a Speech when it was given, but is saved as any text. Otherwise a stricter rule for
+// speeches would make an old one unreadable, and the server wouldn't start.
+pub type Turn = allowed(Text) | ruled_out(Text) | passed | skipped
 
 // What someone is to one debate.
 pub type Part = speaker | member | onlooker

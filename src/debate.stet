@@ -1,7 +1,7 @@
 // A debate as it's saved.
 import calls
 import server/store
-import ../share/game { Motion, Phase, Speech, Turn, max_members, rounds }
+import ../share/game { Motion, Phase, Turn, max_members, rounds }
 
 pub type Status = gathering | opened | abandoned
 
@@ -13,7 +13,7 @@ pub data Debate {
   status: Status = :gathering,
   first_seat: Size = 0,    // who speaks first, which is drawn when it opens
   turns: List<Turn> = [],  // A turn's position says whose it was.
-  awaiting_ruling: Speech? = none,
+  awaiting_ruling: Text? = none,
   sequel_code: Text? = none,  // the debate that these people went on to
 }
   where member_ids.size <= max_members

@@ -1,7 +1,7 @@
 // The rules of procedure: how one change, made by `user_id`, may take a debate from what it `was`
 // to what it is `now`. `State.rules` holds every change to these. The mutations don't call them,
 // but make their own checks, so a slip in one is caught by the other.
-import ../share/game { min_members }
+import ../share/game { Speech, min_members }
 import ./debate { Debate }
 
 pub fn begins_in_order(debate: Debate, user_id: Str) -> Bool {
@@ -37,6 +37,12 @@ pub fn status_is_in_order(was: Debate, now: Debate, user_id: Str) -> Bool {
 
 pub fn keeps_the_record(was: Debate, now: Debate) -> Bool {
   now.turns.size >= was.turns.size and now.turns[..was.turns.size] == was.turns
+}
+
+// A speech that's saved already may have been given under an older rule.
+pub fn new_speech_is_in_order(was: Debate, now: Debate) -> Bool {
+  speech = now.awaiting_ruling else return true
+  was.awaiting_ruling == speech or Speech.of(speech) is not none
 }
 
 // A change may add a speech, or end one turn.

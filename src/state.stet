@@ -86,6 +86,11 @@ pub State is saved_state.Stored {
     kept_turns = tx.keeps_rule("members speak in turn, and only the Speaker rules", taken_in_turn)
     proved require kept_turns
 
+    well_worded =
+      every_edit(before, after, (was, now) => procedure.new_speech_is_in_order(was, now))
+    kept_wording = tx.keeps_rule("a new speech keeps to the rules for its words", well_worded)
+    proved require kept_wording
+
     only_added_to = every_edit(before, after, (was, now) => procedure.keeps_the_record(was, now))
     kept_record = tx.keeps_rule("the record is never rewritten", only_added_to)
     proved require kept_record

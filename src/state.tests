@@ -1,6 +1,6 @@
 // These tests break each rule in `State.rules` on purpose. The mutations never do, so nothing else
 // would notice if a rule were weakened or removed.
-import ../share/game { Speech, Turn }
+import ../share/game { Turn }
 
 fn is_allowed(before: State, user_id: Str, role: Int = 0, make_edit: fn(edit State)) -> Bool {
   var after = copy before, tx = saved_state.fake_tx(user_id, Moment.epoch(), role)
@@ -45,7 +45,7 @@ fn opened() -> State {
   db
 }
 
-fn sitting(turns: List<Turn>, awaiting_ruling: Speech? = none) -> State {
+fn sitting(turns: List<Turn>, awaiting_ruling: Text? = none) -> State {
   var db = opened()
   edit_debate(edit db, debate => debate = Debate { ..debate, turns, awaiting_ruling })
   db
@@ -141,6 +141,13 @@ test "only the Speaker rules or skips, and a ruling is on the speech as it was g
   expect not may_end_turn(spoken, each("ann", "bo"), :allowed("Tea"))
   expect not may_end_turn(spoken, "sam", each(:allowed("Coffee"), :skipped))
   expect may_end_turn(opened(), "sam", :skipped) and not may_end_turn(opened(), "bo", :skipped)
+}
+
+test "a new speech keeps to the rules for its words, but one that's saved can still be ruled on" {
+  speech: Text = each("?!", "aye ".repeat(21), "a".repeat(401))
+  expect not may_edit(opened(), "ann", debate => debate.awaiting_ruling = speech)
+  expect may_end_turn(sitting([], speech), "sam", :allowed(speech))
+  expect may_edit(sitting([], speech), "sam", debate => debate.status = :abandoned)
 }
 
 test "the record is never rewritten" {
