@@ -1,7 +1,8 @@
+import json
 import tasks
 import test_tabs { BrowserTab, css }
 import unicode
-import server/scenarios { becomes_true, kill, start, wait }
+import server/scenarios { Reply, becomes_true, kill, start, wait }
 import ./account { joined }
 import ./chair
 import ./dealing { stack_next_deal }
@@ -217,6 +218,43 @@ test "the page and the server see through the same disguises" with test_tabs {
     expect_speech(house, speech, speech, repeats, "−1")
     house.skip_turns(5)
     expect house.shown().standings.map(it => "{it.name} {it.distance}") == ["Ann 4", "Bo 6"]
+  })
+}
+
+// This goes straight to the server, whatever the page would say of it.
+fn post_speech(house: House, speech: Str) -> Reply {
+  turn = house.shown().turns.size
+  body = json.fill(`{"code": ?, "turn": ?, "speech": ?}`, house.code, turn, speech)
+  house.member(turn % 2).post("/_calls/floor/speak", body)
+}
+
+const mixes_alphabets = "A word can't mix Latin, Greek and Cyrillic letters."
+
+test "a repeat with a look-alike letter is refused, and the member keeps the floor" with test_tabs {
+  play(() => {
+    house = opened(["Ann", "Bo"])
+    expect_speech(house, "Cats deserve hats", "Cats deserve hats", "", "3")
+    (tab, disguised) = (house.tab(house.member(1)), "Cats deserve h\u{430}ts")
+    expect post_speech(house, disguised).contains(mixes_alphabets)
+
+    tab.type("Your speech", disguised)
+    expect tab.has_text(css("#mixed-words"), "“h\u{430}ts” mixes alphabets")
+    expect tab.count(css(".forecast")) == 0
+    tab.click("Give the speech")
+    expect tab.is_visible(mixes_alphabets) and tab.is_visible("You have the floor")
+    expect house.shown().awaiting_ruling is none
+
+    expect_speech(house, "Cats deserve hats", "Cats deserve hats", "Cats deserve hats", "0")
+  })
+}
+
+test "a speech may have several alphabets, so long as no word does" with test_tabs {
+  play(() => {
+    house = opened(["Ann", "Bo"])
+    speech = "hats шляпы καπέλα Tシャツ café"
+    expect_speech(house, speech, speech, "", "5")
+    expect post_speech(house, "hats-шляпы").contains(mixes_alphabets)
+    expect_speech(house, "hats/шляпы", "hats/ шляпы", "hats/ шляпы", "3")
   })
 }
 
