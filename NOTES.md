@@ -1,7 +1,6 @@
 # Notes
 
 ## Open questions about the spec
-- **Should a look-alike letter count as the one that it looks like?** "hats" with a Cyrillic а is fresh after "hats", and the Speaker's only clue is its green mark. The page could warn of a word that mixes alphabets, or such letters could count as the same.
 - **Is an accent with no letter under it a word?** It is now, so twenty different specks lift the House by 20 unless they're ruled out. It could count as punctuation.
 
 ## Rules that must always hold
@@ -28,7 +27,8 @@
 - Until the debate ends, nobody but its member can find out a target, not even the Speaker. Abandoning it never shows one.
 
 ### Speeches
-- A speech has one to twenty words.
+- A speech has one to twenty words, and none of them has letters from more than one of the Latin, Greek and Cyrillic alphabets.
+- The page and the server accept the same speeches.
 - Each word gets its own mark, and no punctuation is lost from a speech as it's shown.
 - No invisible character changes the order in which a speech's letters and words are shown.
 - Members take turns in the same order for three rounds, and then the debate ends.
@@ -53,6 +53,9 @@
 - A result is worked out from the speeches each time, so a change to what counts as a word can change who won. No debate is ever removed.
 - A motion has up to 140 characters, and a speech up to 400.
 - An account may propose 100 motions in any 24 hours. A next motion that's refused counts too, and a restart of the server clears the count.
+- As a member types, the page names any word that mixes alphabets, in place of the forecast. A member whose speech is refused keeps the floor.
+- A letter's alphabet is that of the letter that it's counted as. The signs for micro (µ) and ohm (Ω) count as Greek, so "5µg" is refused.
+- A saved speech stays in its debate, even if it would be refused today.
 - "Cat" and "cats" are different words. There's no dictionary: nonsense is for the Speaker to rule out.
 - The apostrophes are ' ’ ‘ ‛ ´ \` ʼ ′, the full-width forms, and those on Greek, Armenian and Hebrew keyboards. They're ignored even as quotation marks. A dash (– or —) or a minus sign isn't a hyphen, so it ends a word.
 - Anything visible that isn't a letter, a digit or an accent counts as punctuation or a symbol, including ½ and ². Emoji such as 1️⃣ and ℹ️ aren't words, and an accent on a symbol is part of that symbol.

@@ -20,6 +20,8 @@ Typing can't always show where a word ends, so the rule has its limits: "U.S.A."
 
 Case and invisible characters make no difference, but accents do. The Turkish dotless ı isn't i, and I is taken as the capital of i, so "Işık" and "ışık" are different words.
 
+A speech is refused if one of its words has letters from more than one of the Latin, Greek and Cyrillic alphabets, since that could disguise a repeat. Other look-alikes are for the Speaker to judge. "сор" wholly in Cyrillic is fresh after "cop", and so is "c0p".
+
 ## What's proved, and what's only tested
 `stet prove --thorough` proves what follows. It trusts Stet's store, its sign-in, and its carrying of calls between the page and the server. Unless it says so, a proof is about calls that return, and doesn't rule out a panic.
 - **No call breaks the procedure,** even one that's added later. Nobody is seated by someone else, or once the debate has opened. Members speak only in their turn, and for three rounds at most. Only the Speaker opens, rules, skips or abandons. No motion, speech or ruling is changed afterward.

@@ -1,6 +1,6 @@
 // The terms of the game, which the server and the page both use. A form shows the message that
 // follows each `where`.
-import ./words { word_count }
+import ./words { mixed_words, word_count }
 
 pub type Motion = Text
   where not it.is_blank() and it.char_count() <= 140, "Enter a motion of up to 140 characters."
@@ -11,9 +11,12 @@ pub const rounds = 3
 pub const max_words = 20
 pub const max_speech_length = 400
 
-pub type Speech = Text
+pub type ShortText = Text
   where it.char_count() <= max_speech_length and 1 <= word_count(it) <= max_words,
     "A speech has 1 to 20 words, in up to 400 characters."
+
+pub type Speech = ShortText
+  where mixed_words(it).is_empty(), "A word can't mix Latin, Greek and Cyrillic letters."
 
 // How a member's turn ended. A member passes by choice, and is skipped by the Speaker. What they
 // said was a Speech when it was given, but is saved as any text. Otherwise a stricter rule for

@@ -21,6 +21,24 @@ pub fn word_count(text: Str) -> Int {
   pieces(text).count(piece => not piece.letters.is_empty())
 }
 
+// Returns each word that has letters from more than one of the Latin, Greek and Cyrillic alphabets,
+// as it was typed. Those have letters that look alike, so such a word could be a repeat in
+// disguise.
+pub fn mixed_words(text: Str) -> List<Text> {
+  mixed = pieces(text).filter(piece => piece.word() is some(word) and mixes_alphabets(word))
+  mixed.map(piece => Text(unicode.trim_where(piece.text, c => not unicode.is_word_char(c))))
+}
+
+fn mixes_alphabets(word: Str) -> Bool {
+  var alphabets = Set<unicode.Script>()
+  for c in word.chars {
+    script = unicode.script(c)
+    if script is :latin | :greek | :cyrillic and unicode.is_letter(c) { alphabets.add(script) }
+  }
+
+  alphabets.size > 1
+}
+
 pub fn pieces(text: Str) -> List<Piece> {
   runs = unicode.split_where(text, c => c.is_space()).filter(run => not run.is_empty())
   runs.flat_map(run => split_at_punctuation(run))

@@ -258,6 +258,29 @@ test "a speech may have several alphabets, so long as no word does" with test_ta
   })
 }
 
+test "the page names just the mixed words, and the server refuses just what it does"
+    with test_tabs {
+  play(() => {
+    house = opened(["Ann", "Bo"])
+    tab = house.tab(house.member(0))
+    (speech, named) = each(
+      ("Buy (hats-шляпы), now!", "“hats-шляпы” mixes"),
+      (
+        "\u{421}ats d\u{435}serve fine h\u{3b1}ts",
+        "“\u{421}ats”, “d\u{435}serve”, “h\u{3b1}ts” mix",
+      ),
+      ("𝐓𝛂 tea", "“𝐓𝛂” mixes"),
+      ("st\u{202e}\u{430}h", "“st\u{430}h” mixes"),
+      ("hats/шляпы Tシャツ 𝛂β", ""),
+    )
+    tab.type("Your speech", speech)
+    expect tab.texts(css("#mixed-words")).map(it => Text(it.cut_text(" alphabets.").0)).join("")
+      == named
+    if each(true, false) { tab.click("Give the speech") } else { _ = post_speech(house, speech) }
+    expect (house.shown().awaiting_ruling == speech) == named.is_empty()
+  })
+}
+
 test "words that are typed backward can't be drawn as if they weren't" with test_tabs {
   play(() => {
     house = opened(["Ann", "Bo"])

@@ -144,7 +144,7 @@ test "only the Speaker rules or skips, and a ruling is on the speech as it was g
 }
 
 test "a new speech keeps to the rules for its words, but one that's saved can still be ruled on" {
-  speech: Text = each("?!", "aye ".repeat(21), "a".repeat(401))
+  speech: Text = each("?!", "aye ".repeat(21), "a".repeat(401), "h\u{430}ts")
   expect not may_edit(opened(), "ann", debate => debate.awaiting_ruling = speech)
   expect may_end_turn(sitting([], speech), "sam", :allowed(speech))
   expect may_edit(sitting([], speech), "sam", debate => debate.status = :abandoned)

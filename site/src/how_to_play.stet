@@ -25,6 +25,7 @@ pub view HowToPlay() {
   <p class="word-rule">
     <strong>"What's a word? "</strong>
     "Any punctuation, symbol or emoji ends one, as a space does, except an apostrophe, a single hyphen, or a comma or full stop between two digits. "
-    "So “U.S.A.” is three words, and “hats-hats” is one, for the Speaker to judge."
+    "So “U.S.A.” is three words, and “hats-hats” is one, for the Speaker to judge. "
+    "A word can't mix Latin, Greek and Cyrillic letters."
   </p>
 }

@@ -3,10 +3,11 @@ import icons { Icon }
 import widgets/dialog
 import ../../share/game { max_words, rounds }
 import ../../share/scoring
+import ../../share/words
 import ../../src/debates { ShownDebate }
 import ../../src/floor
 import ./flight
-import ./speech { Forecast, MarkedSpeech }
+import ./speech { Forecast, MarkedSpeech, in_typed_order }
 
 // The next turn on which this person will speak, if they have one left.
 pub fn my_next_turn(debate: ShownDebate) -> Int? {
@@ -22,6 +23,7 @@ pub view SpeechForm(code: Text, turn: Int, has_floor: Bool, said: [Text]) {
   var draft = ""
   live pieces = flight.mark(@draft, said)
   live word_count = @pieces.count(piece => piece.effect is not :no_word)
+  live mixed_words = words.mixed_words(@draft)
 
   // allow(unchecked-edit): A speech starts blank, and replaces nothing.
   <form key={turn} on.submit={await Server.floor.speak(code, turn, form)}>
@@ -39,7 +41,9 @@ pub view SpeechForm(code: Text, turn: Int, has_floor: Bool, said: [Text]) {
         "{@word_count} of {max_words} words"
       </small>
     </div>
-    if @word_count > 0 {
+    if not @mixed_words.is_empty() {
+      <MixedWords mixed={@mixed_words}/>
+    } else if @word_count > 0 {
       <MarkedSpeech pieces={@pieces}/>
       <Forecast pieces={@pieces} height={scoring.height_of(said)}/>
     }
@@ -50,6 +54,16 @@ pub view SpeechForm(code: Text, turn: Int, has_floor: Bool, said: [Text]) {
       </div>
     }
   </form>
+}
+
+// This takes the forecast's place, since the speech can't be given as it is.
+view MixedWords(mixed: [Text]) {
+  live named = mixed.map(word => "“{in_typed_order(word)}”").join(", ")
+
+  <p id="mixed-words" class="alert danger" role="alert">
+    "{@named} {if mixed.size == 1 { "mixes" } else { "mix" }} alphabets. "
+    "Latin, Greek and Cyrillic letters can look alike, so each word has to keep to one of the three."
+  </p>
 }
 
 view PassButton(code: Text, turn: Int) {
