@@ -281,6 +281,24 @@ test "the page names just the mixed words, and the server refuses just what it d
   })
 }
 
+test "an accent with nothing under it is shown, but isn't a word and changes none" with test_tabs {
+  play(() => {
+    house = opened(["Ann", "Bo"])
+    tab = house.tab(house.member(0))
+    tab.type("Your speech", "tea \u{301}")
+    expect tab.is_visible("1 of 20 words") and tab.texts(css(".destination")) == ["To 1"]
+    tab.click("Give the speech")
+    house.speaker.send(Server.chair.rule(house.code, 0, :allow))
+    expect house.tab(house.speaker).texts(css("#height, .record .speech")) == ["1", "tea \u{301}"]
+
+    expect post_speech(house, "\u{301}").contains("A speech has 1 to 20 words")
+    expect_speech(house, "\u{301}tea", "\u{301}tea", "\u{301}tea", "0")
+    expect_speech(house, "te\u{301}a", "te\u{301}a", "", "1")
+    tab.click("Words used")
+    expect becomes_true(5s, () => tab.texts(css(".words-used li")) == ["tea ×2", "téa"])
+  })
+}
+
 test "words that are typed backward can't be drawn as if they weren't" with test_tabs {
   play(() => {
     house = opened(["Ann", "Bo"])
