@@ -91,12 +91,39 @@ test "every mark, symbol and emoji in Unicode ends a word, but for the exception
   }
 }
 
-type Kind = letter | digit | space | mark | emoji | apostrophe | hyphen | comma_or_stop | invisible
+// An accent is a combining mark, or a character that Unicode reduces to those, such as a half-width
+// one.
+test "no accent in Unicode spells anything without a letter or digit under it" {
+  for range in (unicode.property_ranges(each("M", "L")) else panic("it's known")).chunks(2) {
+    for code in range[0]..=range[1] {
+      accent = "{Char.of(u32(code)) else panic("it's a character")}"
+      if unicode.nfkd(accent).trim().chars.list().any(c => unicode.mark_category(c) is none) {
+        continue
+      }
+
+      speech = "@ @tea d'@o i-@ce a-@-b 1,@000 no!@ ℹ@".replace("@", accent)
+      expect (code, words_in(speech).join(" ")) == (code, "tea do ice a b 1000 no")
+    }
+  }
+}
+
+type Kind =
+  | letter
+  | digit
+  | accent
+  | space
+  | mark
+  | emoji
+  | apostrophe
+  | hyphen
+  | comma_or_stop
+  | invisible
 
 fn ways_to_type(kind: Kind) -> List<Str> {
   match kind {
     :letter => ["a", "A", "é", "Ж"]
     :digit => ["1", "0", "٣"]
+    :accent => ["\u{301}", "\u{323}", "\u{93f}", "\u{20dd}"]
     :space => [" ", "\n", "\u{a0}"]
     :mark => ["!", "/", "_", "…", "—", "”", "$", "=\u{338}"]
     :emoji => ["🎩", "❤️", "👩🏽‍⚖️", "🇬🇧", "ℹ️", "#️⃣", "1️⃣"]
@@ -118,12 +145,18 @@ fn typed(keys: [Keystroke]) -> Text { keys.map(key => key.text()).join("") }
 
 // README.md's rule. It's told what kind each keystroke is, so it needs nothing from words.stet.
 fn words_by_the_book(keys: [Keystroke]) -> List<Text> {
-  seen = keys.filter(key => key.kind is not :invisible)
+  var seen = List<Keystroke>()
+  for key in keys {
+    is_lone_accent =
+      key.kind is :accent and seen.last()?.kind is not some(:letter | :digit | :accent)
+    if key.kind is not :invisible and not is_lone_accent { seen.push(key) }
+  }
+
   var spaced = ""
   for at, key in seen {
     (before, after) = (seen.get(at - 1)?.kind, seen.get(at + 1)?.kind)
     spaced += match key.kind {
-      :letter | :digit => unicode.lower(key.text())
+      :letter | :digit | :accent => unicode.lower(key.text())
       :apostrophe => ""
       :hyphen if before != :hyphen and after != :hyphen => ""
       :comma_or_stop if before == :digit and after == :digit => ""
@@ -131,7 +164,7 @@ fn words_by_the_book(keys: [Keystroke]) -> List<Text> {
     }
   }
 
-  spaced.words().list().map(word => Text(word))
+  spaced.words().list().map(word => unicode.nfc(word))
 }
 
 test "whatever is typed, its words are the ones that the rule gives" (keys: List<Keystroke>) {
