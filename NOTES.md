@@ -1,7 +1,7 @@
 # Notes
 
 ## Open questions about the spec
-- **Is an accent with no letter under it a word?** It is now, so twenty different specks lift the House by 20 unless they're ruled out. It could count as punctuation.
+- **Should an accent that's typed as a sign of its own spell nothing too?** The rule for lone accents is taken to mean combining ones. Unicode calls ˆ and ˇ letters, so each is still a word by itself, for the Speaker to judge. It calls ¨ a symbol, so that still ends a word.
 
 ## Rules that must always hold
 
@@ -40,6 +40,7 @@
 ### Height
 - A word's first use in the debate adds one unit, and each later use subtracts one, even in the same speech. Case makes no difference, and nor does a space beside the punctuation that ends the word. README.md says what a word is.
 - What the page forecasts for a speech is what the House does when it's allowed.
+- An accent with no letter or digit under it isn't a word, and doesn't change one. It's still shown.
 - A speech that's ruled out counts for nothing. The House stays where it was, and that speech uses up no words.
 - The House starts at 0, and may sink below it.
 - The member whose target is nearest to the final height wins. Equally near targets share the win.
@@ -58,8 +59,8 @@
 - A saved speech stays in its debate, even if it would be refused today.
 - "Cat" and "cats" are different words. There's no dictionary: nonsense is for the Speaker to rule out.
 - The apostrophes are ' ’ ‘ ‛ ´ \` ʼ ′, the full-width forms, and those on Greek, Armenian and Hebrew keyboards. They're ignored even as quotation marks. A dash (– or —) or a minus sign isn't a hyphen, so it ends a word.
-- Anything visible that isn't a letter, a digit or an accent counts as punctuation or a symbol, including ½ and ². Emoji such as 1️⃣ and ℹ️ aren't words, and an accent on a symbol is part of that symbol.
-- An invisible character doesn't part two hyphens, or a comma from its digits.
+- Anything visible that isn't a letter, a digit or an accent counts as punctuation or a symbol, including ½ and ². Emoji such as 1️⃣ and ℹ️ aren't words.
+- An invisible character or a lone accent doesn't part two hyphens, or a comma from its digits.
 - A code may be typed in either case, with or without spaces and hyphens, in the form or in the address. The form takes a pasted link too.
 - The Speaker is asked before unseating someone. That person may still watch, is told why they're offered no seat, and may sit in any other debate. A member who gives up their own seat may come back.
 - Where people in a debate have the same name, ignoring case, the Speaker keeps it, or else whoever sat down first. Each of the others, in the order that they sat down, gets the lowest number from 2 that makes their name unlike anyone else's there, as in "Ann (2)". Everyone sees those names wherever that debate names a person, including on the order paper. Accounts keep their own names.

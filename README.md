@@ -18,7 +18,7 @@ Any visible punctuation mark, symbol or emoji ends a word, as a space does, so "
 
 Typing can't always show where a word ends, so the rule has its limits: "U.S.A." is three words, and "hats-hats" is one, for the Speaker to judge. A phrase with no spaces or punctuation, as in Chinese, Japanese or Thai, is one word too.
 
-Case and invisible characters make no difference, but accents do. The Turkish dotless ı isn't i, and I is taken as the capital of i, so "Işık" and "ışık" are different words.
+Case and invisible characters make no difference, but an accent on a letter or a digit does. An accent on anything else, or on nothing, is shown and ignored. The Turkish dotless ı isn't i, and I is taken as the capital of i, so "Işık" and "ışık" are different words.
 
 A speech is refused if one of its words has letters from more than one of the Latin, Greek and Cyrillic alphabets, since that could disguise a repeat. Other look-alikes are for the Speaker to judge. "сор" wholly in Cyrillic is fresh after "cop", and so is "c0p".
 

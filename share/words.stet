@@ -49,13 +49,9 @@ fn split_at_punctuation(run: Str) -> List<Piece> {
   var done = List<Piece>(), piece = Piece {}, has_word_ended = false
   var before: Char? = none, role = Role.ignored
   for (at, c) in unicode.char_indices(run) {
-    if is_visible(c) {
-      // A combining mark on a symbol, such as the frame of a keycap emoji, is part of that symbol.
-      is_on_symbol = role is :ends_word and unicode.mark_category(c) is not none
-      if not is_on_symbol {
-        role = role_of(before, c, first_visible(run[at + c.utf8_size()..]))
-      }
-
+    // An accent with no letter or digit under it is shown, but makes no difference to any word.
+    if is_visible(c) and (role is :spells or not is_accent(c)) {
+      role = role_of(before, c, run[at + c.utf8_size()..])
       before = c
 
       if role is :ends_word { has_word_ended = not piece.letters.is_empty() }
@@ -83,12 +79,18 @@ type Role = spells | ignored | ends_word
 const information_emoji = '\u{2139}'
 const keycap_frame = '\u{20e3}'
 
-// What a visible character does, given the visible ones on either side of it.
-fn role_of(before: Char?, c: Char, after: Char?) -> Role {
+// What a visible character does, given the last one that counted and the `rest` of its run.
+fn role_of(before: Char?, c: Char, rest: Str) -> Role {
   if is_apostrophe(c) { return :ignored }
-  if is_hyphen(c) and not is_hyphen(before) and not is_hyphen(after) { return :ignored }
-  if is_comma_or_stop(c) and is_digit(before) and is_digit(after) { return :ignored }
-  if c == information_emoji or (c.is_digit() and after == keycap_frame) { return :ends_word }
+  if is_hyphen(c) and not is_hyphen(before) and not is_hyphen(after_accents(rest)) {
+    return :ignored
+  }
+
+  if is_comma_or_stop(c) and is_digit(before) and is_digit(after_accents(rest)) { return :ignored }
+  if c == information_emoji or (c.is_digit() and first_visible(rest) == keycap_frame) {
+    return :ends_word
+  }
+
   if unicode.is_word_char(c) { :spells } else { :ends_word }
 }
 
@@ -108,6 +110,14 @@ fn is_comma_or_stop(c: Char) -> Bool { c is ',' | '.' | '，' | '．' }
 
 fn is_digit(c: Char?) -> Bool { c is some(found) and unicode.is_digit(found) }
 
+// Unicode calls these Greek, Arabic and half-width forms letters, but they're counted as accents.
+fn is_accent(c: Char) -> Bool {
+  unicode.mark_category(c) is not none
+    or c is '\u{37a}' | '\u{fc5e}'..='\u{fc63}' | '\u{ff9e}' | '\u{ff9f}'
+    or c is '\u{fe70}' | '\u{fe72}' | '\u{fe74}' | '\u{fe76}' | '\u{fe78}' | '\u{fe7a}' | '\u{fe7c}'
+      | '\u{fe7e}'
+}
+
 // Unicode calls these symbols, but they draw nothing.
 const blank_braille = '\u{2800}'
 const blank_note = '\u{1d159}'
@@ -123,6 +133,14 @@ fn is_visible(c: Char) -> Bool {
 fn first_visible(text: Str) -> Char? {
   for c in text.chars {
     if is_visible(c) { return c }
+  }
+
+  none
+}
+
+fn after_accents(text: Str) -> Char? {
+  for c in text.chars {
+    if is_visible(c) and not is_accent(c) { return c }
   }
 
   none

@@ -46,6 +46,7 @@ test "a repeat can't be disguised by how it's encoded" {
   expect words_in(each("te\u{200b}a", "te\u{ad}a", "tea\u{fe0f}", "tea\u{3164}", "ｔｅａ", "𝐓𝐞𝐚"))
     == ["tea"]
   expect words_in("cafe\u{301}") == words_in("café")
+  expect words_in("ｶﾞｽ") == words_in("ガス")
 }
 
 test "accents and endings make a different word" {
