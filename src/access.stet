@@ -13,6 +13,8 @@ pub fn part_in(debate: Debate, user: User) -> Part {
   if debate.member_ids.has(user.id) { :member } else { :onlooker }
 }
 
+pub fn is_barred(debate: Debate, user: User) -> Bool { debate.barred_ids.has(user.id) }
+
 pub type OwnDebates = store.Iter<Text, Debate, store.InMemory, store.ByIndex<(Text, Moment)>>
 
 // These two have only the debates in which `user` is the Speaker or a member, newest first.
@@ -42,6 +44,10 @@ pub fn sequel_to(db: State, debate: Debate) -> (Text, Debate)? {
 pub fn debate_to_sit_in(db: State, user: User, code: Str) -> Debate {
   debate = debate_to_watch(db, code)
   if user.id == debate.speaker_id { fail calls.forbidden("The Speaker can't take a seat.") }
+  if is_barred(debate, user) {
+    fail calls.forbidden("The Speaker has unseated you, so you can't sit in this debate again.")
+  }
+
   debate
 }
 

@@ -15,10 +15,12 @@ pub data Debate {
   turns: List<Turn> = [],  // A turn's position says whose it was.
   awaiting_ruling: Text? = none,
   sequel_code: Text? = none,  // the debate that these people went on to
+  barred_ids: List<Text> = [],  // whom the Speaker has unseated
 }
   where member_ids.size <= max_members
     and not member_ids.has(speaker_id)
     and has_no_repeats(member_ids)
+    and barred_ids.all(id => not member_ids.has(id))
 
 pub type Debates = store.Table<Text, Debate, store.InMemory, DebateIndexes>
 

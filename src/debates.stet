@@ -24,6 +24,7 @@ pub data ShownDebate {
   motion: Text,
   speaker: Text,
   my_part: Part,
+  am_barred: Bool,
   is_my_move: Bool,
   phase: Phase,
   members: List<Member>,  // in the order that they speak
@@ -68,6 +69,7 @@ export query show(user: User, db: State, code: Text) -> ShownDebate {
     result.phase == debate.phase()
       and (result.my_part is :speaker) == (user.id == debate.speaker_id)
       and (result.my_part is :member) == debate.member_ids.has(user.id)
+      and result.am_barred == debate.barred_ids.has(user.id)
       and result.is_my_move
         == (fair_moves.may_speak_or_pass(debate, user.id, turn)
           or fair_moves.may_rule(debate, user.id, turn))
@@ -111,6 +113,7 @@ pub fn describe(user: User, db: State, code: Str, debate: Debate) -> ShownDebate
     motion: debate.motion,
     speaker: account.name_of(db, debate.speaker_id),
     my_part: access.part_in(debate, user),
+    am_barred: access.is_barred(debate, user),
     is_my_move: debate.waiting_for() == user.id,
     phase: debate.phase(),
     members,

@@ -7,6 +7,7 @@ import ./debate { Debate }
 pub fn begins_in_order(debate: Debate, user_id: Str) -> Bool {
   debate.speaker_id == user_id
     and debate.member_ids.is_empty()
+    and debate.barred_ids.is_empty()
     and debate.status is :gathering
     and debate.turns.is_empty()
     and debate.awaiting_ruling is none
@@ -24,6 +25,12 @@ pub fn seats_are_in_order(was: Debate, now: Debate, user_id: Str) -> Bool {
   seats_nobody_else = now.member_ids.all(id => was.member_ids.has(id) or id == user_id)
   unseats_nobody_else = was.member_ids.all(id => now.member_ids.has(id) or id == user_id)
   seats_nobody_else and (unseats_nobody_else or user_id == was.speaker_id)
+}
+
+// Whoever the Speaker unseats is barred for good, and nobody else is. A Debate has no seat for them.
+pub fn bars_are_in_order(was: Debate, now: Debate, user_id: Str) -> Bool {
+  unseated = was.member_ids.filter(id => user_id == was.speaker_id and not now.member_ids.has(id))
+  now.barred_ids == was.barred_ids + unseated
 }
 
 pub fn status_is_in_order(was: Debate, now: Debate, user_id: Str) -> Bool {

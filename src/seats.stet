@@ -40,8 +40,10 @@ export mutation unseat(user: User, edit db: State, code: Text, member_id: Text) 
   claim if succeeds and found is some(was) {
     db.debates.row(code) is some(now)
       and now.member_ids == was.member_ids.filter(id => id != member_id)
+      and now.barred_ids
+        == (if user.id == member_id { was.barred_ids } else { was.barred_ids + [member_id] })
       and now.speaker_id == was.speaker_id
-      and now == Debate { ..was, member_ids: now.member_ids }
+      and now == Debate { ..was, member_ids: now.member_ids, barred_ids: now.barred_ids }
   }
 
   var debate = access.debate_to_unseat_from(db, user, code, member_id)
@@ -49,5 +51,6 @@ export mutation unseat(user: User, edit db: State, code: Text, member_id: Text) 
     else fail calls.not_found("That seat has already been given up.")
   debate.check_gathering()
   _ = debate.member_ids.remove(seat)
+  if access.part_in(debate, user) is :speaker { debate.barred_ids.push(member_id) }
   db.debates.put(code, debate)
 }

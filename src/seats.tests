@@ -1,7 +1,8 @@
 import tasks
 import test_tabs { css }
-import server/scenarios { TestClient, anonymous, becomes_true }
+import server/scenarios { TestClient, anonymous, becomes_true, kill, start, wait }
 import ./account { join_by_form, joined }
+import ./chair
 import ./debates
 import ./main { play }
 import ./motions
@@ -64,7 +65,70 @@ test "the Speaker watches the benches fill, and can open the debate once two hav
 
     bo.click("Give up my seat")
     sam.click("Unseat Ann")
+    sam.click("Unseat them")
     expect becomes_true(5s, () => sam.is_visible("The benches are empty."))
+  })
+}
+
+test "whoever the Speaker unseats is kept out of that debate, and of no other" with test_tabs {
+  play(() => {
+    house = gathered(["Ann", "Bo", "Cy"])
+    (sam, bo, cy) =
+      (house.tab(house.speaker), house.tab(house.member(1)), house.tab(house.member(2)))
+    bo.click("Give up my seat")
+    bo.click("Take a seat")
+    wait(2s)
+    sam.click("Unseat Cy")
+    expect sam.has_text(css("dialog"), "They won't be able to sit in this debate again")
+    sam.click("Cancel")
+    expect seated(house.speaker, house.code) == ["Ann", "Cy", "Bo"]
+
+    sam.click("Unseat Cy")
+    sam.click("Unseat them")
+    expect becomes_true(5s, () => cy.is_visible("The Speaker has unseated you"))
+    expect cy.texts(css(".benches .name")) == ["Ann", "Bo"] and not cy.is_visible("Take a seat")
+    if each(false, true) {
+      kill()
+      start([])
+    }
+
+    expect house.member(2).send(Server.seats.sit_down(house.code)) fails e
+      and e.message == "The Speaker has unseated you, so you can't sit in this debate again."
+
+    house.speaker.send(Server.chair.abandon(house.code))
+    next = house.speaker.send(Server.motions.propose("More tea", house.code))
+    cy.reload()
+    cy.click("Go to the next debate")
+    cy.click("Take a seat")
+    expect seated(house.speaker, next) == ["Cy"]
+  })
+}
+
+test "the Speaker unseats whom they were asked about, though the benches have moved"
+    with test_tabs {
+  play(() => {
+    house = gathered(["Ann", "Bo", "Cy"])
+    sam = house.tab(house.speaker)
+    sam.click("Unseat Bo")
+    house.member(0).send(Server.seats.unseat(house.code, house.shown().members[0].id))
+    wait(5s)
+    sam.click("Unseat them")
+    expect seated(house.speaker, house.code) == ["Cy"]
+  })
+}
+
+test "someone who leaves and comes back just as they're unseated is out exactly if that worked" {
+  play(() => {
+    house = gathered(["Cy"])
+    (cy, sitting) = (house.member(0), Server.seats.sit_down(house.code))
+    unseating = Server.seats.unseat(house.code, house.shown().members[0].id)
+    clients = [copy house.speaker, copy cy, copy cy]
+    racing = [copy unseating, copy unseating, copy sitting]
+    simulate(only: [], () => {
+      worked = tasks.map_index(3, i => clients[i].post_call(racing[i]).status() == 200)
+      expect cy.post_call(sitting).status() == if worked[0] { 403 } else { 200 }
+      expect seated(cy, house.code).is_empty() == worked[0]
+    })
   })
 }
 

@@ -76,6 +76,11 @@ pub State is saved_state.Stored {
     kept_seats = tx.keeps_rule("members seat themselves, until the debate opens", seated_in_order)
     proved require kept_seats
 
+    barred_in_order =
+      every_edit(before, after, (was, now) => procedure.bars_are_in_order(was, now, tx.user_id))
+    kept_bars = tx.keeps_rule("whoever the Speaker unseats never sits again", barred_in_order)
+    proved require kept_bars
+
     opened_in_order =
       every_edit(before, after, (was, now) => procedure.status_is_in_order(was, now, tx.user_id))
     kept_status = tx.keeps_rule("only the Speaker opens or abandons a debate", opened_in_order)

@@ -78,14 +78,33 @@ test "a debate keeps its motion, and its proposer as Speaker" {
   expect not is_allowed(gathering(), "sam", db => db.debates.remove(code))
 }
 
+fn unseat_and_bar_bo(edit debate: Debate) {
+  debate.member_ids = ["ann"]
+  debate.barred_ids = ["bo"]
+}
+
 test "members seat themselves, and only the Speaker unseats another" {
   expect may_edit(gathering(), "cy", debate => debate.member_ids.push("cy"))
   expect not may_edit(gathering(), each("sam", "ann"), debate => debate.member_ids.push("cy"))
-  expect may_edit(gathering(), each("sam", "bo"), debate => debate.member_ids = ["ann"])
+  expect may_edit(gathering(), "bo", debate => debate.member_ids = ["ann"])
+  expect may_edit(gathering(), "sam", debate => unseat_and_bar_bo(edit debate))
   expect not may_edit(gathering(), each("ann", "cy"), debate => debate.member_ids = ["ann"])
 
   packed = Debate { ..proposed_by("sam"), member_ids: ["ann"] }
   expect not is_allowed(State {}, "sam", db => db.debates.put(code, packed))
+}
+
+test "whoever the Speaker unseats is barred for good, and nobody else is" {
+  expect not may_edit(gathering(), "sam", debate => debate.member_ids = ["ann"])
+  expect not may_edit(gathering(), "bo", debate => unseat_and_bar_bo(edit debate))
+  expect not may_edit(gathering(), each("sam", "ann"), debate => debate.barred_ids = ["cy"])
+
+  var without_bo = gathering()
+  edit_debate(edit without_bo, debate => unseat_and_bar_bo(edit debate))
+  expect not may_edit(without_bo, each("sam", "bo"), debate => debate.barred_ids = [])
+
+  closed = Debate { ..proposed_by("sam"), barred_ids: ["ann"] }
+  expect not is_allowed(State {}, "sam", db => db.debates.put(code, closed))
 }
 
 test "once a debate has opened, its seats and their order are fixed" {

@@ -1,6 +1,7 @@
 // The list of a debate's members.
 import avatar { Avatar }
 import icons { Icon }
+import widgets/dialog
 import ../../share/game { max_members, rounds }
 import ../../src/debates { Member, ShownDebate }
 import ../../src/seats
@@ -53,7 +54,16 @@ view SeatButton(debate: ShownDebate, member: Member) {
     <button
       class="ghost icon small"
       aria-label="Unseat {member.name}"
-      on.click={await Server.seats.unseat(debate.code, member.id)}
+      on.click={
+        if await dialog.confirm(
+          "Unseat {member.name}?",
+          detail: "They won't be able to sit in this debate again, though they can watch.",
+          accept: "Unseat them",
+          is_destructive: true,
+        ) {
+          await Server.seats.unseat(debate.code, member.id)
+        }
+      }
     >
       <Icon name={icons.x}/>
     </button>

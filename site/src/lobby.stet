@@ -38,7 +38,10 @@ view OpenDebate(debate: ShownDebate) {
 }
 
 view TakeSeat(debate: ShownDebate) {
-  if debate.members.size < max_members {
+  if debate.am_barred {
+    <h2>"The Speaker has unseated you"</h2>
+    <p>"You can't sit in this debate again, but you can watch from the gallery."</p>
+  } else if debate.members.size < max_members {
     <h2>"There's room for you"</h2>
     <p>"Take a seat to play, or stay in the gallery and watch."</p>
     <button class="primary" on.click={await Server.seats.sit_down(debate.code)}>
