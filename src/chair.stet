@@ -20,13 +20,17 @@ export mutation open(_user: User, code: Text) -> After<Opening, ()> {
 pub data Opening { code: Text, lots: Lots }
 
 pub Opening is backend.Change {
-  fn save(self, user: User, edit db: State, edit _tx: Tx) {
+  fn save(self, user: User, edit db: State, edit tx: Tx) {
     spec found = (old db).debates.row(@code)
     claim succeeds == (found is some(was) and fair_moves.may_open(was, user.id))
     claim db.debates.differs_only_at(old db.debates, @code) and identical(db.names, old db.names)
     claim if succeeds and found is some(was) {
-      db.debates.row(@code)
-        == Debate { ..was, status: :opened, first_seat: @lots.for_first_seat % was.member_ids.size }
+      db.debates.row(@code) == Debate {
+        ..was,
+        status: :opened,
+        first_seat: @lots.for_first_seat % was.member_ids.size,
+        moved_at: tx.now,
+      }
     }
 
     // The deal is saved as it fell, and no other target is touched.
@@ -61,6 +65,7 @@ pub Opening is backend.Change {
     hand_out(edit db.targets, @code, debate.member_ids, dealing.deal(member_count, @lots))
     debate.status = :opened
     debate.first_seat = @lots.for_first_seat % member_count
+    debate.moved_at = tx.now
     db.debates.put(@code, debate)
   }
 }
@@ -82,7 +87,14 @@ fn hand_out(edit targets: Targets, code: Text, member_ids: [Text], dealt: [Int])
 
 pub type Ruling = allow | rule_out
 
-export mutation rule(user: User, edit db: State, code: Text, turn: Int, ruling: Ruling) {
+export mutation rule(
+  user: User,
+  edit db: State,
+  edit tx: Tx,
+  code: Text,
+  turn: Int,
+  ruling: Ruling,
+) {
   spec found = (old db).debates.row(code)
   claim succeeds == (found is some(was) and fair_moves.may_rule(was, user.id, turn))
   claim edits_only_debate(old db, db, code)
@@ -90,7 +102,12 @@ export mutation rule(user: User, edit db: State, code: Text, turn: Int, ruling: 
   claim if succeeds and found is some(was) {
     db.debates.row(code) is some(now)
       and was.awaiting_ruling is some(speech)
-      and ends_turn(was, now, if ruling is :allow { :allowed(speech) } else { :ruled_out(speech) })
+      and ends_turn(
+        was,
+        now,
+        if ruling is :allow { :allowed(speech) } else { :ruled_out(speech) },
+        tx.now,
+      )
   }
 
   var debate = access.debate_to_chair(db, user, code)
@@ -98,17 +115,18 @@ export mutation rule(user: User, edit db: State, code: Text, turn: Int, ruling: 
   speech =
     debate.awaiting_ruling.take() else fail calls.invalid("There's no speech to rule on yet.")
   debate.turns.push(if ruling is :allow { :allowed(speech) } else { :ruled_out(speech) })
+  debate.moved_at = tx.now
   db.debates.put(code, debate)
 }
 
 // Keeps the debate going when a member has wandered off.
-export mutation skip(user: User, edit db: State, code: Text, turn: Int) {
+export mutation skip(user: User, edit db: State, edit tx: Tx, code: Text, turn: Int) {
   spec found = (old db).debates.row(code)
   claim succeeds == (found is some(was) and fair_moves.may_skip(was, user.id, turn))
   claim edits_only_debate(old db, db, code)
   claim never panics except [store.panic_key_has_wrong_type]
   claim if succeeds and found is some(was) {
-    db.debates.row(code) is some(now) and ends_turn(was, now, :skipped)
+    db.debates.row(code) is some(now) and ends_turn(was, now, :skipped, tx.now)
   }
 
   var debate = access.debate_to_chair(db, user, code)
@@ -118,6 +136,7 @@ export mutation skip(user: User, edit db: State, code: Text, turn: Int) {
   }
 
   debate.turns.push(:skipped)
+  debate.moved_at = tx.now
   db.debates.put(code, debate)
 }
 

@@ -14,8 +14,9 @@ pub data Debate {
   first_seat: Size = 0,    // who speaks first, which is drawn when it opens
   turns: List<Turn> = [],  // A turn's position says whose it was.
   awaiting_ruling: Text? = none,
-  sequel_code: Text? = none,  // the debate that these people went on to
+  sequel_code: Text? = none,    // the debate that these people went on to
   barred_ids: List<Text> = [],  // whom the Speaker has unseated
+  moved_at: Moment? = none,     // the last opening, speech, pass, ruling or skip
 }
   where member_ids.size <= max_members
     and not member_ids.has(speaker_id)
@@ -66,6 +67,9 @@ pub fn Debate.check_turn_is(self, turn: Int) {
     fail calls.invalid("The debate has moved on from that turn.")
   }
 }
+
+// A debate that was saved before moves were timed counts from its proposal.
+pub fn Debate.idle_since(self) -> Moment { @moved_at else @proposed_at }
 
 // The member whose turn it is.
 pub fn Debate.floor_holder(self) -> Text? {

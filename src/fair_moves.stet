@@ -16,7 +16,10 @@ spec fn is_under_way(debate: Debate) -> Bool { debate.status is :gathering or is
 // Sitting down again is harmless, and changes nothing.
 pub spec fn may_sit_down(debate: Debate, user_id: Text) -> Bool {
   debate.member_ids.has(user_id)
-    or (user_id != debate.speaker_id and not debate.barred_ids.has(user_id) and debate.status is :gathering and debate.member_ids.size < 8)
+    or (user_id != debate.speaker_id
+      and not debate.barred_ids.has(user_id)
+      and debate.status is :gathering
+      and debate.member_ids.size < 8)
 }
 
 pub spec fn may_unseat(debate: Debate, user_id: Text, member_id: Text) -> Bool {
@@ -65,7 +68,7 @@ pub spec fn edits_only_debate(before: State, after: State, code: Text) -> Bool {
 }
 
 // The turn goes on the record, and the floor is left free.
-pub spec fn ends_turn(was: Debate, now: Debate, turn: Turn) -> Bool {
+pub spec fn ends_turn(was: Debate, now: Debate, turn: Turn, time: Moment) -> Bool {
   now.turns == was.turns + [turn]
-    and now == Debate { ..was, turns: now.turns, awaiting_ruling: none }
+    and now == Debate { ..was, turns: now.turns, awaiting_ruling: none, moved_at: time }
 }

@@ -1,6 +1,6 @@
 // What a member does on their turn.
 import calls
-import server/backend { User }
+import server/backend { Tx, User }
 import server/store
 import ../share/game { Speech }
 import ./access
@@ -8,33 +8,42 @@ import ./debate { Debate }
 import ./fair_moves { edits_only_debate, ends_turn }
 import ./state { State }
 
-export mutation speak(user: User, edit db: State, code: Text, turn: Int, speech: Speech) {
+export mutation speak(
+  user: User,
+  edit db: State,
+  edit tx: Tx,
+  code: Text,
+  turn: Int,
+  speech: Speech,
+) {
   spec found = (old db).debates.row(code)
   claim succeeds == (found is some(was) and fair_moves.may_speak_or_pass(was, user.id, turn))
   claim edits_only_debate(old db, db, code)
   claim never panics except [store.panic_key_has_wrong_type]
   claim if succeeds and found is some(was) {
-    db.debates.row(code) == Debate { ..was, awaiting_ruling: speech }
+    db.debates.row(code) == Debate { ..was, awaiting_ruling: speech, moved_at: tx.now }
   }
 
   var debate = access.debate_to_speak_in(db, user, code, turn)
   check_not_spoken(debate)
   debate.awaiting_ruling = speech
+  debate.moved_at = tx.now
   db.debates.put(code, debate)
 }
 
-export mutation pass(user: User, edit db: State, code: Text, turn: Int) {
+export mutation pass(user: User, edit db: State, edit tx: Tx, code: Text, turn: Int) {
   spec found = (old db).debates.row(code)
   claim succeeds == (found is some(was) and fair_moves.may_speak_or_pass(was, user.id, turn))
   claim edits_only_debate(old db, db, code)
   claim never panics except [store.panic_key_has_wrong_type]
   claim if succeeds and found is some(was) {
-    db.debates.row(code) is some(now) and ends_turn(was, now, :passed)
+    db.debates.row(code) is some(now) and ends_turn(was, now, :passed, tx.now)
   }
 
   var debate = access.debate_to_speak_in(db, user, code, turn)
   check_not_spoken(debate)
   debate.turns.push(:passed)
+  debate.moved_at = tx.now
   db.debates.put(code, debate)
 }
 

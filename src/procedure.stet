@@ -11,6 +11,7 @@ pub fn begins_in_order(debate: Debate, user_id: Str) -> Bool {
     and debate.status is :gathering
     and debate.turns.is_empty()
     and debate.awaiting_ruling is none
+    and debate.moved_at is none
 }
 
 pub fn keeps_speaker_and_motion(was: Debate, now: Debate) -> Bool {
@@ -27,7 +28,8 @@ pub fn seats_are_in_order(was: Debate, now: Debate, user_id: Str) -> Bool {
   seats_nobody_else and (unseats_nobody_else or user_id == was.speaker_id)
 }
 
-// Whoever the Speaker unseats is barred for good, and nobody else is. A Debate has no seat for them.
+// Whoever the Speaker unseats is barred for good, and nobody else is. A Debate has no seat for
+// them.
 pub fn bars_are_in_order(was: Debate, now: Debate, user_id: Str) -> Bool {
   unseated = was.member_ids.filter(id => user_id == was.speaker_id and not now.member_ids.has(id))
   now.barred_ids == was.barred_ids + unseated
@@ -69,6 +71,15 @@ pub fn turn_is_in_order(was: Debate, now: Debate, user_id: Str) -> Bool {
     :skipped => is_speaker and was.awaiting_ruling is none
     :passed => has_floor and was.awaiting_ruling is none
   }
+}
+
+// Each move is given the `time` of its change, and nothing else restarts or shortens the wait.
+pub fn wait_is_in_order(was: Debate, now: Debate, time: Moment) -> Bool {
+  is_move = (was.status is :gathering and now.status is :opened)
+    or now.turns.size != was.turns.size
+    or now.awaiting_ruling != was.awaiting_ruling
+  now.proposed_at == was.proposed_at
+    and now.moved_at == if is_move { some(time) } else { was.moved_at }
 }
 
 pub fn sequel_is_in_order(was: Debate, now: Debate, user_id: Str) -> Bool {

@@ -187,14 +187,18 @@ pub fn speak_keeps_secret(
 ) -> Holds fails nothing {
   claim result
 
-  change_ignores(swap, edit world, it => floor.speak(user, edit it.db, code, turn, speech))
+  change_ignores(
+    swap,
+    edit world,
+    it => floor.speak(user, edit it.db, edit it.tx, code, turn, speech),
+  )
 }
 
 pub fn pass_keeps_secret(swap: Swap, edit world: World, user: User, code: Text, turn: Int) -> Holds
     fails nothing {
   claim result
 
-  change_ignores(swap, edit world, it => floor.pass(user, edit it.db, code, turn))
+  change_ignores(swap, edit world, it => floor.pass(user, edit it.db, edit it.tx, code, turn))
 }
 
 pub fn rule_keeps_secret(
@@ -207,14 +211,18 @@ pub fn rule_keeps_secret(
 ) -> Holds fails nothing {
   claim result
 
-  change_ignores(swap, edit world, it => chair.rule(user, edit it.db, code, turn, ruling))
+  change_ignores(
+    swap,
+    edit world,
+    it => chair.rule(user, edit it.db, edit it.tx, code, turn, ruling),
+  )
 }
 
 pub fn skip_keeps_secret(swap: Swap, edit world: World, user: User, code: Text, turn: Int) -> Holds
     fails nothing {
   claim result
 
-  change_ignores(swap, edit world, it => chair.skip(user, edit it.db, code, turn))
+  change_ignores(swap, edit world, it => chair.skip(user, edit it.db, edit it.tx, code, turn))
 }
 
 pub fn abandon_keeps_secret(swap: Swap, edit world: World, user: User, code: Text) -> Holds

@@ -100,6 +100,10 @@ pub State is saved_state.Stored {
     kept_record = tx.keeps_rule("the record is never rewritten", only_added_to)
     proved require kept_record
 
+    timed = every_edit(before, after, (was, now) => procedure.wait_is_in_order(was, now, tx.now))
+    kept_time = tx.keeps_rule("a debate has the time of its last move", timed)
+    proved require kept_time
+
     followed_once =
       every_edit(before, after, (was, now) => procedure.sequel_is_in_order(was, now, tx.user_id))
     kept_sequel =

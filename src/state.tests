@@ -2,8 +2,17 @@
 // would notice if a rule were weakened or removed.
 import ../share/game { Turn }
 
-fn is_allowed(before: State, user_id: Str, role: Int = 0, make_edit: fn(edit State)) -> Bool {
-  var after = copy before, tx = saved_state.fake_tx(user_id, Moment.epoch(), role)
+// Every sample's last move is at `noon`, and so is each change unless it says that it's `later`.
+const noon = Moment.epoch() + 12h
+
+fn is_allowed(
+  before: State,
+  user_id: Str,
+  role: Int = 0,
+  later: Duration = 0s,
+  make_edit: fn(edit State),
+) -> Bool {
+  var after = copy before, tx = saved_state.fake_tx(user_id, noon + later, role)
   make_edit(edit after)
   saved_state.run_rules(before, after, edit tx)
   tx.broken_rule is none
@@ -11,8 +20,8 @@ fn is_allowed(before: State, user_id: Str, role: Int = 0, make_edit: fn(edit Sta
 
 const code = "TEA"
 
-fn may_edit(before: State, user_id: Str, make_edit: fn(edit Debate)) -> Bool {
-  is_allowed(before, user_id, db => edit_debate(edit db, make_edit))
+fn may_edit(before: State, user_id: Str, later: Duration = 0s, make_edit: fn(edit Debate)) -> Bool {
+  is_allowed(before, user_id, later: later, db => edit_debate(edit db, make_edit))
 }
 
 fn edit_debate(edit db: State, make_edit: fn(edit Debate)) {
@@ -33,8 +42,13 @@ fn gathering() -> State {
 }
 
 // Ann speaks first.
+fn open(edit debate: Debate) {
+  debate.status = :opened
+  debate.moved_at = noon
+}
+
 fn open_and_deal(edit db: State) {
-  edit_debate(edit db, debate => debate.status = :opened)
+  edit_debate(edit db, debate => open(edit debate))
   db.targets.put((code, "ann"), Private("ann", 10))
   db.targets.put((code, "bo"), Private("bo", 30))
 }
@@ -120,7 +134,7 @@ test "only the Speaker opens a debate, once, and with two members or more" {
   expect not may_edit(opened(), "sam", debate => debate.status = :gathering)
   expect not may_edit(gathering(), "sam", debate => {
     debate.member_ids = ["ann"]
-    debate.status = :opened
+    open(edit debate)
   })
 }
 
@@ -177,7 +191,7 @@ test "the record is never rewritten" {
 }
 
 test "every member is dealt a different target" {
-  expect not may_edit(gathering(), "sam", debate => debate.status = :opened)
+  expect not may_edit(gathering(), "sam", debate => open(edit debate))
   expect not is_allowed(gathering(), "sam", db => {
     open_and_deal(edit db)
     db.targets.put((code, "bo"), Private("bo", 10))
@@ -193,6 +207,30 @@ test "only the Speaker abandons a debate, before its end and for good" {
   edit_debate(edit abandoned, debate => debate.status = :abandoned)
   expect not may_speak(abandoned, "ann")
   expect not may_edit(abandoned, "sam", debate => debate.status = :opened)
+}
+
+test "each move is saved with its own time" {
+  (before, user_id, after) = each(
+    (opened(), "ann", sitting([], "Tea")),
+    (opened(), "ann", sitting([:passed])),
+    (opened(), "sam", sitting([:skipped])),
+    (sitting([], "Tea"), "sam", sitting([:ruled_out("Tea")])),
+    (gathering(), "sam", opened()),
+  )
+  moved_at: Moment? = each(none, noon, noon + 1h, noon + 2h)
+  is_saved = is_allowed(before, user_id, later: 1h, db => {
+    db = copy after
+    edit_debate(edit db, debate => debate.moved_at = moved_at)
+  })
+
+  expect is_saved == (moved_at == noon + 1h)
+}
+
+test "nothing but a move changes how long a debate has waited" {
+  user_id = each("sam", "ann")
+  expect not may_edit(opened(), user_id, later: 1h, debate => debate.moved_at = noon + 1h)
+  expect not may_edit(opened(), user_id, debate => debate.moved_at = none)
+  expect not may_edit(opened(), user_id, debate => debate.proposed_at = noon)
 }
 
 test "a debate has one sequel, from someone who took part" {
