@@ -33,4 +33,7 @@ pub const lowest_target = -15
 // More members say more words, so their House can go higher.
 pub fn highest_target(member_count: Int) -> Int { 20 + 10 * member_count }
 
+// How long a debate has to go without a move before its members may abandon it.
+pub const idle_hours = 24
+
 pub type Phase = gathering | sitting | ended | abandoned

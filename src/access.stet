@@ -4,7 +4,7 @@ import calls
 import server/backend { User }
 import server/private_rows
 import server/store
-import ../share/game { Part }
+import ../share/game { Part, idle_hours }
 import ./debate { Debate, Debates }
 import ./state { State }
 
@@ -63,6 +63,26 @@ pub fn debate_to_unseat_from(db: State, user: User, code: Str, member_id: Str) -
 pub fn debate_to_chair(db: State, user: User, code: Str) -> Debate {
   debate = debate_to_watch(db, code)
   if user.id != debate.speaker_id { fail calls.forbidden("Only the Speaker can do that.") }
+  debate
+}
+
+pub fn may_abandon(debate: Debate, user: User, now: Moment) -> Bool {
+  match part_in(debate, user) {
+    :speaker => not debate.is_over()
+    :member => debate.phase() is :sitting and now - debate.idle_since() >= 1h * idle_hours
+    :onlooker => false
+  }
+}
+
+pub fn debate_to_abandon(db: State, user: User, code: Str, now: Moment) -> Debate {
+  debate = debate_to_watch(db, code)
+  if part_in(debate, user) is not :onlooker { debate.check_not_over() }
+  if not may_abandon(debate, user, now) {
+    fail calls.forbidden(
+      "Only the Speaker can do that, or a member once an opened debate has had no move for {idle_hours} hours."
+    )
+  }
+
   debate
 }
 

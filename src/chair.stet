@@ -1,4 +1,4 @@
-// What the Speaker does.
+// What the Speaker does. A member may abandon a debate too, if it has stalled.
 import calls
 import server/backend { After, Tx, User }
 import server/private_rows { Private }
@@ -140,17 +140,28 @@ export mutation skip(user: User, edit db: State, edit tx: Tx, code: Text, turn: 
   db.debates.put(code, debate)
 }
 
-export mutation abandon(user: User, edit db: State, code: Text) {
+export mutation abandon(user: User, edit db: State, edit tx: Tx, code: Text) {
   spec found = (old db).debates.row(code)
-  claim succeeds == (found is some(was) and fair_moves.may_abandon(was, user.id))
+  claim succeeds == (found is some(was) and fair_moves.may_abandon(was, user.id, tx.now))
   claim edits_only_debate(old db, db, code)
   claim never panics except [store.panic_key_has_wrong_type]
   claim if succeeds and found is some(was) {
-    db.debates.row(code) == Debate { ..was, status: :abandoned }
+    db.debates.row(code) == Debate {
+      ..was,
+      status: :abandoned,
+      abandoner_id: if user.id == was.speaker_id { was.abandoner_id } else { some(user.id) },
+    }
   }
 
-  var debate = access.debate_to_chair(db, user, code)
-  debate.check_not_over()
+  // Abandoning shows nobody a target that they couldn't see before.
+  claim every viewer: User {
+    every id: Text {
+      access.target(db, viewer, code, id) == access.target(old db, viewer, code, id)
+    }
+  }
+
+  var debate = access.debate_to_abandon(db, user, code, tx.now)
   debate.status = :abandoned
+  if access.part_in(debate, user) is :member { debate.abandoner_id = user.id }
   db.debates.put(code, debate)
 }

@@ -17,6 +17,7 @@ pub data Debate {
   sequel_code: Text? = none,    // the debate that these people went on to
   barred_ids: List<Text> = [],  // whom the Speaker has unseated
   moved_at: Moment? = none,     // the last opening, speech, pass, ruling or skip
+  abandoner_id: Text? = none,  // the member who abandoned it, and none if the Speaker did
 }
   where member_ids.size <= max_members
     and not member_ids.has(speaker_id)
@@ -51,7 +52,10 @@ pub fn Debate.is_over(self) -> Bool { @phase() is :ended | :abandoned }
 
 pub fn Debate.check_not_over(self) {
   if @phase() is :ended { fail calls.invalid("The debate has ended.") }
-  if @phase() is :abandoned { fail calls.invalid("The Speaker has abandoned the debate.") }
+  if @phase() is :abandoned {
+    who = if @abandoner_id is none { "The Speaker" } else { "A member" }
+    fail calls.invalid("{who} has abandoned the debate.")
+  }
 }
 
 pub fn Debate.check_gathering(self) {

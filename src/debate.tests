@@ -20,3 +20,9 @@ test "whoever is drawn first, everyone gets three turns, in the order that's sho
   expect order.sorted() == member_ids and order[0] == member_ids[debate.first_seat]
   expect called == order + order + order
 }
+
+test "a debate that was saved before moves were timed has waited since its proposal" {
+  saved = Debate { motion: "More tea", speaker_id: "sam", proposed_at: Moment.epoch() + 5h }
+  expect saved.idle_since() == Moment.epoch() + 5h
+  expect Debate { ..saved, moved_at: Moment.epoch() + 9h }.idle_since() == Moment.epoch() + 9h
+}

@@ -1,6 +1,6 @@
 // What the screens are told about debates.
 import fields
-import server/backend { User }
+import server/backend { Now, User }
 import ../share/game { Part, Phase, Turn }
 import ../share/scoring
 import ./access
@@ -32,9 +32,11 @@ pub data ShownDebate {
   awaiting_ruling: Text?,
   standings: List<Standing>,  // empty until the end, and then the winners first
   sequel: Sequel?,
+  abandoner: Text?,  // the member who abandoned it, and none if the Speaker did
+  may_abandon: Bool = false,
 }
 
-export query show(user: User, db: State, code: Text) -> ShownDebate {
+export query show(user: User, db: State, now: Now, code: Text) -> ShownDebate {
   claim succeeds == (db.debates.row(code) is not none)
   claim if succeeds and db.debates.row(code) is some(debate) {
     result.turns == debate.turns and verdict.are_the_standings(result.standings, db, code, debate)
@@ -69,6 +71,7 @@ export query show(user: User, db: State, code: Text) -> ShownDebate {
     result.phase == debate.phase()
       and (result.my_part is :speaker) == (user.id == debate.speaker_id)
       and (result.my_part is :member) == debate.member_ids.has(user.id)
+      and result.may_abandon == fair_moves.may_abandon(debate, user.id, now)
       and result.am_barred == debate.barred_ids.has(user.id)
       and result.is_my_move
         == (fair_moves.may_speak_or_pass(debate, user.id, turn)
@@ -76,9 +79,11 @@ export query show(user: User, db: State, code: Text) -> ShownDebate {
       and every member in result.members { member.is_me == (member.id == user.id) }
   }
 
-  describe(user, db, code, access.debate_to_watch(db, code))
+  watched = access.debate_to_watch(db, code)
+  ShownDebate { ..describe(user, db, code, watched), may_abandon: access.may_abandon(watched, user, now) }
 }
 
+// This leaves out what depends on the time, so that the order paper needn't be run as that passes.
 pub fn describe(user: User, db: State, code: Str, debate: Debate) -> ShownDebate {
   claim verdict.are_the_standings(result.standings, db, code, debate)
 
@@ -121,6 +126,7 @@ pub fn describe(user: User, db: State, code: Str, debate: Debate) -> ShownDebate
     awaiting_ruling: debate.awaiting_ruling,
     standings,
     sequel: sequel_to(db, debate),
+    abandoner: debate.abandoner_id.map(id => account.name_of(db, id)),
   }
 }
 

@@ -11,7 +11,7 @@ spec fn is_sitting(debate: Debate) -> Bool {
   debate.status is :opened and debate.turns.size < 3 * debate.member_ids.size
 }
 
-spec fn is_under_way(debate: Debate) -> Bool { debate.status is :gathering or is_sitting(debate) }
+spec fn is_unfinished(debate: Debate) -> Bool { debate.status is :gathering or is_sitting(debate) }
 
 // Sitting down again is harmless, and changes nothing.
 pub spec fn may_sit_down(debate: Debate, user_id: Text) -> Bool {
@@ -51,13 +51,15 @@ pub spec fn may_skip(debate: Debate, user_id: Text, turn: Int) -> Bool {
   may_end_turn(debate, user_id, turn) and debate.awaiting_ruling is none
 }
 
-pub spec fn may_abandon(debate: Debate, user_id: Text) -> Bool {
-  user_id == debate.speaker_id and is_under_way(debate)
+pub spec fn may_abandon(debate: Debate, user_id: Text, time: Moment) -> Bool {
+  has_stalled = is_sitting(debate) and time - (debate.moved_at else debate.proposed_at) >= 24h
+  (user_id == debate.speaker_id and is_unfinished(debate))
+    or (debate.member_ids.has(user_id) and has_stalled)
 }
 
 pub spec fn may_follow(debate: Debate, user_id: Text) -> Bool {
   (user_id == debate.speaker_id or debate.member_ids.has(user_id))
-    and not is_under_way(debate)
+    and not is_unfinished(debate)
     and debate.sequel_code is none
 }
 

@@ -12,6 +12,7 @@ pub fn begins_in_order(debate: Debate, user_id: Str) -> Bool {
     and debate.turns.is_empty()
     and debate.awaiting_ruling is none
     and debate.moved_at is none
+    and debate.abandoner_id is none
 }
 
 pub fn keeps_speaker_and_motion(was: Debate, now: Debate) -> Bool {
@@ -35,7 +36,14 @@ pub fn bars_are_in_order(was: Debate, now: Debate, user_id: Str) -> Bool {
   now.barred_ids == was.barred_ids + unseated
 }
 
-pub fn status_is_in_order(was: Debate, now: Debate, user_id: Str) -> Bool {
+pub fn status_is_in_order(was: Debate, now: Debate, user_id: Str, time: Moment) -> Bool {
+  if was.status is :opened and now.status is :abandoned and was.member_ids.has(user_id) {
+    // The wait is taken from `now`, so a move that's part of this change counts too.
+    has_stalled = not was.is_over() and time - (now.moved_at else now.proposed_at) >= 24h
+    return has_stalled and now.abandoner_id == user_id
+  }
+
+  if now.abandoner_id != was.abandoner_id { return false }
   match (was.status, now.status) {
     (:gathering, :opened) => user_id == was.speaker_id and now.member_ids.size >= min_members
     (:gathering, :abandoned) => user_id == was.speaker_id

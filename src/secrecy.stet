@@ -1,7 +1,7 @@
 // Proofs that no reply or refusal gives a target away. Each makes one call twice, with a target
 // swapped for another, and compares what comes of it. Nothing calls these. Add one for each new
 // export that's given the State.
-import server/backend { Staff, Tx, User }
+import server/backend { Now, Staff, Tx, User }
 import server/private_rows { Private }
 import ../share/game { Speech }
 import ./access
@@ -51,11 +51,11 @@ inline fn query_ignores<T: Owned, E>(
   proof_only(identical(before, after))
 }
 
-pub fn show_keeps_secret(swap: Swap, edit db: State, user: User, code: Text) -> Holds
+pub fn show_keeps_secret(swap: Swap, edit db: State, user: User, now: Now, code: Text) -> Holds
     fails nothing {
   claim result
 
-  query_ignores(swap, edit db, user, it => debates.show(user, it, code))
+  query_ignores(swap, edit db, user, it => debates.show(user, it, now, code))
 }
 
 pub fn mine_keeps_secret(
@@ -229,7 +229,7 @@ pub fn abandon_keeps_secret(swap: Swap, edit world: World, user: User, code: Tex
     fails nothing {
   claim result
 
-  change_ignores(swap, edit world, it => chair.abandon(user, edit it.db, code))
+  change_ignores(swap, edit world, it => chair.abandon(user, edit it.db, edit it.tx, code))
 }
 
 // ## Changes to accounts

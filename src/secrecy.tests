@@ -1,6 +1,6 @@
 // secrecy.stet's proofs cover the exports that it lists. This tries every route of the real server,
 // including those for accounts and any that's added later.
-import server/scenarios { Reply, TestClient, anonymous, checkpoint }
+import server/scenarios { Reply, TestClient, anonymous, checkpoint, move_clock }
 import server/two_worlds
 import ./account { joined, mailed_code, signed_in }
 import ./chair
@@ -11,7 +11,12 @@ import ./people
 import ./reset
 import ./scenes { House, gathered }
 
-type Stage = awaiting_speech | awaiting_ruling | awaiting_last_ruling | abandoned
+type Stage =
+  | awaiting_speech
+  | awaiting_ruling
+  | awaiting_last_ruling
+  | abandoned
+  | abandoned_by_member
 
 test "until the end, only Ann can tell what her target is" with scenarios {
   set_time_limit(5m)
@@ -46,6 +51,10 @@ fn play_until(house: House, stage: Stage) {
   house.skip_turns(if stage is :awaiting_last_ruling { 3 } else { 1 })
   if stage is not :awaiting_speech { house.speak("Dogs too") }
   if stage is :abandoned { house.speaker.send(Server.chair.abandon(house.code)) }
+  if stage is :abandoned_by_member {
+    move_clock(24h)
+    house.member(1).send(Server.chair.abandon(house.code))
+  }
 }
 
 // two_worlds can't make up the code in a mailed link.

@@ -81,9 +81,15 @@ pub State is saved_state.Stored {
     kept_bars = tx.keeps_rule("whoever the Speaker unseats never sits again", barred_in_order)
     proved require kept_bars
 
-    opened_in_order =
-      every_edit(before, after, (was, now) => procedure.status_is_in_order(was, now, tx.user_id))
-    kept_status = tx.keeps_rule("only the Speaker opens or abandons a debate", opened_in_order)
+    opened_in_order = every_edit(
+      before,
+      after,
+      (was, now) => procedure.status_is_in_order(was, now, tx.user_id, tx.now),
+    )
+    kept_status = tx.keeps_rule(
+      "only the Speaker opens a debate, or abandons one that hasn't stalled",
+      opened_in_order,
+    )
     proved require kept_status
 
     taken_in_turn =

@@ -198,7 +198,7 @@ test "every member is dealt a different target" {
   })
 }
 
-test "only the Speaker abandons a debate, before its end and for good" {
+test "only the Speaker abandons a debate that hasn't stalled, before its end and for good" {
   expect may_edit(each(gathering(), opened()), "sam", debate => debate.status = :abandoned)
   expect not may_edit(each(gathering(), opened()), "ann", debate => debate.status = :abandoned)
   expect not may_edit(ended(), "sam", debate => debate.status = :abandoned)
@@ -207,6 +207,35 @@ test "only the Speaker abandons a debate, before its end and for good" {
   edit_debate(edit abandoned, debate => debate.status = :abandoned)
   expect not may_speak(abandoned, "ann")
   expect not may_edit(abandoned, "sam", debate => debate.status = :opened)
+}
+
+fn may_abandon(before: State, user_id: Str, later: Duration, abandoner_id: Text?) -> Bool {
+  may_edit(before, user_id, later: later, debate => debate = Debate {
+    ..debate,
+    status: :abandoned,
+    abandoner_id,
+  })
+}
+
+test "a member abandons a debate that's sitting, in their own name, 24 hours after its last move" {
+  expect may_abandon(opened(), "ann", 24h, "ann") and may_abandon(opened(), "sam", 24h, none)
+  expect not may_abandon(opened(), "ann", each(-48h, 0s, 24h - 1ms), "ann")
+  expect not may_abandon(each(gathering(), ended()), "ann", 48h, "ann")
+  expect not may_abandon(opened(), "cy", 48h, each(none, "cy"))
+  expect not may_abandon(opened(), "ann", 48h, each(none, "bo"))
+  expect not may_abandon(opened(), "sam", 48h, "ann")
+}
+
+test "a member can't pass and abandon the debate in one change" {
+  expect not may_edit(opened(), "ann", later: 48h, debate => {
+    debate = Debate {
+      ..debate,
+      turns: [:passed],
+      moved_at: noon + 48h,
+      status: :abandoned,
+      abandoner_id: "ann",
+    }
+  })
 }
 
 test "each move is saved with its own time" {

@@ -55,14 +55,14 @@ view DebateScreen(typed_code: Text) at "/debates/{typed_code}" in Shell {
             :sitting => <Floor debate={@debate}/>
             :ended => <Result debate={@debate}/>
             :abandoned => {
-              <h2>"The Speaker abandoned this debate"</h2>
+              <h2>"{@debate.abandoner else "The Speaker"} abandoned this debate"</h2>
               <p class="muted">"Nobody wins, and the targets stay secret."</p>
             }
           }
         </section>
         if @is_over { <NextDebate debate={@debate}/> }
         <Benches debate={@debate} legs={@legs}/>
-        if @debate.my_part is :speaker and not @is_over { <AbandonButton code={@debate.code}/> }
+        if @debate.may_abandon { <AbandonButton code={@debate.code}/> }
       </div>
       <div class="papers">
         if @debate.phase is :gathering {

@@ -1,5 +1,6 @@
 // The rules, for someone who hasn't played.
 import icons { Icon }
+import ../../share/game { idle_hours }
 
 pub view HowToPlay() {
   <ol class="rules" aria-label="How to play">
@@ -27,5 +28,9 @@ pub view HowToPlay() {
     "Any punctuation, symbol or emoji ends one, as a space does, except an apostrophe, a single hyphen, or a comma or full stop between two digits. "
     "So “U.S.A.” is three words, and “hats-hats” is one, for the Speaker to judge. "
     "A word can't mix Latin, Greek and Cyrillic letters."
+  </p>
+  <p class="idle-rule">
+    <strong>"Has the Speaker gone? "</strong>
+    "Once a debate that's under way has had no move for {idle_hours} hours, any member may abandon it."
   </p>
 }
