@@ -4,9 +4,9 @@ import server/backend { Now, User }
 import ../share/game { Part, Phase, Turn }
 import ../share/scoring
 import ./access
-import ./account
 import ./debate { Debate }
 import ./fair_moves
+import ./namesakes
 import ./state { State }
 import ./verdict
 
@@ -65,6 +65,14 @@ export query show(user: User, db: State, now: Now, code: Text) -> ShownDebate {
       and result.awaiting_ruling == debate.awaiting_ruling
   }
 
+  // No member can be mistaken by name for another, or for the Speaker.
+  claim if succeeds {
+    every member in result.members {
+      member.name != result.speaker
+        and every other in result.members { other.id == member.id or other.name != member.name }
+    }
+  }
+
   // The page offers a move by these, so a slip in one would leave the debate stuck.
   claim if succeeds and db.debates.row(code) is some(debate) {
     turn = debate.turns.size
@@ -80,16 +88,20 @@ export query show(user: User, db: State, now: Now, code: Text) -> ShownDebate {
   }
 
   watched = access.debate_to_watch(db, code)
-  ShownDebate { ..describe(user, db, code, watched), may_abandon: access.may_abandon(watched, user, now) }
+  ShownDebate {
+    ..describe(user, db, code, watched),
+    may_abandon: access.may_abandon(watched, user, now),
+  }
 }
 
 // This leaves out what depends on the time, so that the order paper needn't be run as that passes.
 pub fn describe(user: User, db: State, code: Str, debate: Debate) -> ShownDebate {
   claim verdict.are_the_standings(result.standings, db, code, debate)
 
+  names = namesakes.names_in(db, debate)
   members = debate.speaking_order().map(id => Member {
     id,
-    name: account.name_of(db, id),
+    name: namesakes.name_of(id, debate, names),
     is_me: id == user.id,
     has_floor: debate.floor_holder() == id,
     target: access.target(db, user, code, id),
@@ -116,7 +128,7 @@ pub fn describe(user: User, db: State, code: Str, debate: Debate) -> ShownDebate
   ShownDebate {
     code,
     motion: debate.motion,
-    speaker: account.name_of(db, debate.speaker_id),
+    speaker: namesakes.name_of(debate.speaker_id, debate, names),
     my_part: access.part_in(debate, user),
     am_barred: access.is_barred(debate, user),
     is_my_move: debate.waiting_for() == user.id,
@@ -125,14 +137,15 @@ pub fn describe(user: User, db: State, code: Str, debate: Debate) -> ShownDebate
     turns: debate.turns,
     awaiting_ruling: debate.awaiting_ruling,
     standings,
-    sequel: sequel_to(db, debate),
-    abandoner: debate.abandoner_id.map(id => account.name_of(db, id)),
+    sequel: sequel_to(db, debate, names),
+    abandoner: debate.abandoner_id.map(id => namesakes.name_of(id, debate, names)),
   }
 }
 
-fn sequel_to(db: State, debate: Debate) -> Sequel? {
+// Its Speaker took part in `debate`, and is named as they are there.
+fn sequel_to(db: State, debate: Debate, names: [Text]) -> Sequel? {
   (code, next) = try access.sequel_to(db, debate)
-  Sequel { code, motion: next.motion, speaker: account.name_of(db, next.speaker_id) }
+  Sequel { code, motion: next.motion, speaker: namesakes.name_of(next.speaker_id, debate, names) }
 }
 
 fn rank(members: [Member], height: Int) -> List<Standing> {

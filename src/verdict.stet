@@ -6,6 +6,7 @@ import server/private_rows
 import ../share/scoring
 import ./debate { Debate }
 import ./debates { Standing }
+import ./namesakes
 import ./state { State }
 
 pub spec fn saved_target(db: State, code: Text, member_id: Text) -> Int? {
@@ -18,7 +19,9 @@ pub spec fn saved_targets(db: State, code: Text, member_ids: [Text]) -> [Int] {
   member_ids.map(id => saved_target(db, code, id) else 0)
 }
 
-spec fn saved_name(db: State, member_id: Text) -> Text { db.names.row(member_id) else "" }
+pub spec fn name_in(db: State, debate: Debate, user_id: Text) -> Text {
+  namesakes.name_of(user_id, debate, namesakes.names_in(db, debate))
+}
 
 // A target is placed behind all those that came nearer.
 pub spec fn place_among(targets: [Int], target: Int, height: Int) -> Int {
@@ -41,7 +44,7 @@ pub spec fn are_the_standings(
   is_permutation(standings.map(standing => standing.member_id), debate.member_ids)
     and (every at in 1..standings.size { standings[at - 1].place <= standings[at].place })
     and every standing in standings {
-      standing.name == saved_name(db, standing.member_id)
+      standing.name == name_in(db, debate, standing.member_id)
         and standing.target == saved_target(db, code, standing.member_id)
         and standing.distance == (standing.target - height).abs()
         and standing.place == place_among(targets, standing.target, height)
@@ -63,5 +66,5 @@ pub spec fn are_the_winners(names: [Text], db: State, code: Text, debate: Debate
 
   height = scoring.height_after(debate.turns)
   winner_ids = debate.member_ids.filter(id => wins(db, code, debate, id, height))
-  is_permutation(names, winner_ids.map(id => saved_name(db, id)))
+  is_permutation(names, winner_ids.map(id => name_in(db, debate, id)))
 }

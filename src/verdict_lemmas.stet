@@ -29,7 +29,7 @@ pub proof fn winners_are_placed_first(
     permutation_map(
       ids.filter(id => wins(db, code, debate, id, height)),
       debate.member_ids.filter(id => wins(db, code, debate, id, height)),
-      id => saved_name(db, id),
+      id => name_in(db, debate, id),
     )
   }
 }
@@ -50,13 +50,13 @@ proof fn first_places_match(
 ) {
   require every standing in standings {
     (standing.place == 1) == wins(db, code, debate, standing.member_id, height)
-      and standing.name == saved_name(db, standing.member_id)
+      and standing.name == name_in(db, debate, standing.member_id)
   }
 
   spec winner_ids =
     standings.map(it => it.member_id).filter(id => wins(db, code, debate, id, height))
   claim standings.filter(it => it.place == 1).map(it => it.name)
-    == winner_ids.map(id => saved_name(db, id))
+    == winner_ids.map(id => name_in(db, debate, id))
 
   if standings.size > 0 {
     first_places_match(standings[..standings.size - 1], db, code, debate, height)

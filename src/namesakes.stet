@@ -1,0 +1,54 @@
+// What each person is called in a debate, where two accounts may have the same name.
+import unicode
+import ./account
+import ./debate { Debate }
+import ./state { State }
+
+// The Speaker's name, and then the members' in the order that they sat down.
+pub fn names_in(db: State, debate: Debate) -> List<Text> {
+  tell_apart(people_in(debate).map(id => account.name_of(db, id)))
+}
+
+// Picks one person's name from the debate's `names`.
+pub fn name_of(user_id: Text, debate: Debate, names: [Text]) -> Text {
+  names[people_in(debate).find(user_id) else panic("a debate only names those who took part")]
+}
+
+fn people_in(debate: Debate) -> List<Text> { [copy debate.speaker_id] + debate.member_ids }
+
+fn tell_apart(names: [Text]) -> List<Text> {
+  // No two people are shown alike.
+  claim result.size == names.size
+  claim every i in 0..result.size {
+    every j in 0..i { key_of(result[i]) != key_of(result[j]) }
+  }
+
+  // The first with a name keeps it, and each of the others is given a number.
+  claim every at, name in names {
+    if names[..at].any(earlier => key_of(earlier) == key_of(name)) {
+      any number: Int { number >= 2 and result[at] == numbered(name, number) }
+    } else {
+      result[at] == name
+    }
+  }
+
+  keys = names.map(name => key_of(name))
+  var shown = List<Text>(), taken = Set.of(keys)
+  for at, name in names {
+    shown.push(if keys[..at].has(keys[at]) { take_number(name, edit taken) } else { name })
+  }
+
+  shown
+}
+
+fn take_number(name: Str, edit taken: Set<Text>) -> Text {
+  var number = 2
+  while not taken.add(key_of(numbered(name, number))) { number += 1 }
+  numbered(name, number)
+}
+
+// A browser would draw "Ann  (2)" just as it does "Ann (2)", so the name is trimmed.
+fn numbered(name: Str, number: Int) -> Text { "{unicode.trim(name)} ({number})" }
+
+// Names are the same if their keys are. As in a word, İ is a capital of i.
+fn key_of(name: Str) -> Text { unicode.name_key(name).replace("i\u{307}", "i") }

@@ -1,0 +1,114 @@
+import test_tabs { css }
+import server/scenarios { becomes_true, move_clock }
+import ./account { joined_as }
+import ./chair
+import ./dealing { stack_next_deal }
+import ./main { play }
+import ./motions
+import ./scenes { House, Player, gathered }
+import ./seats
+
+test "the first with a name keeps it, and the others get the lowest numbers that are free" {
+  expect tell_apart(["Sam", "Ann", "Ann", "Sam"]) == ["Sam", "Ann", "Ann (2)", "Sam (2)"]
+  expect tell_apart(["Ann", "ann", "Ann (2)"]) == ["Ann", "ann (3)", "Ann (2)"]
+  expect tell_apart(["Ann (2)", "Ann (2)", "Ann", "Ann"])
+    == ["Ann (2)", "Ann (2) (2)", "Ann", "Ann (3)"]
+  expect tell_apart(List.filled(9, Text("Ann"))).last() == "Ann (9)"
+}
+
+test "case, a space at either end and how an accent is typed don't make a name different" {
+  (first, second) =
+    each(("Zoë", "ZOE\u{308}"), ("ipek", "İpek"), ("Straße", "STRASSE"), ("Ann ", "Ann"))
+  expect tell_apart([first, second]) == [first, "{second} (2)"]
+  expect tell_apart(["Ann", "Ann ", "Zoe", "Zoë"]) == ["Ann", "Ann (2)", "Zoe", "Zoë"]
+}
+
+const pool: [Str] = ["Ann", "ann", "Ann (2)", "ANN (3)", "ann (2) (2)", "Bo"]
+
+// The ticket's rule, for names in ASCII.
+fn by_the_book(names: [Text]) -> List<Text> {
+  var shown = names.map(name => copy name)
+  for at, name in names {
+    if not names[..at].any(earlier => earlier.equals_no_case_ascii(name)) { continue }
+    var number = 2
+    while shown.any(other => other.equals_no_case_ascii("{name} ({number})")) { number += 1 }
+    shown[at] = "{name} ({number})"
+  }
+
+  shown
+}
+
+type Picks = List<u8> where it.size <= 9
+
+test "any names are numbered as the rule says" (picks: Picks) {
+  names = picks.map(pick => Text(pool[Int(pick) % pool.size]))
+  expect tell_apart(names) == by_the_book(names)
+}
+
+// ## Through the page
+
+// Sam is the Speaker, and the members are in the order that they sat down.
+fn gathered_namesakes(names: [Str]) -> House {
+  var house = gathered([])
+  for seat, name in names {
+    client = joined_as(name, "member{seat}")
+    client.send(Server.seats.sit_down(house.code))
+    house.members.push(Player { name, client })
+  }
+
+  house
+}
+
+test "everyone sees namesakes numbered alike, whoever speaks first" with scenarios, test_tabs {
+  play(() => {
+    (house, first_seat) = (gathered_namesakes(["Ann", "Ann", "Sam"]), each(0..3))
+    names: List<Text> = ["Ann", "Ann (2)", "Sam (2)"]
+    sam = house.tab(house.speaker)
+    expect sam.texts(css(".benches .name")) == names and sam.is_visible("Unseat Ann (2)")
+
+    stack_next_deal([20, 5, -15], first_seat: first_seat)
+    sam.click("Open the debate")
+    order = names[first_seat..] + names[..first_seat]
+    expect sam.is_visible("{order[0]} has the floor")
+    house.skip_turns(9)
+    for viewer in [copy house.speaker, house.member(0), house.member(1), house.member(2)] {
+      expect house.shown_to(viewer).members.map(member => member.name) == order
+      tab = house.tab(viewer)
+      expect tab.has_text(css("hgroup"), "Speaker: Sam") and tab.is_visible("Ann (2) wins")
+      expect tab.texts(css("tbody .name")) == ["Ann (2)", "Sam (2)", "Ann"]
+      expect tab.texts(css(".byline strong")) == (order + order + order).reversed()
+      tab.visit("/")
+      expect tab.texts(css("#past .badge")) == ["Ann (2) wins"]
+    }
+
+    expect house.member(1).send(Server.account.my_name()) == "Ann"
+  })
+}
+
+test "when a namesake gives up her seat, the others are numbered afresh" with scenarios, test_tabs {
+  play(() => {
+    house = gathered_namesakes(["Ann", "ann", "Ann (2)"])
+    sam = house.tab(house.speaker)
+    expect sam.texts(css(".benches .name")) == ["Ann", "ann (3)", "Ann (2)"]
+    house.tab(house.member(0)).click("Give up my seat")
+    expect becomes_true(5s, () => sam.texts(css(".benches .name")) == ["ann", "Ann (2)"])
+  })
+}
+
+test "a debate says which namesake abandoned it, and which proposed the next"
+    with scenarios, test_tabs {
+  play(() => {
+    house = gathered_namesakes(["Ann", "Ann"])
+    house.speaker.send(Server.chair.open(house.code))
+    move_clock(24h)
+    house.member(1).send(Server.chair.abandon(house.code))
+    _ = house.member(1).send(Server.motions.propose("More tea", house.code))
+
+    tab = house.tab(house.member(0))
+    expect tab.is_visible("Ann (2) abandoned this debate")
+      and tab.is_visible("Ann (2) has a new motion")
+    tab.click("Go to the next debate")
+    tab.click("Take a seat")
+    expect tab.texts(css("hgroup p, .benches .name")) == ["Speaker: Ann", "Ann (2) (you)"]
+  })
+}
