@@ -65,6 +65,7 @@ test "everyone sees namesakes numbered alike, whoever speaks first" with scenari
     names: List<Text> = ["Ann", "Ann (2)", "Sam (2)"]
     sam = house.tab(house.speaker)
     expect sam.texts(css(".benches .name")) == names and sam.is_visible("Unseat Ann (2)")
+    expect sam.texts(css(".benches .seat-avatar")) == ["A", "A2", "S2"]
 
     stack_next_deal([20, 5, -15], first_seat: first_seat)
     sam.click("Open the debate")

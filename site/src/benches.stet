@@ -21,7 +21,7 @@ pub view Benches(debate: ShownDebate, legs: [Leg]) {
     <ol class="benches" tabindex="-1">
       for position, member in debate.members key member.id {
         <li class="seat-{position}" aria-current={if member.has_floor { "step" }}>
-          <Avatar name={member.name} class="seat-avatar"/>
+          <SeatAvatar name={member.name}/>
           <span class="name">
             {member.name}
             if member.is_me { " (you)" }
@@ -36,6 +36,9 @@ pub view Benches(debate: ShownDebate, legs: [Leg]) {
     </ol>
   </section>
 }
+
+// The initials of "Ann (2)" would otherwise be "A(".
+pub view SeatAvatar(name: Str) { <Avatar name={name.replace(" (", " ")} class="seat-avatar"/> }
 
 // How a member has moved the House in each round, which is the best clue to their target.
 view Moves(legs: [Leg]) {

@@ -1,8 +1,8 @@
 // What there is to read under the chart.
-import avatar { Avatar }
 import widgets/tabs
 import ../../share/scoring
 import ../../src/debates { ShownDebate }
+import ./benches { SeatAvatar }
 import ./flight { Leg, height_text }
 import ./how_to_play { HowToPlay }
 import ./speech { Change, MarkedSpeech, in_typed_order }
@@ -43,7 +43,7 @@ view Record(debate: ShownDebate, legs: [Leg]) {
 
 view Entry(debate: ShownDebate, leg: Leg) {
   <li class="seat-{leg.position}">
-    <Avatar name={leg.name} class="seat-avatar"/>
+    <SeatAvatar name={leg.name}/>
     <div class="said">
       <p class="byline">
         <strong>{leg.name}</strong>
