@@ -25,6 +25,8 @@ pub fn word_count(text: Str) -> Int {
 // as it was typed. Those have letters that look alike, so such a word could be a repeat in
 // disguise.
 pub fn mixed_words(text: Str) -> List<Text> {
+  claim result.is_empty() == (every word in words_in(text) { not mixes_alphabets(word) })
+
   mixed = pieces(text).filter(piece => piece.word() is some(word) and mixes_alphabets(word))
   mixed.map(piece => Text(unicode.trim_where(piece.text, c => not unicode.is_word_char(c))))
 }

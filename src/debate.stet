@@ -17,7 +17,7 @@ pub data Debate {
   sequel_code: Text? = none,    // the debate that these people went on to
   barred_ids: List<Text> = [],  // whom the Speaker has unseated
   moved_at: Moment? = none,     // the last opening, speech, pass, ruling or skip
-  abandoner_id: Text? = none,  // the member who abandoned it, and none if the Speaker did
+  abandoner_id: Text? = none,   // the member who abandoned it, and none if the Speaker did
 }
   where member_ids.size <= max_members
     and not member_ids.has(speaker_id)

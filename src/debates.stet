@@ -73,6 +73,13 @@ export query show(user: User, db: State, now: Now, code: Text) -> ShownDebate {
     }
   }
 
+  // Everyone is named alike for every viewer, since `name_in` isn't told who is asking.
+  claim if succeeds and db.debates.row(code) is some(debate) {
+    result.speaker == verdict.name_in(db, debate, debate.speaker_id)
+      and result.abandoner == debate.abandoner_id.map(id => verdict.name_in(db, debate, id))
+      and every member in result.members { member.name == verdict.name_in(db, debate, member.id) }
+  }
+
   // The page offers a move by these, so a slip in one would leave the debate stuck.
   claim if succeeds and db.debates.row(code) is some(debate) {
     turn = debate.turns.size

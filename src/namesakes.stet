@@ -35,6 +35,22 @@ fn tell_apart(names: [Text]) -> List<Text> {
   keys = names.map(name => key_of(name))
   var shown = List<Text>(), taken = Set.of(keys)
   for at, name in names {
+    // `taken` has every account's name, and each numbered one so far, which is no account's.
+    invariant shown.size == at and every key in keys { taken.has(key) }
+    invariant every i in 0..at {
+      if keys[..i].has(keys[i]) {
+        taken.has(key_of(shown[i]))
+          and not keys.has(key_of(shown[i]))
+          and any number: Int { number >= 2 and shown[i] == numbered(names[i], number) }
+      } else {
+        shown[i] == names[i]
+      }
+    }
+
+    invariant every i in 0..at {
+      every j in 0..i { key_of(shown[i]) != key_of(shown[j]) }
+    }
+
     shown.push(if keys[..at].has(keys[at]) { take_number(name, edit taken) } else { name })
   }
 
@@ -42,8 +58,15 @@ fn tell_apart(names: [Text]) -> List<Text> {
 }
 
 fn take_number(name: Str, edit taken: Set<Text>) -> Text {
+  claim any number: Int { number >= 2 and result == numbered(name, number) }
+  claim not (old taken).has(key_of(result))
+  claim every key: Text {
+    taken.has(key) == ((old taken).has(key) or key == key_of(result))
+  }
+
   var number = 2
-  while not taken.add(key_of(numbered(name, number))) { number += 1 }
+  while taken.has(key_of(numbered(name, number))) { number += 1 }
+  taken.add(key_of(numbered(name, number)))
   numbered(name, number)
 }
 

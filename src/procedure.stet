@@ -33,7 +33,9 @@ pub fn seats_are_in_order(was: Debate, now: Debate, user_id: Str) -> Bool {
 // them.
 pub fn bars_are_in_order(was: Debate, now: Debate, user_id: Str) -> Bool {
   unseated = was.member_ids.filter(id => user_id == was.speaker_id and not now.member_ids.has(id))
-  now.barred_ids == was.barred_ids + unseated
+  was.barred_ids.all(id => now.barred_ids.has(id))
+    and unseated.all(id => now.barred_ids.has(id))
+    and now.barred_ids.all(id => was.barred_ids.has(id) or unseated.has(id))
 }
 
 pub fn status_is_in_order(was: Debate, now: Debate, user_id: Str, time: Moment) -> Bool {

@@ -38,7 +38,9 @@ pub view Benches(debate: ShownDebate, legs: [Leg]) {
 }
 
 // The initials of "Ann (2)" would otherwise be "A(".
-pub view SeatAvatar(name: Str) { <Avatar name={name.replace(" (", " ")} class="seat-avatar"/> }
+pub view SeatAvatar(name: Str) {
+  <Avatar name={name.replace(" (", " ")} class="seat-avatar"/>
+}
 
 // How a member has moved the House in each round, which is the best clue to their target.
 view Moves(legs: [Leg]) {
