@@ -62,8 +62,9 @@
 - Anything visible that isn't a letter, a digit or an accent counts as punctuation or a symbol, including ½ and ². Emoji such as 1️⃣ and ℹ️ aren't words.
 - An invisible character or a lone accent doesn't part two hyphens, or a comma from its digits.
 - A code may be typed in either case, with or without spaces and hyphens, in the form or in the address. The form takes a pasted link too.
-- The Speaker is asked before unseating someone. That person may still watch, is told why they're offered no seat, and may sit in any other debate. A member who gives up their own seat may come back.
+- The Speaker is asked before unseating someone. That person may still watch, is told why they're offered no seat, and may sit in any other debate. A member who gives up their own seat may come back, even if the Speaker was just being asked about them.
 - Where people in a debate have the same name, ignoring case, the Speaker keeps it, or else whoever sat down first. Each of the others, in the order that they sat down, gets the lowest number from 2 that makes their name unlike anyone else's there, as in "Ann (2)". Everyone sees those names wherever that debate names a person, including on the order paper. Accounts keep their own names.
+- A space at either end of a name, or how its accents are typed, doesn't make it different. Names that only look alike aren't numbered.
 - Names and motions aren't checked for invisible characters.
 - When a debate is over, the first who took part to propose another motion is its Speaker. Anyone with the old debate's code is shown the way to the new one, and takes a seat afresh.
 - A member may cover their target. That browser then keeps it covered until they show it, in later debates too.
