@@ -27,7 +27,7 @@ A speech is refused if one of its words has letters from more than one of the La
 - **No call breaks the procedure,** even one that's added later. Nobody is seated by someone else, or once the debate has opened. Whoever the Speaker unseats is barred from that debate for good, and nobody else is. Members speak only in their turn, and for three rounds at most. Only the Speaker opens, rules or skips. Nobody else abandons a debate but one of its members, once it has opened and has had no move for 24 hours. Those are by the server's clock, and run from its proposal if an earlier release saved its last move. No motion, speech or ruling is changed afterward.
 - **A move is accepted exactly when it's fair, and saves what was asked for.** That covers proposing, sitting down, unseating, opening, speaking, passing, ruling, skipping and abandoning. A proposal is also refused if the code that's drawn for it is taken, or if its proposer is over the day's limit. Counting toward that limit is only tested. The code that saves a move can't panic, apart from the store's own check of a key's type. For an opening, that's only tested.
 - **The debate screen is sent what's saved:** the motion, the turns, and the whole of the speech that awaits a ruling. It's told that it's your move exactly when you may speak or rule. It's also told exactly when you may abandon the debate, and whether you're barred from it.
-- **No two of a debate's people are sent the same name.** Its Speaker, its members and a member who abandoned it have the same names for every viewer, and in the standings and the winners. Of a list of names, the first of each kind is kept, and the rest are numbered. That the list is in the order of sitting down, that each number is the lowest, which names count as the same, and the name of whoever proposed the next motion are only tested.
+- **No two people have the same name in a debate.** Its Speaker, its members and a member who abandoned it have the same names for every viewer, and in the standings and the winners. Of a list of names, the first of each kind is kept, and the rest are numbered. That the list is in the order of sitting down, that each number is the lowest, which names count as the same, and the name of whoever proposed the next motion are only tested.
 - **Targets are fair and fixed.** As a debate opens, each member is dealt a different one, which never changes. It's a multiple of 5 other than 0, in the range that NOTES.md gives. That the lots are drawn afresh, and that any target can come up, is only tested.
 - **Targets are secret.**
   - Until a debate ends, nothing that the debate screen or the list of debates is sent depends on anyone else's target. A member is always sent their own. Abandoning a debate shows nobody a target.
