@@ -1,7 +1,7 @@
 # Notes
 
 ## Open questions about the spec
-- **Should an accent that's typed as a sign of its own spell nothing too?** The rule for lone accents is taken to mean combining ones. Unicode calls ˆ and ˇ letters, so each is still a word by itself, for the Speaker to judge. It calls ¨ a symbol, so that still ends a word.
+None.
 
 ## Rules that must always hold
 
@@ -9,9 +9,10 @@
 - A visitor who hasn't signed in sees no debate.
 - Anyone who has signed in may propose a motion, and is the Speaker of that debate for good.
 - Anyone who has signed in and has a debate's code may watch it, and may take a seat until it opens, unless its Speaker has unseated them.
-- Only the Speaker opens a debate, rules on a speech or skips a turn.
-- The Speaker may abandon a debate until it ends. So may its members, once it has opened and has had no move for 24 hours. Nobody else may. A move is the opening, a speech, a pass, a ruling or a skip.
-- Only the member whose turn it is speaks or passes.
+- Only the Speaker opens a debate, rules on a speech or skips a member.
+- As a debate opens, its Speaker chooses whether its closing speeches are sealed. That never changes, and everyone can see it.
+- The Speaker may abandon a debate until it ends. So may its members, once it has opened and has had no move for 24 hours. Nobody else may. A move is the opening, a speech, a pass, a ruling, a skip or the handing in of an envelope.
+- Only the member whose turn it is speaks or passes. In a sealed round, only a member who is still awaited hands in an envelope.
 - Nobody is seated by someone else. Only a member or the Speaker can give up that member's seat.
 - Staff and admins look after accounts. In a debate they're like anyone else.
 
@@ -31,15 +32,24 @@
 - The page and the server accept the same speeches.
 - Each word gets its own mark, and no punctuation is lost from a speech as it's shown.
 - No invisible character changes the order in which a speech's letters and words are shown.
-- Members take turns in the same order for three rounds, and then the debate ends.
-- The Speaker rules on every speech before the next one, and on the last before any target is shown.
+- Members take turns in the same order for three rounds, and then the debate ends. In a sealed round, that's the order in which their envelopes are read.
+- The Speaker rules on every speech before the next is given or opened. No target is shown to others until the last place is on the record.
 - A speech that's ruled out uses up the turn.
 - A speech or a ruling is never changed or taken back.
 - Nothing more is said in a debate that has ended or been abandoned.
 
+### Sealed closing speeches
+- Once the last turn of round two is on the record, each member hands in one envelope, in any order. It holds a speech or a pass, and is never changed or taken back.
+- The Speaker may skip a member who is still awaited, who then can't hand in. Nobody is both skipped and has an envelope.
+- Until an envelope is opened, nobody but its author can find out anything about what it holds, even its length or whether it's a pass. That includes the Speaker.
+- No envelope is opened while a member is awaited. As soon as nobody is, they're opened one at a time, in the order of speaking. Each is read once, exactly as it was handed in.
+- A pass or a skip goes on the record when its place comes, with no ruling.
+- Abandoning a debate never opens an envelope. Those that are unopened stay sealed for good, and each author still sees their own.
+- Words count in the order that they're read. The height, the chart and the words used take no account of an unopened envelope.
+
 ### Height
 - A word's first use in the debate adds one unit, and each later use subtracts one, even in the same speech. Case makes no difference, and nor does a space beside the punctuation that ends the word. README.md says what a word is.
-- What the page forecasts for a speech is what the House does when it's allowed.
+- What the page forecasts for a speech is what the House does when it's allowed. The exception is a sealed speech that hasn't been opened, whose marks and forecast go by the first two rounds and that speech alone.
 - An accent with no letter or digit under it isn't a word, and doesn't change one. It's still shown.
 - A speech that's ruled out counts for nothing. The House stays where it was, and that speech uses up no words.
 - The House starts at 0, and may sink below it.
@@ -48,17 +58,22 @@
 ## Other rules that a user would notice
 - Targets are multiples of 5 other than 0. The lowest is −15, and the highest is 20 plus 10 for each member.
 - The last speech counts like any other, though nobody can reply to it. Who speaks first, and so last, is drawn by lot.
+- The page starts with sealing switched on. A debate isn't sealed if it opened before there was a choice, or is opened by a call that makes none.
+- In a sealed round, everyone sees who has handed in, who has been skipped and who is still awaited. "Your move" is shown to each member who is awaited, and then to the Speaker during the reading.
+- The page says beforehand that an envelope can't be changed or taken back, and that the other envelopes may change its marks and forecast. The Speaker is asked, by name, before skipping someone.
+- A second envelope is refused, even if it's the same as the first. A blank speech is refused, and isn't taken for a pass.
 - A member may pass, and the Speaker may skip a member who is away. Either uses up the turn.
 - An abandoned debate has no winner, and its screen says who abandoned it.
 - A member is offered the choice to abandon a debate only while it's allowed. Looking, a refused move and a restart make no difference to the wait. A debate that was saved with no time for its last move counts from its proposal.
 - A result is worked out from the speeches each time, so a change to what counts as a word can change who won. No debate is ever removed.
 - A motion has up to 140 characters, and a speech up to 400.
 - An account may propose 100 motions in any 24 hours. A next motion that's refused counts too, and a restart of the server clears the count.
-- As a member types, the page names any word that mixes alphabets, in place of the forecast. A member whose speech is refused keeps the floor.
+- As a member types, the page names any word that mixes alphabets, in place of the forecast. A member whose speech is refused keeps the floor, or in a sealed round is still awaited.
 - A letter's alphabet is that of the letter that it's counted as. The signs for micro (µ) and ohm (Ω) count as Greek, so "5µg" is refused.
 - A saved speech stays in its debate, even if it would be refused today.
 - "Cat" and "cats" are different words. There's no dictionary: nonsense is for the Speaker to rule out.
 - The apostrophes are ' ’ ‘ ‛ ´ \` ʼ ′, the full-width forms, and those on Greek, Armenian and Hebrew keyboards. They're ignored even as quotation marks. A dash (– or —) or a minus sign isn't a hyphen, so it ends a word.
+- The rule for lone accents is about combining ones. Unicode calls ˆ and ˇ letters, so each is a word by itself, for the Speaker to judge. It calls ¨ a symbol, so that ends a word.
 - Anything visible that isn't a letter, a digit or an accent counts as punctuation or a symbol, including ½ and ². Emoji such as 1️⃣ and ℹ️ aren't words.
 - An invisible character or a lone accent doesn't part two hyphens, or a comma from its digits.
 - A code may be typed in either case, with or without spaces and hyphens, in the form or in the address. The form takes a pasted link too.
@@ -68,5 +83,5 @@
 - Names and motions aren't checked for invisible characters.
 - When a debate is over, the first who took part to propose another motion is its Speaker. Anyone with the old debate's code is shown the way to the new one, and takes a seat afresh.
 - A member may cover their target. That browser then keeps it covered until they show it, in later debates too.
-- A member may draft their next speech before their turn. Nobody else sees it until they give it.
+- A member may draft their next speech before their turn. Nobody else sees it until they give it, or their envelope is opened. A draft of a closing speech is kept when the sealed round begins.
 - Turns have no time limit, and nobody can rule or skip for a Speaker who has left.
