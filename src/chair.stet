@@ -11,13 +11,13 @@ import ./fair_moves { edits_only_debate, ends_turn }
 import ./state { State }
 import ./verdict { saved_target }
 
-export mutation open(_user: User, code: Text) -> After<Opening, ()> {
-  claim succeeds and result.value.code == code
+export mutation open(_user: User, code: Text, is_sealed: Bool = false) -> After<Opening, ()> {
+  claim succeeds and result.value.code == code and result.value.is_sealed == is_sealed
 
-  After(Opening { code, lots: Lottery.draw() })
+  After(Opening { code, is_sealed, lots: Lottery.draw() })
 }
 
-pub data Opening { code: Text, lots: Lots }
+pub data Opening { code: Text, is_sealed: Bool, lots: Lots }
 
 pub Opening is backend.Change {
   fn save(self, user: User, edit db: State, edit tx: Tx) {
@@ -28,6 +28,7 @@ pub Opening is backend.Change {
       db.debates.row(@code) == Debate {
         ..was,
         status: :opened,
+        is_sealed: @is_sealed,
         first_seat: @lots.for_first_seat % was.member_ids.size,
         moved_at: tx.now,
       }
@@ -64,6 +65,7 @@ pub Opening is backend.Change {
 
     hand_out(edit db.targets, @code, debate.member_ids, dealing.deal(member_count, @lots))
     debate.status = :opened
+    debate.is_sealed = @is_sealed
     debate.first_seat = @lots.for_first_seat % member_count
     debate.moved_at = tx.now
     db.debates.put(@code, debate)

@@ -23,6 +23,18 @@ test "only the Speaker opens a debate, and only once" {
   })
 }
 
+test "the Speaker chooses once whether the closing speeches are sealed, and everyone is told" {
+  play(() => {
+    is_sealed = each(true, false)
+    house = opened(["Ann", "Bo"], is_sealed: is_sealed)
+    expect house.speaker.send(Server.chair.open(house.code, not is_sealed)) fails e
+      and e.message == "The debate has already opened."
+    for viewer in [copy house.speaker, house.member(0), joined("Di")] {
+      expect house.shown_to(viewer).is_sealed == is_sealed
+    }
+  })
+}
+
 test "one member isn't enough for a debate" {
   play(() => {
     house = gathered(["Ann"])

@@ -18,6 +18,7 @@ pub data Debate {
   barred_ids: List<Text> = [],  // whom the Speaker has unseated
   moved_at: Moment? = none,     // the last opening, speech, pass, ruling or skip
   abandoner_id: Text? = none,   // the member who abandoned it, and none if the Speaker did
+  is_sealed: Bool = false,  // whether its closing speeches are, which is chosen as it opens
 }
   where member_ids.size <= max_members
     and not member_ids.has(speaker_id)

@@ -27,6 +27,7 @@ pub data ShownDebate {
   am_barred: Bool,
   is_my_move: Bool,
   phase: Phase,
+  is_sealed: Bool = false,  // whether its closing speeches are
   members: List<Member>,  // in the order that they speak
   turns: List<Turn>,
   awaiting_ruling: Text?,
@@ -84,6 +85,7 @@ export query show(user: User, db: State, now: Now, code: Text) -> ShownDebate {
   claim if succeeds and db.debates.row(code) is some(debate) {
     turn = debate.turns.size
     result.phase == debate.phase()
+      and result.is_sealed == debate.is_sealed
       and (result.my_part is :speaker) == (user.id == debate.speaker_id)
       and (result.my_part is :member) == debate.member_ids.has(user.id)
       and result.may_abandon == fair_moves.may_abandon(debate, user.id, now)
@@ -140,6 +142,7 @@ pub fn describe(user: User, db: State, code: Str, debate: Debate) -> ShownDebate
     am_barred: access.is_barred(debate, user),
     is_my_move: debate.waiting_for() == user.id,
     phase: debate.phase(),
+    is_sealed: debate.is_sealed,
     members,
     turns: debate.turns,
     awaiting_ruling: debate.awaiting_ruling,

@@ -13,6 +13,7 @@ pub fn begins_in_order(debate: Debate, user_id: Str) -> Bool {
     and debate.awaiting_ruling is none
     and debate.moved_at is none
     and debate.abandoner_id is none
+    and not debate.is_sealed
 }
 
 pub fn keeps_speaker_and_motion(was: Debate, now: Debate) -> Bool {
@@ -52,6 +53,10 @@ pub fn status_is_in_order(was: Debate, now: Debate, user_id: Str, time: Moment) 
     (:opened, :abandoned) => user_id == was.speaker_id and not was.is_over()
     else => now.status == was.status
   }
+}
+
+pub fn sealing_is_in_order(was: Debate, now: Debate) -> Bool {
+  now.is_sealed == was.is_sealed or (was.status is :gathering and now.status is :opened)
 }
 
 pub fn keeps_the_record(was: Debate, now: Debate) -> Bool {

@@ -22,9 +22,9 @@ pub fn gathered(names: [Str]) -> House {
 }
 
 // Sam opens the debate too. Its members are then in the order that was drawn.
-pub fn opened(names: [Str]) -> House {
+pub fn opened(names: [Str], is_sealed: Bool = false) -> House {
   var house = gathered(names)
-  house.speaker.send(Server.chair.open(house.code))
+  house.speaker.send(Server.chair.open(house.code, is_sealed))
   order = house.shown().members.map(member => member.name)
   house.members.sort_by(member => order.find(member.name) else panic("they sat down"))
   house

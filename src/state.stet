@@ -92,6 +92,10 @@ pub State is saved_state.Stored {
     )
     proved require kept_status
 
+    chosen_once = every_edit(before, after, (was, now) => procedure.sealing_is_in_order(was, now))
+    kept_choice = tx.keeps_rule("sealing is chosen as a debate opens, for good", chosen_once)
+    proved require kept_choice
+
     taken_in_turn =
       every_edit(before, after, (was, now) => procedure.turn_is_in_order(was, now, tx.user_id))
     kept_turns = tx.keeps_rule("members speak in turn, and only the Speaker rules", taken_in_turn)

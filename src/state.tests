@@ -138,6 +138,20 @@ test "only the Speaker opens a debate, once, and with two members or more" {
   })
 }
 
+fn sealed(take before: State) -> State {
+  edit_debate(edit before, debate => debate.is_sealed = true)
+  before
+}
+
+test "sealing is chosen as a debate opens, for good" {
+  expect is_allowed(gathering(), "sam", db => db = sealed(opened()))
+  expect not may_edit(each(gathering(), opened()), "sam", debate => debate.is_sealed = true)
+  expect not may_edit(sealed(opened()), "sam", debate => debate.is_sealed = false)
+
+  chosen_early = Debate { ..proposed_by("sam"), is_sealed: true }
+  expect not is_allowed(State {}, "sam", db => db.debates.put(code, chosen_early))
+}
+
 test "a target is dealt to its member as the debate opens, and never changes" {
   key: (Text, Text) = (code, "ann")
   expect not is_allowed(
