@@ -23,6 +23,9 @@ pub type Speech = ShortText
 // speeches would make an old one unreadable, and the server wouldn't start.
 pub type Turn = allowed(Text) | ruled_out(Text) | passed | skipped
 
+// What a member hands in for a sealed round. As in a Turn, its speech is saved as any text.
+pub type Envelope = speech(Text) | pass
+
 // What someone is to one debate.
 pub type Part = speaker | member | onlooker
 

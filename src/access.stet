@@ -4,7 +4,7 @@ import calls
 import server/backend { User }
 import server/private_rows
 import server/store
-import ../share/game { Part, idle_hours }
+import ../share/game { Envelope, Part, idle_hours }
 import ./debate { Debate, Debates }
 import ./state { State }
 
@@ -93,6 +93,15 @@ pub fn debate_to_speak_in(db: State, user: User, code: Str, turn: Int) -> Debate
   debate
 }
 
+pub fn debate_to_hand_in_to(db: State, user: User, code: Str) -> Debate {
+  debate = debate_to_watch(db, code)
+  if part_in(debate, user) is not :member {
+    fail calls.forbidden("Only a member can hand in an envelope.")
+  }
+
+  debate
+}
+
 pub fn debate_to_follow(db: State, user: User, code: Str) -> Debate {
   debate = debate_to_watch(db, code)
   if part_in(debate, user) is :onlooker {
@@ -112,4 +121,12 @@ pub fn target(db: State, user: User, code: Str, member_id: Str) -> Int? {
   stored = try db.targets.get((code, member_id))
   has_ended = (try db.debates.get(code)).phase() is :ended
   stored.read(private_rows.read_as(if has_ended { stored.owner } else { user.id }))
+}
+
+// This is the only way for a reply to get an envelope that hasn't been opened.
+pub fn own_envelope(db: State, user: User, code: Str) -> Envelope? {
+  claim if result is not none { db.envelopes.row((code, user.id))?.owner == user.id }
+
+  stored = try db.envelopes.get((code, user.id))
+  stored.read(private_rows.read_as(user.id))
 }

@@ -24,6 +24,7 @@ pub Opening is backend.Change {
     spec found = (old db).debates.row(@code)
     claim succeeds == (found is some(was) and fair_moves.may_open(was, user.id))
     claim db.debates.differs_only_at(old db.debates, @code) and identical(db.names, old db.names)
+    claim identical(db.envelopes, old db.envelopes)
     claim if succeeds and found is some(was) {
       db.debates.row(@code) == Debate {
         ..was,
@@ -135,6 +136,10 @@ export mutation skip(user: User, edit db: State, edit tx: Tx, code: Text, turn: 
   debate.check_turn_is(turn)
   if debate.awaiting_ruling is not none {
     fail calls.invalid("They've just spoken, so rule on their speech instead.")
+  }
+
+  if debate.has_reached_sealed_round() {
+    fail calls.invalid("Nobody has the floor in a sealed round.")
   }
 
   debate.turns.push(:skipped)

@@ -14,11 +14,13 @@ pub data Debate {
   first_seat: Size = 0,    // who speaks first, which is drawn when it opens
   turns: List<Turn> = [],  // A turn's position says whose it was.
   awaiting_ruling: Text? = none,
-  sequel_code: Text? = none,    // the debate that these people went on to
-  barred_ids: List<Text> = [],  // whom the Speaker has unseated
-  moved_at: Moment? = none,     // the last opening, speech, pass, ruling or skip
-  abandoner_id: Text? = none,   // the member who abandoned it, and none if the Speaker did
-  is_sealed: Bool = false,  // whether its closing speeches are, which is chosen as it opens
+  sequel_code: Text? = none,       // the debate that these people went on to
+  barred_ids: List<Text> = [],     // whom the Speaker has unseated
+  moved_at: Moment? = none,        // the last opening, speech, pass, ruling, skip or envelope
+  abandoner_id: Text? = none,      // the member who abandoned it, and none if the Speaker did
+  is_sealed: Bool = false,         // whether its closing speeches are, which is chosen as it opens
+  handed_in_ids: List<Text> = [],  // What their envelopes hold is in a table of its own.
+  skipped_ids: List<Text> = [],    // whom the Speaker has skipped in the sealed round
 }
   where member_ids.size <= max_members
     and not member_ids.has(speaker_id)
@@ -76,21 +78,38 @@ pub fn Debate.check_turn_is(self, turn: Int) {
 // A debate that was saved before moves were timed counts from its proposal.
 pub fn Debate.idle_since(self) -> Moment { @moved_at else @proposed_at }
 
-// The member whose turn it is.
+// This stays true once the debate is over.
+pub fn Debate.has_reached_sealed_round(self) -> Bool {
+  @is_sealed and @turns.size >= (rounds - 1) * @member_ids.size
+}
+
+// Whether the sealed round is waiting for this person's envelope.
+pub fn Debate.is_awaiting(self, user_id: Str) -> Bool {
+  @phase() is :sitting
+    and @has_reached_sealed_round()
+    and @member_ids.has(user_id)
+    and not @handed_in_ids.has(user_id)
+    and not @skipped_ids.has(user_id)
+}
+
+// The member whose turn it is. In a sealed round, that's whoever's speech has been opened.
 pub fn Debate.floor_holder(self) -> Text? {
-  // A debate that's sitting is never left with nobody to speak, and the floor is never the
-  // Speaker's.
-  claim (result is not none) == (@phase() is :sitting)
+  // Outside a sealed round, a debate that's sitting is never left with nobody to speak. The floor
+  // is never the Speaker's.
+  claim (result is not none)
+    == (@phase() is :sitting and (not @has_reached_sealed_round() or @awaiting_ruling is not none))
   claim if result is some(id) { @member_ids.has(id) and id != @speaker_id }
 
   if @phase() is not :sitting { return none }
+  if @has_reached_sealed_round() and @awaiting_ruling is none { return none }
   @member_for(@turns.size)
 }
 
-// Who has to act for the debate to go on.
-pub fn Debate.waiting_for(self) -> Text? {
-  member_id = try @floor_holder()
-  if @awaiting_ruling is none { member_id } else { @speaker_id }
+// Whether this person has to act for the debate to go on.
+pub fn Debate.is_waiting_for(self, user_id: Str) -> Bool {
+  if @is_awaiting(user_id) { return true }
+  member_id = @floor_holder() else return false
+  user_id == if @awaiting_ruling is none { member_id } else { @speaker_id }
 }
 
 fn Debate.member_for(self, turn: Size) -> Text {

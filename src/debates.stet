@@ -1,7 +1,7 @@
 // What the screens are told about debates.
 import fields
 import server/backend { Now, User }
-import ../share/game { Part, Phase, Turn }
+import ../share/game { Envelope, Part, Phase, Turn }
 import ../share/scoring
 import ./access
 import ./debate { Debate }
@@ -10,8 +10,17 @@ import ./namesakes
 import ./state { State }
 import ./verdict
 
-// `target` is none while it's hidden from whoever is asking.
-pub data Member { key id: Text, name: Text, is_me: Bool, has_floor: Bool, target: Int? }
+// All that others are told of a member's envelope until it's opened.
+pub type Seal = awaited | handed_in | skipped
+
+pub data Member {
+  key id: Text,
+  name: Text,
+  is_me: Bool,
+  has_floor: Bool,
+  target: Int?,        // none while it's hidden from whoever is asking
+  seal: Seal? = none,  // none until a sealed round begins
+}
 
 pub data Standing { member_id: Text, place: Int, name: Text, target: Int, distance: Int }
 
@@ -28,13 +37,14 @@ pub data ShownDebate {
   is_my_move: Bool,
   phase: Phase,
   is_sealed: Bool = false,  // whether its closing speeches are
-  members: List<Member>,  // in the order that they speak
+  members: List<Member>,    // in the order that they speak
   turns: List<Turn>,
   awaiting_ruling: Text?,
   standings: List<Standing>,  // empty until the end, and then the winners first
   sequel: Sequel?,
   abandoner: Text?,  // the member who abandoned it, and none if the Speaker did
   may_abandon: Bool = false,
+  my_envelope: Envelope? = none,
 }
 
 export query show(user: User, db: State, now: Now, code: Text) -> ShownDebate {
@@ -92,6 +102,7 @@ export query show(user: User, db: State, now: Now, code: Text) -> ShownDebate {
       and result.am_barred == debate.barred_ids.has(user.id)
       and result.is_my_move
         == (fair_moves.may_speak_or_pass(debate, user.id, turn)
+          or fair_moves.may_hand_in(debate, user.id)
           or fair_moves.may_rule(debate, user.id, turn))
       and every member in result.members { member.is_me == (member.id == user.id) }
   }
@@ -100,10 +111,12 @@ export query show(user: User, db: State, now: Now, code: Text) -> ShownDebate {
   ShownDebate {
     ..describe(user, db, code, watched),
     may_abandon: access.may_abandon(watched, user, now),
+    my_envelope: access.own_envelope(db, user, code),
   }
 }
 
 // This leaves out what depends on the time, so that the order paper needn't be run as that passes.
+// Nor does it look in an envelope.
 pub fn describe(user: User, db: State, code: Str, debate: Debate) -> ShownDebate {
   claim verdict.are_the_standings(result.standings, db, code, debate)
 
@@ -114,6 +127,7 @@ pub fn describe(user: User, db: State, code: Str, debate: Debate) -> ShownDebate
     is_me: id == user.id,
     has_floor: debate.floor_holder() == id,
     target: access.target(db, user, code, id),
+    seal: seal_of(debate, id),
   })
 
   standings: List<Standing> = if debate.phase() is :ended {
@@ -140,7 +154,7 @@ pub fn describe(user: User, db: State, code: Str, debate: Debate) -> ShownDebate
     speaker: namesakes.name_of(debate.speaker_id, debate, names),
     my_part: access.part_in(debate, user),
     am_barred: access.is_barred(debate, user),
-    is_my_move: debate.waiting_for() == user.id,
+    is_my_move: debate.is_waiting_for(user.id),
     phase: debate.phase(),
     is_sealed: debate.is_sealed,
     members,
@@ -150,6 +164,12 @@ pub fn describe(user: User, db: State, code: Str, debate: Debate) -> ShownDebate
     sequel: sequel_to(db, debate, names),
     abandoner: debate.abandoner_id.map(id => namesakes.name_of(id, debate, names)),
   }
+}
+
+fn seal_of(debate: Debate, member_id: Str) -> Seal? {
+  if not debate.has_reached_sealed_round() { return none }
+  if debate.handed_in_ids.has(member_id) { return :handed_in }
+  if debate.skipped_ids.has(member_id) { :skipped } else { :awaited }
 }
 
 // Its Speaker took part in `debate`, and is named as they are there.

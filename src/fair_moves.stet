@@ -13,6 +13,10 @@ spec fn is_sitting(debate: Debate) -> Bool {
 
 spec fn is_unfinished(debate: Debate) -> Bool { debate.status is :gathering or is_sitting(debate) }
 
+spec fn is_in_sealed_round(debate: Debate) -> Bool {
+  is_sitting(debate) and debate.is_sealed and debate.turns.size >= 2 * debate.member_ids.size
+}
+
 // Sitting down again is harmless, and changes nothing.
 pub spec fn may_sit_down(debate: Debate, user_id: Text) -> Bool {
   debate.member_ids.has(user_id)
@@ -34,6 +38,7 @@ pub spec fn may_open(debate: Debate, user_id: Text) -> Bool {
 
 pub spec fn may_speak_or_pass(debate: Debate, user_id: Text, turn: Int) -> Bool {
   is_sitting(debate)
+    and not is_in_sealed_round(debate)
     and turn == debate.turns.size
     and user_id == debate.member_ids[(debate.first_seat + turn) % debate.member_ids.size]
     and debate.awaiting_ruling is none
@@ -48,7 +53,20 @@ pub spec fn may_rule(debate: Debate, user_id: Text, turn: Int) -> Bool {
 }
 
 pub spec fn may_skip(debate: Debate, user_id: Text, turn: Int) -> Bool {
-  may_end_turn(debate, user_id, turn) and debate.awaiting_ruling is none
+  may_end_turn(debate, user_id, turn)
+    and debate.awaiting_ruling is none
+    and not is_in_sealed_round(debate)
+}
+
+pub spec fn may_hand_in(debate: Debate, user_id: Text) -> Bool {
+  is_in_sealed_round(debate)
+    and debate.member_ids.has(user_id)
+    and not debate.handed_in_ids.has(user_id)
+    and not debate.skipped_ids.has(user_id)
+}
+
+pub spec fn may_skip_awaited(debate: Debate, user_id: Text, member_id: Text) -> Bool {
+  user_id == debate.speaker_id and may_hand_in(debate, member_id)
 }
 
 pub spec fn may_abandon(debate: Debate, user_id: Text, time: Moment) -> Bool {
@@ -66,6 +84,7 @@ pub spec fn may_follow(debate: Debate, user_id: Text) -> Bool {
 pub spec fn edits_only_debate(before: State, after: State, code: Text) -> Bool {
   after.debates.differs_only_at(before.debates, code)
     and identical(after.targets, before.targets)
+    and identical(after.envelopes, before.envelopes)
     and identical(after.names, before.names)
 }
 

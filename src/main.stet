@@ -15,21 +15,23 @@ import server/saved_state
 import ./access
 import ./chair
 import ./debates
+import ./envelopes
 import ./order_paper
 import ./people
 import ./routes
 import ./secrecy  // so that its claims are proved
 import ./state { database }
 
-// Only these can look at a saved target, and the rules send nothing to anyone.
-claim never uses private_rows.read_as except [access.target, state.State.rules]
+// Only these can look at a saved target or envelope, and the rules send nothing to anyone.
+claim never uses private_rows.read_as except [access.target, access.own_envelope, state.State.rules]
 
 // These are the ways round that: opening a target as an index would, and making one to compare.
 claim never uses private_rows.Private.read_for_index
-claim never uses private_rows.Private.new except [chair.Opening.save]
+claim never uses private_rows.Private.new except [chair.Opening.save, envelopes.hand_in]
 
 // Only these can ask for one. Before listing another, give it a proof in secrecy.stet.
 claim never uses access.target except [debates.show, order_paper.mine]
+claim never uses access.own_envelope except [debates.show]
 
 fn main() {
   system.private_file_modes()  // so that this machine's other users can't read what it saves

@@ -57,6 +57,7 @@ pub Proposal is backend.Change {
         })
 
     claim identical(db.targets, old db.targets) and identical(db.names, old db.names)
+    claim identical(db.envelopes, old db.envelopes)
     claim never panics except [store.panic_key_has_wrong_type]
     claim if succeeds {
       result == @code

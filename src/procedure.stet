@@ -14,6 +14,8 @@ pub fn begins_in_order(debate: Debate, user_id: Str) -> Bool {
     and debate.moved_at is none
     and debate.abandoner_id is none
     and not debate.is_sealed
+    and debate.handed_in_ids.is_empty()
+    and debate.skipped_ids.is_empty()
 }
 
 pub fn keeps_speaker_and_motion(was: Debate, now: Debate) -> Bool {
@@ -69,12 +71,39 @@ pub fn new_speech_is_in_order(was: Debate, now: Debate) -> Bool {
   was.awaiting_ruling == speech or Speech.of(speech) is not none
 }
 
+fn is_in_sealed_round(debate: Debate) -> Bool {
+  seats = debate.member_ids.size
+  debate.is_sealed and debate.status is :opened and 2 * seats <= debate.turns.size < 3 * seats
+}
+
+fn awaited_ids(debate: Debate) -> List<Text> {
+  debate.member_ids.filter(
+    id => not debate.handed_in_ids.has(id) and not debate.skipped_ids.has(id)
+  )
+}
+
+// In a sealed round, one member who is awaited may hand in, or be skipped by the Speaker.
+pub fn handing_in_is_in_order(was: Debate, now: Debate, user_id: Str) -> Bool {
+  if now.handed_in_ids == was.handed_in_ids and now.skipped_ids == was.skipped_ids { return true }
+
+  is_in_sealed_round(was) and awaited_ids(was).any(id => {
+    if user_id == was.speaker_id {
+      now.skipped_ids == was.skipped_ids + [id] and now.handed_in_ids == was.handed_in_ids
+    } else {
+      id == user_id
+        and now.handed_in_ids == was.handed_in_ids + [id]
+        and now.skipped_ids == was.skipped_ids
+    }
+  })
+}
+
 // A change may add a speech, or end one turn.
 pub fn turn_is_in_order(was: Debate, now: Debate, user_id: Str) -> Bool {
   turns_ended = now.turns.size - was.turns.size
   if turns_ended == 0 and now.awaiting_ruling == was.awaiting_ruling { return true }
 
   seats = was.member_ids
+  if is_in_sealed_round(was) { return false }
   if was.status is not :opened or was.turns.size >= 3 * seats.size { return false }
   has_floor = user_id == seats[(was.first_seat + was.turns.size) % seats.size]
   is_speaker = user_id == was.speaker_id
@@ -93,6 +122,8 @@ pub fn wait_is_in_order(was: Debate, now: Debate, time: Moment) -> Bool {
   is_move = (was.status is :gathering and now.status is :opened)
     or now.turns.size != was.turns.size
     or now.awaiting_ruling != was.awaiting_ruling
+    or now.handed_in_ids != was.handed_in_ids
+    or now.skipped_ids != was.skipped_ids
   now.proposed_at == was.proposed_at
     and now.moved_at == if is_move { some(time) } else { was.moved_at }
 }

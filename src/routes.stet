@@ -5,6 +5,7 @@ import ./account
 import ./account_mail
 import ./chair
 import ./debates
+import ./envelopes
 import ./floor
 import ./motions
 import ./order_paper
@@ -25,6 +26,7 @@ pub fn add(edit router: backend.Router) {
   account.add_routes(edit router)
   chair.add_routes(edit router)
   debates.add_routes(edit router)
+  envelopes.add_routes(edit router)
   floor.add_routes(edit router)
   motions.add_routes(edit router)
   order_paper.add_routes(edit router)

@@ -4,6 +4,8 @@ import server/scenarios { TestClient }
 import ./account { joined }
 import ../share/game { Speech }
 import ./chair { Ruling }
+import ./dealing { stack_next_deal }
+import ./envelopes { Contents }
 import ./floor
 import ./debates { ShownDebate }
 import ./motions
@@ -30,6 +32,27 @@ pub fn opened(names: [Str], is_sealed: Bool = false) -> House {
   house
 }
 
+pub const ann = 0
+pub const bo = 1
+pub const cy = 2
+
+// Ann, Bo and Cy speak in that order, and aim for 10, -5 and 20. Ann has taken the House to 3, the
+// other turns have been passed, and Cy has yet to take her second.
+pub fn in_second_round(is_sealed: Bool = true) -> House {
+  stack_next_deal([10, -5, 20])
+  house = opened(["Ann", "Bo", "Cy"], is_sealed: is_sealed)
+  house.take_turn("Cats deserve hats")
+  for _ in 0..4 { house.pass() }
+  house
+}
+
+// Cy has passed again too.
+pub fn in_last_round(is_sealed: Bool = true) -> House {
+  house = in_second_round(is_sealed: is_sealed)
+  house.pass()
+  house
+}
+
 pub fn House.shown_to(self, viewer: TestClient) -> ShownDebate {
   viewer.send(Server.debates.show(@code))
 }
@@ -52,12 +75,29 @@ pub fn House.speak(self, speech: Speech) {
   @member(turn % @members.size).send(Server.floor.speak(@code, turn, speech))
 }
 
+pub fn House.pass(self) {
+  turn = @shown().turns.size
+  @member(turn % @members.size).send(Server.floor.pass(@code, turn))
+}
+
 pub fn House.take_turn(self, speech: Speech, ruling: Ruling = :allow) {
   @speak(speech)
+  @rule(ruling)
+}
+
+pub fn House.rule(self, ruling: Ruling) {
   @speaker.send(Server.chair.rule(@code, @shown().turns.size, ruling))
 }
 
 pub fn House.skip_turns(self, count: Int) {
   first = @shown().turns.size
   for turn in first..first + count { @speaker.send(Server.chair.skip(@code, turn)) }
+}
+
+pub fn House.hand_in(self, position: Int, contents: Contents) {
+  @member(position).send(Server.envelopes.hand_in(@code, contents))
+}
+
+pub fn House.skip_awaited(self, position: Int) {
+  @speaker.send(Server.envelopes.skip(@code, @shown().members[position].id))
 }

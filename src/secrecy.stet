@@ -165,7 +165,9 @@ pub fn deal_keeps_secret(edit real: World, user: User, opening: Opening, redealt
     fails nothing {
   claim result
 
-  if redealt.code != opening.code or redealt.is_sealed != opening.is_sealed or redealt.lots.for_first_seat != opening.lots.for_first_seat {
+  if redealt.code != opening.code
+      or redealt.is_sealed != opening.is_sealed
+      or redealt.lots.for_first_seat != opening.lots.for_first_seat {
     return proof_only(true)
   }
 

@@ -4,6 +4,7 @@ import server/members
 import server/private_rows { Private }
 import server/saved_state
 import server/store
+import ../share/game { Envelope, Speech }
 import ./debate { Debate, DebateIndexes, has_no_repeats }
 import ./procedure
 import ./roles { Role }
@@ -21,7 +22,10 @@ pub type State {
 
   // By the debate's code and the member's id. Each is owned by its member.
   pub targets: store.Table<(Text, Text), Private<Int>> = store.Table(),
+  pub envelopes: Envelopes = store.Table(),
 }
+
+pub type Envelopes = store.Table<(Text, Text), Private<Envelope>>
 
 // The removed tables hold debates whose words were counted by another rule, so that a speech in
 // them may no longer be a Speech.
@@ -53,7 +57,7 @@ pub State is saved_state.Stored {
   // nothing is saved.
   fn rules(before: State, after: State, edit tx: saved_state.Tx) {
     // A new table won't compile until it's listed here. Give it a rule, or write `name: _`.
-    State { names, debates, targets } = after
+    State { names, debates, targets, envelopes } = after
 
     only_own_name = names.all_changes(before.names, (member_id, _, _) => member_id == tx.user_id)
     tx.guard_rule(
@@ -144,7 +148,41 @@ pub State is saved_state.Stored {
 
     kept_apart = tx.keeps_rule("every member is dealt a different target", all_differ)
     proved require kept_apart
+
+    handed_in_in_order = every_edit(
+      before,
+      after,
+      (was, now) => procedure.handing_in_is_in_order(was, now, tx.user_id),
+    )
+    kept_awaited = tx.keeps_rule(
+      "a member who is awaited hands in, or the Speaker skips them",
+      handed_in_in_order,
+    )
+    proved require kept_awaited
+
+    sealed_once = envelopes.all_changes(before.envelopes, ((code, member_id), old_row, new_row) => {
+      (none, some(stored)) = (old_row, new_row) else return false
+      envelope = stored.read(private_rows.read_as(member_id)) else return false
+      if envelope is :speech(speech) and Speech.of(speech) is none { return false }
+      not has_handed_in(before, code, member_id) and has_handed_in(after, code, member_id)
+    })
+
+    none_missing = debates.all_changes(before.debates, (code, _, _) => {
+      has_handed_in(before, code, tx.user_id)
+        or not has_handed_in(after, code, tx.user_id)
+        or envelopes.has((code, tx.user_id))
+    })
+
+    kept_envelopes = tx.keeps_rule(
+      "an envelope is saved as its author hands in, and never changes",
+      sealed_once and none_missing,
+    )
+    proved require kept_envelopes
   }
+}
+
+fn has_handed_in(db: State, code: Str, member_id: Str) -> Bool {
+  db.debates.get(code) is some(debate) and debate.handed_in_ids.has(member_id)
 }
 
 // Tests each debate that a change has edited, as it was and as it is now.

@@ -259,6 +259,7 @@ test "each move is saved with its own time" {
     (opened(), "sam", sitting([:skipped])),
     (sitting([], "Tea"), "sam", sitting([:ruled_out("Tea")])),
     (gathering(), "sam", opened()),
+    (in_sealed_round(), "bo", after_handing_in("bo", :pass)),
   )
   moved_at: Moment? = each(none, noon, noon + 1h, noon + 2h)
   is_saved = is_allowed(before, user_id, later: 1h, db => {
@@ -284,4 +285,65 @@ test "a debate has one sequel, from someone who took part" {
   var followed = ended()
   edit_debate(edit followed, debate => debate.sequel_code = "CAKE")
   expect not may_edit(followed, "sam", debate => debate.sequel_code = "JAM")
+}
+
+// ## The sealed round
+
+fn in_sealed_round() -> State { sealed(sitting(List.filled(4, Turn.passed))) }
+
+fn hand_in(edit db: State, member_id: Str, envelope: Envelope) {
+  edit_debate(edit db, debate => debate.handed_in_ids.push(member_id))
+  db.envelopes.put((code, member_id), Private(member_id, envelope))
+}
+
+fn after_handing_in(member_id: Str, envelope: Envelope) -> State {
+  var db = in_sealed_round()
+  hand_in(edit db, member_id, envelope)
+  db
+}
+
+fn may_skip(before: State, user_id: Str, member_id: Str) -> Bool {
+  may_edit(before, user_id, debate => debate.skipped_ids.push(member_id))
+}
+
+test "a member who is awaited hands in, or the Speaker skips them" {
+  expect is_allowed(in_sealed_round(), "bo", db => hand_in(edit db, "bo", :speech("Tea")))
+  expect not is_allowed(in_sealed_round(), each("ann", "sam"), db => hand_in(edit db, "bo", :pass))
+  expect not is_allowed(in_sealed_round(), "cy", db => hand_in(edit db, "cy", :pass))
+  expect may_skip(in_sealed_round(), "sam", "bo") and not may_skip(in_sealed_round(), "ann", "bo")
+  expect not may_skip(after_handing_in("bo", :pass), "sam", "bo")
+
+  var skipped = in_sealed_round()
+  edit_debate(edit skipped, debate => debate.skipped_ids = ["bo"])
+  expect not is_allowed(skipped, "bo", db => hand_in(edit db, "bo", :pass))
+  expect not may_edit(skipped, "sam", debate => debate.skipped_ids = [])
+}
+
+test "envelopes are for a sealed round, and ordinary turns aren't" {
+  other_round =
+    each(sitting(List.filled(4, Turn.passed)), sealed(sitting(List.filled(3, Turn.passed))))
+  expect not is_allowed(other_round, "bo", db => hand_in(edit db, "bo", :pass))
+  expect not may_skip(other_round, "sam", "bo")
+  expect not may_speak(in_sealed_round(), "ann")
+  expect not may_end_turn(in_sealed_round(), "ann", :passed)
+  expect not may_end_turn(in_sealed_round(), "sam", :skipped)
+}
+
+test "an envelope is saved as its author hands in, and never changes" {
+  key: (Text, Text) = (code, "bo")
+  handed_in = after_handing_in("bo", :speech("Tea"))
+  passing = Private("bo", Envelope.pass)
+  expect not is_allowed(
+    each(in_sealed_round(), copy handed_in),
+    "bo",
+    db => db.envelopes.put(key, passing),
+  )
+  expect not is_allowed(handed_in, "bo", db => db.envelopes.remove(key))
+  expect not may_edit(handed_in, "bo", debate => debate.handed_in_ids = [])
+  expect not may_edit(in_sealed_round(), "bo", debate => debate.handed_in_ids = ["bo"])
+  expect not is_allowed(in_sealed_round(), "bo", db => hand_in(edit db, "bo", :speech("?!")))
+  expect not is_allowed(in_sealed_round(), "bo", db => {
+    hand_in(edit db, "bo", :pass)
+    db.envelopes.put(key, Private("sam", Envelope.pass))
+  })
 }

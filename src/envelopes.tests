@@ -1,0 +1,160 @@
+// The sealed round, as the server plays it. The numbered cases are those of the ticket that brought
+// it in, "Seal the closing speeches".
+import json
+import server/scenarios { Reply, TestClient, move_clock }
+import ./account { joined }
+import ./chair
+import ./debates { Seal }
+import ./floor
+import ./main { play }
+import ./order_paper
+import ./scenes { House, gathered, ann, bo, cy, in_last_round, in_second_round }
+
+with scenarios
+
+fn seals(house: House) -> List<Seal?> { house.shown().members.map(member => member.seal) }
+
+// Who is shown "Your move", which has to be the same in the debate and on the order paper.
+fn movers(house: House) -> List<Text> {
+  var names = List<Text>()
+  if is_told_to_move(house, house.speaker) { names.push("Sam") }
+  for member in house.members {
+    if is_told_to_move(house, member.client) { names.push(member.name) }
+  }
+
+  names
+}
+
+fn is_told_to_move(house: House, person: TestClient) -> Bool {
+  is_my_move = house.shown_to(person).is_my_move
+  expect person.send(Server.order_paper.mine(none)).current.any(it => it.is_my_move) == is_my_move
+  is_my_move
+}
+
+test "members hand in in any order, and each sees only their own envelope" {
+  play(() => {
+    house = in_last_round()
+    expect movers(house) == ["Ann", "Bo", "Cy"]
+    house.hand_in(cy, :speech("Dogs deserve boots"))
+    house.hand_in(ann, :pass)
+    expect movers(house) == ["Bo"] and seals(house) == [:handed_in, :awaited, :handed_in]
+    expect house.shown().members.all(member => not member.has_floor)
+
+    viewers = [house.member(ann), house.member(bo), house.member(cy), house.speaker, joined("Di")]
+    expect viewers.map(viewer => house.shown_to(viewer).my_envelope)
+      == [:pass, none, :speech("Dogs deserve boots"), none, none]
+    expect house.shown().turns.size == 6 and house.shown().awaiting_ruling is none
+  })
+}
+
+test "case 4: nobody hands in or is skipped for it until the second round is on the record" {
+  play(() => {
+    house = in_second_round()
+    house.speak("Caps too")
+    for member in house.members {
+      expect member.client.send(Server.envelopes.hand_in(house.code, :pass)) fails e
+        and e.message == "The debate isn't in a sealed round."
+    }
+
+    expect house.skip_awaited(bo) fails e and e.message == "The debate isn't in a sealed round."
+    expect seals(house) == [none, none, none] and movers(house) == ["Sam"]
+    house.rule(:allow)
+    expect seals(house) == [:awaited, :awaited, :awaited]
+    house.hand_in(cy, :pass)
+  })
+}
+
+// Bo hands this in, whether or not it's a Speech.
+fn post_speech(house: House, speech: Str) -> Reply {
+  body = json.fill(`{"code": ?, "contents": {"speech": ?}}`, house.code, speech)
+  house.member(bo).post("/_calls/envelopes/hand_in", body)
+}
+
+test "case 4: a refused speech uses nothing up, whatever the page does" {
+  play(() => {
+    house = in_last_round()
+    (speech, refusal) = each(
+      ("aye ".repeat(21), "A speech has 1 to 20 words"),
+      ("", "A speech has 1 to 20 words"),
+      ("a".repeat(401), "in up to 400 characters"),
+      ("h\u{430}ts", "A word can't mix"),
+    )
+    expect post_speech(house, speech).contains(refusal)
+    expect movers(house) == ["Ann", "Bo", "Cy"]
+    expect post_speech(house, "Aye").status() == 200
+  })
+}
+
+test "case 4: an envelope can't be changed, skipped or ruled on" {
+  play(() => {
+    house = in_last_round()
+    house.hand_in(cy, :speech("Dogs deserve boots"))
+    expect house.hand_in(cy, each(:speech("Cats deserve boots"), :pass)) fails e
+      and e.message == "You've handed in your envelope, and it can't be changed."
+    expect house.skip_awaited(cy) fails e and e.message.contains("too late to skip them")
+    expect house.rule(:allow) fails e and e.message == "There's no speech to rule on yet."
+    expect house.shown_to(house.member(cy)).my_envelope == :speech("Dogs deserve boots")
+  })
+}
+
+test "case 4: only a member hands in, and only the Speaker skips" {
+  play(() => {
+    (house, di) = (in_last_round(), joined("Di"))
+    for outsider in [copy house.speaker, copy di] {
+      expect outsider.send(Server.envelopes.hand_in(house.code, :pass)) fails e
+        and e.kind is :forbidden
+    }
+
+    skipping = Server.envelopes.skip(house.code, house.shown().members[bo].id)
+    for other in [house.member(ann), house.member(bo), di] {
+      expect other.send(skipping) fails e and e.kind is :forbidden
+    }
+
+    expect house.speaker.send(Server.envelopes.skip(house.code, "nobody")) fails e
+      and e.message == "They aren't awaited."
+    expect seals(house) == [:awaited, :awaited, :awaited]
+  })
+}
+
+test "nobody takes or loses an ordinary turn in a sealed round" {
+  play(() => {
+    house = in_last_round()
+    expect house.speak("Hats") fails e and e.kind is :forbidden
+    expect house.member(ann).send(Server.floor.pass(house.code, 6)) fails e and e.kind is :forbidden
+    expect house.skip_turns(1) fails e and e.message == "Nobody has the floor in a sealed round."
+  })
+}
+
+test "nobody hands in before the debate opens" {
+  play(() => {
+    house = gathered(["Ann", "Bo"])
+    expect house.hand_in(ann, :pass) fails e and e.message == "The debate isn't in a sealed round."
+  })
+}
+
+test "a member who is skipped can't hand in, or be skipped again" {
+  play(() => {
+    house = in_last_round()
+    house.skip_awaited(bo)
+    expect seals(house) == [:awaited, :skipped, :awaited] and movers(house) == ["Ann", "Cy"]
+    expect house.hand_in(bo, :speech("Boots")) fails e
+      and e.message == "The Speaker has skipped you, so it's too late to hand in."
+    expect house.skip_awaited(bo) fails e and e.message == "They aren't awaited."
+  })
+}
+
+test "case 7: handing in begins the wait afresh, and so does a skip" {
+  play(() => {
+    house = in_last_round()
+    move_clock(30h)
+    if each(true, false) { house.hand_in(cy, :speech("Boots")) } else { house.skip_awaited(cy) }
+    move_clock(23h + 59m)
+    expect house.hand_in(cy, :pass) fails e and e.kind is :invalid
+    expect house.member(ann).send(Server.chair.abandon(house.code)) fails e and e.kind is :forbidden
+    move_clock(1m)
+    house.member(ann).send(Server.chair.abandon(house.code))
+    expect movers(house).is_empty()
+    expect house.hand_in(bo, :pass) fails e and e.message == "A member has abandoned the debate."
+    expect house.skip_awaited(bo) fails e and e.message == "A member has abandoned the debate."
+  })
+}
