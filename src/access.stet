@@ -6,7 +6,7 @@ import server/private_rows
 import server/store
 import ../share/game { Envelope, Part, idle_hours }
 import ./debate { Debate, Debates }
-import ./state { State }
+import ./state { Envelopes, State }
 
 pub fn part_in(debate: Debate, user: User) -> Part {
   if user.id == debate.speaker_id { return :speaker }
@@ -129,4 +129,11 @@ pub fn own_envelope(db: State, user: User, code: Str) -> Envelope? {
 
   stored = try db.envelopes.get((code, user.id))
   stored.read(private_rows.read_as(user.id))
+}
+
+// The envelope whose place has come, which everyone may now see.
+pub fn envelope_to_open(envelopes: Envelopes, code: Str, debate: Debate) -> Envelope? {
+  member_id = try debate.next_to_read()
+  stored = try envelopes.get((code, member_id))
+  stored.read(private_rows.read_as(member_id))
 }

@@ -8,6 +8,7 @@ import ./access
 import ./dealing { Lots, Lottery }
 import ./debate { Debate, has_no_repeats }
 import ./fair_moves { edits_only_debate, ends_turn }
+import ./reading
 import ./state { State }
 import ./verdict { saved_target }
 
@@ -117,7 +118,9 @@ export mutation rule(
   debate.check_turn_is(turn)
   speech =
     debate.awaiting_ruling.take() else fail calls.invalid("There's no speech to rule on yet.")
+  was_in_envelope = debate.has_reached_sealed_round()
   debate.turns.push(if ruling is :allow { :allowed(speech) } else { :ruled_out(speech) })
+  if was_in_envelope { reading.read_on(edit debate, db.envelopes, code) }
   debate.moved_at = tx.now
   db.debates.put(code, debate)
 }

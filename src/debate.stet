@@ -112,6 +112,13 @@ pub fn Debate.is_waiting_for(self, user_id: Str) -> Bool {
   user_id == if @awaiting_ruling is none { member_id } else { @speaker_id }
 }
 
+// The member whose place in the sealed round is due to be read.
+pub fn Debate.next_to_read(self) -> Text? {
+  if @phase() is not :sitting or not @has_reached_sealed_round() { return none }
+  if @awaiting_ruling is not none or @member_ids.any(id => @is_awaiting(id)) { return none }
+  @member_for(@turns.size)
+}
+
 fn Debate.member_for(self, turn: Size) -> Text {
   @member_ids[(@first_seat + turn) % @member_ids.size]
 }

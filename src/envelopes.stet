@@ -7,6 +7,7 @@ import ../share/game { Envelope, Speech }
 import ./access
 import ./debate { Debate }
 import ./fair_moves { edits_only_debate }
+import ./reading
 import ./state { State }
 
 // What a member may put in their envelope.
@@ -29,6 +30,7 @@ export mutation hand_in(user: User, edit db: State, edit tx: Tx, code: Text, con
   envelope: Envelope = if contents is :speech(speech) { :speech(speech) } else { :pass }
   db.envelopes.insert((code, user.id), Private(user.id, envelope))
   debate.handed_in_ids.push(user.id)
+  reading.read_on(edit debate, db.envelopes, code)
   debate.moved_at = tx.now
   db.debates.put(code, debate)
 }
@@ -49,6 +51,7 @@ export mutation skip(user: User, edit db: State, edit tx: Tx, code: Text, member
   if not debate.is_awaiting(member_id) { fail calls.invalid("They aren't awaited.") }
 
   debate.skipped_ids.push(member_id)
+  reading.read_on(edit debate, db.envelopes, code)
   debate.moved_at = tx.now
   db.debates.put(code, debate)
 }

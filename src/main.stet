@@ -23,7 +23,12 @@ import ./secrecy  // so that its claims are proved
 import ./state { database }
 
 // Only these can look at a saved target or envelope, and the rules send nothing to anyone.
-claim never uses private_rows.read_as except [access.target, access.own_envelope, state.State.rules]
+claim never uses private_rows.read_as except [
+  access.target,
+  access.own_envelope,
+  access.envelope_to_open,
+  state.State.rules,
+]
 
 // These are the ways round that: opening a target as an index would, and making one to compare.
 claim never uses private_rows.Private.read_for_index
@@ -32,6 +37,7 @@ claim never uses private_rows.Private.new except [chair.Opening.save, envelopes.
 // Only these can ask for one. Before listing another, give it a proof in secrecy.stet.
 claim never uses access.target except [debates.show, order_paper.mine]
 claim never uses access.own_envelope except [debates.show]
+claim never uses access.envelope_to_open except [chair.rule, envelopes.hand_in, envelopes.skip]
 
 fn main() {
   system.private_file_modes()  // so that this machine's other users can't read what it saves

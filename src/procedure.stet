@@ -1,7 +1,7 @@
 // The rules of procedure: how one change, made by `user_id`, may take a debate from what it `was`
 // to what it is `now`. `State.rules` holds every change to these. The mutations don't call them,
 // but make their own checks, so a slip in one is caught by the other.
-import ../share/game { Speech, min_members }
+import ../share/game { Envelope, Speech, Turn, min_members }
 import ./debate { Debate }
 
 pub fn begins_in_order(debate: Debate, user_id: Str) -> Bool {
@@ -65,10 +65,11 @@ pub fn keeps_the_record(was: Debate, now: Debate) -> Bool {
   now.turns.size >= was.turns.size and now.turns[..was.turns.size] == was.turns
 }
 
-// A speech that's saved already may have been given under an older rule.
+// A speech that's saved already may have been given under an older rule. One from an envelope was
+// checked as it was handed in.
 pub fn new_speech_is_in_order(was: Debate, now: Debate) -> Bool {
   speech = now.awaiting_ruling else return true
-  was.awaiting_ruling == speech or Speech.of(speech) is not none
+  was.awaiting_ruling == speech or is_in_sealed_round(was) or Speech.of(speech) is not none
 }
 
 fn is_in_sealed_round(debate: Debate) -> Bool {
@@ -85,25 +86,28 @@ fn awaited_ids(debate: Debate) -> List<Text> {
 // In a sealed round, one member who is awaited may hand in, or be skipped by the Speaker.
 pub fn handing_in_is_in_order(was: Debate, now: Debate, user_id: Str) -> Bool {
   if now.handed_in_ids == was.handed_in_ids and now.skipped_ids == was.skipped_ids { return true }
+  if not is_in_sealed_round(was) { return false }
 
-  is_in_sealed_round(was) and awaited_ids(was).any(id => {
-    if user_id == was.speaker_id {
-      now.skipped_ids == was.skipped_ids + [id] and now.handed_in_ids == was.handed_in_ids
-    } else {
-      id == user_id
-        and now.handed_in_ids == was.handed_in_ids + [id]
-        and now.skipped_ids == was.skipped_ids
-    }
-  })
+  if user_id == was.speaker_id {
+    skipped_id = now.skipped_ids.last() else return false
+    awaited_ids(was).has(skipped_id)
+      and now.skipped_ids == was.skipped_ids + [skipped_id]
+      and now.handed_in_ids == was.handed_in_ids
+  } else {
+    awaited_ids(was).has(user_id)
+      and now.handed_in_ids == was.handed_in_ids + [user_id]
+      and now.skipped_ids == was.skipped_ids
+  }
 }
 
-// A change may add a speech, or end one turn.
+// Outside a sealed round, a change may add a speech, or end one turn.
 pub fn turn_is_in_order(was: Debate, now: Debate, user_id: Str) -> Bool {
+  if is_in_sealed_round(was) { return true }
+
   turns_ended = now.turns.size - was.turns.size
   if turns_ended == 0 and now.awaiting_ruling == was.awaiting_ruling { return true }
 
   seats = was.member_ids
-  if is_in_sealed_round(was) { return false }
   if was.status is not :opened or was.turns.size >= 3 * seats.size { return false }
   has_floor = user_id == seats[(was.first_seat + was.turns.size) % seats.size]
   is_speaker = user_id == was.speaker_id
@@ -115,6 +119,40 @@ pub fn turn_is_in_order(was: Debate, now: Debate, user_id: Str) -> Bool {
     :skipped => is_speaker and was.awaiting_ruling is none
     :passed => has_floor and was.awaiting_ruling is none
   }
+}
+
+// In a sealed round, the Speaker may rule on the speech that's open. Then, just if nobody is
+// awaited and the debate goes on, its places are read as far as the next speech, or to the end.
+pub fn reading_is_in_order(
+  was: Debate,
+  now: Debate,
+  user_id: Str,
+  envelope_of: fn(Text) -> Envelope?,
+) -> Bool {
+  if not is_in_sealed_round(was) { return true }
+
+  var first_read = was.turns.size
+  if was.awaiting_ruling is some(speech) {
+    ruling = now.turns.get(first_read) else return now.awaiting_ruling == speech
+    is_ruling = ruling == :allowed(speech) or ruling == :ruled_out(speech)
+    if not is_ruling or user_id != was.speaker_id { return false }
+    first_read += 1
+  }
+
+  if now.status is not :opened or not awaited_ids(now).is_empty() {
+    return now.turns.size == first_read and now.awaiting_ruling is none
+  }
+
+  seats = was.member_ids
+  for turn in first_read..now.turns.size {
+    envelope = envelope_of(seats[(was.first_seat + turn) % seats.size])
+    if envelope is some(:speech(_)) { return false }
+    if now.turns[turn] != if envelope is none { Turn.skipped } else { Turn.passed } { return false }
+  }
+
+  speech = now.awaiting_ruling else return now.turns.size == 3 * seats.size
+  now.turns.size < 3 * seats.size
+    and envelope_of(seats[(was.first_seat + now.turns.size) % seats.size]) == :speech(speech)
 }
 
 // Each move is given the `time` of its change, and nothing else restarts or shortens the wait.

@@ -101,3 +101,10 @@ pub fn House.hand_in(self, position: Int, contents: Contents) {
 pub fn House.skip_awaited(self, position: Int) {
   @speaker.send(Server.envelopes.skip(@code, @shown().members[position].id))
 }
+
+// In the last round, Cy, Ann and then Bo hand in.
+pub fn House.hand_in_all(self, from_cy: Contents = :speech("Dogs deserve boots")) {
+  @hand_in(cy, from_cy)
+  @hand_in(ann, :speech("Dogs love warm hats"))
+  @hand_in(bo, :speech("Boots, boots, boots!"))
+}

@@ -178,6 +178,22 @@ pub State is saved_state.Stored {
       sealed_once and none_missing,
     )
     proved require kept_envelopes
+
+    read_in_order = debates.all_changes(before.debates, (code, old_row, new_row) => {
+      (some(was), some(now)) = (old_row, new_row) else return true
+      procedure.reading_is_in_order(
+        was,
+        now,
+        tx.user_id,
+        id => copy (try envelopes.get((code, id))).read(private_rows.read_as(id)),
+      )
+    })
+
+    kept_reading = tx.keeps_rule(
+      "envelopes are read in order once nobody is awaited, just as they were handed in",
+      read_in_order,
+    )
+    proved require kept_reading
   }
 }
 

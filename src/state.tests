@@ -347,3 +347,56 @@ test "an envelope is saved as its author hands in, and never changes" {
     db.envelopes.put(key, Private("sam", Envelope.pass))
   })
 }
+
+fn read_out(edit db: State, turns: List<Turn>, awaiting_ruling: Text?) {
+  edit_debate(edit db, debate => debate = Debate {
+    ..debate,
+    turns: debate.turns + turns,
+    awaiting_ruling,
+  })
+}
+
+// Bo hands in "Cake" after Ann has handed in, and this much is read.
+fn may_read(from_ann: Envelope, turns: List<Turn>, awaiting_ruling: Text?) -> Bool {
+  is_allowed(after_handing_in("ann", from_ann), "bo", db => {
+    hand_in(edit db, "bo", :speech("Cake"))
+    read_out(edit db, turns, awaiting_ruling)
+  })
+}
+
+test "no envelope is opened while a member is awaited" {
+  expect not is_allowed(
+    after_handing_in("ann", :speech("Tea")),
+    each("ann", "sam"),
+    db => read_out(edit db, [], "Tea"),
+  )
+  expect not is_allowed(
+    after_handing_in("ann", :pass),
+    each("ann", "sam"),
+    db => read_out(edit db, [:passed], none),
+  )
+}
+
+test "once nobody is awaited, the places are read as far as the first speech, as it was handed in" {
+  tea = Envelope.speech("Tea")
+  expect may_read(tea, [], "Tea") and may_read(:pass, [:passed], "Cake")
+  expect not may_read(tea, [], each(none, "Cake", "tea"))
+  expect not may_read(tea, [each(:allowed("Tea"), :passed, :skipped)], "Cake")
+  expect not may_read(:pass, [:skipped], "Cake") and not may_read(:pass, [:passed], none)
+  expect not may_read(:pass, [:passed, :passed], none)
+}
+
+test "only the Speaker's ruling opens the next envelope, and abandoning opens none" {
+  var reading = after_handing_in("ann", :speech("Tea"))
+  hand_in(edit reading, "bo", :speech("Cake"))
+  read_out(edit reading, [], "Tea")
+  ruling: Turn = each(:allowed("Tea"), :ruled_out("Tea"))
+  expect is_allowed(reading, "sam", db => read_out(edit db, [copy ruling], "Cake"))
+  expect not is_allowed(reading, "bo", db => read_out(edit db, [copy ruling], "Cake"))
+  expect not is_allowed(reading, "sam", db => read_out(edit db, [copy ruling], each(none, "Tea")))
+  expect not is_allowed(reading, "sam", db => read_out(edit db, [], "Cake"))
+  expect not is_allowed(reading, "sam", db => {
+    read_out(edit db, [copy ruling], "Cake")
+    edit_debate(edit db, debate => debate.status = :abandoned)
+  })
+}

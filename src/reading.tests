@@ -1,0 +1,222 @@
+// The reading of a sealed round, as the server plays it. The numbered cases are those of the ticket
+// that brought it in, "Seal the closing speeches".
+import tasks
+import server/scenarios { kill, move_clock, start }
+import ../share/game { Speech, Turn }
+import ../share/scoring
+import ./account { joined }
+import ./chair { Ruling }
+import ./envelopes { Contents }
+import ./main { play }
+import ./scenes { House, ann, bo, cy, in_last_round, opened }
+import ./debates
+import ./floor
+
+with scenarios
+
+fn height(house: House) -> Int { scoring.height_after(house.shown().turns) }
+
+fn closing_turns(house: House) -> List<Turn> { house.shown().turns[2 * house.members.size..] }
+
+fn winners(house: House) -> List<Text> {
+  house.shown().standings.filter(it => it.place == 1).map(it => "{it.name}, {it.distance} away")
+}
+
+test "cases 1 and 2: words count in the order they're read, and targets wait for the last" {
+  play(() => {
+    (ruling_on_bo, heights, winner) =
+      each((Ruling.allow, [5, 4, 1], "Bo, 6 away"), (Ruling.rule_out, [5, 5, 4], "Ann, 6 away"))
+    house = in_last_round()
+    house.hand_in_all()
+    speeches = ["Dogs love warm hats", "Boots, boots, boots!", "Dogs deserve boots"]
+    for position, speech in speeches {
+      expect house.shown().awaiting_ruling == speech and closing_turns(house).size == position
+      for viewer in house.members.map(it => it.client) + [copy house.speaker] {
+        shown = house.shown_to(viewer)
+        expect shown.is_my_move == (shown.my_part is :speaker)
+        expect shown.members.all(member => (member.target is not none) == member.is_me)
+      }
+
+      house.rule(if position == bo { ruling_on_bo } else { :allow })
+      expect height(house) == heights[position]
+    }
+
+    expect winners(house) == [winner]
+  })
+}
+
+test "case 3: a pass in the last place ends the debate with the ruling before it" {
+  play(() => {
+    house = in_last_round()
+    house.hand_in_all(from_cy: :pass)
+    house.rule(:allow)
+    kill()
+    start([])
+    expect house.shown().awaiting_ruling == "Boots, boots, boots!"
+    house.rule(:allow)
+    expect house.shown().phase is :ended and height(house) == 4
+    expect closing_turns(house).last() == :passed
+  })
+}
+
+test "case 5: a pass or a skip goes on the record when its place comes" {
+  play(() => {
+    (house, is_speech) = (in_last_round(), each(true, false))
+    house.skip_awaited(bo)
+    house.hand_in(ann, :pass)
+    expect closing_turns(house).is_empty()
+    house.hand_in(cy, if is_speech { :speech("Hats off") } else { :pass })
+    if is_speech {
+      expect closing_turns(house) == [:passed, :skipped]
+      expect house.shown().awaiting_ruling == "Hats off"
+      house.rule(:allow)
+    }
+
+    expect closing_turns(house)
+      == [:passed, :skipped, if is_speech { :allowed("Hats off") } else { :passed }]
+    expect house.shown().phase is :ended and height(house) == 3
+  })
+}
+
+test "a ruling that comes late doesn't land on the next envelope" {
+  play(() => {
+    house = in_last_round()
+    house.hand_in_all()
+    house.rule(:allow)
+    expect house.speaker.post_call(Server.chair.rule(house.code, 6, :rule_out)).contains("moved on")
+    expect house.shown().awaiting_ruling == "Boots, boots, boots!"
+  })
+}
+
+test "case 6: two envelopes that come at the same moment are both kept, and one is opened" {
+  play(() => {
+    house = in_last_round()
+    house.hand_in(ann, :speech("Hats"))
+    racing = [
+      Server.envelopes.hand_in(house.code, :speech("Boots")),
+      Server.envelopes.hand_in(house.code, :speech("Gloves")),
+    ]
+    simulate(only: [], () => {
+      statuses = tasks.map_index(2, i => house.member(bo + i).post_call(racing[i]).status())
+      expect statuses == [200, 200]
+      expect house.shown().awaiting_ruling == "Hats" and closing_turns(house).is_empty()
+      expect [bo, cy].map(position => house.shown_to(house.member(position)).my_envelope)
+        == [:speech("Boots"), :speech("Gloves")]
+    })
+  })
+}
+
+test "case 6: if Bo hands in just as Sam skips him, one takes effect and the other is told" {
+  play(() => {
+    house = in_last_round()
+    house.hand_in(ann, :pass)
+    house.hand_in(cy, :speech("Gloves"))
+    clients = [house.member(bo), copy house.speaker]
+    racing = [
+      Server.envelopes.hand_in(house.code, :speech("Boots")),
+      Server.envelopes.skip(house.code, house.shown().members[bo].id),
+    ]
+    simulate(only: [], () => {
+      replies = tasks.map_index(2, i => clients[i].post_call(racing[i]))
+      is_in = replies[0].status() == 200
+      expect (replies[1].status() == 200) != is_in
+      expect replies[if is_in { 1 } else { 0 }].contains("too late")
+      expect house.shown().awaiting_ruling == if is_in { "Boots" } else { "Gloves" }
+      expect closing_turns(house).size == if is_in { 1 } else { 2 }
+    })
+  })
+}
+
+test "the last envelope is kept and the first is opened, even if the server crashes meanwhile" {
+  play(() => {
+    house = in_last_round()
+    house.hand_in(bo, :speech("Boots"))
+    house.skip_awaited(cy)
+    same_call = house.member(ann).with_header("idempotency-key", "last-envelope")
+    passing = Server.envelopes.hand_in(house.code, :pass)
+    _ = simulate(() => same_call.post_call(passing))
+    same_call.send(passing)
+    expect closing_turns(house) == [:passed] and house.shown().awaiting_ruling == "Boots"
+  })
+}
+
+test "case 7: abandoning opens no envelope, and each author still sees their own" {
+  play(() => {
+    (house, is_being_read) = (in_last_round(), each(true, false))
+    if is_being_read {
+      house.hand_in_all()
+      house.speaker.send(Server.chair.abandon(house.code))
+    } else {
+      house.hand_in(cy, :speech("Dogs deserve boots"))
+      move_clock(24h)
+      house.member(ann).send(Server.chair.abandon(house.code))
+    }
+
+    expect house.rule(:allow) fails e and e.message.ends_with("has abandoned the debate.")
+    expect closing_turns(house).is_empty()
+    viewers = [house.member(ann), house.member(bo), house.member(cy), house.speaker, joined("Di")]
+    for position, viewer in viewers {
+      sent = viewer.post_call(Server.debates.show(house.code))
+      expect sent.contains("Dogs deserve boots") == (position == cy)
+      expect sent.contains("Boots, boots") == (position == bo and is_being_read)
+    }
+  })
+}
+
+test "case 8: with sealing off, the last round is taken in turn" {
+  play(() => {
+    house = in_last_round(is_sealed: false)
+    expect house.members.map(it => house.shown_to(it.client).is_my_move) == [true, false, false]
+    expect house.member(cy).send(Server.floor.speak(house.code, 6, "Boots")) fails e
+      and e.message == "It isn't your turn."
+    expect house.hand_in(cy, :speech("Boots")) fails e
+      and e.message == "The debate isn't in a sealed round."
+
+    heights = ["Dogs love warm hats", "Boots, boots, boots!", "Dogs deserve boots"].map(speech => {
+      house.take_turn(speech)
+      height(house)
+    })
+
+    expect heights == [5, 4, 1] and winners(house) == ["Bo, 6 away"]
+  })
+}
+
+type Fate = allowed | ruled_out | passed | skipped
+
+test "whatever order they come in, each place is read once and in the order of speaking" (
+  drawn: [(Fate, u8); 4],
+  count: u8,
+) {
+  play(() => {
+    names = ["Ann", "Bo", "Cy", "Di"][..2 + Int(count) % 3]
+    house = opened(names, is_sealed: true)
+    house.skip_turns(2 * names.size)
+    speeches = names.map(name => Speech.of("Vote for {name}") else panic("it's a speech"))
+    for position in List.filled_by(names.size, at => at).sorted_by(at => drawn[at].1) {
+      expect closing_turns(house).is_empty() and house.shown().awaiting_ruling is none
+      match drawn[position].0 {
+        :allowed | :ruled_out => house.hand_in(position, :speech(speeches[position]))
+        :passed => house.hand_in(position, :pass)
+        :skipped => house.skip_awaited(position)
+      }
+    }
+
+    var record = List<Turn>()
+    for position, speech in speeches {
+      fate = drawn[position].0
+      if fate is :allowed | :ruled_out {
+        expect closing_turns(house) == record and house.shown().awaiting_ruling == speech
+        house.rule(if fate is :allowed { :allow } else { :rule_out })
+      }
+
+      record.push(match fate {
+        :allowed => :allowed(speech)
+        :ruled_out => :ruled_out(speech)
+        :passed => :passed
+        :skipped => :skipped
+      })
+    }
+
+    expect closing_turns(house) == record and house.shown().phase is :ended
+  })
+}
