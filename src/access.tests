@@ -10,6 +10,7 @@ import ./motions
 import ./chair
 import ./dealing { Lots, Lottery }
 import ./debates
+import ./envelopes
 import ./floor
 
 // The next test repeats a speech on many servers, so the same member has to be first on each.
@@ -47,6 +48,7 @@ test "only staff can tell what a member's email address is" with scenarios {
       () => admin.post_call(Server.people.invite("Ann", "amy@example.com", :member)),
     )
     play_some_turns(bo, members, gather(bo, members, "More tea"))
+    play_sealed_round(bo, members, gather(bo, members, "More buns"))
   })
 }
 
@@ -73,6 +75,7 @@ fn set_up_users(name: Str) -> Customer {
   _ = gather(user, members, "Tea for {name}")
   play_some_turns(user, members, gather(user, members, "Cake for {name}"))
   user.send(Server.chair.open(gather(user, members, "Scones for {name}")))
+  play_sealed_round(user, members, gather(user, members, "Buns for {name}"))
   abandoned = user.send(Server.motions.propose("Jam for {name}"))
   user.send(Server.chair.abandon(abandoned))
   _ = user.send(Server.motions.propose("Toast for {name}", abandoned))
@@ -101,4 +104,13 @@ fn play_some_turns(speaker: TestClient, members: [TestClient], code: Str) {
   members[1 - first].send(Server.floor.speak(code, 3, "Sausages"))
   speaker.send(Server.chair.rule(code, 3, :rule_out))
   members[first].send(Server.floor.speak(code, 4, "More cake"))
+}
+
+// One member is skipped, and the other's speech then awaits its ruling.
+fn play_sealed_round(speaker: TestClient, members: [TestClient], code: Str) {
+  speaker.send(Server.chair.open(code, true))
+  for turn in 0..4 { speaker.send(Server.chair.skip(code, turn)) }
+  rival = members[0].send(Server.debates.show(code)).members.first_where(member => not member.is_me)
+  speaker.send(Server.envelopes.skip(code, rival?.id else panic("there are two")))
+  members[0].send(Server.envelopes.hand_in(code, :speech("Buns for all")))
 }
