@@ -1,12 +1,14 @@
-// The sealed round, as the server plays it. The numbered cases are those of the ticket that brought
+// The sealed round, up to its reading. The numbered cases are those of the ticket that brought
 // it in, "Seal the closing speeches".
 import json
-import server/scenarios { Reply, TestClient, move_clock }
+import test_tabs { BrowserTab, css }
+import server/scenarios { Reply, TestClient, becomes_true, move_clock, wait }
 import ./account { joined }
 import ./chair
 import ./debates { Seal }
 import ./floor
 import ./main { play }
+import ./motions
 import ./order_paper
 import ./scenes { House, gathered, ann, bo, cy, in_last_round, in_second_round }
 
@@ -156,5 +158,127 @@ test "case 7: handing in begins the wait afresh, and so does a skip" {
     expect movers(house).is_empty()
     expect house.hand_in(bo, :pass) fails e and e.message == "A member has abandoned the debate."
     expect house.skip_awaited(bo) fails e and e.message == "A member has abandoned the debate."
+  })
+}
+
+// ## Through the page
+
+test "sealing starts switched on, and everyone sees what the Speaker chose" with test_tabs {
+  play(() => {
+    (house, is_sealed) = (gathered(["Ann", "Bo"]), each(true, false))
+    (sam, di) = (house.tab(house.speaker), house.tab(joined("Di")))
+    expect sam.is_checked("Seal the closing speeches") and di.count(css("#sealing")) == 0
+    if not is_sealed { sam.click("Seal the closing speeches") }
+    sam.click("Open the debate")
+    expect house.shown().is_sealed == is_sealed
+    badge = if is_sealed { "Closing speeches sealed" } else { "Closing speeches not sealed" }
+    for tab in [sam, di, house.tab(house.member(ann))] {
+      expect becomes_true(5s, () => tab.is_visible(badge))
+    }
+
+    sam.visit("/debates/{house.speaker.send(Server.motions.propose("More tea"))}")
+    expect sam.is_checked("Seal the closing speeches")
+  })
+}
+
+fn is_my_move(tab: BrowserTab) -> Bool { tab.title().starts_with("Your move") }
+
+test "case 1: each member's forecast goes by the first two rounds and their own speech"
+    with test_tabs {
+  play(() => {
+    house = in_last_round()
+    tabs = house.members.map(it => house.tab(it.client)) + [house.tab(house.speaker)]
+    expect tabs.map(tab => is_my_move(tab)) == [true, true, true, false]
+    for (position, speech, forecast) in [
+      (cy, "Dogs deserve boots", "To 4"),
+      (ann, "Dogs love warm hats", "To 5"),
+    ] {
+      tab = tabs[position]
+      tab.type("Your speech", speech)
+      expect tab.texts(css(".destination")) == [forecast]
+      expect tab.has_text(css("#floor"), "The other envelopes may change them.")
+      expect tab.has_text(css("#floor"), "can't be changed or taken back")
+      tab.click("Hand it in")
+      expect tab.texts(css("#own-envelope :is(.speech, .destination)")) == [speech, forecast]
+      expect tab.has_text(css("#own-envelope"), "The other envelopes may change them.")
+      expect tab.count(css("textarea")) == 0
+    }
+
+    wait(5s)
+    expect tabs.map(tab => is_my_move(tab)) == [false, true, false, false]
+    for position, tab in tabs + [house.tab(joined("Di"))] {
+      expect tab.texts(css("#height, #awaited")) == ["3", "Still awaited: Bo"]
+      expect tab.screen().contains("boots") == (position == cy)
+      tab.click("Words used")
+      expect tab.texts(css(".words-used li")) == ["cats", "deserve", "hats"]
+    }
+
+    tabs[bo].type("Your speech", "Boots, boots, boots!")
+    expect tabs[bo].texts(css(".destination")) == ["To 2"]
+    tabs[bo].click("Hand it in")
+    wait(5s)
+    expect tabs.map(tab => is_my_move(tab)) == [false, false, false, true]
+  })
+}
+
+test "a draft of a closing speech is kept when the sealed round begins" with test_tabs {
+  play(() => {
+    house = in_second_round()
+    tab = house.tab(house.member(bo))
+    tab.type("Draft your next speech", "Boots for cats")
+    house.speak("Boots too")
+    wait(5s)
+    expect not tab.is_visible("Hand it in")
+    house.rule(:allow)
+    house.hand_in(ann, :pass)
+    expect becomes_true(5s, () => tab.is_visible("Still awaited: Bo, Cy"))
+    if each(false, true) { tab.reload() }
+    expect tab.value("Your speech") == "Boots for cats"
+    expect tab.texts(css(".forecast > *")) == ["−1", "1 fresh, 2 repeated", "To 4"]
+    tab.click("Hand it in")
+    expect house.shown_to(house.member(bo)).my_envelope == :speech("Boots for cats")
+  })
+}
+
+test "case 4: a speech that's blank or too long is explained, and isn't handed in" with test_tabs {
+  play(() => {
+    (house, speech) = (in_last_round(), "aye ".repeat(each(0, 21)))
+    tab = house.tab(house.member(bo))
+    tab.type("Your speech", speech)
+    tab.click("Hand it in")
+    expect tab.is_visible("A speech has 1 to 20 words, in up to 400 characters.")
+    expect tab.value("Your speech") == speech and movers(house) == ["Ann", "Bo", "Cy"]
+  })
+}
+
+test "a member is asked before passing, and it's handed in once whatever the network does"
+    with test_tabs {
+  play(() => {
+    house = in_last_round()
+    tab = house.tab(house.member(bo))
+    tab.click("Pass")
+    expect tab.has_text(css("dialog"), "can't be changed or taken back")
+    tab.set_network(each(:lost_request(1), :lost_reply(1), :repeat(5s)))
+    tab.click("Hand in a pass")
+    expect becomes_true(45s, () => tab.is_visible("It holds a pass."))
+    wait(10s)
+    expect movers(house) == ["Ann", "Cy"] and not tab.screen().contains("You've handed in")
+  })
+}
+
+test "case 6: a member is told if they were skipped while their envelope was on its way"
+    with test_tabs {
+  play(() => {
+    house = in_last_round()
+    slow = house.tab(house.member(bo))
+    slow.type("Your speech", "Boots")
+    slow.set_network(:late_request(3s))
+    slow.click("Hand it in")
+    house.skip_awaited(bo)
+    expect becomes_true(10s, () => slow.has_text(css("body"), "it's too late to hand in"))
+    expect becomes_true(10s, () => slow.has_text(css("#floor"), "The Speaker has skipped you"))
+    wait(10s)  // for the late request to arrive too
+    expect slow.count(css("textarea, #own-envelope")) == 0
+    expect seals(house) == [:awaited, :skipped, :awaited]
   })
 }

@@ -68,6 +68,7 @@ test "everyone sees namesakes numbered alike, whoever speaks first" with scenari
     expect sam.texts(css(".benches .seat-avatar")) == ["A", "A2", "S2"]
 
     stack_next_deal([20, 5, -15], first_seat: first_seat)
+    sam.click("Seal the closing speeches")  // This switches it off.
     sam.click("Open the debate")
     order = names[first_seat..] + names[..first_seat]
     expect sam.is_visible("{order[0]} has the floor")

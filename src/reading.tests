@@ -1,7 +1,8 @@
-// The reading of a sealed round, as the server plays it. The numbered cases are those of the ticket
+// The reading of a sealed round, and its end. The numbered cases are those of the ticket
 // that brought it in, "Seal the closing speeches".
 import tasks
-import server/scenarios { kill, move_clock, start }
+import test_tabs { css }
+import server/scenarios { kill, move_clock, start, wait }
 import ../share/game { Speech, Turn }
 import ../share/scoring
 import ./account { joined }
@@ -218,5 +219,56 @@ test "whatever order they come in, each place is read once and in the order of s
     }
 
     expect closing_turns(house) == record and house.shown().phase is :ended
+  })
+}
+
+// ## Through the page
+
+test "cases 1 and 2: everyone sees each speech as it's opened, marked by all that's been read"
+    with test_tabs {
+  play(() => {
+    (house, is_bo_allowed) = (in_last_round(), each(true, false))
+    house.hand_in_all()
+    (sam, author, di) =
+      (house.tab(house.speaker), house.tab(house.member(cy)), house.tab(joined("Di")))
+    for (heading, repeats, destination, button) in [
+      ("Ann's envelope is open", "hats", "To 5", "Allow it"),
+      (
+        "Bo's envelope is open",
+        "boots, boots!",
+        "To 4",
+        if is_bo_allowed { "Allow it" } else { "Rule it off topic" },
+      ),
+    ] {
+      for tab in [sam, author, di] {
+        expect tab.is_visible(heading) and tab.texts(css("#floor .destination")) == [destination]
+        expect tab.texts(css("#floor .word.repeat")).join(" ") == repeats
+      }
+
+      expect author.texts(css("#own-envelope :is(.word.repeat, .destination)"))
+        == ["deserve", "To 4"]
+      sam.click(button)
+      wait(5s)
+    }
+
+    repeats = if is_bo_allowed { "Dogs deserve boots" } else { "Dogs deserve" }
+    expect di.texts(css("#floor .word.repeat")).join(" ") == repeats
+    expect author.is_visible("Your envelope is open") and author.count(css("#own-envelope")) == 0
+    sam.click("Allow it")
+    expect sam.texts(css("#height, .verdict h2"))
+      == if is_bo_allowed { ["1", "Bo wins"] } else { ["4", "Ann wins"] }
+  })
+}
+
+test "case 7: after an abandoning, an author is shown their envelope, with no forecast"
+    with test_tabs {
+  play(() => {
+    house = in_last_round()
+    house.hand_in_all()
+    house.speaker.send(Server.chair.abandon(house.code))
+    tab = house.tab(house.member(cy))
+    expect tab.texts(css("#own-envelope :is(.speech, .forecast)")) == ["Dogs deserve boots"]
+    expect tab.is_visible("Unopened envelopes stay sealed for good.")
+    expect not tab.screen().contains("Boots,")
   })
 }

@@ -5,7 +5,6 @@ import server/two_worlds
 import ./account { joined, mailed_code, signed_in }
 import ./chair
 import ./dealing { stack_next_deal }
-import ./debates
 import ./envelopes { Contents }
 import ./floor
 import ./main { play }

@@ -1,4 +1,5 @@
 // One debate, from the taking of seats to the result.
+import icons { Icon }
 import tab
 import widgets/dialog
 import ../../src/chair
@@ -13,6 +14,7 @@ import ./how_to_play { HowToPlay }
 import ./layout { Shell }
 import ./lobby { Lobby }
 import ./next_debate { NextDebate }
+import ./own_envelope { OwnEnvelope }
 import ./papers { Papers }
 import ./result { Result }
 
@@ -20,6 +22,7 @@ view DebateScreen(typed_code: Text) at "/debates/{typed_code}" in Shell {
   live debate = await Server.debates.show(codes.from_typed(typed_code))
   live legs = flight.legs(@debate)
   live is_over = @debate.phase is :ended | :abandoned
+  live is_sealed_round = @debate.members.any(member => member.seal is not none)
 
   // A hidden tab doesn't follow changes, but its title still has to say whose move it is.
   task refresh_while_hidden {
@@ -39,6 +42,12 @@ view DebateScreen(typed_code: Text) at "/debates/{typed_code}" in Shell {
         <h1>{@debate.motion}</h1>
         <p>"Speaker: {@debate.speaker}"</p>
       </hgroup>
+      if @debate.phase is not :gathering {
+        <span class="badge" id="sealing">
+          <Icon name={if @debate.is_sealed { icons.mail } else { icons.megaphone }}/>
+          "Closing speeches {if @debate.is_sealed { "sealed" } else { "not sealed" }}"
+        </span>
+      }
     </header>
     <div class="chamber" class.gathering={@debate.phase is :gathering}>
       <Chart debate={@debate} legs={@legs}/>
@@ -57,9 +66,13 @@ view DebateScreen(typed_code: Text) at "/debates/{typed_code}" in Shell {
             :abandoned => {
               <h2>"{@debate.abandoner else "The Speaker"} abandoned this debate"</h2>
               <p class="muted">"Nobody wins, and the targets stay secret."</p>
+              if @is_sealed_round {
+                <p class="muted">"Unopened envelopes stay sealed for good."</p>
+              }
             }
           }
         </section>
+        <OwnEnvelope debate={@debate}/>
         if @is_over { <NextDebate debate={@debate}/> }
         <Benches debate={@debate} legs={@legs}/>
         if @debate.may_abandon { <AbandonButton code={@debate.code}/> }

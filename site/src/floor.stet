@@ -11,10 +11,19 @@ import ./speech_form { SpeechForm, my_next_turn }
 pub view Floor(debate: ShownDebate) {
   live member = debate.members[debate.turns.size % debate.members.size]
   live said = scoring.words_said(debate.turns)
+  live is_sealed_round = @member.seal is not none
 
   <h2 aria-live="polite">
-    if @member.is_me { "You have " } else { "{@member.name} has " }
-    if debate.awaiting_ruling is none { "the floor" } else { "spoken" }
+    if not @is_sealed_round {
+      if @member.is_me { "You have " } else { "{@member.name} has " }
+      if debate.awaiting_ruling is none { "the floor" } else { "spoken" }
+    } else if debate.awaiting_ruling is not none {
+      "{if @member.is_me { "Your" } else { "{@member.name}'s" }} envelope is open"
+    } else if debate.is_my_move {
+      "Hand in your envelope"
+    } else {
+      "The envelopes are coming in"
+    }
   </h2>
   if debate.awaiting_ruling is some(speech) {
     pieces = flight.mark(speech, @said)
@@ -25,6 +34,8 @@ pub view Floor(debate: ShownDebate) {
     } else {
       <p class="muted">"The Speaker is deciding whether that was on topic."</p>
     }
+  } else if @is_sealed_round {
+    <Awaited debate={debate}/>
   } else if debate.my_part is :speaker {
     <p class="muted">"You'll rule on their speech when it comes."</p>
     <SkipButton code={debate.code} turn={debate.turns.size} name={@member.name}/>
@@ -38,8 +49,20 @@ pub view Floor(debate: ShownDebate) {
       code={debate.code}
       turn={turn}
       has_floor={debate.is_my_move}
+      is_sealed={@is_sealed_round}
       said={@said}
     />
+  }
+}
+
+view Awaited(debate: ShownDebate) {
+  live awaited = debate.members.filter(member => member.seal is some(:awaited))
+
+  <p id="awaited" class="muted" aria-live="polite">
+    "Still awaited: {@awaited.map(member => member.name).join(", ")}"
+  </p>
+  if debate.members.any(member => member.is_me and member.seal is some(:skipped)) {
+    <p class="alert warning" role="alert">"The Speaker has skipped you, so you can't hand in."</p>
   }
 }
 

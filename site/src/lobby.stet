@@ -21,6 +21,7 @@ pub view Lobby(debate: ShownDebate) {
 }
 
 view OpenDebate(debate: ShownDebate) {
+  var is_sealed = true
   live missing = min_members - debate.members.size
 
   <h2>"You're the Speaker"</h2>
@@ -31,7 +32,22 @@ view OpenDebate(debate: ShownDebate) {
       "Is everyone here? Opening the debate deals the targets and locks the doors."
     }
   </p>
-  <button class="primary" disabled={@missing > 0} on.click={await Server.chair.open(debate.code)}>
+  <label>
+    <input type="checkbox" role="switch" checked={edit @is_sealed}/>
+    "Seal the closing speeches"
+  </label>
+  <p class="muted">
+    if @is_sealed {
+      "In the last round, everyone hands in an envelope without seeing the others."
+    } else {
+      "In the last round, members speak in turn, so the last of them sees the height."
+    }
+  </p>
+  <button
+    class="primary"
+    disabled={@missing > 0}
+    on.click={await Server.chair.open(debate.code, @is_sealed)}
+  >
     <Icon name={icons.gavel}/>
     "Open the debate"
   </button>

@@ -22,3 +22,4 @@ wbr + .word { margin-inline-start: 0.125rem }
 
 .forecast { display: flex; align-items: center; gap: 0.5rem; font-size: 0.9375rem }
 .sums { flex: 1; color: var(--muted-foreground) }
+.caveat { font-size: 0.875rem }

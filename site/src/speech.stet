@@ -36,6 +36,13 @@ pub view Forecast(pieces: [Piece], height: Int) {
   </p>
 }
 
+// Goes with the marks and the forecast of a speech that's still sealed.
+pub view SealedCaveat() {
+  <p class="caveat muted">
+    "Marks and forecast go by the first two rounds and your own speech. The other envelopes may change them."
+  </p>
+}
+
 pub view Change(change: Int) {
   <span class="change" class.fresh={change > 0} class.repeat={change < 0}>
     {change_text(change)}

@@ -1,16 +1,20 @@
 // Where a member writes their next speech, which they can begin before their turn comes.
 import icons { Icon }
 import widgets/dialog
-import ../../share/game { max_words, rounds }
+import ../../share/game { Speech, max_words, rounds }
 import ../../share/scoring
 import ../../share/words
 import ../../src/debates { ShownDebate }
+import ../../src/envelopes
 import ../../src/floor
 import ./flight
-import ./speech { Forecast, MarkedSpeech, in_typed_order }
+import ./speech { Forecast, MarkedSpeech, SealedCaveat, in_typed_order }
 
 // The next turn on which this person will speak, if they have one left.
 pub fn my_next_turn(debate: ShownDebate) -> Int? {
+  me = try debate.members.first_where(member => member.is_me)
+  if me.seal is some(:handed_in | :skipped) { return none }
+
   first_open = debate.turns.size + if debate.awaiting_ruling is none { 0 } else { 1 }
   for turn in first_open..rounds * debate.members.size {
     if debate.members[turn % debate.members.size].is_me { return turn }
@@ -19,14 +23,22 @@ pub fn my_next_turn(debate: ShownDebate) -> Int? {
   none
 }
 
-pub view SpeechForm(code: Text, turn: Int, has_floor: Bool, said: [Text]) {
+// A draft is kept when a sealed round begins, since the same form then hands it in.
+pub view SpeechForm(code: Text, turn: Int, has_floor: Bool, is_sealed: Bool, said: [Text]) {
   var draft = ""
   live pieces = flight.mark(@draft, said)
   live word_count = @pieces.count(piece => piece.effect is not :no_word)
   live mixed_words = words.mixed_words(@draft)
 
+  fn hand_in(speech: Speech) { await Server.envelopes.hand_in(code, :speech(speech)) }
+
   // allow(unchecked-edit): A speech starts blank, and replaces nothing.
-  <form key={turn} on.submit={await Server.floor.speak(code, turn, form)}>
+  <form
+    key={turn}
+    on.submit={
+      if is_sealed { await hand_in(form) } else { await Server.floor.speak(code, turn, form) }
+    }
+  >
     <div>
       <label>
         if has_floor { "Your speech" } else { "Draft your next speech" }
@@ -46,8 +58,15 @@ pub view SpeechForm(code: Text, turn: Int, has_floor: Bool, said: [Text]) {
     } else if @word_count > 0 {
       <MarkedSpeech pieces={@pieces}/>
       <Forecast pieces={@pieces} height={scoring.height_of(said)}/>
+      if is_sealed { <SealedCaveat/> }
     }
-    if has_floor {
+    if is_sealed {
+      <p>"Once it's handed in, your envelope can't be changed or taken back."</p>
+      <div class="choices">
+        <button class="primary"><Icon name={icons.mail}/>"Hand it in"</button>
+        <SealedPassButton code={code}/>
+      </div>
+    } else if has_floor {
       <div class="choices">
         <button class="primary"><Icon name={icons.megaphone}/>"Give the speech"</button>
         <PassButton code={code} turn={turn}/>
@@ -77,6 +96,23 @@ view PassButton(code: Text, turn: Int) {
         accept: "Pass my turn",
       ) {
         await Server.floor.pass(code, asked_about)
+      }
+    }
+  >
+    "Pass"
+  </button>
+}
+
+view SealedPassButton(code: Text) {
+  <button
+    type="button"
+    on.click={
+      if await dialog.confirm(
+        "Say nothing?",
+        detail: "Nobody can tell that it's a pass until it's opened. It can't be changed or taken back.",
+        accept: "Hand in a pass",
+      ) {
+        await Server.envelopes.hand_in(code, :pass)
       }
     }
   >

@@ -1,0 +1,35 @@
+// What a member has handed in, which only they see until it's opened.
+import ../../share/game { rounds }
+import ../../share/scoring
+import ../../src/debates { ShownDebate }
+import ./flight
+import ./speech { Forecast, MarkedSpeech, SealedCaveat }
+
+pub view OwnEnvelope(debate: ShownDebate) {
+  live first_closing = (rounds - 1) * debate.members.size
+
+  envelope = debate.my_envelope else return
+  position = debate.members.find_where(member => member.is_me) else return
+
+  // From then on it's on the floor, or on the record.
+  is_shown_to_all =
+    @first_closing + position < debate.turns.size or debate.members[position].has_floor
+
+  if is_shown_to_all { return }
+
+  <section class="card stack" id="own-envelope" aria-label="Your envelope">
+    <h2>"Your envelope"</h2>
+    match envelope {
+      :pass => <p>"It holds a pass."</p>
+      :speech(speech) => {
+        said = scoring.words_said(debate.turns[..@first_closing])
+        pieces = flight.mark(speech, said)
+        <MarkedSpeech pieces={pieces}/>
+        if debate.phase is :sitting {
+          <Forecast pieces={pieces} height={scoring.height_of(said)}/>
+          <SealedCaveat/>
+        }
+      }
+    }
+  </section>
+}
