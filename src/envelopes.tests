@@ -10,7 +10,7 @@ import ./floor
 import ./main { play }
 import ./motions
 import ./order_paper
-import ./scenes { House, gathered, ann, bo, cy, in_last_round, in_second_round }
+import ./scenes { House, gathered, ann, bo, cy, envelopes_on, in_last_round, in_second_round }
 
 with scenarios
 
@@ -280,5 +280,56 @@ test "case 6: a member is told if they were skipped while their envelope was on 
     wait(10s)  // for the late request to arrive too
     expect slow.count(css("textarea, #own-envelope")) == 0
     expect seals(house) == [:awaited, :skipped, :awaited]
+  })
+}
+
+test "the row of envelopes comes with the sealed round, and fills alike for a speech and a pass"
+    with test_tabs {
+  play(() => {
+    house = in_second_round()
+    di = house.tab(joined("Di"))
+    expect envelopes_on(di).is_empty()
+    house.pass()
+    wait(5s)
+    expect envelopes_on(di) == ["Ann Awaited", "Bo Awaited", "Cy Awaited"]
+    house.hand_in(cy, each(:speech("Boots"), :pass))
+    wait(5s)
+    expect envelopes_on(di) == ["Ann Awaited", "Bo Awaited", "Cy Sealed"]
+    expect di.count(css(".envelopes li.closed:last-child")) == 1
+      and di.count(css(".envelopes button")) == 0
+    house.speaker.send(Server.chair.abandon(house.code))
+    wait(5s)
+    expect envelopes_on(di) == ["Ann Not handed in", "Bo Not handed in", "Cy Sealed"]
+  })
+}
+
+test "the Speaker is asked by name before skipping, and everyone sees it at once" with test_tabs {
+  play(() => {
+    house = in_last_round()
+    house.hand_in(cy, :pass)
+    (sam, member) = (house.tab(house.speaker), house.tab(house.member(ann)))
+    expect not sam.is_visible("Skip Cy") and not sam.is_visible("Skip this turn")
+    expect not member.is_visible("Skip Bo")
+    sam.click("Skip Bo")
+    expect sam.has_text(css("dialog"), "Skip Bo?") and movers(house) == ["Ann", "Bo"]
+    sam.click("Skip them")
+    expect becomes_true(
+      1s,
+      () => envelopes_on(member) == ["Ann (you) Awaited", "Bo Skipped", "Cy Sealed"],
+    )
+  })
+}
+
+test "case 6: the Speaker is told if the member handed in while they were being asked"
+    with test_tabs {
+  play(() => {
+    house = in_last_round()
+    sam = house.tab(house.speaker)
+    sam.click("Skip Bo")
+    house.hand_in(bo, :speech("Boots"))
+    wait(5s)
+    sam.click("Skip them")
+    expect becomes_true(5s, () => sam.has_text(css("body"), "it's too late to skip them"))
+    expect seals(house) == [:awaited, :handed_in, :awaited]
   })
 }

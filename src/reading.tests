@@ -9,7 +9,7 @@ import ./account { joined }
 import ./chair { Ruling }
 import ./envelopes { Contents }
 import ./main { play }
-import ./scenes { House, ann, bo, cy, in_last_round, opened }
+import ./scenes { House, ann, bo, cy, envelopes_on, in_last_round, opened }
 import ./debates
 import ./floor
 
@@ -270,5 +270,20 @@ test "case 7: after an abandoning, an author is shown their envelope, with no fo
     expect tab.texts(css("#own-envelope :is(.speech, .forecast)")) == ["Dogs deserve boots"]
     expect tab.is_visible("Unopened envelopes stay sealed for good.")
     expect not tab.screen().contains("Boots,")
+  })
+}
+
+test "the envelopes open one at a time, and each then says what came of it" with test_tabs {
+  play(() => {
+    house = in_last_round()
+    house.hand_in_all(from_cy: :pass)
+    sam = house.tab(house.speaker)
+    expect envelopes_on(sam) == ["Ann Opened", "Bo Sealed", "Cy Sealed"]
+    sam.click("Allow it")
+    expect envelopes_on(sam) == ["Ann Allowed", "Bo Opened", "Cy Sealed"]
+    expect sam.texts(css(".envelopes [aria-current] .name")) == ["Bo"]
+    sam.click("Rule it off topic")
+    expect envelopes_on(sam) == ["Ann Allowed", "Bo Off topic", "Cy Passed"]
+    expect sam.texts(css(".open .letter text")) == ["+2", "✕", "Pass"]
   })
 }

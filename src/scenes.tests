@@ -1,5 +1,5 @@
 // Sets up a debate for a scene, and plays its turns.
-import test_tabs { BrowserTab }
+import test_tabs { BrowserTab, css }
 import server/scenarios { TestClient }
 import ./account { joined }
 import ../share/game { Speech }
@@ -107,4 +107,9 @@ pub fn House.hand_in_all(self, from_cy: Contents = :speech("Dogs deserve boots")
   @hand_in(cy, from_cy)
   @hand_in(ann, :speech("Dogs love warm hats"))
   @hand_in(bo, :speech("Boots, boots, boots!"))
+}
+
+// What the row of envelopes says of each, as in "Ann Sealed".
+pub fn envelopes_on(tab: BrowserTab) -> List<Text> {
+  tab.texts(css(".envelopes :is(.name, .stage)")).chunks(2).map(pair => pair.join(" "))
 }

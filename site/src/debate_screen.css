@@ -9,4 +9,9 @@ h1 { font-size: clamp(1.5rem, 1rem + 1.75vw, 2.25rem); overflow-wrap: anywhere }
 @media (min-width: 56rem) {
   .chamber { grid-template: auto 1fr / minmax(0, 1fr) 25rem }
   .business { grid-area: 1 / 2 / span 2 }
+
+  /* The envelopes take the first row, and a speech has to be read from across a room. */
+  .closing { grid-template-rows: auto auto 1fr }
+  .closing .business { grid-row-start: 2 }
+  .closing #floor :global(.speech) { font-size: 1.375rem }
 }

@@ -8,6 +8,7 @@ import ./announcer { Announcer }
 import ./benches { Benches }
 import ./chart { Chart }
 import ./codes
+import ./envelope_row { EnvelopeRow }
 import ./flight
 import ./floor { Floor }
 import ./how_to_play { HowToPlay }
@@ -49,8 +50,13 @@ view DebateScreen(typed_code: Text) at "/debates/{typed_code}" in Shell {
         </span>
       }
     </header>
-    <div class="chamber" class.gathering={@debate.phase is :gathering}>
+    <div
+      class="chamber"
+      class.gathering={@debate.phase is :gathering}
+      class.closing={@is_sealed_round}
+    >
       <Chart debate={@debate} legs={@legs}/>
+      if @is_sealed_round { <EnvelopeRow debate={@debate} legs={@legs}/> }
       <div class="business stack">
         <section
           class="card stack"
