@@ -23,6 +23,9 @@ pub type Speech = ShortText
 // speeches would make an old one unreadable, and the server wouldn't start.
 pub type Turn = allowed(Text) | ruled_out(Text) | passed | skipped
 
+// The turn with which the last round begins, counting from 0.
+pub fn first_closing_turn(member_count: Int) -> Int { (rounds - 1) * member_count }
+
 // What a member hands in for a sealed round. As in a Turn, its speech is saved as any text.
 pub type Envelope = speech(Text) | pass
 

@@ -1,7 +1,7 @@
 // A debate as it's saved.
 import calls
 import server/store
-import ../share/game { Motion, Phase, Turn, max_members, rounds }
+import ../share/game { Motion, Phase, Turn, first_closing_turn, max_members, rounds }
 
 pub type Status = gathering | opened | abandoned
 
@@ -80,7 +80,7 @@ pub fn Debate.idle_since(self) -> Moment { @moved_at else @proposed_at }
 
 // This stays true once the debate is over.
 pub fn Debate.has_reached_sealed_round(self) -> Bool {
-  @is_sealed and @turns.size >= (rounds - 1) * @member_ids.size
+  @is_sealed and @turns.size >= first_closing_turn(@member_ids.size)
 }
 
 // Whether the sealed round is waiting for this person's envelope.

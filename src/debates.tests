@@ -3,7 +3,7 @@ import test_tabs { css }
 import server/scenarios { becomes_true }
 import ./dealing { stack_next_deal }
 import ./main { play }
-import ./scenes { House, opened }
+import ./scenes { House, in_last_round, opened }
 
 with scenarios
 
@@ -180,5 +180,23 @@ test "targets that are equally far above and below share the win, on both screen
     expect tab.texts(css("tbody tr > *")).join(" ") == "1 Cy −15 10 1 Ann 5 10 3 Bo 20 25"
     tab.visit("/")
     expect tab.texts(css("#past .badge")) == ["Cy and Ann share the win"]
+  })
+}
+
+test "the chart and the record mark the last round as sealed, just if it is" with test_tabs {
+  play(() => {
+    is_sealed = each(true, false)
+    house = in_last_round(is_sealed: is_sealed)
+    if is_sealed { house.hand_in_all() } else { house.speak("Dogs love warm hats") }
+    tab = house.tab(house.speaker)
+    expect tab.count(css(".stop")) == 6
+    tab.click("Allow it")
+    expect tab.count(css(".stop")) == 7
+    expect tab.texts(css(".byline"))[..2]
+      == [if is_sealed { "Ann · Round 3 Sealed" } else { "Ann · Round 3" }, "Cy · Round 2"]
+    expect tab.count(css(".sealed-round[x='70%'][width='30%'], .sealed-label"))
+      == if is_sealed { 2 } else { 0 }
+    tab.click("How to play")
+    expect tab.has_text(css(".sealed-rule"), "opened and ruled on in the order of speaking")
   })
 }

@@ -2,7 +2,7 @@
 // that brought it in, "Seal the closing speeches".
 import tasks
 import test_tabs { css }
-import server/scenarios { kill, move_clock, start, wait }
+import server/scenarios { becomes_true, kill, move_clock, start, wait }
 import ../share/game { Speech, Turn }
 import ../share/scoring
 import ./account { joined }
@@ -285,5 +285,40 @@ test "the envelopes open one at a time, and each then says what came of it" with
     sam.click("Rule it off topic")
     expect envelopes_on(sam) == ["Ann Allowed", "Bo Off topic", "Cy Passed"]
     expect sam.texts(css(".open .letter text")) == ["+2", "✕", "Pass"]
+  })
+}
+
+test "a ruling is called out, and so is each pass or skip that's read after it" with test_tabs {
+  play(() => {
+    house = in_last_round()
+    house.hand_in(ann, :speech("Sausages"))
+    house.skip_awaited(bo)
+    house.hand_in(cy, :pass)
+    sam = house.tab(house.speaker)
+    sam.click("Rule it off topic")
+    for call in ["Ann's speech was off topic.", "The Speaker skipped Bo.", "Cy passed."] {
+      expect sam.has_text(css(".toasts"), call)
+    }
+  })
+}
+
+test "case 3: nobody else's page is sent or shows what would tell a speech from a pass"
+    with test_tabs {
+  play(() => {
+    house = in_last_round()
+    tabs = [house.member(ann), house.member(bo), copy house.speaker, joined("Di")].map(
+      it => house.tab(it)
+    )
+    house.hand_in_all(from_cy: each(:speech("Mittens"), :pass))
+    house.rule(:allow)
+    kill()
+    start([])
+    for tab in tabs {
+      expect becomes_true(45s, () => envelopes_on(tab)[bo].ends_with("Opened"))
+      expect envelopes_on(tab)[cy] == "Cy Sealed"
+        and tab.texts(css(".closed .letter text")).all(it => it.is_empty())
+      expect tab.received_text().contains("Boots, boots")
+        and not tab.received_text().contains("Mittens")
+    }
   })
 }

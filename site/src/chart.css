@@ -27,6 +27,8 @@ figcaption { position: relative; z-index: 1; display: flex; gap: 0.5rem; margin:
 text { fill: var(--sky-ink); font-size: 0.8125rem }
 .tick { text-anchor: end; dominant-baseline: central }
 .round { text-anchor: middle }
+.sealed-round { fill: #f0cf7e; opacity: 0.22 }
+.sealed-label { font-weight: 600; letter-spacing: 0.08em; text-anchor: middle; text-transform: uppercase }
 
 .leg, .stop, .target { --trail: color-mix(in srgb, var(--seat), white var(--trail-glow)) }
 .leg { stroke: var(--trail); stroke-width: 3.5; stroke-linecap: round }
@@ -63,6 +65,11 @@ text { fill: var(--sky-ink); font-size: 0.8125rem }
 }
 
 @keyframes appear { from { opacity: 0 } }
+
+/* This makes room for the envelopes above it. */
+@media (min-width: 56rem) {
+  figure.closing { height: clamp(20rem, 100dvh - 26rem, 30rem) }
+}
 
 @media (max-width: 40rem) {
   figure { --house-width: 3rem; height: 21rem }

@@ -1,7 +1,7 @@
 // The chart of the flight. It's laid out in percent, so its text is the same size on any screen.
 import icons { Icon }
 import storage
-import ../../share/game { rounds, target_step }
+import ../../share/game { first_closing_turn, rounds, target_step }
 import ../../src/debates { ShownDebate }
 import ./flight { Leg, height_text }
 import ./floating_house { Cloud, FloatingHouse }
@@ -14,7 +14,12 @@ pub view Chart(debate: ShownDebate, legs: [Leg]) {
   live height = legs.last()?.height else 0
   live my_target = debate.members.first_where(member => member.is_me)?.target
 
-  <figure class="sky" class.ended={debate.phase is :ended} aria-label="The flight so far">
+  <figure
+    class="sky"
+    class.ended={debate.phase is :ended}
+    class.closing={debate.phase is :sitting and debate.members[0].seal is not none}
+    aria-label="The flight so far"
+  >
     <Cloud class="cloud high"/>
     <Cloud class="cloud low"/>
     <figcaption>
@@ -34,6 +39,7 @@ pub view Chart(debate: ShownDebate, legs: [Leg]) {
     // The record has all of this in words.
     <div class="plot" aria-hidden="true">
       <svg class="lines">
+        if debate.is_sealed { <SealedRound scale={@scale}/> }
         <Grid scale={@scale}/>
         <FlightPath scale={@scale} legs={legs}/>
       </svg>
@@ -87,6 +93,13 @@ view Grid(scale: Scale) {
     <line class="grid" x1="{right}%" x2="{right}%" y1="0" y2="100%"/>
     <text class="round" x="{(left + right) / 2.0}%" y="100%" dy="20">"Round {round + 1}"</text>
   }
+}
+
+view SealedRound(scale: Scale) {
+  left = scale.x(first_closing_turn(scale.turns_per_round))
+
+  <rect class="sealed-round" x="{left}%" y="0" width="{100.0 - left}%" height="100%"/>
+  <text class="sealed-label" x="{(left + 100.0) / 2.0}%" y="100%" dy="-6">"Sealed"</text>
 }
 
 view FlightPath(scale: Scale, legs: [Leg]) {

@@ -36,7 +36,7 @@ view DebateScreen(typed_code: Text) at "/debates/{typed_code}" in Shell {
   }
 
   <title>"{if @debate.is_my_move { "Your move · " } else { "" }}{@debate.motion}"</title>
-  <Announcer legs={@legs}/>
+  <Announcer debate={@debate} legs={@legs}/>
   <main class="flow">
     <header>
       <hgroup>

@@ -1,6 +1,6 @@
 // A sealed round's envelopes, which fill as they come in and open as they're read.
 import widgets/dialog
-import ../../share/game { rounds }
+import ../../share/game { first_closing_turn }
 import ../../src/debates { Member, ShownDebate }
 import ../../src/envelopes
 import ./flight { Leg, change_text }
@@ -18,7 +18,7 @@ table Stage | label: Str      | look: Literal | mark: Str {
 }
 
 fn stage_of(debate: ShownDebate, position: Int) -> Stage {
-  turn = (rounds - 1) * debate.members.size + position
+  turn = first_closing_turn(debate.members.size) + position
   match debate.turns.get(turn) {
     some(:allowed(_)) => :allowed
     some(:ruled_out(_)) => :ruled_out
@@ -34,7 +34,7 @@ fn stage_of(debate: ShownDebate, position: Int) -> Stage {
 }
 
 pub view EnvelopeRow(debate: ShownDebate, legs: [Leg]) {
-  live closing_legs = legs.filter(leg => leg.number >= (rounds - 1) * debate.members.size)
+  live closing_legs = legs.filter(leg => leg.number >= first_closing_turn(debate.members.size))
 
   <section class="envelopes" aria-label="The envelopes">
     <h2>"Closing speeches"</h2>

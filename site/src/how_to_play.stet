@@ -23,6 +23,12 @@ pub view HowToPlay() {
       <p>"After three speeches each, the member whose target is nearest to the House wins."</p>
     </li>
   </ol>
+  <p class="sealed-rule">
+    <strong>"Sealed closing speeches. "</strong>
+    "Unless the Speaker switches this off, each member hands in their third speech, or a pass, in an envelope that nobody else can see into. "
+    "It can't be changed, so guess what the others will do. "
+    "Once everyone has handed in or been skipped, the envelopes are opened and ruled on in the order of speaking, and words count in that order."
+  </p>
   <p class="word-rule">
     <strong>"What's a word? "</strong>
     "Any punctuation, symbol or emoji ends one, as a space does, except an apostrophe, a single hyphen, or a comma or full stop between two digits. "

@@ -1,12 +1,12 @@
 // What a member has handed in, which only they see until it's opened.
-import ../../share/game { rounds }
+import ../../share/game { first_closing_turn }
 import ../../share/scoring
 import ../../src/debates { ShownDebate }
 import ./flight
 import ./speech { Forecast, MarkedSpeech, SealedCaveat }
 
 pub view OwnEnvelope(debate: ShownDebate) {
-  live first_closing = (rounds - 1) * debate.members.size
+  live first_closing = first_closing_turn(debate.members.size)
 
   envelope = debate.my_envelope else return
   position = debate.members.find_where(member => member.is_me) else return

@@ -1,5 +1,7 @@
 // What there is to read under the chart.
+import icons { Icon }
 import widgets/tabs
+import ../../share/game { rounds }
 import ../../share/scoring
 import ../../src/debates { ShownDebate }
 import ./benches { SeatAvatar }
@@ -42,12 +44,18 @@ view Record(debate: ShownDebate, legs: [Leg]) {
 }
 
 view Entry(debate: ShownDebate, leg: Leg) {
+  live round = leg.number / debate.members.size + 1
+
   <li class="seat-{leg.position}">
     <SeatAvatar name={leg.name}/>
     <div class="said">
       <p class="byline">
         <strong>{leg.name}</strong>
-        <small class="muted">" · Round {leg.number / debate.members.size + 1}"</small>
+        <small class="muted">" · Round {@round}"</small>
+        if debate.is_sealed and @round == rounds {
+          " "
+          <span class="badge"><Icon name={icons.mail}/>"Sealed"</span>
+        }
       </p>
       match leg.turn {
         :allowed(_) => <MarkedSpeech pieces={leg.pieces}/>
