@@ -322,3 +322,13 @@ test "case 3: nobody else's page is sent or shows what would tell a speech from 
     }
   })
 }
+
+test "a double click rules on one speech, and not on the next that it opens" with test_tabs {
+  play(() => {
+    house = in_last_round()
+    house.hand_in_all()
+    house.tab(house.speaker).double_click("Allow it")
+    wait(5s)
+    expect closing_turns(house) == [:allowed("Dogs love warm hats")]
+  })
+}
