@@ -6,6 +6,7 @@ import server/private_rows
 import server/store
 import ../share/game { Envelope, Part, idle_hours }
 import ./debate { Debate, Debates }
+import ./fair_moves
 import ./state { Envelopes, State }
 
 pub fn part_in(debate: Debate, user: User) -> Part {
@@ -132,7 +133,14 @@ pub fn own_envelope(db: State, user: User, code: Str) -> Envelope? {
 }
 
 // The envelope whose place has come, which everyone may now see.
-pub fn envelope_to_open(envelopes: Envelopes, code: Str, debate: Debate) -> Envelope? {
+pub fn envelope_to_open(envelopes: Envelopes, code: Text, debate: Debate) -> Envelope? {
+  claim result
+    == if fair_moves.is_due_to_be_read(debate) {
+      fair_moves.saved_envelope(envelopes, code, fair_moves.member_at(debate, debate.turns.size))
+    } else {
+      none
+    }
+
   member_id = try debate.next_to_read()
   stored = try envelopes.get((code, member_id))
   stored.read(private_rows.read_as(member_id))

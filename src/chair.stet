@@ -3,7 +3,7 @@ import calls
 import server/backend { After, Tx, User }
 import server/private_rows { Private }
 import server/store
-import ../share/game { min_members }
+import ../share/game { Turn, min_members }
 import ./access
 import ./dealing { Lots, Lottery }
 import ./debate { Debate, has_no_repeats }
@@ -103,7 +103,7 @@ export mutation rule(
   claim succeeds == (found is some(was) and fair_moves.may_rule(was, user.id, turn))
   claim edits_only_debate(old db, db, code)
   claim never panics except [store.panic_key_has_wrong_type]
-  claim if succeeds and found is some(was) {
+  claim if succeeds and found is some(was) and not fair_moves.is_in_sealed_round(was) {
     db.debates.row(code) is some(now)
       and was.awaiting_ruling is some(speech)
       and ends_turn(
@@ -114,14 +114,30 @@ export mutation rule(
       )
   }
 
+  // In a sealed round, the reading then goes on.
+  claim if succeeds and found is some(was) and fair_moves.is_in_sealed_round(was) {
+    db.debates.row(code) is some(now)
+      and was.awaiting_ruling is some(speech)
+      and now.turns.size > turn
+      and now.turns[..turn + 1]
+        == was.turns
+          + [if ruling is :allow { Turn.allowed(speech) } else { Turn.ruled_out(speech) }]
+      and fair_moves.reads_on(
+        Debate { ..was, turns: now.turns[..turn + 1], awaiting_ruling: none, moved_at: tx.now },
+        now,
+        db.envelopes,
+        code,
+      )
+  }
+
   var debate = access.debate_to_chair(db, user, code)
   debate.check_turn_is(turn)
   speech =
     debate.awaiting_ruling.take() else fail calls.invalid("There's no speech to rule on yet.")
   was_in_envelope = debate.has_reached_sealed_round()
   debate.turns.push(if ruling is :allow { :allowed(speech) } else { :ruled_out(speech) })
-  if was_in_envelope { reading.read_on(edit debate, db.envelopes, code) }
   debate.moved_at = tx.now
+  if was_in_envelope { reading.read_on(edit debate, db.envelopes, code) }
   db.debates.put(code, debate)
 }
 

@@ -76,6 +76,17 @@ export query show(user: User, db: State, now: Now, code: Text) -> ShownDebate {
       and result.awaiting_ruling == debate.awaiting_ruling
   }
 
+  // Everyone is told who is awaited, and who has handed in. Each is sent their own envelope.
+  claim if succeeds and db.debates.row(code) is some(debate) {
+    result.my_envelope == fair_moves.saved_envelope(db.envelopes, code, user.id)
+      and if fair_moves.is_in_sealed_round(debate) {
+        every member in result.members {
+          (member.seal == :awaited) == fair_moves.may_hand_in(debate, member.id)
+            and (member.seal == :handed_in) == debate.handed_in_ids.has(member.id)
+        }
+      }
+  }
+
   // No member can be mistaken by name for another, or for the Speaker.
   claim if succeeds {
     every member in result.members {

@@ -6,7 +6,7 @@ import server/store
 import ../share/game { Envelope, Speech }
 import ./access
 import ./debate { Debate }
-import ./fair_moves { edits_only_debate }
+import ./fair_moves { edits_only_debate, reads_on }
 import ./reading
 import ./state { State }
 
@@ -16,6 +16,24 @@ pub type Contents = speech(Speech) | pass
 export mutation hand_in(user: User, edit db: State, edit tx: Tx, code: Text, contents: Contents) {
   spec found = (old db).debates.row(code)
   claim succeeds == (found is some(was) and fair_moves.may_hand_in(was, user.id))
+  claim db.debates.differs_only_at(old db.debates, code)
+  claim db.envelopes.differs_only_at(old db.envelopes, (code, user.id))
+  claim identical(db.targets, old db.targets) and identical(db.names, old db.names)
+  claim if succeeds {
+    fair_moves.saved_envelope(db.envelopes, code, user.id)
+      == if contents is :speech(speech) { Envelope.speech(speech) } else { Envelope.pass }
+  }
+
+  claim if succeeds and found is some(was) {
+    db.debates.row(code) is some(now)
+      and now.handed_in_ids == was.handed_in_ids + [user.id]
+      and reads_on(
+        Debate { ..was, handed_in_ids: now.handed_in_ids, moved_at: tx.now },
+        now,
+        db.envelopes,
+        code,
+      )
+  }
 
   var debate = access.debate_to_hand_in_to(db, user, code)
   check_in_sealed_round(debate)
@@ -30,8 +48,8 @@ export mutation hand_in(user: User, edit db: State, edit tx: Tx, code: Text, con
   envelope: Envelope = if contents is :speech(speech) { :speech(speech) } else { :pass }
   db.envelopes.insert((code, user.id), Private(user.id, envelope))
   debate.handed_in_ids.push(user.id)
-  reading.read_on(edit debate, db.envelopes, code)
   debate.moved_at = tx.now
+  reading.read_on(edit debate, db.envelopes, code)
   db.debates.put(code, debate)
 }
 
@@ -41,6 +59,16 @@ export mutation skip(user: User, edit db: State, edit tx: Tx, code: Text, member
   claim succeeds == (found is some(was) and fair_moves.may_skip_awaited(was, user.id, member_id))
   claim edits_only_debate(old db, db, code)
   claim never panics except [store.panic_key_has_wrong_type]
+  claim if succeeds and found is some(was) {
+    db.debates.row(code) is some(now)
+      and now.skipped_ids == was.skipped_ids + [member_id]
+      and reads_on(
+        Debate { ..was, skipped_ids: now.skipped_ids, moved_at: tx.now },
+        now,
+        db.envelopes,
+        code,
+      )
+  }
 
   var debate = access.debate_to_chair(db, user, code)
   check_in_sealed_round(debate)
@@ -51,8 +79,8 @@ export mutation skip(user: User, edit db: State, edit tx: Tx, code: Text, member
   if not debate.is_awaiting(member_id) { fail calls.invalid("They aren't awaited.") }
 
   debate.skipped_ids.push(member_id)
-  reading.read_on(edit debate, db.envelopes, code)
   debate.moved_at = tx.now
+  reading.read_on(edit debate, db.envelopes, code)
   db.debates.put(code, debate)
 }
 

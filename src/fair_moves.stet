@@ -3,9 +3,10 @@
 //
 // A panic would refuse a fair move too, so most also claim to have none. They leave out the store's
 // own test that a key has its table's type, which a proof can't follow.
-import ../share/game { Turn }
+import server/private_rows
+import ../share/game { Envelope, Turn }
 import ./debate { Debate }
-import ./state { State }
+import ./state { Envelopes, State }
 
 spec fn is_sitting(debate: Debate) -> Bool {
   debate.status is :opened and debate.turns.size < 3 * debate.member_ids.size
@@ -13,7 +14,7 @@ spec fn is_sitting(debate: Debate) -> Bool {
 
 spec fn is_unfinished(debate: Debate) -> Bool { debate.status is :gathering or is_sitting(debate) }
 
-spec fn is_in_sealed_round(debate: Debate) -> Bool {
+pub spec fn is_in_sealed_round(debate: Debate) -> Bool {
   is_sitting(debate) and debate.is_sealed and debate.turns.size >= 2 * debate.member_ids.size
 }
 
@@ -92,4 +93,44 @@ pub spec fn edits_only_debate(before: State, after: State, code: Text) -> Bool {
 pub spec fn ends_turn(was: Debate, now: Debate, turn: Turn, time: Moment) -> Bool {
   now.turns == was.turns + [turn]
     and now == Debate { ..was, turns: now.turns, awaiting_ruling: none, moved_at: time }
+}
+
+// ## The reading
+
+pub spec fn saved_envelope(envelopes: Envelopes, code: Text, member_id: Text) -> Envelope? {
+  stored = try envelopes.row((code, member_id))
+  stored.read(private_rows.read_as(member_id))
+}
+
+pub spec fn member_at(debate: Debate, turn: Int) -> Text {
+  debate.member_ids[(debate.first_seat + turn) % debate.member_ids.size]
+}
+
+pub spec fn is_due_to_be_read(debate: Debate) -> Bool {
+  is_in_sealed_round(debate)
+    and debate.awaiting_ruling is none
+    and every id in debate.member_ids { not may_hand_in(debate, id) }
+}
+
+// If a place is due to be read, each pass or skip from there goes on the record, until a speech is
+// opened or the debate ends. Otherwise nothing happens.
+pub spec fn reads_on(was: Debate, now: Debate, envelopes: Envelopes, code: Text) -> Bool {
+  if not is_due_to_be_read(was) { return now == was }
+
+  now == Debate { ..was, turns: now.turns, awaiting_ruling: now.awaiting_ruling }
+    and was.turns.size <= now.turns.size <= 3 * was.member_ids.size
+    and now.turns[..was.turns.size] == was.turns
+    and (every turn in was.turns.size..now.turns.size {
+      match saved_envelope(envelopes, code, member_at(was, turn)) {
+        none => now.turns[turn] is :skipped
+        some(:pass) => now.turns[turn] is :passed
+        some(:speech(_)) => false
+      }
+    })
+    and if now.awaiting_ruling is some(speech) {
+      is_sitting(now)
+        and saved_envelope(envelopes, code, member_at(was, now.turns.size)) == :speech(speech)
+    } else {
+      not is_sitting(now)
+    }
 }

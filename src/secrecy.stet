@@ -8,6 +8,7 @@ import ./access
 import ./account
 import ./chair { Opening, Ruling }
 import ./debates
+import ./envelopes { Contents }
 import ./floor
 import ./motions { Proposal }
 import ./order_paper { Row }
@@ -225,6 +226,38 @@ pub fn skip_keeps_secret(swap: Swap, edit world: World, user: User, code: Text, 
   claim result
 
   change_ignores(swap, edit world, it => chair.skip(user, edit it.db, edit it.tx, code, turn))
+}
+
+pub fn hand_in_keeps_secret(
+  swap: Swap,
+  edit world: World,
+  user: User,
+  code: Text,
+  contents: Contents,
+) -> Holds fails nothing {
+  claim result
+
+  change_ignores(
+    swap,
+    edit world,
+    it => envelopes.hand_in(user, edit it.db, edit it.tx, code, contents),
+  )
+}
+
+pub fn skip_awaited_keeps_secret(
+  swap: Swap,
+  edit world: World,
+  user: User,
+  code: Text,
+  member_id: Text,
+) -> Holds fails nothing {
+  claim result
+
+  change_ignores(
+    swap,
+    edit world,
+    it => envelopes.skip(user, edit it.db, edit it.tx, code, member_id),
+  )
 }
 
 pub fn abandon_keeps_secret(swap: Swap, edit world: World, user: User, code: Text) -> Holds
