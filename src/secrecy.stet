@@ -1,14 +1,16 @@
-// Proofs that no reply or refusal gives a target away. Each makes one call twice, with a target
-// swapped for another, and compares what comes of it. Nothing calls these. Add one for each new
-// export that's given the State.
+// Proofs that no reply or refusal gives a secret away, be it a target or what an envelope holds.
+// Each makes one call twice, with a secret swapped for another, and compares what comes of it.
+// Nothing calls these. Add one for each new export that's given the State.
 import server/backend { Now, Staff, Tx, User }
 import server/private_rows { Private }
-import ../share/game { Speech }
+import ../share/game { Envelope, Speech }
 import ./access
 import ./account
 import ./chair { Opening, Ruling }
+import ./debate { Debate }
 import ./debates
 import ./envelopes { Contents }
+import ./fair_moves
 import ./floor
 import ./motions { Proposal }
 import ./order_paper { Row }
@@ -17,12 +19,23 @@ import ./roles { Role }
 import ./seats
 import ./state { State }
 
-// Another target, in place of the one that a member was dealt.
-pub data Swap { code: Text, member_id: Text, other_target: Int }
+pub type Secret = target(Int) | envelope(Envelope)
+
+// Another secret, in place of the one that a member was dealt or has handed in.
+pub data Swap { code: Text, member_id: Text, other: Secret }
 
 fn Swap.apply(self, edit db: State) {
-  dealt = db.targets.get((@code, @member_id)) else return
-  db.targets.put((@code, @member_id), Private(dealt.owner, @other_target))
+  match @other {
+    :target(target) => {
+      dealt = db.targets.get((@code, @member_id)) else return
+      db.targets.put((@code, @member_id), Private(dealt.owner, target))
+    }
+
+    :envelope(envelope) => {
+      sealed = db.envelopes.get((@code, @member_id)) else return
+      db.envelopes.put((@code, @member_id), Private(sealed.owner, envelope))
+    }
+  }
 }
 
 type Outcome<T, E> = replied(T) | refused(E)
@@ -35,16 +48,24 @@ type Holds = ProofOnly<Bool>
 
 // ## Queries
 
-// Until a debate ends, someone else's target in it makes no difference to what `user` is told.
+// Someone else's target is hidden until its debate ends. Their envelope always is, since opening it
+// copies what it holds to the debate.
+fn Swap.is_hidden_from(self, db: State, user: User) -> Bool {
+  if @other is :envelope(_) { return @member_id != user.id }
+
+  debate = db.debates.get(@code) else return false
+  dealt = db.targets.get((@code, @member_id)) else return false
+  debate.phase() is not :ended and dealt.owner != user.id
+}
+
+// A secret that's hidden from `user` makes no difference to what they're told.
 inline fn query_ignores<T: Owned, E>(
   swap: Swap,
   edit db: State,
   user: User,
   ask: fn(State) -> T fails E,
 ) -> Holds {
-  debate = db.debates.get(swap.code) else return proof_only(true)
-  dealt = db.targets.get((swap.code, swap.member_id)) else return proof_only(true)
-  if debate.phase() is :ended or dealt.owner == user.id { return proof_only(true) }
+  if not swap.is_hidden_from(db, user) { return proof_only(true) }
 
   before = outcome(() => ask(db))
   swap.apply(edit db)
@@ -104,8 +125,90 @@ spec fn differ_only_in_targets(one: World, other: World) -> Bool {
   identical(one.tx, other.tx) and identical(one.db, State { ..other.db, targets: one.db.targets })
 }
 
+spec fn differ_only_in_envelope(one: World, other: World, code: Text, member_id: Text) -> Bool {
+  identical(one.tx, other.tx)
+    and identical(one.db, State { ..other.db, envelopes: one.db.envelopes })
+    and every key: (Text, Text) {
+      key == (code, member_id) or one.db.envelopes.row(key) == other.db.envelopes.row(key)
+    }
+}
+
+// A member's envelope is open once their place in the last round is on the record, or its speech
+// awaits a ruling.
+spec fn is_open(debate: Debate, member_id: Text) -> Bool {
+  if debate.member_ids.is_empty() { return false }
+
+  places_read = debate.turns.size + if debate.awaiting_ruling is none { 0 } else { 1 }
+  any turn in 2 * debate.member_ids.size..places_read {
+    fair_moves.member_at(debate, turn) == member_id
+  }
+}
+
+spec fn has_opened(world: World, code: Text, member_id: Text) -> Bool {
+  world.db.debates.row(code) is some(debate) and is_open(debate, member_id)
+}
+
+// Both have read on from `was`, in the debate with this code, and only one envelope differs.
+spec fn have_both_read(
+  was: Debate,
+  one: State,
+  other: State,
+  code: Text,
+  differing: (Text, Text),
+) -> Bool {
+  one.debates.row(code) is some(now)
+    and other.debates.row(code) is some(other_now)
+    and fair_moves.reads_on(was, now, one.envelopes, code)
+    and fair_moves.reads_on(was, other_now, other.envelopes, code)
+    and every key: (Text, Text) {
+      key == differing or one.envelopes.row(key) == other.envelopes.row(key)
+    }
+}
+
+// A reading goes the same way whatever is in an envelope that it doesn't open.
+spec fn read_alike(
+  was: Debate,
+  one: State,
+  other: State,
+  code: Text,
+  differing: (Text, Text),
+) -> Bool {
+  if have_both_read(was, one, other, code, differing) and one.debates.row(code) is some(now) {
+    (code == differing.0 and is_open(now, differing.1))
+      or identical(one.debates.row(code), other.debates.row(code))
+  }
+}
+
+proof fn readings_agree(
+  was: Debate,
+  one: State,
+  other: State,
+  code: Text,
+  differing: (Text, Text),
+) {
+  claim read_alike(was, one, other, code, differing)
+
+  if have_both_read(was, one, other, code, differing)
+      and fair_moves.is_due_to_be_read(was)
+      and one.debates.row(code) is some(now)
+      and other.debates.row(code) is some(other_now)
+      and not (code == differing.0 and is_open(now, differing.1)) {
+    prove every turn in was.turns.size..now.turns.size {
+      (code, fair_moves.member_at(was, turn)) != differing
+    }
+
+    prove now.awaiting_ruling is none
+      or (code, fair_moves.member_at(was, now.turns.size)) != differing
+    prove now.turns.size <= other_now.turns.size
+    prove now.turns.size >= other_now.turns.size
+    prove every turn in 0..now.turns.size { now.turns[turn] == other_now.turns[turn] }
+    prove now.turns == other_now.turns
+  }
+}
+
 // A target makes no difference to a change's reply or refusal, whoever asks. Nor does it to
-// anything else that's saved, so no later call can give it away.
+// anything else that's saved, so no later call can give it away. The same goes for an envelope that
+// still isn't open after the change.
 inline fn change_ignores<T: Owned, E>(
   swap: Swap,
   edit real: World,
@@ -118,12 +221,33 @@ inline fn change_ignores<T: Owned, E>(
 
   real_outcome = outcome(() => change(edit real))
   swapped_outcome = outcome(() => change(edit swapped))
+
+  // If the change read any envelopes, it read the same in both worlds, or else it opened this one.
+  spec differing = (swap.code, swap.member_id)
+  prove every key: (Text, Text) {
+    key == differing or real.db.envelopes.row(key) == swapped.db.envelopes.row(key)
+  }
+
+  prove every code: Text {
+    every was: Debate { read_alike(was, real.db, swapped.db, code, differing) }
+  } by {
+    readings_agree(was, real.db, swapped.db, code, differing)
+  }
+
+  prove swap.other is :target(_)
+    or has_opened(real, swap.code, swap.member_id)
+    or identical(real.db.debates, swapped.db.debates)
+
   proof_only(
     identical(real_outcome, swapped_outcome)
-      and differ_only_in_targets(real, swapped)
-      and every key: (Text, Text) {
-        key == (swap.code, swap.member_id)
-          or swapped.db.targets.row(key) == real.db.targets.row(key)
+      and if swap.other is :target(_) {
+        differ_only_in_targets(real, swapped) and every key: (Text, Text) {
+          key == (swap.code, swap.member_id)
+            or swapped.db.targets.row(key) == real.db.targets.row(key)
+        }
+      } else {
+        has_opened(real, swap.code, swap.member_id)
+          or differ_only_in_envelope(real, swapped, swap.code, swap.member_id)
       }
   )
 }
@@ -241,6 +365,32 @@ pub fn hand_in_keeps_secret(
     swap,
     edit world,
     it => envelopes.hand_in(user, edit it.db, edit it.tx, code, contents),
+  )
+}
+
+// Nor does handing in give away what has just been handed in.
+pub fn contents_stay_secret(
+  edit real: World,
+  user: User,
+  code: Text,
+  contents: Contents,
+  other_contents: Contents,
+) -> Holds fails nothing {
+  claim result
+
+  var other = copy real
+  real_outcome = outcome(() => envelopes.hand_in(user, edit real.db, edit real.tx, code, contents))
+
+  // allow(lost-edit): This world is only made to be compared.
+  other_outcome =
+    outcome(() => envelopes.hand_in(user, edit other.db, edit other.tx, code, other_contents))
+  prove every was: Debate { read_alike(was, real.db, other.db, code, (code, user.id)) } by {
+    readings_agree(was, real.db, other.db, code, (code, user.id))
+  }
+
+  proof_only(
+    identical(real_outcome, other_outcome)
+      and (has_opened(real, code, user.id) or differ_only_in_envelope(real, other, code, user.id))
   )
 }
 
