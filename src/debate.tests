@@ -26,3 +26,17 @@ test "a debate that was saved before moves were timed has waited since its propo
   expect saved.idle_since() == Moment.epoch() + 5h
   expect Debate { ..saved, moved_at: Moment.epoch() + 9h }.idle_since() == Moment.epoch() + 9h
 }
+
+test "a debate that was saved in its second round before there was sealing goes on in turn" {
+  var saved = Debate {
+    motion: "More tea",
+    speaker_id: "sam",
+    proposed_at: Moment.epoch(),
+    member_ids: ["ann", "bo"],
+    status: :opened,
+    turns: [:passed, :passed, :passed],
+  }
+
+  saved.turns.push(:passed)
+  expect saved.floor_holder() == "ann" and not saved.is_waiting_for("bo")
+}

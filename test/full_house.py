@@ -1,6 +1,7 @@
 #!/usr/bin/env python3
 """Plays the largest game against the built server: eight members, who each give three speeches of
-twenty long words that nobody has said before."""
+twenty long words that nobody has said before. It's played with the closing speeches sealed, and
+without."""
 import http.cookiejar, json, os, re, subprocess, time, urllib.request
 
 origin = os.environ["URL"].rstrip("/")
@@ -39,20 +40,28 @@ def joined(name):
     return call
 
 
-def play():
-    speaker = joined("sam")
-    members = {name: joined(name) for name in "ann bo cy di ed flo gwen hal".split()}
+def speech_for(turn):
+    gap = [" ", ",", "🎩"][turn % 3]
+    return gap.join(f"{turn * 20 + word:é>19}" for word in range(20))
+
+
+def play(speaker, members, is_sealed):
     code = speaker("motions/propose", motion="This House would reach the Moon")
     for member in members.values():
         member("seats/sit_down", code=code)
-    speaker("chair/open", code=code)
+    speaker("chair/open", code=code, is_sealed=is_sealed)
 
     order = [member["name"] for member in speaker("debates/show", code=code)["members"]]
-    for turn, name in enumerate(order * 3):
-        gap = [" ", ",", "🎩"][turn % 3]
-        speech = gap.join(f"{turn * 20 + word:é>19}" for word in range(20))
-        members[name]("floor/speak", code=code, turn=turn, speech=speech)
+    for turn, name in enumerate(order * (2 if is_sealed else 3)):
+        members[name]("floor/speak", code=code, turn=turn, speech=speech_for(turn))
         speaker("chair/rule", code=code, turn=turn, ruling="allow")
+
+    if is_sealed:
+        for turn in reversed(range(16, 24)):
+            members[order[turn % 8]]("envelopes/hand_in", code=code, contents={"speech": speech_for(turn)})
+        for turn in range(16, 24):
+            assert speaker("debates/show", code=code)["awaiting_ruling"] == speech_for(turn)
+            speaker("chair/rule", code=code, turn=turn, ruling="allow")
 
     standings = speaker("debates/show", code=code)["standings"]
     assert [standing["place"] for standing in standings] == [1, 2, 3, 4, 5, 6, 7, 8], standings
@@ -64,7 +73,10 @@ with open("log", "w") as output:
     server = subprocess.Popen([os.environ["PROGRAM"]], env=settings, stdout=output, stderr=output)
     try:
         eventually(lambda: f"ready {os.environ['PORT']}" in log_text())
-        play()
+        speaker = joined("sam")
+        members = {name: joined(name) for name in "ann bo cy di ed flo gwen hal".split()}
+        for is_sealed in [False, True]:
+            play(speaker, members, is_sealed)
     finally:
         server.terminate()
         server.wait()
