@@ -61,6 +61,7 @@ None.
 - The page starts with sealing switched on. A debate isn't sealed if it opened before there was a choice, or is opened by a call that makes none.
 - In a sealed round, everyone sees who has handed in, who has been skipped and who is still awaited. "Your move" is shown to each member who is awaited, and then to the Speaker during the reading.
 - The page says beforehand that an envelope can't be changed or taken back, and that the other envelopes may change its marks and forecast. The Speaker is asked, by name, before skipping someone.
+- A Speaker who confirms a skip after that member has handed in is told that it's too late, and so is a member who hands in after being skipped.
 - A second envelope is refused, even if it's the same as the first. A blank speech is refused, and isn't taken for a pass.
 - A member may pass, and the Speaker may skip a member who is away. Either uses up the turn.
 - An abandoned debate has no winner, and its screen says who abandoned it.
