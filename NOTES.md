@@ -1,7 +1,7 @@
 # Notes
 
 ## Open questions about the spec
-None.
+- Should anything be done when two envelopes share ten words in a row? The rule against copying covers a sealed round, but refusing the second envelope would tell its author what the first holds, and refusing it as it's opened would stop it from being read as it was handed in. So a speech in an unopened envelope isn't taken as already made. Both are accepted and read, and the Speaker judges them.
 
 ## Rules that must always hold
 
@@ -29,6 +29,8 @@ None.
 
 ### Speeches
 - A speech has one to twenty words, and none of them has letters from more than one of the Latin, Greek and Cyrillic alphabets.
+- No speech is accepted if ten of its words in a row also come in a row, in that order, in one speech already made in its debate. Words are compared as they are for the height. It doesn't matter whose that speech was, or how it's ruled on. The motion, other debates and repeats within one speech don't count.
+- A refused speech uses nothing up.
 - The page and the server accept the same speeches.
 - Each word gets its own mark, and no punctuation is lost from a speech as it's shown.
 - No invisible character changes the order in which a speech's letters and words are shown.
@@ -40,6 +42,7 @@ None.
 
 ### Sealed closing speeches
 - Once the last turn of round two is on the record, each member hands in one envelope, in any order. It holds a speech or a pass, and is never changed or taken back.
+- A speech is checked for copying as it's handed in, against the first two rounds alone, and never against another envelope.
 - The Speaker may skip a member who is still awaited, who then can't hand in. Nobody is both skipped and has an envelope.
 - Until an envelope is opened, nobody but its author can find out anything about what it holds, even its length or whether it's a pass. That includes the Speaker.
 - No envelope is opened while a member is awaited. As soon as nobody is, they're opened one at a time, in the order of speaking. Each is read once, exactly as it was handed in.
@@ -60,6 +63,7 @@ None.
 - The last speech counts like any other, though nobody can reply to it. Who speaks first, and so last, is drawn by lot.
 - The page starts with sealing switched on. A debate isn't sealed if it opened before there was a choice, or is opened by a call that makes none.
 - In a sealed round, everyone sees who has handed in, who has been skipped and who is still awaited. "Your move" is shown to each member who is awaited, and then to the Speaker during the reading.
+- On a phone, the speech form or the ruling buttons come above the envelopes while it's that person's move. Each name under an envelope takes one line, and is cut short with "…" if need be.
 - The page says beforehand that an envelope can't be changed or taken back, and that the other envelopes may change its marks and forecast. The Speaker is asked, by name, before skipping someone.
 - A Speaker who confirms a skip after that member has handed in is told that it's too late, and so is a member who hands in after being skipped.
 - A second envelope is refused, even if it's the same as the first. A blank speech is refused, and isn't taken for a pass.
@@ -69,9 +73,11 @@ None.
 - A result is worked out from the speeches each time, so a change to what counts as a word can change who won. No debate is ever removed.
 - A motion has up to 140 characters, and a speech up to 400.
 - An account may propose 100 motions in any 24 hours. A next motion that's refused counts too, and a restart of the server clears the count.
-- As a member types, the page names any word that mixes alphabets, in place of the forecast. A member whose speech is refused keeps the floor, or in a sealed round is still awaited.
+- As a member types, the page names any word that mixes alphabets, in place of the forecast. A member whose speech is refused keeps their draft and the floor, or in a sealed round is still awaited.
+- A copy is refused with a message such as "That copies ten words in a row from Ann's speech in round 1." It names the earliest speech that's copied, and its member by name, even to that member. Any other reason to refuse the speech comes first.
+- As a member types, the page shows that message in place of the forecast, unless the draft would be refused for its length or its alphabets. A speech that awaits its ruling counts as already made.
 - A letter's alphabet is that of the letter that it's counted as. The signs for micro (µ) and ohm (Ω) count as Greek, so "5µg" is refused.
-- A saved speech stays in its debate, even if it would be refused today.
+- A saved speech stays in its debate, even if it would be refused today. So does one that's saved in an envelope.
 - "Cat" and "cats" are different words. There's no dictionary: nonsense is for the Speaker to rule out.
 - The apostrophes are ' ’ ‘ ‛ ´ \` ʼ ′, the full-width forms, and those on Greek, Armenian and Hebrew keyboards. They're ignored even as quotation marks. A dash (– or —) or a minus sign isn't a hyphen, so it ends a word.
 - The rule for lone accents is about combining ones. Unicode calls ˆ and ˇ letters, so each is a word by itself, for the Speaker to judge. It calls ¨ a symbol, so that ends a word.
