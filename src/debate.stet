@@ -119,7 +119,7 @@ pub fn Debate.next_to_read(self) -> Text? {
   @member_for(@turns.size)
 }
 
-fn Debate.member_for(self, turn: Size) -> Text {
+pub fn Debate.member_for(self, turn: Size) -> Text {
   @member_ids[(@first_seat + turn) % @member_ids.size]
 }
 

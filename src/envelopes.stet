@@ -5,6 +5,7 @@ import server/private_rows { Private }
 import server/store
 import ../share/game { Envelope, Speech }
 import ./access
+import ./copies
 import ./debate { Debate }
 import ./fair_moves { edits_only_debate, reads_on }
 import ./reading
@@ -45,6 +46,8 @@ export mutation hand_in(user: User, edit db: State, edit tx: Tx, code: Text, con
   if debate.skipped_ids.has(user.id) {
     fail calls.invalid("The Speaker has skipped you, so it's too late to hand in.")
   }
+
+  if contents is :speech(speech) { copies.check_not_copied(db, debate, speech) }
 
   envelope: Envelope = if contents is :speech(speech) { :speech(speech) } else { :pass }
   db.envelopes.insert((code, user.id), Private(user.id, envelope))

@@ -4,6 +4,7 @@ import server/backend { Tx, User }
 import server/store
 import ../share/game { Speech }
 import ./access
+import ./copies
 import ./debate { Debate }
 import ./fair_moves { edits_only_debate, ends_turn }
 import ./state { State }
@@ -26,6 +27,7 @@ export mutation speak(
 
   var debate = access.debate_to_speak_in(db, user, code, turn)
   check_not_spoken(debate)
+  copies.check_not_copied(db, debate, speech)
   debate.awaiting_ruling = speech
   debate.moved_at = tx.now
   db.debates.put(code, debate)

@@ -3,6 +3,7 @@ import server/scenarios { becomes_true, move_clock }
 import ./account { joined_as }
 import ./chair
 import ./dealing { stack_next_deal }
+import ./floor
 import ./main { play }
 import ./motions
 import ./scenes { House, Player, gathered }
@@ -112,5 +113,20 @@ test "a debate says which namesake abandoned it, and which proposed the next"
     tab.click("Go to the next debate")
     tab.click("Take a seat")
     expect tab.texts(css("hgroup p, .benches .name")) == ["Speaker: Ann", "Ann (2) (you)"]
+  })
+}
+
+test "a copy's refusal says which namesake was copied, whoever speaks first" with scenarios {
+  play(() => {
+    (house, first_seat) = (gathered_namesakes(["Ann", "Ann", "Sam"]), each(0..3))
+    stack_next_deal([20, 5, -15], first_seat: first_seat)
+    house.speaker.send(Server.chair.open(house.code))
+    house.skip_turns(4)
+    (author, copier) = (house.member((first_seat + 4) % 3), house.member((first_seat + 5) % 3))
+    author.send(Server.floor.speak(house.code, 4, "a b c d e f g h i j"))
+    house.rule(:allow)
+    name = ["Ann (2)", "Sam (2)", "Ann"][first_seat]
+    expect copier.send(Server.floor.speak(house.code, 5, "a b c d e f g h i j")) fails e
+      and e.message == "That copies ten words in a row from {name}'s speech in round 2."
   })
 }
