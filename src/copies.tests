@@ -1,7 +1,8 @@
 // The numbered cases are those of the ticket "Refuse a speech that's copied from another".
 import json
 import tasks
-import server/scenarios { Reply }
+import test_tabs { BrowserTab, css }
+import server/scenarios { Reply, becomes_true }
 import ../share/game { Speech }
 import ../share/scoring
 import ./dealing { stack_next_deal }
@@ -172,5 +173,97 @@ test "case 7: neither the motion nor another debate counts" {
     second = House { ..first, code }
     second.take_turn(cats)
     expect height(second) == 13
+  })
+}
+
+// ## Through the page
+
+// What the form says of a draft: that it's a copy, or where it would take the House.
+fn outlook(tab: BrowserTab) -> List<Text> {
+  tab.texts(css("#floor form :is(#copied, .destination)"))
+}
+
+test "cases 1 and 6: a member sees that it's a copy, and keeps their draft to try again"
+    with test_tabs {
+  play(() => {
+    is_sealed = each(false, true)
+    house = if is_sealed { in_last_round(true) } else { begun() }
+    (tab, button) =
+      (house.tab(house.member(bo)), if is_sealed { "Hand it in" } else { "Give the speech" })
+    tab.type("Your speech", cats)
+    expect outlook(tab) == [copies_ann] and tab.count(css(".forecast, .caveat")) == 0
+    tab.click(button)
+    expect tab.texts(css(".field-error")) == [copies_ann] and outlook(tab).is_empty()
+    expect tab.value("Your speech") == cats and house.shown_to(house.member(bo)).is_my_move
+
+    tab.type("Your speech", "{cats} again")
+    expect outlook(tab) == [copies_ann]
+    tab.type("Your speech", "Every cat in this land deserves a warm hat today")
+    expect outlook(tab) == ["To 5"] and not tab.screen().contains("That copies")
+    tab.click(button)
+    expect not house.shown_to(house.member(bo)).is_my_move
+  })
+}
+
+test "case 3: a draft is a copy as soon as the other speech is given, whatever the ruling"
+    with test_tabs {
+  play(() => {
+    house = about_to_begin()
+    tab = house.tab(house.member(bo))
+    tab.type("Draft your next speech", cats)
+    expect outlook(tab) == ["To 13"]
+    house.speak(cats)
+    expect becomes_true(5s, () => outlook(tab) == [copies_ann])
+
+    own = house.tab(house.member(ann))
+    own.type("Draft your next speech", cats)
+    expect outlook(own) == [copies_ann]
+
+    house.rule(:rule_out)
+    expect becomes_true(5s, () => tab.is_visible("You have the floor"))
+    expect outlook(tab) == [copies_ann]
+  })
+}
+
+test "the page calls a draft a copy just when the server does, and in the same words"
+    with test_tabs {
+  play(() => {
+    house = begun()
+    for _ in 0..3 { house.pass() }
+    house.take_turn(dogs)
+    tab = house.tab(house.member(cy))
+    (draft, warning) = each(
+      ("Nonsense! CAT, in this land... deserves a warm hat—before the? Never.", copies_ann),
+      (dogs, "That copies ten words in a row from Bo's speech in round 2."),
+      ("Warm hat before the winter comes? Dogs need stout boots far more", ""),
+      ("{cats} {dogs}", ""),
+      ("{cats}{"!".repeat(400)}", ""),
+      ("{cats} h\u{430}ts", ""),
+    )
+    tab.type("Your speech", draft)
+    expect tab.texts(css("#copied")).join("") == warning
+    reply = post_speech(house, cy, draft)
+    expect reply.contains("That copies") != warning.is_empty() and reply.contains(warning)
+  })
+}
+
+test "the page can't tell that a draft matches another member's envelope" with test_tabs {
+  play(() => {
+    house = in_last_round(true)
+    house.hand_in(ann, :speech(dogs))
+    tab = house.tab(house.member(bo))
+    tab.type("Your speech", dogs)
+    expect outlook(tab) == ["To 22"]
+    tab.click("Hand it in")
+    expect house.shown_to(house.member(bo)).my_envelope == :speech(dogs)
+  })
+}
+
+test "how to play has the rule" with test_tabs {
+  play(() => {
+    house = begun()
+    tab = house.tab(house.member(ann))
+    tab.click("How to play")
+    expect tab.has_text(css(".copy-rule"), "refused if it has ten words in a row")
   })
 }

@@ -44,14 +44,7 @@ pub view Floor(debate: ShownDebate) {
   }
 
   if my_next_turn(debate) is some(turn) {
-    <SpeechForm
-      key={turn}
-      code={debate.code}
-      turn={turn}
-      has_floor={debate.is_my_move}
-      is_sealed={@is_sealed_round}
-      said={@said}
-    />
+    <SpeechForm key={turn} debate={debate} turn={turn} is_sealed={@is_sealed_round} said={@said}/>
   }
 }
 

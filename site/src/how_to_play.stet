@@ -23,6 +23,12 @@ pub view HowToPlay() {
       <p>"After three speeches each, the member whose target is nearest to the House wins."</p>
     </li>
   </ol>
+  <p class="copy-rule">
+    <strong>"No copying. "</strong>
+    "A speech is refused if it has ten words in a row from one already made in this debate, even your own or one that was ruled off topic. "
+    "You keep your draft, and can try again. "
+    "Anything shorter is for the Speaker to judge, and so are envelopes that match each other."
+  </p>
   <p class="sealed-rule">
     <strong>"Sealed closing speeches. "</strong>
     "Unless the Speaker switches this off, each member hands in their third speech, or a pass, in an envelope that nobody else can see into. "

@@ -1,10 +1,11 @@
 // Where a member writes their next speech, which they can begin before their turn comes.
 import icons { Icon }
 import widgets/dialog
+import ../../share/copying
 import ../../share/game { Speech, max_words, rounds }
 import ../../share/scoring
 import ../../share/words
-import ../../src/debates { ShownDebate }
+import ../../src/debates { Member, ShownDebate }
 import ../../src/envelopes
 import ../../src/floor
 import ./flight
@@ -24,24 +25,29 @@ pub fn my_next_turn(debate: ShownDebate) -> Int? {
 }
 
 // A draft is kept when a sealed round begins, since the same form then hands it in.
-pub view SpeechForm(code: Text, turn: Int, has_floor: Bool, is_sealed: Bool, said: [Text]) {
+pub view SpeechForm(debate: ShownDebate, turn: Int, is_sealed: Bool, said: [Text]) {
   var draft = ""
   live pieces = flight.mark(@draft, said)
   live word_count = @pieces.count(piece => piece.effect is not :no_word)
   live mixed_words = words.mixed_words(@draft)
+  live made = copying.speeches_made(debate.turns, debate.awaiting_ruling)
 
-  fn hand_in(speech: Speech) { await Server.envelopes.hand_in(code, :speech(speech)) }
+  fn hand_in(speech: Speech) { await Server.envelopes.hand_in(debate.code, :speech(speech)) }
 
   // allow(unchecked-edit): A speech starts blank, and replaces nothing.
   <form
     key={turn}
     on.submit={
-      if is_sealed { await hand_in(form) } else { await Server.floor.speak(code, turn, form) }
+      if is_sealed {
+        await hand_in(form)
+      } else {
+        await Server.floor.speak(debate.code, turn, form)
+      }
     }
   >
     <div>
       <label>
-        if has_floor { "Your speech" } else { "Draft your next speech" }
+        if debate.is_my_move { "Your speech" } else { "Draft your next speech" }
         <textarea
           name="speech"
           placeholder="Honorable members…"
@@ -55,6 +61,8 @@ pub view SpeechForm(code: Text, turn: Int, has_floor: Bool, is_sealed: Bool, sai
     </div>
     if not @mixed_words.is_empty() {
       <MixedWords mixed={@mixed_words}/>
+    } else if copy_refusal(@draft, @made, debate.members) is some(refusal) {
+      <p id="copied" class="alert danger" role="alert">{refusal}</p>
     } else if @word_count > 0 {
       <MarkedSpeech pieces={@pieces}/>
       <Forecast pieces={@pieces} height={scoring.height_of(said)}/>
@@ -64,15 +72,21 @@ pub view SpeechForm(code: Text, turn: Int, has_floor: Bool, is_sealed: Bool, sai
       <p>"Once it's handed in, your envelope can't be changed or taken back."</p>
       <div class="choices">
         <button class="primary"><Icon name={icons.mail}/>"Hand it in"</button>
-        <SealedPassButton code={code}/>
+        <SealedPassButton code={debate.code}/>
       </div>
-    } else if has_floor {
+    } else if debate.is_my_move {
       <div class="choices">
         <button class="primary"><Icon name={icons.megaphone}/>"Give the speech"</button>
-        <PassButton code={code} turn={turn}/>
+        <PassButton code={debate.code} turn={turn}/>
       </div>
     }
   </form>
+}
+
+// What the server would say of a copy. It gives any other reason to refuse a speech first.
+fn copy_refusal(draft: Str, made: [List<Text>], members: [Member]) -> Text? {
+  turn = try copying.copied_turn(try Speech.of(draft), made)
+  copying.refusal(members[turn % members.size].name, turn, members.size)
 }
 
 // This takes the forecast's place, since the speech can't be given as it is.
