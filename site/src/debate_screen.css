@@ -6,6 +6,12 @@ h1 { font-size: clamp(1.5rem, 1rem + 1.75vw, 2.25rem); overflow-wrap: anywhere }
 .business { overflow-wrap: anywhere }
 .my-move { box-shadow: 0 0 0 2px var(--primary) }
 
+/* In one column, the envelopes would push down the floor of someone who has a move to make. */
+@media (width < 56rem) {
+  .closing .business:has(.my-move) { display: contents }
+  .closing > :global(figure), .closing .my-move { order: -1 }
+}
+
 @media (min-width: 56rem) {
   .chamber { grid-template: auto 1fr / minmax(0, 1fr) 25rem }
   .business { grid-area: 1 / 2 / span 2 }
