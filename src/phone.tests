@@ -49,3 +49,18 @@ test "the speech form and the ruling buttons are above the envelopes just on tha
     expect top_down(sam)[0] == ".envelopes"
   })
 }
+
+test "each name under an envelope takes one line, and keeps to its own place" with test_tabs {
+  set_time_limit(2m)
+  play(() => {
+    house = in_full_sealed_round()
+    tab = on_phone(house, each(house.member(2), copy house.speaker))
+    (names, places) =
+      (tab.bounding_boxes(css(".envelopes .name")), tab.bounding_boxes(css(".envelopes li")))
+    expect names.size == 8 and not tab.overflows_horizontally(css(".envelopes"))
+    for at, name in names {
+      expect (name.height - names[ann].height).abs() < 1.0
+      expect name.x >= places[at].x and name.x + name.width <= places[at].x + places[at].width
+    }
+  })
+}

@@ -26,7 +26,15 @@ ol {
 
 li { display: flex; flex-direction: column; align-items: center; min-width: 0; margin: 0 }
 svg { width: 100%; max-width: clamp(4.5rem, 12vh, 8rem); margin-bottom: 0.25rem; overflow: visible; stroke-linejoin: round }
-.name { font: 600 clamp(0.875rem, 0.7rem + 0.6vw, 1.375rem)/1.25 var(--font-heading); overflow-wrap: anywhere }
+
+.name {
+  max-width: 100%;
+  overflow: hidden;
+  font: 600 clamp(0.875rem, 0.7rem + 0.6vw, 1.375rem)/1.25 var(--font-heading);
+  text-overflow: ellipsis;
+  white-space: nowrap;
+}
+
 .stage { color: var(--chalk); font-size: clamp(0.75rem, 0.65rem + 0.4vw, 1rem) }
 button { margin-top: 0.375rem }
 
