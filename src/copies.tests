@@ -2,10 +2,13 @@
 import json
 import tasks
 import test_tabs { BrowserTab, css }
+import server/backend
+import server/private_rows { Private }
 import server/scenarios { Reply, becomes_true }
 import ../share/game { Speech }
 import ../share/scoring
 import ./dealing { stack_next_deal }
+import ./debates
 import ./envelopes
 import ./floor
 import ./main { play }
@@ -174,6 +177,25 @@ test "case 7: neither the motion nor another debate counts" {
     second.take_turn(cats)
     expect height(second) == 13
   })
+}
+
+test "case 7: a debate that was saved with a copy on its record has the same heights and winner" {
+  saved = Debate {
+    motion: "More hats",
+    speaker_id: "Sam",
+    proposed_at: Moment.epoch(),
+    member_ids: ["Ann", "Bo"],
+    status: :opened,
+    turns: [:allowed(cats), :allowed(cats), :passed, :passed, :passed, :passed],
+  }
+
+  var db = State {}
+  db.debates.insert("HATS", saved)
+  db.targets.insert(("HATS", "Ann"), Private("Ann", 10))
+  db.targets.insert(("HATS", "Bo"), Private("Bo", -5))
+  shown = debates.describe(backend.fake_user("Sam"), db, "HATS", saved)
+  expect [1, 2, 6].map(count => scoring.height_after(shown.turns[..count])) == [13, 0, 0]
+  expect shown.standings.map(it => "{it.member_id} {it.distance}") == ["Bo 5", "Ann 10"]
 }
 
 // ## Through the page

@@ -1,6 +1,7 @@
 // The rules of procedure: how one change, made by `user_id`, may take a debate from what it `was`
 // to what it is `now`. `State.rules` holds every change to these. The mutations don't call them,
 // but make their own checks, so a slip in one is caught by the other.
+import ../share/copying
 import ../share/game { Envelope, Speech, Turn, min_members }
 import ./debate { Debate }
 
@@ -69,7 +70,12 @@ pub fn keeps_the_record(was: Debate, now: Debate) -> Bool {
 // checked as it was handed in.
 pub fn new_speech_is_in_order(was: Debate, now: Debate) -> Bool {
   speech = now.awaiting_ruling else return true
-  was.awaiting_ruling == speech or is_in_sealed_round(was) or Speech.of(speech) is not none
+  was.awaiting_ruling == speech or is_in_sealed_round(was) or may_be_said(was, speech)
+}
+
+pub fn may_be_said(debate: Debate, speech: Text) -> Bool {
+  made = copying.speeches_made(debate.turns, debate.awaiting_ruling)
+  Speech.of(speech) is not none and copying.copied_turn(speech, made) is none
 }
 
 fn is_in_sealed_round(debate: Debate) -> Bool {

@@ -4,7 +4,7 @@ import server/members
 import server/private_rows { Private }
 import server/saved_state
 import server/store
-import ../share/game { Envelope, Speech }
+import ../share/game { Envelope }
 import ./debate { Debate, DebateIndexes, has_no_repeats }
 import ./procedure
 import ./roles { Role }
@@ -163,7 +163,8 @@ pub State is saved_state.Stored {
     sealed_once = envelopes.all_changes(before.envelopes, ((code, member_id), old_row, new_row) => {
       (none, some(stored)) = (old_row, new_row) else return false
       envelope = stored.read(private_rows.read_as(member_id)) else return false
-      if envelope is :speech(speech) and Speech.of(speech) is none { return false }
+      was = before.debates.get(code) else return false
+      if envelope is :speech(speech) and not procedure.may_be_said(was, speech) { return false }
       not has_handed_in(before, code, member_id) and has_handed_in(after, code, member_id)
     })
 

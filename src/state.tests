@@ -197,6 +197,15 @@ test "a new speech keeps to the rules for its words, but one that's saved can st
   expect may_edit(sitting([], speech), "sam", debate => debate.status = :abandoned)
 }
 
+const ten_words = "One lump or two is a question for this House"
+
+test "a new speech isn't a copy, but one that's saved can still be ruled on" {
+  original: Turn = each(:allowed(ten_words), :ruled_out(ten_words))
+  expect may_edit(sitting([:passed]), "bo", debate => debate.awaiting_ruling = ten_words)
+  expect not may_edit(sitting([copy original]), "bo", debate => debate.awaiting_ruling = ten_words)
+  expect may_end_turn(sitting([original], ten_words), "sam", :allowed(ten_words))
+}
+
 test "the record is never rewritten" {
   ruled = sitting([:allowed("Tea")])
   expect not may_edit(ruled, "sam", debate => debate.turns = [:ruled_out("Tea")])
@@ -398,5 +407,17 @@ test "only the Speaker's ruling opens the next envelope, and abandoning opens no
   expect not is_allowed(reading, "sam", db => {
     read_out(edit db, [copy ruling], "Cake")
     edit_debate(edit db, debate => debate.status = :abandoned)
+  })
+}
+
+test "a new envelope isn't a copy, but one that's saved is still read" {
+  var db = sealed(sitting([:ruled_out(ten_words), :passed, :passed, :passed]))
+  expect is_allowed(db, "ann", it => hand_in(edit it, "ann", :speech("Tea")))
+  expect not is_allowed(db, "ann", it => hand_in(edit it, "ann", :speech(ten_words)))
+
+  hand_in(edit db, "ann", :speech(ten_words))
+  expect is_allowed(db, "bo", it => {
+    hand_in(edit it, "bo", :pass)
+    read_out(edit it, [], ten_words)
   })
 }
