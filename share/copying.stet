@@ -4,6 +4,15 @@ import ./words { words_in }
 
 const run_length = 10
 
+// The rule, a word at a time: ten of `words` in a row also come in a row in `earlier`.
+pub spec fn copies_by_the_book(words: [Text], earlier: [Text]) -> Bool {
+  any start in 0..words.size - 9 {
+    any earlier_start in 0..earlier.size - 9 {
+      every at in 0..10 { words[start + at] == earlier[earlier_start + at] }
+    }
+  }
+}
+
 // The words of each speech that has been made, by its turn, whatever the ruling on it. A pass or a
 // skip has none. Envelopes aren't among these, since a refusal would give away what one holds.
 pub fn speeches_made(turns: [Turn], awaiting_ruling: Text?) -> List<List<Text>> {
@@ -21,14 +30,24 @@ fn words_spoken(turn: Turn) -> List<Text> {
 
 // The earliest turn whose speech this one copies.
 pub fn copied_turn(speech: Str, made: [List<Text>]) -> Size? {
+  claim (result is none)
+    == (every earlier in made { not copies_by_the_book(words_in(speech), earlier) })
+  claim if result is some(turn) {
+    turn < made.size
+      and copies_by_the_book(words_in(speech), made[turn])
+      and every earlier in made[..turn] { not copies_by_the_book(words_in(speech), earlier) }
+  }
+
   words = words_in(speech)
   made.find_where(earlier => share_a_run(words, earlier))
 }
 
 fn share_a_run(words: [Text], earlier: [Text]) -> Bool {
-  for end in run_length..=words.size {
-    for earlier_end in run_length..=earlier.size {
-      if words[end - run_length..end] == earlier[earlier_end - run_length..earlier_end] {
+  claim result == copies_by_the_book(words, earlier)
+
+  for start in 0..=words.size - run_length {
+    for earlier_start in 0..=earlier.size - run_length {
+      if words[start..start + run_length] == earlier[earlier_start..earlier_start + run_length] {
         return true
       }
     }

@@ -2,11 +2,19 @@
 import calls
 import ../share/copying
 import ./debate { Debate }
+import ./fair_moves
 import ./namesakes
 import ./state { State }
 
 // Call this last, since any other reason to refuse a speech comes first.
 pub fn check_not_copied(db: State, debate: Debate, speech: Str) {
+  proved require not debate.member_ids.is_empty()
+  claim fails == fair_moves.is_copied(debate, speech)
+
+  // Numbering namesakes isn't proved never to overflow, but only a refusal does that.
+  claim never panics except [namesakes.take_number]
+  claim before namesakes.names_in(_, _) { fair_moves.is_copied(debate, speech) }
+
   made = copying.speeches_made(debate.turns, debate.awaiting_ruling)
   turn = copying.copied_turn(speech, made) else return
   name = namesakes.name_of(debate.member_for(turn), debate, namesakes.names_in(db, debate))

@@ -1,10 +1,14 @@
 // Which moves NOTES.md allows. Each mutation claims to succeed exactly when its move is fair, and
-// to save what was asked for. None of this runs, and it shares no code with the mutations' checks.
+// to save what was asked for. None of this runs, and it shares no code with the mutations' checks
+// but the splitting of a speech into words.
 //
 // A panic would refuse a fair move too, so most also claim to have none. They leave out the store's
-// own test that a key has its table's type, which a proof can't follow.
+// own test that a key has its table's type, which a proof can't follow. Those that take a
+// speech also leave out the numbering of namesakes, which they only do to refuse a copy.
 import server/private_rows
+import ../share/copying { copies_by_the_book }
 import ../share/game { Envelope, Turn }
+import ../share/words { words_in }
 import ./debate { Debate }
 import ./state { Envelopes, State }
 
@@ -43,6 +47,17 @@ pub spec fn may_speak_or_pass(debate: Debate, user_id: Text, turn: Int) -> Bool 
     and turn == debate.turns.size
     and user_id == debate.member_ids[(debate.first_seat + turn) % debate.member_ids.size]
     and debate.awaiting_ruling is none
+}
+
+// A speech has been made once it's on the floor or the record, and not while it's in an envelope.
+pub spec fn is_copied(debate: Debate, speech: Str) -> Bool {
+  (debate.awaiting_ruling is some(latest) and copies(speech, latest)) or any turn in debate.turns {
+    turn is :allowed(earlier) | :ruled_out(earlier) and copies(speech, earlier)
+  }
+}
+
+spec fn copies(speech: Str, earlier: Str) -> Bool {
+  copies_by_the_book(words_in(speech), words_in(earlier))
 }
 
 spec fn may_end_turn(debate: Debate, user_id: Text, turn: Int) -> Bool {

@@ -7,6 +7,7 @@ import ./access
 import ./copies
 import ./debate { Debate }
 import ./fair_moves { edits_only_debate, ends_turn }
+import ./namesakes
 import ./state { State }
 
 export mutation speak(
@@ -18,9 +19,13 @@ export mutation speak(
   speech: Speech,
 ) {
   spec found = (old db).debates.row(code)
-  claim succeeds == (found is some(was) and fair_moves.may_speak_or_pass(was, user.id, turn))
+  claim succeeds
+    == (found is some(was)
+      and fair_moves.may_speak_or_pass(was, user.id, turn)
+      and not fair_moves.is_copied(was, speech))
   claim edits_only_debate(old db, db, code)
-  claim never panics except [store.panic_key_has_wrong_type]
+  claim if fails { identical(db, old db) }
+  claim never panics except [store.panic_key_has_wrong_type, namesakes.take_number]
   claim if succeeds and found is some(was) {
     db.debates.row(code) == Debate { ..was, awaiting_ruling: speech, moved_at: tx.now }
   }

@@ -4,6 +4,7 @@
 import ../share/copying
 import ../share/game { Envelope, Speech, Turn, min_members }
 import ./debate { Debate }
+import ./fair_moves
 
 pub fn begins_in_order(debate: Debate, user_id: Str) -> Bool {
   debate.speaker_id == user_id
@@ -74,6 +75,8 @@ pub fn new_speech_is_in_order(was: Debate, now: Debate) -> Bool {
 }
 
 pub fn may_be_said(debate: Debate, speech: Text) -> Bool {
+  claim result == (Speech.of(speech) is not none and not fair_moves.is_copied(debate, speech))
+
   made = copying.speeches_made(debate.turns, debate.awaiting_ruling)
   Speech.of(speech) is not none and copying.copied_turn(speech, made) is none
 }

@@ -15,6 +15,7 @@ import ./floor
 import ./motions { Proposal }
 import ./order_paper { Row }
 import ./people
+import ./procedure
 import ./roles { Role }
 import ./seats
 import ./state { State }
@@ -368,7 +369,12 @@ pub fn hand_in_keeps_secret(
   )
 }
 
-// Nor does handing in give away what has just been handed in.
+fn is_refused(debate: Debate, contents: Contents) -> Bool {
+  contents is :speech(speech) and not procedure.may_be_said(debate, speech)
+}
+
+// Nor does handing in give away what has just been handed in. A copy never is handed in: its author
+// is refused, and `hand_in` claims that nothing is then saved.
 pub fn contents_stay_secret(
   edit real: World,
   user: User,
@@ -377,6 +383,11 @@ pub fn contents_stay_secret(
   other_contents: Contents,
 ) -> Holds fails nothing {
   claim result
+
+  if real.db.debates.get(code) is some(debate)
+      and (is_refused(debate, contents) or is_refused(debate, other_contents)) {
+    return proof_only(true)
+  }
 
   var other = copy real
   real_outcome = outcome(() => envelopes.hand_in(user, edit real.db, edit real.tx, code, contents))
