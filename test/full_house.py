@@ -1,8 +1,8 @@
 #!/usr/bin/env python3
 """Plays the largest game against the built server: eight members, who each give three speeches of
 twenty long words that nobody has said before. It's played with the closing speeches sealed, and
-without."""
-import http.cookiejar, json, os, re, subprocess, time, urllib.request
+without. Each member first tries to copy the latest speech on the record."""
+import http.cookiejar, json, os, re, subprocess, time, urllib.error, urllib.request
 
 origin = os.environ["URL"].rstrip("/")
 
@@ -45,6 +45,16 @@ def speech_for(turn):
     return gap.join(f"{turn * 20 + word:é>19}" for word in range(20))
 
 
+def expect_refused_as_copy(give, copied_turn, order):
+    try:
+        give(speech_for(copied_turn))
+    except urllib.error.HTTPError as refusal:
+        source = f"{order[copied_turn % 8]}'s speech in round {copied_turn // 8 + 1}"
+        assert json.load(refusal)["message"] == f"That copies ten words in a row from {source}."
+    else:
+        raise AssertionError("a copy was accepted")
+
+
 def play(speaker, members, is_sealed):
     code = speaker("motions/propose", motion="This House would reach the Moon")
     for member in members.values():
@@ -53,12 +63,17 @@ def play(speaker, members, is_sealed):
 
     order = [member["name"] for member in speaker("debates/show", code=code)["members"]]
     for turn, name in enumerate(order * (2 if is_sealed else 3)):
-        members[name]("floor/speak", code=code, turn=turn, speech=speech_for(turn))
+        speak = lambda speech: members[name]("floor/speak", code=code, turn=turn, speech=speech)
+        if turn > 0:
+            expect_refused_as_copy(speak, turn - 1, order)
+        speak(speech_for(turn))
         speaker("chair/rule", code=code, turn=turn, ruling="allow")
 
     if is_sealed:
         for turn in reversed(range(16, 24)):
-            members[order[turn % 8]]("envelopes/hand_in", code=code, contents={"speech": speech_for(turn)})
+            hand_in = lambda speech: members[order[turn % 8]]("envelopes/hand_in", code=code, contents={"speech": speech})
+            expect_refused_as_copy(hand_in, 15, order)
+            hand_in(speech_for(turn))
         for turn in range(16, 24):
             assert speaker("debates/show", code=code)["awaiting_ruling"] == speech_for(turn)
             speaker("chair/rule", code=code, turn=turn, ruling="allow")
