@@ -63,7 +63,7 @@
 - The last speech counts like any other, though nobody can reply to it. Who speaks first, and so last, is drawn by lot.
 - The page starts with sealing switched on. A debate isn't sealed if it opened before there was a choice, or is opened by a call that makes none.
 - In a sealed round, everyone sees who has handed in, who has been skipped and who is still awaited. "Your move" is shown to each member who is awaited, and then to the Speaker during the reading.
-- On a phone, the speech form or the ruling buttons come above the envelopes while it's that person's move. Each name under an envelope takes one line, and is cut short with "…" if need be.
+- On a phone, the speech form or the ruling buttons come above the envelopes while it's that person's move. Each name under an envelope takes one line, and is cut short with "…" if need be, even if that hides a namesake's number or "(you)".
 - The page says beforehand that an envelope can't be changed or taken back, and that the other envelopes may change its marks and forecast. The Speaker is asked, by name, before skipping someone.
 - A Speaker who confirms a skip after that member has handed in is told that it's too late, and so is a member who hands in after being skipped.
 - A second envelope is refused, even if it's the same as the first. A blank speech is refused, and isn't taken for a pass.

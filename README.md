@@ -17,6 +17,13 @@ After two rounds, each member hands in one envelope, in any order. It holds a sp
 
 Once nobody is awaited, the envelopes are opened one at a time, in the order of speaking, and the Speaker rules on each speech. Words count in the order that they're read, so a new word in two allowed speeches is fresh in the first and a repeat in the second. If the debate is abandoned, its unopened envelopes stay sealed for good.
 
+## No copying
+A speech is refused if ten of its words in a row also come in a row, in that order, in a speech already made in that debate. Words are compared as they are for the height. It doesn't matter whose that speech was, even the member's own, or how it's ruled on. The motion, other debates and repeats within one speech don't count, and anything shorter is for the Speaker to judge.
+
+The refusal names the earliest speech that's copied: "That copies ten words in a row from Ann's speech in round 1." The page shows that in place of the forecast as a member types. They keep their draft, and may try again. Speeches that were saved before this rule stay as they are.
+
+A sealed speech is checked as it's handed in, against the first two rounds. It isn't compared with the other envelopes, since a refusal would give away what one holds. If two envelopes match, both are read, and the Speaker judges them.
+
 ## What counts as a word
 Any visible punctuation mark, symbol or emoji ends a word, as a space does, so "hats,and" is two words. These are the exceptions, which are ignored:
 - an apostrophe, however the keyboard types it, so "don't" and "don’t" are both "dont"
@@ -33,7 +40,8 @@ A speech is refused if one of its words has letters from more than one of the La
 `stet prove --thorough` proves what follows. It trusts Stet's store, its sign-in, and its carrying of calls between the page and the server. Unless it says so, a proof is about calls that return, and doesn't rule out a panic.
 - **No call breaks the procedure,** even one that's added later. Nobody is seated by someone else, or once the debate has opened. Whoever the Speaker unseats is barred from that debate for good, and nobody else is. Members speak only in their turn, or by envelope in a sealed round, and for three rounds at most. Only the Speaker opens, rules or skips. Sealing is chosen as a debate opens, and never changes. Nobody else abandons a debate but one of its members, once it has opened and has had no move for 24 hours. Those are by the server's clock, and run from its proposal if an earlier release saved its last move. No motion, speech or ruling is changed afterward.
 - **No call breaks the sealed round,** even one that's added later. Only a member who is awaited hands in or is skipped, and an envelope never changes. None is opened while a member is awaited, or by abandoning. As soon as nobody is awaited, the places are read in the order of speaking, each once and just as it was handed in. The reading stops at each speech until the Speaker has ruled on it.
-- **A move is accepted exactly when it's fair, and saves what was asked for.** That covers proposing, sitting down, unseating, opening, speaking, passing, handing in, ruling, skipping and abandoning. A proposal is also refused if the code that's drawn for it is taken, or if its proposer is over the day's limit. Counting toward that limit is only tested. The code that saves a move can't panic, apart from the store's own check of a key's type, and of a member's having no envelope yet. For an opening, that's only tested.
+- **No call accepts a copy,** even one that's added later. No speech is given or handed in that has ten words in a row from one on its debate's record, whether that was allowed or ruled out. A speech that's otherwise fair is accepted if it has no such run, and one that's refused changes no debate and no envelope. Of a list of speeches, the one that's found is the earliest that's copied. Splitting a speech into words, the name and the round in the refusal, and the page's warning are only tested.
+- **A move is accepted exactly when it's fair, and saves what was asked for.** That covers proposing, sitting down, unseating, opening, speaking, passing, handing in, ruling, skipping and abandoning. A proposal is also refused if the code that's drawn for it is taken, or if its proposer is over the day's limit. Counting toward that limit is only tested. The code that saves a move can't panic, apart from the store's own check of a key's type, and of a member's having no envelope yet, and an overflow in numbering namesakes as a copy is refused. For an opening, that's only tested.
 - **The debate screen is sent what's saved:** the motion, the turns, and the whole of the speech that awaits a ruling. It's told that it's your move exactly when you may speak, hand in or rule. It's also told exactly when you may abandon the debate, whether you're barred from it, and whether it's sealed. In a sealed round, it's told who is awaited and who has handed in. You're always sent your own envelope.
 - **No two people have the same name in a debate.** Its Speaker, its members and a member who abandoned it have the same names for every viewer, and in the standings and the winners. Of a list of names, the first of each kind is kept, and the rest are numbered. That the list is in the order of sitting down, that each number is the lowest, which names count as the same, and the name of whoever proposed the next motion are only tested.
 - **Targets are fair and fixed.** As a debate opens, each member is dealt a different one, which never changes. It's a multiple of 5 other than 0, in the range that NOTES.md gives. That the lots are drawn afresh, and that any target can come up, is only tested.
@@ -43,7 +51,7 @@ A speech is refused if one of its words has letters from more than one of the La
   - No other route can open a saved target, or make one from a guess to compare with it, though one could compare two that are saved. That the rest give nothing away, such as joining, signing in and inviting, is only tested, by playing a game with two different deals. Nothing checks how long a reply takes.
 - **Envelopes are secret.**
   - Nothing that the debate screen or the list of debates is sent depends on what's in anyone else's envelope, apart from what opening it has put on the floor or the record. That includes its length, and whether it's a pass.
-  - No move's reply or refusal depends on what an envelope holds. Nor does anything else that a move saves, until that envelope is open. That covers the move that hands it in, and the same changes to accounts as for targets.
+  - No move's reply or refusal depends on what an envelope holds. Nor does anything else that a move saves, until that envelope is open. That covers the move that hands it in, except that its author is refused if it's a copy, and the same changes to accounts as for targets.
   - No other route can look in an envelope. As with targets, the rest is only tested, by playing a round with two different envelopes, and nothing checks how long a reply takes.
 - **The height follows the brief.** A word's first use adds one, each later use subtracts one, and only a speech that's allowed adds words. Splitting a speech into words, ignoring case, punctuation and lone accents, and telling that a word mixes alphabets are only tested.
 - **The nearest target wins.** At the end, the standings that are sent have each member once, with their saved target, its distance from the final height, and a place behind all who came nearer. A listed debate's winners are just the members whose targets came nearest. A debate that hasn't ended has neither. A person is sent at most 50 current debates and 10 past ones at a time. Which those are is only tested.
@@ -55,8 +63,8 @@ The limits on a motion's length and a speech's length, words and alphabets are c
 Everything else is only tested, by `stet test --thorough --scripts`. That includes all that the page draws, that a visitor sees no debate, that the page's JavaScript finds the same words as the server does, and races, lost replies, crashes and restarts. Nothing stops one person from playing with two accounts, or from coming back with another after being unseated. Nor does anything stop whoever runs the server from reading the targets and the envelopes in its files.
 
 ## Finding your way
-- share/ has the game's terms, words and scoring, which both sides use.
-- src/ is the server. Start at debate.stet, which is what's saved. procedure.stet and state.stet say how it may change, and access.stet says who may see and do what. namesakes.stet says what each person is called. envelopes.stet and reading.stet are the sealed round.
+- share/ has the game's terms, words, scoring and rule against copying, which both sides use.
+- src/ is the server. Start at debate.stet, which is what's saved. procedure.stet and state.stet say how it may change, and access.stet says who may see and do what. namesakes.stet says what each person is called. envelopes.stet and reading.stet are the sealed round, and copies.stet refuses a copied speech.
 - In src/, fair_moves.stet and verdict.stet say what the mutations and the queries are proved to do, and secrecy.stet proves that they keep the targets and the envelopes secret. None of those runs.
 - site/ is the page. Start at site/src/debate_screen.stet. It uses Stet's look, data table, tabs, dialogs, toasts, avatars, icons and relative times. The chart and the envelopes are drawn by hand, since Stet has no part for either.
 - Accounts are the starter's. Anyone can join, with a code that's mailed to them. Staff can invite and disable people. Admins give roles, and can demote or disable each other.
