@@ -37,30 +37,50 @@ Case and invisible characters make no difference, but an accent on a letter or a
 A speech is refused if one of its words has letters from more than one of the Latin, Greek and Cyrillic alphabets, since that could disguise a repeat. Other look-alikes are for the Speaker to judge. "сор" wholly in Cyrillic is fresh after "cop", and so is "c0p".
 
 ## What's proved, and what's only tested
-`stet prove --thorough` proves what follows. It trusts Stet's store, its sign-in, and its carrying of calls between the page and the server. Unless it says so, a proof is about calls that return, and doesn't rule out a panic.
-- **No call breaks the procedure,** even one that's added later. Nobody is seated by someone else, or once the debate has opened. Whoever the Speaker unseats is barred from that debate for good, and nobody else is. Members speak only in their turn, or by envelope in a sealed round, and for three rounds at most. Only the Speaker opens, rules or skips. Sealing is chosen as a debate opens, and never changes. Nobody else abandons a debate but one of its members, once it has opened and has had no move for 24 hours. Those are by the server's clock, and run from its proposal if an earlier release saved its last move. No motion, speech or ruling is changed afterward.
-- **No call breaks the sealed round,** even one that's added later. Only a member who is awaited hands in or is skipped, and an envelope never changes. None is opened while a member is awaited, or by abandoning. As soon as nobody is awaited, the places are read in the order of speaking, each once and just as it was handed in. The reading stops at each speech until the Speaker has ruled on it.
-- **No call accepts a copy,** even one that's added later. No speech is given or handed in that has ten words in a row from one on its debate's record, whether that was allowed or ruled out. A speech that's otherwise fair is accepted if it has no such run, and one that's refused changes no debate and no envelope. Of a list of speeches, the one that's found is the earliest that's copied. Splitting a speech into words, the name and the round in the refusal, and the page's warning are only tested.
-- **A move is accepted exactly when it's fair, and saves what was asked for.** That covers proposing, sitting down, unseating, opening, speaking, passing, handing in, ruling, skipping and abandoning. A proposal is also refused if the code that's drawn for it is taken, or if its proposer is over the day's limit. Counting toward that limit is only tested. The code that saves a move can't panic, apart from the store's own check of a key's type, and of a member's having no envelope yet, and an overflow in numbering namesakes as a copy is refused. For an opening, that's only tested.
-- **The debate screen is sent what's saved:** the motion, the turns, and the whole of the speech that awaits a ruling. It's told that it's your move exactly when you may speak, hand in or rule. It's also told exactly when you may abandon the debate, whether you're barred from it, and whether it's sealed. In a sealed round, it's told who is awaited and who has handed in. You're always sent your own envelope.
-- **No two people have the same name in a debate.** Its Speaker, its members and a member who abandoned it have the same names for every viewer, and in the standings and the winners. Of a list of names, the first of each kind is kept, and the rest are numbered. That the list is in the order of sitting down, that each number is the lowest, which names count as the same, and the name of whoever proposed the next motion are only tested.
-- **Targets are fair and fixed.** As a debate opens, each member is dealt a different one, which never changes. It's a multiple of 5 other than 0, in the range that NOTES.md gives. That the lots are drawn afresh, and that any target can come up, is only tested.
-- **Targets are secret.**
-  - Until a debate ends, nothing that the debate screen or the list of debates is sent depends on anyone else's target. A member is always sent their own. Abandoning a debate shows nobody a target.
-  - No move's reply or refusal depends on a target, even one that it has just dealt, and no move copies one to anywhere else that's saved. The same goes for giving a role, disabling an account and withdrawing an invitation.
-  - No other route can open a saved target, or make one from a guess to compare with it, though one could compare two that are saved. That the rest give nothing away, such as joining, signing in and inviting, is only tested, by playing a game with two different deals. Nothing checks how long a reply takes.
-- **Envelopes are secret.**
-  - Nothing that the debate screen or the list of debates is sent depends on what's in anyone else's envelope, apart from what opening it has put on the floor or the record. That includes its length, and whether it's a pass.
-  - No move's reply or refusal depends on what an envelope holds. Nor does anything else that a move saves, until that envelope is open. That covers the move that hands it in, except that its author is refused if it's a copy, and the same changes to accounts as for targets.
-  - No other route can look in an envelope. As with targets, the rest is only tested, by playing a round with two different envelopes, and nothing checks how long a reply takes.
-- **The height follows the brief.** A word's first use adds one, each later use subtracts one, and only a speech that's allowed adds words. Splitting a speech into words, ignoring case, punctuation and lone accents, and telling that a word mixes alphabets are only tested.
-- **The nearest target wins.** At the end, the standings that are sent have each member once, with their saved target, its distance from the final height, and a place behind all who came nearer. A listed debate's winners are just the members whose targets came nearest. A debate that hasn't ended has neither. A person is sent at most 50 current debates and 10 past ones at a time. Which those are is only tested.
-- **Each word gets its own mark.** It's marked fresh exactly when it isn't in an earlier allowed speech, or earlier in its own. The marks add up to how far the speech moves the House if it's allowed. That the floor gives its marks and forecast the words said so far, and an unopened envelope's those of the first two rounds, is only tested.
-- **The chart and the record end at the height that decides the winner.** Each turn that they're given has the height after it by the same rule, and marks that add up to the change. Drawing those is only tested.
+`stet prove --thorough` proves the rules below. It trusts Stet's store, its sign-in, and its carrying of calls between the page and the server. These limits apply to all of them:
+- **What counts as a word is only tested.** That covers splitting a speech into words, ignoring case, punctuation and lone accents, and telling that a word mixes alphabets. The rules on copying, height and marks are proved for the words that were found.
+- **What the page draws is only tested.** The proofs stop at what it's sent, and at the marks and heights that it works out.
+- A proof doesn't rule out a panic, unless it says so. Nor does it check data that another release saved.
 
-The limits on a motion's length and a speech's length, words and alphabets are checked on every call. So are the limit of eight seats, that nobody has two, and that the Speaker and anyone who is barred have none. The rules about saved data cover this build's changes, and aren't checked on what another release has saved.
+### Playing
+The first three rules hold for every call, even one that's added later.
+- **Nobody breaks the procedure.**
+  - People seat themselves, and only until the debate opens. Whoever the Speaker unseats is barred from that debate for good, and nobody else is.
+  - Only the Speaker opens, rules or skips. Sealing is chosen as the debate opens, and never changes.
+  - Members speak only in their turn, or by envelope in a sealed round, and for three rounds at most. No motion, speech or ruling is changed afterward.
+  - Only the Speaker may abandon a debate, until it has opened and gone 24 hours without a move. Then its members may too. That's by the server's clock, and counts from the proposal if an earlier release saved the last move.
+- **Envelopes are read fairly.** Only a member who is awaited hands in or is skipped, and an envelope never changes. None is opened while a member is awaited, or by abandoning. Once nobody is awaited, each is read once, just as it was handed in, in the order of speaking. The reading waits at each speech for the Speaker's ruling.
+- **A copy is refused.** No speech is accepted, on the floor or in an envelope, if it has ten words in a row from a speech that's on the record by then, however that was ruled on. Envelopes aren't compared with each other, so two closing speeches can still be the same.
+- **A move is accepted exactly when the rules allow it, and saves what was asked for.** That covers proposing, sitting down, unseating, opening, speaking, passing, handing in, ruling, skipping and abandoning.
+  - A refused speech uses nothing up. The search for a copy finds the earliest speech that's copied, but the name and the round in the refusal are only tested.
+  - A proposal is also refused if its new code happens to be taken, or if its proposer is over the day's limit. Counting toward that limit is only tested.
+  - The code that saves a move can't panic, except perhaps in an opening, in the store's own checks on a key, or in numbering namesakes for a copy's refusal.
+- **Each member is dealt a different target, which never changes.** It's a multiple of 5 other than 0, in the range that NOTES.md gives. That the draw is random is only tested.
 
-Everything else is only tested, by `stet test --thorough --scripts`. That includes all that the page draws, that a visitor sees no debate, that the page's JavaScript finds the same words as the server does, and races, lost replies, crashes and restarts. Nothing stops one person from playing with two accounts, or from coming back with another after being unseated. Nor does anything stop whoever runs the server from reading the targets and the envelopes in its files.
+### Scoring
+- **The height follows the words.** A word's first use adds one, each later use subtracts one, and only a speech that's allowed counts.
+- **The nearest target wins.** The standings have each member once, with their target and its distance from the final height, behind everyone who came nearer. The list of debates names just those who came nearest. There are no standings or winners before the end.
+- **Each word gets its own mark.** On the record, it's marked fresh exactly when it isn't in an earlier allowed speech, or earlier in its own. A speech's marks add up to how far it moves the House. A draft, an envelope and a speech that awaits its ruling are marked by the same code, but that they're compared with the right earlier words is only tested.
+- **The chart and the record are given the true height after each turn,** so they end at the height that decides the winner.
+
+### What each person is sent
+- **The debate screen is sent what's saved:** the motion, the turns, the whole of the speech that awaits a ruling, and whether the closing speeches are sealed. In a sealed round, it's told who is awaited and who has handed in. You're always sent your own target and your own envelope.
+- **It's told what you may do:** "your move" exactly when you may speak, hand in or rule, whether you may abandon the debate, and whether you're barred from it.
+- **No two people in a debate are sent with exactly the same name,** and everyone is sent the same names for its Speaker, members and winners. Names can still look the same on the screen, as with an extra space in one. Which names count as the same, who gets which number, and the name of whoever proposed the next motion are only tested.
+- **Your list has at most 50 current debates and 10 past ones at a time.** That it has all of yours, and nobody else's, is only tested.
+
+### Secrets
+- **Targets are secret.** Until a debate ends, nothing that the debate screen or the list of debates is sent depends on anyone else's target. Abandoning a debate shows nobody a target.
+- **Envelopes are secret.** Until someone else's envelope is opened, nothing that those two screens are sent depends on what it holds, even its length or whether it's a pass.
+- **No move gives either away,** by its reply, by a refusal or by anything else that it saves, apart from opening an envelope when its place comes. That includes dealing the targets and handing in, though an author is told if their own envelope is a copy. Nor does giving a role, disabling an account or withdrawing an invitation.
+- **No other route can read a saved target or envelope,** or check a guess against one, though it could tell whether two saved ones are equal. Beyond that, routes such as joining, signing in and inviting are only tested for leaks, by playing with two different deals and two different envelopes.
+
+### Not proved
+These are checked on every call: the limits on a motion's length, and on a speech's length, words and alphabets. So are the limit of eight seats, that nobody has two, and that the Speaker and anyone who is barred have none.
+
+Everything else is only tested, by `stet test --thorough --scripts`. That includes that a visitor sees no debate, that the page's JavaScript finds the same words as the server does, and races, lost replies, crashes and restarts.
+
+Nothing checks whether the time that a reply takes gives a secret away. Nothing stops one person from playing with two accounts, or from coming back with another after being unseated. Whoever runs the server can read the targets and the envelopes in its files. REVIEWS.md has the known bugs and gaps.
 
 ## Finding your way
 - share/ has the game's terms, words, scoring and rule against copying, which both sides use.
