@@ -30,3 +30,37 @@ I saw each of these. Most are gaps that README.md or NOTES.md already names, and
 10. **A covered target can't be uncovered once its debate is abandoned,** since the button goes.
 11. **A motion can be blank to the eye.** U+3164 alone is accepted, and its link on the order paper is 7 pixels wide.
 12. **Whoever runs the server can read an unopened envelope,** which is plain text in the data folder. On a local network, that may well be one of the players.
+
+## 2027-01-08, of 742e6e4
+The code is the same as in the review above, so I looked where that didn't. By the built server's routes and in Chromium, I tried:
+- accounts: joining at an invited or a taken address, staff acting on an admin's invitation, a reset link, being disabled in mid-draft, signing out and in, and a list of 1,205 people
+- upgrading from four earlier releases with debates under way and pages open, going back to an earlier release, a second server on the same data, and data behind a link or missing
+- the next debate, the Back button between debates and with a question open, and odd addresses and page cursors
+- a lost reply to a proposal or an opening, two tabs handing in at once, and typing with an input method while others move
+- a search of the punctuation, symbols and accents up to U+1FFFF for any that draw nothing, stacked accents, and pasted drafts of up to 50,000 characters
+- whether the Speaker can tell a sealed pass from a long speech by the time that `debates/show` takes. The medians of 1,500 calls were the same.
+
+I found three bugs, all small. I saw no lost data, no panic, and no target or envelope sent to the wrong person. I couldn't try `stet deploy docker` or its backups, since this copy of Stet lacks the tool.
+
+### Bug: an invisible character splits a word, so repeats count as fresh and a copy gets through
+- **Input.** The first member says "Every cat in this land deserves a warm hat before the winter comes", which takes the House to 13. The second gives the same speech with U+FFFC (the object replacement character) in the middle of "warm". The third says `"e\ufffcvery c\ufffcat deser\ufffcves wi\ufffcnter"`, as Python writes it. The Speaker allows whatever is accepted.
+- **Right answer.** The second is refused as a copy, and the third is four repeats, worth −4. README.md says that "invisible characters make no difference", and that only a visible symbol ends a word. Chromium draws nothing for U+FFFC, and gives it no width.
+- **What it did.** It accepted the second as 14 words, worth −10. It counted the third as eight fresh words, worth +8. Each half of a word gets its own mark, so a careful Speaker could notice.
+
+### Bug: signing out uncovers a covered target
+- **Input.** In a debate that has opened, Ann presses "Cover my target". She signs out, as she would to lend her phone. Then she signs in again in the same browser, and opens the debate.
+- **Right answer.** Her target is still covered. NOTES.md says "That browser then keeps it covered until they show it".
+- **What it did.** It showed "Your secret target −5, sink 5" and drew her line on the chart, for anyone beside her to see. The cover did last through a reload, and through signing in again after the cookie was lost.
+
+### Bug: a Hebrew name garbles its line on the order paper
+- **Input.** Someone named "שרה" proposes a motion. A minute later, one of its members looks at their first screen.
+- **Right answer.** The line has "Speaker:", her name, a dot and "1 minute ago", as it does for Sam.
+- **What it did.** From left to right, it drew "Speaker:", "1", the dot, her name and "minute ago".
+
+### For the owner to decide
+I saw each of these, and none is in the list above.
+
+1. **A name can turn the text after it backward.** A member named U+202E and "maS" is drawn as "Sam", unnumbered, in a debate whose Speaker is Sam. Their lines on the record read "1 dnuoR · Sam". NOTES.md says that names aren't checked for invisible characters.
+2. **An upgrade can change a finished debate's result, with no notice.** One that 3fcb71e saved, with a lone accent for a speech, had ended at 5. It now ends at 4, and its winner is off by 1 in place of 0. NOTES.md allows this, and it could change who won.
+3. **Targets' labels cover each other on the final chart when the House flies high.** Eight members who each added about ten a turn took it to 242. On a screen 390 wide, the labels for 100 and 20 were then half hidden. The standings below had them all.
+4. **A draft moves as it's typed.** On a screen 390 wide, another member's speech of twenty words pushed the box down by 225 pixels, and it came back up once that was ruled on. The text and the caret were kept.
