@@ -2,12 +2,14 @@
 // faults: hidden characters, an uncovered target and muddled names".
 import json
 import test_tabs { css }
+import unicode
 import server/scenarios { Reply }
 import ../share/game { Speech }
 import ../share/scoring
+import ../share/words
 import ./dealing { stack_next_deal }
 import ./main { play }
-import ./scenes { House, bo, cy, opened }
+import ./scenes { House, ann, bo, cy, opened }
 
 with scenarios
 
@@ -52,4 +54,41 @@ test "case 1: U+FFFC disguises neither a copy nor a repeat, and is no word" with
 
 test "a speech that's already saved is counted without its U+FFFC" {
   expect scoring.height_after([:allowed(cats), :allowed(split_repeats)]) == 9
+}
+
+fn characters_in(property: Str) -> List<Char> {
+  var found = List<Char>()
+  for range in (unicode.property_ranges(property) else panic("it's known")).chunks(2) {
+    for code in range[0]..=range[1] {
+      found.push(Char.of(u32(code)) else panic("it's a character"))
+    }
+  }
+
+  found
+}
+
+// Unicode's categories don't say what's drawn, so this asks the browser. Past U+FFFF it leaves out
+// the private and unassigned characters, of which there are nearly a million.
+test "no character ends a word unless a browser gives it room" with test_tabs {
+  set_time_limit(5m)
+  play(() => {
+    house = about_to_begin()
+    tab = house.tab(house.member(ann))
+    assigned = ["P", "S", "N"].flat_map(category => characters_in(category))
+    others = ["Co", "Cn"].flat_map(it => characters_in(it).filter(c => c <= '\u{ffff}'))
+    enders = (assigned + others).filter(c => words.word_count("a{c}b") == 2)
+
+    var unseen = List<Text>()
+    for batch in enders.chunks(1000) {
+      tab.type("Your speech", "")
+      tab.paste("Your speech", "x " + batch.map(c => "x{c}").join(" "))
+      widths = tab.bounding_boxes(css("#floor .word")).map(box => box.width)
+      expect widths.size == batch.size + 1
+      for at, c in batch {
+        if widths[at + 1] < widths[0] + 0.5 { unseen.push(u32(c).hex(4)) }
+      }
+    }
+
+    expect unseen == []
+  })
 }
