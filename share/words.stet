@@ -120,16 +120,19 @@ fn is_accent(c: Char) -> Bool {
       | '\u{fe7e}'
 }
 
-// Unicode calls these symbols, but they draw nothing.
-const blank_braille = '\u{2800}'
-const blank_note = '\u{1d159}'
+// Unicode calls the first three symbols, but they draw nothing: the blank Braille pattern, the null
+// notehead and the object replacement character. It gives the others no meaning, and common fonts
+// leave them blank.
+fn is_blank(c: Char) -> Bool {
+  c is '\u{2800}' | '\u{1d159}' | '\u{fffc}'
+    or c is '\u{f6d1}' | '\u{fb37}' | '\u{fb3d}' | '\u{fb3f}' | '\u{fb42}' | '\u{fb45}'
+}
 
 // An invisible character makes no difference, or it would disguise a repeat from the Speaker.
 fn is_visible(c: Char) -> Bool {
   not unicode.is_default_ignorable(c)
     and unicode.category(c) is not :control | :format
-    and c != blank_braille
-    and c != blank_note
+    and not is_blank(c)
 }
 
 fn first_visible(text: Str) -> Char? {

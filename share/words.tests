@@ -63,6 +63,11 @@ test "an invisible character changes nothing, wherever it's put" (start: Text, e
   expect words_in("{start}{unseen}{end}") == words_in("{start}{end}")
 }
 
+test "a character that common fonts leave blank doesn't end a word" {
+  blank = each("\u{f6d1}", "\u{fb37}", "\u{fb3d}", "\u{fb3f}", "\u{fb42}", "\u{fb45}")
+  expect words_in("wa{blank}rm") == ["warm"]
+}
+
 test "a comma or full stop is ignored only directly between two digits" {
   expect words_in("1,000,000.50") == ["100000050"]
   expect words_in(each("1, 2", "1 ,2", "1..2", "1,-2", "1',2", "1:2")) == ["1", "2"]
@@ -78,7 +83,7 @@ test "a fraction, a raised digit or a phone maker's own picture is a symbol" {
 
 const apostrophes: [Str] = ["'", "’", "‘", "‛", "´", "`", "ʼ", "′", "＇", "\u{ff40}", "΄", "՚", "׳"]
 const hyphens: [Str] = ["-", "\u{2010}", "\u{2011}", "﹣", "－", "\u{58a}", "\u{5be}"]
-const blank_symbols: [Str] = ["\u{2800}", "\u{1d159}"]
+const blank_symbols: [Str] = ["\u{2800}", "\u{1d159}", "\u{fffc}"]
 
 test "every mark, symbol and emoji in Unicode ends a word, but for the exceptions" {
   ranges = unicode.property_ranges(each("P", "S", "Extended_Pictographic")) else panic("it's known")
