@@ -1,7 +1,7 @@
 // Speeches with invisible characters in them. The numbered cases are those of the ticket "Five
 // faults: hidden characters, an uncovered target and muddled names".
 import json
-import test_tabs { css }
+import test_tabs { BrowserTab, css }
 import unicode
 import server/scenarios { Reply }
 import ../share/game { Speech }
@@ -90,5 +90,80 @@ test "no character ends a word unless a browser gives it room" with test_tabs {
     }
 
     expect unseen == []
+  })
+}
+
+// ## How a speech is drawn
+
+// Where each word is, from the top left corner of its speech, and how wide it is.
+fn layout(tab: BrowserTab, within: Str) -> List<Text> {
+  speech = tab.bounding_box(css("{within} .speech"))
+  tab.bounding_boxes(css("{within} .word")).map(box => {
+    [box.x - speech.x, box.y - speech.y, box.width].map(it => it.to_fixed(1)).join(" ")
+  })
+}
+
+fn left_to_right(tab: BrowserTab, within: Str) -> List<Text> {
+  (texts, boxes) = (tab.texts(css("{within} .word")), tab.bounding_boxes(css("{within} .word")))
+  placed = List.filled_by(texts.size, at => (boxes[at].x.to_int_clamped(0, 9_999), copy texts[at]))
+  placed.sorted().map(it => copy it.1)
+}
+
+const newest = ".record li:first-child"
+
+test "case 2: U+2800 can't make a backward Hebrew speech read forward" with test_tabs {
+  set_time_limit(2m)
+  play(() => {
+    (house, forward) = (about_to_begin(), "כל חתול בארץ הזאת ראוי לכובע חם לפני בוא החורף")
+    house.take_turn(forward)
+    expect height(house) == 10
+
+    (tab, backward) = (house.tab(house.member(bo)), forward.words().list().reversed())
+    tab.type("Your speech", backward.join(" "))
+    plain = layout(tab, "#floor")
+    tab.type("Your speech", backward.join("\u{2800} "))
+    expect layout(tab, "#floor") == plain
+    tab.click("Give the speech")
+
+    sam = house.tab(house.speaker)
+    expect layout(sam, "#floor") == plain
+    anns = left_to_right(sam, newest)
+    sam.click("Allow it")
+    expect height(house) == 0 and left_to_right(sam, newest) == anns.reversed()
+  })
+}
+
+test "case 3: a blank character inside a word draws no gap, and moves no letter" with test_tabs {
+  set_time_limit(2m)
+  play(() => {
+    house = about_to_begin()
+    house.take_turn("שלום")
+    expect height(house) == 1
+
+    tab = house.tab(house.member(bo))
+    tab.type("Your speech", "שלום")
+    plain = layout(tab, "#floor")
+    for blank in "\u{115f}\u{1160}\u{3164}\u{ffa0}\u{1d159}\u{1c}\u{1f}\u{2800}".chars {
+      tab.type("Your speech", "של{blank}ום")
+      expect tab.texts(css("#floor .word.repeat")) == ["שלום"] and layout(tab, "#floor") == plain
+    }
+
+    tab.click("Give the speech")
+    house.rule(:allow)
+    expect height(house) == 0
+    house.take_turn("hats\u{2800}hats\u{2800}hats")
+    expect house.tab(house.speaker).texts(css("#height, .record .speech"))
+      == ["1", "hatshatshats", "שלום", "שלום"]
+  })
+}
+
+test "case 4: emoji and Persian keep the characters that shape them" with test_tabs {
+  play(() => {
+    house = about_to_begin()
+    (emoji, persian) = ("Hats for 👨\u{200d}👩\u{200d}👧 and ❤\u{fe0f}", "می\u{200c}خواهم")
+    house.take_turn(emoji)
+    expect height(house) == 3
+    house.take_turn(persian)
+    expect house.tab(house.speaker).texts(css("#height, .record .speech")) == ["4", persian, emoji]
   })
 }
