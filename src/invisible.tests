@@ -9,7 +9,7 @@ import ../share/scoring
 import ../share/words
 import ./dealing { stack_next_deal }
 import ./main { play }
-import ./scenes { House, ann, bo, cy, opened }
+import ./scenes { House, ann, bo, cy, in_last_round, opened }
 
 with scenarios
 
@@ -165,5 +165,63 @@ test "case 4: emoji and Persian keep the characters that shape them" with test_t
     expect height(house) == 3
     house.take_turn(persian)
     expect house.tab(house.speaker).texts(css("#height, .record .speech")) == ["4", persian, emoji]
+  })
+}
+
+// This leaves out signs that can be seen, such as the Arabic number sign, and the thousands of
+// characters past U+FFFF that Unicode has only reserved.
+fn invisible_characters() -> List<Char> {
+  signs = characters_in("Prepended_Concatenation_Mark")
+  unseen = ["Default_Ignorable_Code_Point", "Cc", "Cf"].flat_map(it => characters_in(it))
+    + "\u{2800}\u{1d159}\u{fffc}\u{f6d1}\u{fb37}\u{fb3d}\u{fb3f}\u{fb42}\u{fb45}".chars.list()
+  Set.of(unseen).keys().filter(c => {
+    not c.is_space()
+      and not signs.has(c)
+      and (c <= '\u{ffff}' or unicode.category(c) is not :unassigned)
+  })
+}
+
+fn layout_of_draft(tab: BrowserTab, draft: Str) -> List<Text> {
+  tab.type("Your speech", "")
+  tab.paste("Your speech", draft)
+  layout(tab, "#floor")
+}
+
+// Each @ is a place for an invisible character. Digits and punctuation have no direction of their
+// own, so they're the easiest to move.
+const places = "@של@ום@ @ 1,@000 עו@לם@! @2@3 @ha@ts@ #@4 @(5)@ @"
+
+test "an invisible character takes no room in a speech and moves nothing, wherever it is"
+    with test_tabs {
+  set_time_limit(5m)
+  play(() => {
+    house = about_to_begin()
+    tab = house.tab(house.member(ann))
+    for batch in invisible_characters().chunks(25) {
+      plain = layout_of_draft(tab, batch.map(_ => places.replace("@", "")).join(" "))
+      drawn = layout_of_draft(tab, batch.map(c => places.replace("@", "{c}")).join(" "))
+      expect (batch, drawn == plain) == (batch, true)
+    }
+  })
+}
+
+test "every place that shows a speech leaves out its invisible characters" with test_tabs {
+  play(() => {
+    (house, unseen) = (in_last_round(), each("\u{2800}", "\u{ad}", "\u{202e}"))
+    (speech, shown) = ("{unseen} warm{unseen}hats\u{2029}{unseen} now", "warmhats now")
+    tab = house.tab(house.member(ann))
+    tab.type("Your speech", "\u{3164}(h\u{2800}\u{430}ts)")
+    expect tab.has_text(css("#mixed-words"), "“h\u{430}ts” mixes")
+    tab.type("Your speech", speech)
+    expect tab.texts(css("#floor .speech")) == [copy shown]
+    tab.click("Hand it in")
+    expect tab.texts(css("#own-envelope .speech")) == [copy shown]
+
+    house.hand_in(bo, :pass)
+    house.hand_in(cy, :pass)
+    sam = house.tab(house.speaker)
+    expect sam.texts(css("#floor .speech")) == [copy shown]
+    sam.click(each("Allow it", "Rule it off topic"))
+    expect sam.texts(css(".record .speech, .record del"))[0] == shown
   })
 }
