@@ -33,7 +33,7 @@
 - A refused speech uses nothing up.
 - The page and the server accept the same speeches.
 - Each word gets its own mark, and no punctuation is lost from a speech as it's shown.
-- No invisible character changes the order in which a speech's letters and words are shown.
+- An invisible character never changes a speech's words, or the order in which they and their letters are shown. Wherever a speech is shown, it takes no room and moves nothing, unless it shapes an emoji or a letter, as a joiner or non-joiner may.
 - Members take turns in the same order for three rounds, and then the debate ends. In a sealed round, that's the order in which their envelopes are read.
 - The Speaker rules on every speech before the next is given or opened. No target is shown to others until the last place is on the record.
 - A speech that's ruled out uses up the turn.
@@ -82,7 +82,8 @@
 - The apostrophes are ' ’ ‘ ‛ ´ \` ʼ ′, the full-width forms, and those on Greek, Armenian and Hebrew keyboards. They're ignored even as quotation marks. A dash (– or —) or a minus sign isn't a hyphen, so it ends a word.
 - The rule for lone accents is about combining ones. Unicode calls ˆ and ˇ letters, so each is a word by itself, for the Speaker to judge. It calls ¨ a symbol, so that ends a word.
 - Anything visible that isn't a letter, a digit or an accent counts as punctuation or a symbol, including ½ and ². Emoji such as 1️⃣ and ℹ️ aren't words.
-- The invisible characters are Unicode's control, format and default-ignorable ones, other than spaces. So are U+2800, U+FFFC and U+1D159, and six that common fonts leave blank: U+F6D1, U+FB37, U+FB3D, U+FB3F, U+FB42 and U+FB45.
+- The invisible characters are Unicode's control, format and default-ignorable ones, other than spaces. So are U+2800, U+FFFC and U+1D159, and six that common fonts leave blank: U+F6D1, U+FB37, U+FB3D, U+FB3F, U+FB42 and U+FB45. The few format characters that can be seen, such as the Arabic number sign, count as invisible but are still shown.
+- A speech is shown with one plain space for each gap, even if it's ruled out. The box that it's typed in holds it as it was typed.
 - An invisible character or a lone accent doesn't part two hyphens, or a comma from its digits.
 - A code may be typed in either case, with or without spaces and hyphens, in the form or in the address. The form takes a pasted link too.
 - The Speaker is asked before unseating someone. That person may still watch, is told why they're offered no seat, and may sit in any other debate. A member who gives up their own seat may come back, even if the Speaker was just being asked about them.

@@ -1,5 +1,6 @@
 // What counts as a word, and when two words are the same.
 import unicode
+import ./invisible { is_visible, keycap_frame }
 
 // A word as it was typed, with the punctuation around it. `letters` is what spells the word, and is
 // empty if the piece is punctuation that stands alone. It `touches_next` if no space parts the two.
@@ -77,9 +78,8 @@ fn split_at_punctuation(run: Str) -> List<Piece> {
 
 type Role = spells | ignored | ends_word
 
-// Unicode calls these a letter and an accent, but one is an emoji and the other makes a digit one.
+// Unicode calls this a letter, but it's an emoji. So is a digit in a keycap's frame.
 const information_emoji = '\u{2139}'
-const keycap_frame = '\u{20e3}'
 
 // What a visible character does, given the last one that counted and the `rest` of its run.
 fn role_of(before: Char?, c: Char, rest: Str) -> Role {
@@ -118,21 +118,6 @@ fn is_accent(c: Char) -> Bool {
     or c is '\u{37a}' | '\u{fc5e}'..='\u{fc63}' | '\u{ff9e}' | '\u{ff9f}'
     or c is '\u{fe70}' | '\u{fe72}' | '\u{fe74}' | '\u{fe76}' | '\u{fe78}' | '\u{fe7a}' | '\u{fe7c}'
       | '\u{fe7e}'
-}
-
-// Unicode calls the first three symbols, but they draw nothing: the blank Braille pattern, the null
-// notehead and the object replacement character. It gives the others no meaning, and common fonts
-// leave them blank.
-fn is_blank(c: Char) -> Bool {
-  c is '\u{2800}' | '\u{1d159}' | '\u{fffc}'
-    or c is '\u{f6d1}' | '\u{fb37}' | '\u{fb3d}' | '\u{fb3f}' | '\u{fb42}' | '\u{fb45}'
-}
-
-// An invisible character makes no difference, or it would disguise a repeat from the Speaker.
-fn is_visible(c: Char) -> Bool {
-  not unicode.is_default_ignorable(c)
-    and unicode.category(c) is not :control | :format
-    and not is_blank(c)
 }
 
 fn first_visible(text: Str) -> Char? {

@@ -6,6 +6,7 @@ import server/scenarios { Reply, becomes_true, kill, start, wait }
 import ./account { joined }
 import ./chair
 import ./dealing { stack_next_deal }
+import ./invisible { characters_in }
 import ./main { play }
 import ./scenes { House, gathered, opened }
 
@@ -157,10 +158,18 @@ test "a member sees what each word will do, and the Speaker rules on it" with te
 }
 
 // Follows a speech from its typing to the record. `marks` is the text of each word's mark, with
-// spaces between them, and `repeats` is the same for the repeats alone.
-fn expect_speech(house: House, speech: Str, marks: Str, repeats: Str, height: Str) {
+// spaces between them, and `repeats` is the same for the repeats alone. Give what's `typed` if it
+// isn't shown just as it is.
+fn expect_speech(
+  house: House,
+  speech: Str,
+  marks: Str,
+  repeats: Str,
+  height: Str,
+  typed: Str? = none,
+) {
   member = house.tab(house.member(house.shown().turns.size % 2))
-  member.type("Your speech", speech)
+  member.type("Your speech", typed else speech)
   expect member.is_visible("{marks.words().list().size} of 20 words")
   expect_marks(member, "#floor", speech, marks, repeats)
   forecast = member.texts(css(".destination"))
@@ -213,9 +222,10 @@ test "the page and the server see through the same disguises" with test_tabs {
   play(() => {
     stack_next_deal([-5, 5])
     house = opened(["Ann", "Bo"])
-    repeats = "STRASSE ｔｅａ 𝐓𝐞𝐚 te\u{ad}a cafe\u{301} οδος 𐐨"
+    repeats = "STRASSE ｔｅａ 𝐓𝐞𝐚 tea cafe\u{301} οδος 𐐨"
     speech = "Straße tea café cafe ΟΔΟΣ 𐐀 {repeats}"
-    expect_speech(house, speech, speech, repeats, "−1")
+    typed = speech.replace("𝐓𝐞𝐚 tea", "𝐓𝐞𝐚 te\u{ad}a")
+    expect_speech(house, speech, speech, repeats, "−1", typed: typed)
     house.skip_turns(5)
     expect house.shown().standings.map(it => "{it.name} {it.distance}") == ["Ann 4", "Bo 6"]
   })
@@ -328,17 +338,6 @@ test "no invisible character changes the order in which a browser draws a speech
       expect (unseen, is_in_order) == (unseen, true)
     }
   })
-}
-
-fn characters_in(category: Str) -> List<Char> {
-  var found = List<Char>()
-  for range in (unicode.property_ranges(category) else panic("it's known")).chunks(2) {
-    for code in range[0]..=range[1] {
-      found.push(Char.of(u32(code)) else panic("it's a character"))
-    }
-  }
-
-  found
 }
 
 test "the words used and the result count both words of Hear,hear" with test_tabs {

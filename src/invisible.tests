@@ -56,7 +56,7 @@ test "a speech that's already saved is counted without its U+FFFC" {
   expect scoring.height_after([:allowed(cats), :allowed(split_repeats)]) == 9
 }
 
-fn characters_in(property: Str) -> List<Char> {
+pub fn characters_in(property: Str) -> List<Char> {
   var found = List<Char>()
   for range in (unicode.property_ranges(property) else panic("it's known")).chunks(2) {
     for code in range[0]..=range[1] {
@@ -189,7 +189,7 @@ fn layout_of_draft(tab: BrowserTab, draft: Str) -> List<Text> {
 
 // Each @ is a place for an invisible character. Digits and punctuation have no direction of their
 // own, so they're the easiest to move.
-const places = "@של@ום@ @ 1,@000 עו@לם@! @2@3 @ha@ts@ #@4 @(5)@ @"
+const places = "@של@ום@ @ 1,@000 עו@לם@! @2@3 @ha@ts@ e@\u{301}a #@4 @(5)@ @"
 
 test "an invisible character takes no room in a speech and moves nothing, wherever it is"
     with test_tabs {

@@ -2,12 +2,13 @@
 import icons { Icon }
 import widgets/tabs
 import ../../share/game { rounds }
+import ../../share/invisible { as_shown }
 import ../../share/scoring
 import ../../src/debates { ShownDebate }
 import ./benches { SeatAvatar }
 import ./flight { Leg, height_text }
 import ./how_to_play { HowToPlay }
-import ./speech { Change, MarkedSpeech, in_typed_order }
+import ./speech { Change, MarkedSpeech }
 
 table Paper | title: Str {
   record    | "The record"
@@ -60,7 +61,7 @@ view Entry(debate: ShownDebate, leg: Leg) {
       match leg.turn {
         :allowed(_) => <MarkedSpeech pieces={leg.pieces}/>
         :ruled_out(speech) => <p class="void">
-          <del>{in_typed_order(speech)}</del> " " <span class="badge danger">"Off topic"</span>
+          <del>{as_shown(speech)}</del> " " <span class="badge danger">"Off topic"</span>
         </p>
         :passed => <p class="void">"Passed."</p>
         :skipped => <p class="void">"Skipped by the Speaker."</p>

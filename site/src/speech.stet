@@ -1,24 +1,16 @@
 // A speech, with what each word does to the House.
-import unicode
+import ../../share/invisible { as_shown }
 import ./flight { Piece, change_text, height_text }
 
 pub view MarkedSpeech(pieces: [Piece]) {
   <p class="speech">
     for i, piece in pieces key i {
-      <span class="word {piece.effect.name}">{in_typed_order(piece.text)}</span>
+      shown = as_shown(piece.text)
+      if shown.is_empty() { continue }
+      <span class="word {piece.effect.name}">{shown}</span>
       if piece.touches_next { <wbr/> } else { " " }
     }
   </p>
-}
-
-// Leaves out the invisible characters that tell a browser which way to draw text. With those, the
-// Speaker could be shown "hats" while "stah" is counted. Hebrew and Arabic go right to left anyway.
-pub fn in_typed_order(text: Str) -> Text {
-  unicode.split_where(text, c => is_direction_control(c)).join("")
-}
-
-fn is_direction_control(c: Char) -> Bool {
-  c is '\u{61c}' | '\u{200e}' | '\u{200f}' | '\u{202a}'..='\u{202e}' | '\u{2066}'..='\u{2069}'
 }
 
 // Where a speech would take the House from `height`, if it were allowed.

@@ -3,13 +3,14 @@ import icons { Icon }
 import widgets/dialog
 import ../../share/copying
 import ../../share/game { Speech, max_words, rounds }
+import ../../share/invisible { as_shown }
 import ../../share/scoring
 import ../../share/words
 import ../../src/debates { Member, ShownDebate }
 import ../../src/envelopes
 import ../../src/floor
 import ./flight
-import ./speech { Forecast, MarkedSpeech, SealedCaveat, in_typed_order }
+import ./speech { Forecast, MarkedSpeech, SealedCaveat }
 
 // The next turn on which this person will speak, if they have one left.
 pub fn my_next_turn(debate: ShownDebate) -> Int? {
@@ -29,7 +30,7 @@ pub view SpeechForm(debate: ShownDebate, turn: Int, is_sealed: Bool, said: [Text
   var draft = ""
   live pieces = flight.mark(@draft, said)
   live word_count = @pieces.count(piece => piece.effect is not :no_word)
-  live mixed_words = words.mixed_words(@draft)
+  live mixed_words = words.mixed_words(as_shown(@draft))
   live made = copying.speeches_made(debate.turns, debate.awaiting_ruling)
 
   fn hand_in(speech: Speech) { await Server.envelopes.hand_in(debate.code, :speech(speech)) }
@@ -91,7 +92,7 @@ fn copy_refusal(draft: Str, made: [List<Text>], members: [Member]) -> Text? {
 
 // This takes the forecast's place, since the speech can't be given as it is.
 view MixedWords(mixed: [Text]) {
-  live named = mixed.map(word => "“{in_typed_order(word)}”").join(", ")
+  live named = mixed.map(word => "“{word}”").join(", ")
 
   <p id="mixed-words" class="alert danger" role="alert">
     "{@named} {if mixed.size == 1 { "mixes" } else { "mix" }} alphabets. "
