@@ -1,6 +1,7 @@
 // Reads back what the debate screen shows.
-import test_tabs { css }
+import test_tabs { BrowserTab, css }
 import server/scenarios { becomes_true }
+import ./account { sign_in_by_form }
 import ./dealing { stack_next_deal }
 import ./main { play }
 import ./scenes { House, in_last_round, opened }
@@ -79,6 +80,33 @@ test "a target stays covered until its member shows it, however they come back" 
 }
 
 type WayBack = reload | new_tab | back_button
+
+// Whoever is signed in on this tab signs out, and `name` signs in and opens the debate.
+fn hand_over(tab: BrowserTab, house: House, name: Str) {
+  tab.click("Sign out")
+  sign_in_by_form(tab, name, "a-password")
+  tab.visit("/debates/{house.code}")
+}
+
+test "a target stays covered when its member signs out and lends their phone" with test_tabs {
+  play(() => {
+    stack_next_deal([10, -5, 20])
+    house = opened(["Ann", "Bo", "Cy"])
+    tab = house.tab(house.member(0))
+    tab.click("Cover my target")
+
+    hand_over(tab, house, "Bo")
+    expect tab.texts(css("#my-target")) == ["−5"]
+    tab.click("Cover my target")
+    tab.click("Show my target")
+
+    hand_over(tab, house, "Ann")
+    expect tab.count(css(".target, #my-target, #gap")) == 0
+    tab.click("Show my target")
+    hand_over(tab, house, "Ann")
+    expect tab.texts(css("#my-target, .target")) == ["10", "10 · You"]
+  })
+}
 
 test "the record has every turn, newest first, with what it did to the House" with test_tabs {
   play(() => {
