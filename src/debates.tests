@@ -1,6 +1,6 @@
 // Reads back what the debate screen shows.
-import test_tabs { BrowserTab, css }
-import server/scenarios { becomes_true }
+import test_tabs { BrowserTab, css, open_tab }
+import server/scenarios { becomes_true, move_clock }
 import ./account { sign_in_by_form }
 import ./dealing { stack_next_deal }
 import ./main { play }
@@ -105,6 +105,46 @@ test "a target stays covered when its member signs out and lends their phone" wi
     tab.click("Show my target")
     hand_over(tab, house, "Ann")
     expect tab.texts(css("#my-target, .target")) == ["10", "10 · You"]
+  })
+}
+
+// What can happen to a browser that two members share. Either of them may be next to sign in.
+type SharedStep = press_cover | reload | sign_out(is_bo_next: Bool) | session_ends(is_bo_next: Bool)
+type SharedSteps = List<SharedStep> where it.size <= 6
+
+test "in a shared browser, each target is covered exactly when its own member last covered it" (
+  steps: SharedSteps,
+) with test_tabs {
+  set_time_limit(2m)
+  play(() => {
+    house = opened(["Ann", "Bo"])
+    var tab = open_tab("/debates/{house.code}", browser: "phone")
+    var user = Text("Ann"), covered = Set<Text>()
+    sign_in_by_form(tab, user, "a-password")
+    for step in [SharedStep.press_cover] + steps {
+      match step {
+        :press_cover => if covered.add(user) {
+          tab.click("Cover my target")
+        } else {
+          tab.click("Show my target")
+          covered.swap_remove(user)
+        }
+        :reload => tab.reload()
+        :sign_out(is_bo_next) => {
+          user = if is_bo_next { "Bo" } else { "Ann" }
+          hand_over(tab, house, user)
+        }
+        :session_ends(is_bo_next) => {
+          user = if is_bo_next { "Bo" } else { "Ann" }
+          tab.close()
+          move_clock(24h * 400)
+          tab = open_tab("/debates/{house.code}", browser: "phone")
+          sign_in_by_form(tab, user, "a-password")
+        }
+      }
+
+      expect tab.count(css(".target, #my-target, #gap")) == if covered.has(user) { 0 } else { 3 }
+    }
   })
 }
 
