@@ -26,6 +26,7 @@
 - Each member is dealt one target when the debate opens, and it never changes.
 - No two members of a debate have the same target.
 - Until the debate ends, nobody but its member can find out a target, not even the Speaker. Abandoning it never shows one.
+- A covered target stays covered in that browser until its member shows it, or the debate ends, whoever signs in or out meanwhile.
 
 ### Speeches
 - A speech has one to twenty words, and none of them has letters from more than one of the Latin, Greek and Cyrillic alphabets.
@@ -91,6 +92,6 @@
 - A space at either end of a name, or how its accents are typed, doesn't make it different. Names that only look alike aren't numbered.
 - Names and motions aren't checked for invisible characters.
 - When a debate is over, the first who took part to propose another motion is its Speaker. Anyone with the old debate's code is shown the way to the new one, and takes a seat afresh.
-- A member may cover their target. That browser then keeps it covered until they show it, in later debates too.
+- A member may cover their target. Each person's cover is their own, and that browser keeps it for their later debates too.
 - A member may draft their next speech before their turn. Nobody else sees it until they give it, or their envelope is opened. A draft of a closing speech is kept when the sealed round begins.
 - Turns have no time limit, and nobody can rule or skip for a Speaker who has left.

@@ -1,4 +1,5 @@
 // Reads back what the debate screen shows.
+import random
 import test_tabs { BrowserTab, css, open_tab }
 import server/scenarios { becomes_true, move_clock }
 import ./account { sign_in_by_form }
@@ -109,20 +110,21 @@ test "a target stays covered when its member signs out and lends their phone" wi
 }
 
 // What can happen to a browser that two members share. Either of them may be next to sign in.
-type SharedStep = press_cover | reload | sign_out(is_bo_next: Bool) | session_ends(is_bo_next: Bool)
-type SharedSteps = List<SharedStep> where it.size <= 6
+type SharedStep = press_cover | reload | sign_out | session_ends
 
-test "in a shared browser, each target is covered exactly when its own member last covered it" (
-  steps: SharedSteps,
-) with test_tabs {
+// Joining is slow, so this takes a few long walks and not many short ones.
+test "in a shared browser, each target is covered exactly when its own member last covered it"
+    with test_tabs {
   set_time_limit(2m)
   play(() => {
     house = opened(["Ann", "Bo"])
     var tab = open_tab("/debates/{house.code}", browser: "phone")
     var user = Text("Ann"), covered = Set<Text>()
     sign_in_by_form(tab, user, "a-password")
-    for step in [SharedStep.press_cover] + steps {
-      match step {
+    var rng = random.new(each(1, 2, 3, 4))
+    for _ in 0..30 {
+      next = if rng.below(2) == 0 { "Ann" } else { "Bo" }
+      match SharedStep.all[rng.below(SharedStep.all.size)] {
         :press_cover => if covered.add(user) {
           tab.click("Cover my target")
         } else {
@@ -130,12 +132,12 @@ test "in a shared browser, each target is covered exactly when its own member la
           covered.swap_remove(user)
         }
         :reload => tab.reload()
-        :sign_out(is_bo_next) => {
-          user = if is_bo_next { "Bo" } else { "Ann" }
+        :sign_out => {
+          user = next
           hand_over(tab, house, user)
         }
-        :session_ends(is_bo_next) => {
-          user = if is_bo_next { "Bo" } else { "Ann" }
+        :session_ends => {
+          user = next
           tab.close()
           move_clock(24h * 400)
           tab = open_tab("/debates/{house.code}", browser: "phone")

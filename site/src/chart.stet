@@ -8,8 +8,9 @@ import ./floating_house { Cloud, FloatingHouse }
 import ./scale { Scale }
 
 pub view Chart(debate: ShownDebate, legs: [Leg]) {
-  // The browser keeps this, so that a reload doesn't show the target to a rival.
-  live is_target_covered = storage.slot("is_target_covered", false)
+  // The browser keeps this, so that coming back doesn't show the target to a rival. Of the areas
+  // that are an account's own, only `:unsent` outlasts a sign-out.
+  live is_target_covered = storage.slot("is_target_covered", false, area: :unsent)
   live scale = Scale(debate.members.size, legs.map(leg => leg.height))
   live height = legs.last()?.height else 0
   live my_target = debate.members.first_where(member => member.is_me)?.target
