@@ -88,6 +88,21 @@ test "everyone sees namesakes numbered alike, whoever speaks first" with scenari
   })
 }
 
+test "names that differ only in a gap or an invisible character are numbered"
+    with scenarios, test_tabs {
+  play(() => {
+    house = gathered_namesakes(["Ann Lee", "Ann  Lee", "Ann\u{a0}Lee", "AnnLee", "Sam\u{200b}"])
+    for viewer in [copy house.speaker, house.member(1), house.member(4)] {
+      tab = house.tab(viewer)
+      expect tab.texts(css(".benches .name")).map(name => name.replace(" (you)", ""))
+        == ["Ann Lee", "Ann Lee (2)", "Ann Lee (3)", "AnnLee", "Sam (2)"]
+      expect tab.texts(css("hgroup p")) == ["Speaker: Sam"]
+    }
+
+    expect house.member(1).send(Server.account.my_name()) == "Ann  Lee"
+  })
+}
+
 test "when a namesake gives up her seat, the others are numbered afresh" with scenarios, test_tabs {
   play(() => {
     house = gathered_namesakes(["Ann", "ann", "Ann (2)"])
