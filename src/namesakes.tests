@@ -1,3 +1,4 @@
+import random
 import test_tabs { css }
 import server/scenarios { becomes_true, move_clock }
 import ./account { joined_as }
@@ -24,7 +25,7 @@ test "case, a space at either end and how an accent is typed don't make a name d
   expect tell_apart(["Ann", "Ann ", "Zoe", "Zoë"]) == ["Ann", "Ann (2)", "Zoe", "Zoë"]
 }
 
-const pool: [Str] = ["Ann", "ann", "Ann (2)", "ANN (3)", "ann (2) (2)", "Bo"]
+const pool: [Str] = ["Ann", "ann", "Ann (2)", "ANN (3)", "ann (2) (2)", "Bo", "B o"]
 
 // The ticket's rule, for names in ASCII.
 fn by_the_book(names: [Text]) -> List<Text> {
@@ -44,6 +45,45 @@ type Picks = List<u8> where it.size <= 9
 test "any names are numbered as the rule says" (picks: Picks) {
   names = picks.map(pick => Text(pool[Int(pick) % pool.size]))
   expect tell_apart(names) == by_the_book(names)
+}
+
+// These lists are the test's own, so that a slip in the code's doesn't change what's expected.
+const gaps: [Str] = [" ", "  ", "\t", "\u{a0}", "\u{200a}", "\u{3000}", " \u{200b} "]
+
+const unseen: [Str] = [
+  "\u{200b}",
+  "\u{200d}",
+  "\u{ad}",
+  "\u{202e}",
+  "\u{fe0f}",
+  "\u{3164}",
+  "\u{2800}",
+  "\u{fffc}",
+]
+
+// Types the name with other gaps, and with invisible characters anywhere in it.
+fn disguised(name: Str, edit rng: random.Rng) -> Text {
+  var typed = ""
+  for c in "{name}{" ".repeat(rng.below(2))}".chars {
+    if rng.below(4) == 0 { typed += unseen[rng.below(unseen.size)] }
+    typed += if c == ' ' { Text(gaps[rng.below(gaps.size)]) } else { "{c}" }
+  }
+
+  typed
+}
+
+fn undisguised(name: Str) -> Text {
+  var plain = Text(name)
+  for it in unseen { plain = plain.replace(it, "") }
+  for gap in gaps { plain = plain.replace(gap, " ") }
+  plain.words().list().join(" ")
+}
+
+test "no gap or invisible character changes who is numbered, or how" (picks: Picks, seed: u32) {
+  names = picks.map(pick => Text(pool[Int(pick) % pool.size]))
+  var rng = random.new(seed), typed = List<Text>()
+  for name in names { typed.push(disguised(name, edit rng)) }
+  expect tell_apart(typed).map(name => undisguised(name)) == by_the_book(names)
 }
 
 // ## Through the page
