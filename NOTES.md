@@ -22,6 +22,9 @@
 - Someone whom the Speaker has unseated never has a seat in that debate again.
 - The motion never changes.
 
+### Names
+- No two people in a debate have names that differ only in case, invisible characters, or the width of a gap.
+
 ### Targets
 - Each member is dealt one target when the debate opens, and it never changes.
 - No two members of a debate have the same target.
@@ -88,9 +91,9 @@
 - An invisible character or a lone accent doesn't part two hyphens, or a comma from its digits.
 - A code may be typed in either case, with or without spaces and hyphens, in the form or in the address. The form takes a pasted link too.
 - The Speaker is asked before unseating someone. That person may still watch, is told why they're offered no seat, and may sit in any other debate. A member who gives up their own seat may come back, even if the Speaker was just being asked about them.
-- Where people in a debate have the same name, ignoring case, the Speaker keeps it, or else whoever sat down first. Each of the others, in the order that they sat down, gets the lowest number from 2 that makes their name unlike anyone else's there, as in "Ann (2)". Everyone sees those names wherever that debate names a person, including on the order paper. Accounts keep their own names.
-- A space at either end of a name, or how its accents are typed, doesn't make it different. Names that only look alike aren't numbered.
-- Names and motions aren't checked for invisible characters.
+- Where people in a debate have the same name, the Speaker keeps it, or else whoever sat down first. Each of the others, in the order that they sat down, gets the lowest number from 2 that makes their name unlike anyone else's there, as in "Ann (2)". Everyone sees those names wherever that debate names a person, including on the order paper. Accounts keep their own names.
+- Case, invisible characters, a space at either end and how accents are typed don't make a name different. Nor does the kind or number of spaces where both have a gap, but "AnnLee" isn't "Ann Lee". Names that only look alike aren't numbered.
+- No name or motion is refused for its invisible characters.
 - When a debate is over, the first who took part to propose another motion is its Speaker. Anyone with the old debate's code is shown the way to the new one, and takes a seat afresh.
 - A member may cover their target. Each person's cover is their own, and that browser keeps it for their later debates too.
 - A member may draft their next speech before their turn. Nobody else sees it until they give it, or their envelope is opened. A draft of a closing speech is kept when the sealed round begins.

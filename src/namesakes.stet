@@ -1,5 +1,6 @@
 // What each person is called in a debate, where two accounts may have the same name.
 import unicode
+import ../share/invisible { as_shown, is_visible }
 import ./account
 import ./debate { Debate }
 import ./state { State }
@@ -70,8 +71,11 @@ fn take_number(name: Str, edit taken: Set<Text>) -> Text {
   numbered(name, number)
 }
 
-// A browser would draw "Ann  (2)" just as it does "Ann (2)", so the name is trimmed.
-fn numbered(name: Str, number: Int) -> Text { "{unicode.trim(name)} ({number})" }
+fn numbered(name: Str, number: Int) -> Text { "{as_shown(name)} ({number})" }
 
-// Names are the same if their keys are. As in a word, İ is a capital of i.
-fn key_of(name: Str) -> Text { unicode.name_key(name).replace("i\u{307}", "i") }
+// Names are the same if their keys are. No invisible character counts, even one that shapes a
+// letter. As in a word, İ is a capital of i.
+fn key_of(name: Str) -> Text {
+  visible = unicode.split_where(name, c => not c.is_space() and not is_visible(c)).join("")
+  unicode.name_key(as_shown(visible)).replace("i\u{307}", "i")
+}
