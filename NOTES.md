@@ -24,6 +24,7 @@
 
 ### Names
 - No two people in a debate have names that differ only in case, invisible characters, or the width of a gap.
+- Wherever a name is shown, it keeps to its own place, and leaves the text around it in order. As in a speech, an invisible character in it takes no room and moves nothing.
 
 ### Targets
 - Each member is dealt one target when the debate opens, and it never changes.
@@ -93,7 +94,8 @@
 - The Speaker is asked before unseating someone. That person may still watch, is told why they're offered no seat, and may sit in any other debate. A member who gives up their own seat may come back, even if the Speaker was just being asked about them.
 - Where people in a debate have the same name, the Speaker keeps it, or else whoever sat down first. Each of the others, in the order that they sat down, gets the lowest number from 2 that makes their name unlike anyone else's there, as in "Ann (2)". Everyone sees those names wherever that debate names a person, including on the order paper. Accounts keep their own names.
 - Case, invisible characters, a space at either end and how accents are typed don't make a name different. Nor does the kind or number of spaces where both have a gap, but "AnnLee" isn't "Ann Lee". Names that only look alike aren't numbered.
-- No name or motion is refused for its invisible characters.
+- A name is shown with one plain space for each gap, and runs in the direction of its first letter.
+- No name or motion is refused for its invisible characters, so a name that has nothing else is shown blank. A motion is shown as it was typed.
 - When a debate is over, the first who took part to propose another motion is its Speaker. Anyone with the old debate's code is shown the way to the new one, and takes a seat afresh.
 - A member may cover their target. Each person's cover is their own, and that browser keeps it for their later debates too.
 - A member may draft their next speech before their turn. Nobody else sees it until they give it, or their envelope is opened. A draft of a closing speech is kept when the sealed round begins.

@@ -1,5 +1,6 @@
 // When a speech is a copy of another, which the server refuses and the page warns of.
 import ./game { Turn }
+import ./names { in_sentence }
 import ./words { words_in }
 
 const run_length = 10
@@ -58,5 +59,6 @@ fn share_a_run(words: [Text], earlier: [Text]) -> Bool {
 
 // `name` is that of the member whose `turn` was copied.
 pub fn refusal(name: Str, turn: Size, member_count: Size) -> Text {
-  "That copies ten words in a row from {name}'s speech in round {turn / member_count + 1}."
+  round = turn / member_count + 1
+  "That copies ten words in a row from {in_sentence(name)}'s speech in round {round}."
 }

@@ -54,7 +54,7 @@ test "case 8: a name can't be turned around, or turn the text after it" with tes
     tab = house.tab(house.speaker)
     expect tab.texts(css(".byline")) == ["maS · Round 1"]
     expect tab.texts(css(".benches .name")) == ["maS", "Bo"]
-    expect tab.texts(css(".benches .seat-avatar")) == ["M", "B"]
+    expect tab.texts(css(".benches .seat-avatar")) == ["m", "B"]
   })
 }
 
@@ -111,8 +111,7 @@ test "each name keeps to its own place, from the taking of seats to the result" 
     member.type("Your speech", "a b c d e f g h i j")
     expect_named(member, "#copied", david)
     member.click("Give the speech")
-    expect occurrences("'s speech in round 1.", member.screen()) == 2  // One is the server's.
-    expect_named(member, "#floor", david)
+    expect_named(member, ".field-error", david)
     house.pass()
     expect_named(speaker, ".toasts", ruth)
     house.skip_turns(2)

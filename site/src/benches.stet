@@ -3,9 +3,12 @@ import avatar { Avatar }
 import icons { Icon }
 import widgets/dialog
 import ../../share/game { max_members, rounds }
+import ../../share/invisible { as_shown }
+import ../../share/names { in_sentence }
 import ../../src/debates { Member, ShownDebate }
 import ../../src/seats
 import ./flight { Leg }
+import ./name { Name }
 import ./speech { Change }
 
 pub view Benches(debate: ShownDebate, legs: [Leg]) {
@@ -23,7 +26,7 @@ pub view Benches(debate: ShownDebate, legs: [Leg]) {
         <li class="seat-{position}" aria-current={if member.has_floor { "step" }}>
           <SeatAvatar name={member.name}/>
           <span class="name">
-            {member.name}
+            <Name name={member.name}/>
             if member.is_me { " (you)" }
           </span>
           if debate.phase is :gathering {
@@ -39,7 +42,7 @@ pub view Benches(debate: ShownDebate, legs: [Leg]) {
 
 // The initials of "Ann (2)" would otherwise be "A(".
 pub view SeatAvatar(name: Str) {
-  <Avatar name={name.replace(" (", " ")} class="seat-avatar"/>
+  <Avatar name={as_shown(name).replace(" (", " ")} class="seat-avatar"/>
 }
 
 // How a member has moved the House in each round, which is the best clue to their target.
@@ -58,10 +61,10 @@ view SeatButton(debate: ShownDebate, member: Member) {
   } else if debate.my_part is :speaker {
     <button
       class="ghost icon small"
-      aria-label="Unseat {member.name}"
+      aria-label="Unseat {as_shown(member.name)}"
       on.click={
         if await dialog.confirm(
-          "Unseat {member.name}?",
+          "Unseat {in_sentence(member.name)}?",
           detail: "They won't be able to sit in this debate again, though they can watch.",
           accept: "Unseat them",
           is_destructive: true,

@@ -2,9 +2,11 @@
 import icons { Icon }
 import storage
 import ../../share/game { first_closing_turn, rounds, target_step }
+import ../../share/names { in_sentence }
 import ../../src/debates { ShownDebate }
 import ./flight { Leg, height_text }
 import ./floating_house { Cloud, FloatingHouse }
+import ./name { Name }
 import ./scale { Scale }
 
 pub view Chart(debate: ShownDebate, legs: [Leg]) {
@@ -122,7 +124,7 @@ view FlightPath(scale: Scale, legs: [Leg]) {
       cy="{scale.y(leg.height)}%"
       r="5"
     >
-      <title>"{leg.name} left the House at {height_text(leg.height)}"</title>
+      <title>"{in_sentence(leg.name)} left the House at {height_text(leg.height)}"</title>
     </circle>
   }
 }
@@ -135,7 +137,10 @@ view Targets(debate: ShownDebate, scale: Scale) {
       class="target seat-{position} {label_place(debate, target).name}"
       style.top="{scale.y(target)}%"
     >
-      <span>"{height_text(target)} · {if member.is_me { "You" } else { member.name }}"</span>
+      <span>
+        "{height_text(target)} · "
+        if member.is_me { "You" } else { <Name name={member.name}/> }
+      </span>
     </div>
   }
 }

@@ -1,6 +1,7 @@
 // The lists of a person's own debates.
 import widgets/relative_time { RelativeTime }
 import ../../src/order_paper { Listing }
+import ./name { Name }
 import ./result { verdict }
 
 pub view DebateList(listings: [Listing], empty: Str) {
@@ -13,7 +14,7 @@ pub view DebateList(listings: [Listing], empty: Str) {
           <div>
             <a href="/debates/{listing.code}">{listing.motion}</a>
             <small>
-              "Speaker: {listing.speaker} · "
+              "Speaker: " <Name name={listing.speaker}/> " · "
               <RelativeTime at={listing.proposed_at} is_past={true}/>
             </small>
           </div>

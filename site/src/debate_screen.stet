@@ -14,6 +14,7 @@ import ./floor { Floor }
 import ./how_to_play { HowToPlay }
 import ./layout { Shell }
 import ./lobby { Lobby }
+import ./name { Name }
 import ./next_debate { NextDebate }
 import ./own_envelope { OwnEnvelope }
 import ./papers { Papers }
@@ -41,7 +42,7 @@ view DebateScreen(typed_code: Text) at "/debates/{typed_code}" in Shell {
     <header>
       <hgroup>
         <h1>{@debate.motion}</h1>
-        <p>"Speaker: {@debate.speaker}"</p>
+        <p>"Speaker: " <Name name={@debate.speaker}/></p>
       </hgroup>
       if @debate.phase is not :gathering {
         <span class="badge" id="sealing">
@@ -70,7 +71,7 @@ view DebateScreen(typed_code: Text) at "/debates/{typed_code}" in Shell {
             :sitting => <Floor debate={@debate}/>
             :ended => <Result debate={@debate}/>
             :abandoned => {
-              <h2>"{@debate.abandoner else "The Speaker"} abandoned this debate"</h2>
+              <h2><Name name={@debate.abandoner else "The Speaker"}/> " abandoned this debate"</h2>
               <p class="muted">"Nobody wins, and the targets stay secret."</p>
               if @is_sealed_round {
                 <p class="muted">"Unopened envelopes stay sealed for good."</p>

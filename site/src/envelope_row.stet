@@ -1,9 +1,12 @@
 // A sealed round's envelopes, which fill as they come in and open as they're read.
 import widgets/dialog
 import ../../share/game { first_closing_turn }
+import ../../share/invisible { as_shown }
+import ../../share/names { in_sentence }
 import ../../src/debates { Member, ShownDebate }
 import ../../src/envelopes
 import ./flight { Leg, change_text }
+import ./name { Name }
 
 // `look` is how the envelope is drawn, and `mark` is what's written on the letter in it.
 table Stage | label: Str      | look: Literal | mark: Str {
@@ -45,7 +48,7 @@ pub view EnvelopeRow(debate: ShownDebate, legs: [Leg]) {
         <li class="seat-{position} {stage.look}" aria-current={if member.has_floor { "step" }}>
           <Drawing mark={if stage is :allowed { change_text(lift) } else { stage.mark }}/>
           <strong class="name">
-            {member.name}
+            <Name name={member.name}/>
             if member.is_me { " (you)" }
           </strong>
           <span class="stage">{stage.label}</span>
@@ -63,11 +66,11 @@ pub view EnvelopeRow(debate: ShownDebate, legs: [Leg]) {
 view SkipButton(code: Text, member: Member, is_offered: Bool) {
   <button
     class="small"
-    aria-label="Skip {member.name}"
+    aria-label="Skip {as_shown(member.name)}"
     hidden={not is_offered}
     on.click={
       if await dialog.confirm(
-        "Skip {member.name}?",
+        "Skip {in_sentence(member.name)}?",
         detail: "They won't be able to hand in a closing speech.",
         accept: "Skip them",
       ) {

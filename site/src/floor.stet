@@ -1,10 +1,12 @@
 // The turn that's being taken, as its member, the Speaker and everyone else see it.
 import icons { Icon }
 import widgets/dialog
+import ../../share/names { in_sentence }
 import ../../share/scoring
 import ../../src/chair
 import ../../src/debates { ShownDebate }
 import ./flight
+import ./name { Name }
 import ./speech { Forecast, MarkedSpeech }
 import ./speech_form { SpeechForm, my_next_turn }
 
@@ -15,10 +17,11 @@ pub view Floor(debate: ShownDebate) {
 
   <h2 aria-live="polite">
     if not @is_sealed_round {
-      if @member.is_me { "You have " } else { "{@member.name} has " }
+      if @member.is_me { "You have " } else { <Name name={@member.name}/> " has " }
       if debate.awaiting_ruling is none { "the floor" } else { "spoken" }
     } else if debate.awaiting_ruling is not none {
-      "{if @member.is_me { "Your" } else { "{@member.name}'s" }} envelope is open"
+      if @member.is_me { "Your" } else { <Name name={@member.name}/> "'s" }
+      " envelope is open"
     } else if debate.is_my_move {
       "Hand in your envelope"
     } else {
@@ -52,7 +55,11 @@ view Awaited(debate: ShownDebate) {
   live awaited = debate.members.filter(member => member.seal is some(:awaited))
 
   <p id="awaited" class="muted" aria-live="polite">
-    "Still awaited: {@awaited.map(member => member.name).join(", ")}"
+    "Still awaited: "
+    for i, member in @awaited key member.id {
+      if i > 0 { ", " }
+      <Name name={member.name}/>
+    }
   </p>
   if debate.members.any(member => member.is_me and member.seal is some(:skipped)) {
     <p class="alert warning" role="alert">"The Speaker has skipped you, so you can't hand in."</p>
@@ -77,7 +84,7 @@ view SkipButton(code: Text, turn: Int, name: Str) {
     on.click={
       asked_about = turn  // The debate may move on while the question is open.
       if await dialog.confirm(
-        "Skip {name}?",
+        "Skip {in_sentence(name)}?",
         detail: "They'll lose one of their three turns.",
         accept: "Skip them",
       ) {

@@ -3,7 +3,9 @@ import avatar { Avatar }
 import icons { Icon }
 import widgets/dialog
 import widgets/toasts
+import ../../share/invisible { as_shown }
 import ../../src/account
+import ./name { Name }
 import ./sign_in { SignInAgain }
 
 // Goes around every screen.
@@ -34,8 +36,8 @@ pub view Shell(children: view()) in Layout {
       <a class="brand" href="/"><Icon name={icons.landmark}/>"The Rising House"</a>
       <div class="row end">
         <a class="row account-link" href="/account" aria-label="Your account">
-          <Avatar name={@name}/>
-          <span class="wide-only">{@name}</span>
+          <Avatar name={as_shown(@name)}/>
+          <span class="wide-only"><Name name={@name}/></span>
         </a>
         <button class="ghost" on.click={Server.sign_out("/")}>"Sign out"</button>
       </div>

@@ -7,13 +7,16 @@ import ../../src/chair
 import ../../src/debates { ShownDebate }
 import ../../src/seats
 import ./codes
+import ./name { Name }
 
 pub view Lobby(debate: ShownDebate) {
   match debate.my_part {
     :speaker => <OpenDebate debate={debate}/>
     :member => {
       <h2>"You have a seat"</h2>
-      <p>"You'll be dealt your secret target when {debate.speaker} opens the debate."</p>
+      <p>
+        "You'll be dealt your secret target when " <Name name={debate.speaker}/> " opens the debate."
+      </p>
     }
     :onlooker => <TakeSeat debate={debate}/>
   }

@@ -4,6 +4,7 @@ import ../../share/game { Motion }
 import ../../src/debates { ShownDebate }
 import ../../src/motions
 import ./motion_form { MotionForm }
+import ./name { Name }
 
 pub view NextDebate(debate: ShownDebate) {
   // This isn't in the form, which goes as soon as there's a sequel.
@@ -14,7 +15,7 @@ pub view NextDebate(debate: ShownDebate) {
 
   if debate.sequel is some(sequel) {
     <section class="card stack">
-      <h2>"{sequel.speaker} has a new motion"</h2>
+      <h2><Name name={sequel.speaker}/> " has a new motion"</h2>
       <p>"“{sequel.motion}”"</p>
       <a class="button primary" href="/debates/{sequel.code}">"Go to the next debate"</a>
     </section>

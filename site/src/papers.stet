@@ -8,6 +8,7 @@ import ../../src/debates { ShownDebate }
 import ./benches { SeatAvatar }
 import ./flight { Leg, height_text }
 import ./how_to_play { HowToPlay }
+import ./name { Name }
 import ./speech { Change, MarkedSpeech }
 
 table Paper | title: Str {
@@ -51,7 +52,7 @@ view Entry(debate: ShownDebate, leg: Leg) {
     <SeatAvatar name={leg.name}/>
     <div class="said">
       <p class="byline">
-        <strong>{leg.name}</strong>
+        <strong><Name name={leg.name}/></strong>
         <small class="muted">" · Round {@round}"</small>
         if debate.is_sealed and @round == rounds {
           " "

@@ -3,6 +3,7 @@ import ../../src/account
 import ../../src/people { Person }
 import ../../src/roles { Role }
 import ./layout { Field, AccountLayout }
+import ./name { Name }
 
 view PeopleScreen() at "/people" in AccountLayout {
   live everyone = await Server.people.list()
@@ -42,7 +43,7 @@ view PeopleScreen() at "/people" in AccountLayout {
 view PersonRow(person: Person, is_admin: Bool) {
   <li tabindex="-1">
     <div>
-      "{person.name} ({person.email})"
+      <Name name={person.name}/> " ({person.email})"
       <small>
         {person.role.name}
         if person.is_invited { ", invited" }

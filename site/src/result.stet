@@ -1,9 +1,11 @@
 // The end of a debate: who won, and everyone's target.
 import icons { Icon }
 import extra/data_table
+import ../../share/names { in_sentence }
 import ../../share/scoring
 import ../../src/debates { ShownDebate, Standing }
 import ./flight { height_text }
+import ./name { Name }
 
 pub view Result(debate: ShownDebate) {
   live winners = debate.standings.filter(standing => standing.place == 1).map(winner => winner.name)
@@ -19,9 +21,9 @@ pub view Result(debate: ShownDebate) {
 }
 
 pub fn verdict(winners: [Text]) -> Text {
-  last = winners.size - 1
-  if last == 0 { return "{winners[0]} wins" }
-  "{winners[..last].join(", ")} and {winners[last]} share the win"
+  (named, last) = (winners.map(name => in_sentence(name)), winners.size - 1)
+  if last == 0 { return "{named[0]} wins" }
+  "{named[..last].join(", ")} and {named[last]} share the win"
 }
 
 expect verdict(["Ann"]) == "Ann wins"
@@ -39,7 +41,7 @@ view Standings(standings: List<Standing>) {
   <data_table.Table table={@table} label="Standings" cards={false}>
     view cell(standing, field) {
       match field {
-        "name" => <span class="name">{standing.name}</span>
+        "name" => <span class="name"><Name name={standing.name}/></span>
         "target" => "{height_text(standing.target)}"
         else => "{@table.cell_text(standing, field)}"
       }
