@@ -10,10 +10,7 @@ import ./state { State }
 pub fn check_not_copied(db: State, debate: Debate, speech: Str) {
   proved require not debate.member_ids.is_empty()
   claim fails == fair_moves.is_copied(debate, speech)
-
-  // Numbering namesakes isn't proved never to overflow, but only a refusal does that.
-  claim never panics except [namesakes.take_number]
-  claim before namesakes.names_in(_, _) { fair_moves.is_copied(debate, speech) }
+  claim never panics
 
   made = copying.speeches_made(debate.turns, debate.awaiting_ruling)
   turn = copying.copied_turn(speech, made) else return

@@ -8,7 +8,6 @@ import ./access
 import ./copies
 import ./debate { Debate }
 import ./fair_moves { edits_only_debate, reads_on }
-import ./namesakes
 import ./reading
 import ./state { State }
 
@@ -22,11 +21,7 @@ export mutation hand_in(user: User, edit db: State, edit tx: Tx, code: Text, con
       and fair_moves.may_hand_in(was, user.id)
       and not (contents is :speech(speech) and fair_moves.is_copied(was, speech)))
   claim if fails { identical(db, old db) }
-  claim never panics except [
-    store.panic_key_has_wrong_type,
-    store.panic_key_is_taken,
-    namesakes.take_number,
-  ]
+  claim never panics except [store.panic_key_has_wrong_type, store.panic_key_is_taken]
   claim db.debates.differs_only_at(old db.debates, code)
   claim db.envelopes.differs_only_at(old db.envelopes, (code, user.id))
   claim identical(db.targets, old db.targets) and identical(db.names, old db.names)

@@ -7,7 +7,6 @@ import ./access
 import ./copies
 import ./debate { Debate }
 import ./fair_moves { edits_only_debate, ends_turn }
-import ./namesakes
 import ./state { State }
 
 export mutation speak(
@@ -25,7 +24,7 @@ export mutation speak(
       and not fair_moves.is_copied(was, speech))
   claim edits_only_debate(old db, db, code)
   claim if fails { identical(db, old db) }
-  claim never panics except [store.panic_key_has_wrong_type, namesakes.take_number]
+  claim never panics except [store.panic_key_has_wrong_type]
   claim if succeeds and found is some(was) {
     db.debates.row(code) == Debate { ..was, awaiting_ruling: speech, moved_at: tx.now }
   }
