@@ -58,24 +58,56 @@ fn tell_apart(names: [Text]) -> List<Text> {
   shown
 }
 
-fn take_number(name: Str, edit taken: Set<Text>) -> Text {
+fn take_number(name: Str, edit taken: Set<Key>) -> Text {
   claim any number: Int { number >= 2 and result == numbered(name, number) }
   claim not (old taken).has(key_of(result))
-  claim every key: Text {
+  claim every key: Key {
     taken.has(key) == ((old taken).has(key) or key == key_of(result))
   }
 
+  // Each number that's passed over has a different key in `taken`, so they can't go on for long.
+  spec own_digits = digits_in(as_shown(name))
+  spec var passed_over = List<Key>()
   var number = 2
-  while taken.has(key_of(numbered(name, number))) { number += 1 }
+  while taken.has(key_of(numbered(name, number))) {
+    invariant number == passed_over.size + 2
+    invariant every at, key in passed_over {
+      taken.has(key) and key.digits == own_digits + decimal(at + 2)
+    }
+
+    prove every i in 0..passed_over.size {
+      every j in 0..i { passed_over[i] != passed_over[j] }
+    } by {
+      distinct_ints_print_differently(i + 2, j + 2)
+    }
+
+    proof pigeonhole(passed_over, key => key, taken.keys())
+    spec passed_over.push(key_of(numbered(name, number)))
+    number += 1
+  }
+
   taken.add(key_of(numbered(name, number)))
   numbered(name, number)
 }
 
-fn numbered(name: Str, number: Int) -> Text { "{as_shown(name)} ({number})" }
+fn numbered(name: Str, number: Int) -> Text {
+  claim if number >= 0 {
+    digits_in(result) == digits_in(as_shown(name)) + decimal(number)
+  }
 
-// Names are the same if their keys are. No invisible character counts, even one that shapes a
-// letter. As in a word, İ is a capital of i.
-fn key_of(name: Str) -> Text {
-  visible = unicode.split_where(name, c => not c.is_space() and not is_visible(c)).join("")
-  unicode.name_key(as_shown(visible)).replace("i\u{307}", "i")
+  "{as_shown(name)} ({number})"
 }
+
+// Names are the same if their keys are. The `digits` are in `folded` too, so they tell no more
+// names apart. They let the prover see, without Unicode's tables, that each number makes a
+// different key.
+data Key { folded: Text, digits: List<u8> }
+
+// No invisible character counts, even one that shapes a letter. As in a word, İ is a capital of i.
+fn key_of(name: Str) -> Key {
+  visible = unicode.split_where(name, c => not c.is_space() and not is_visible(c)).join("")
+  folded = unicode.name_key(as_shown(visible)).replace("i\u{307}", "i")
+  Key { folded, digits: digits_in(name) }
+}
+
+fn digits_in(name: Str) -> List<u8> { name.bytes.filter(byte => byte.is_digit()) }

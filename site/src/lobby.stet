@@ -15,7 +15,9 @@ pub view Lobby(debate: ShownDebate) {
     :member => {
       <h2>"You have a seat"</h2>
       <p>
-        "You'll be dealt your secret target when " <Name name={debate.speaker}/> " opens the debate."
+        "You'll be dealt your secret target when "
+        <Name name={debate.speaker}/>
+        " opens the debate."
       </p>
     }
     :onlooker => <TakeSeat debate={debate}/>
