@@ -75,6 +75,7 @@ fn take_number(name: Str, edit taken: Set<Key>) -> Text {
       taken.has(key) and key.digits == own_digits + decimal(at + 2)
     }
 
+    // The prover finds this by itself, but it's why the keys are different: their digits are.
     prove every i in 0..passed_over.size {
       every j in 0..i { passed_over[i] != passed_over[j] }
     } by {
