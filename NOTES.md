@@ -1,7 +1,7 @@
 # Notes
 
 ## Open questions about the spec
-- Should anything be done when two envelopes share ten words in a row? The rule against copying covers a sealed round, but refusing the second envelope would tell its author what the first holds, and refusing it as it's opened would stop it from being read as it was handed in. So a speech in an unopened envelope isn't taken as already made. Both are accepted and read, and the Speaker judges them.
+None.
 
 ## Rules that must always hold
 
@@ -47,7 +47,7 @@
 
 ### Sealed closing speeches
 - Once the last turn of round two is on the record, each member hands in one envelope, in any order. It holds a speech or a pass, and is never changed or taken back.
-- A speech is checked for copying as it's handed in, against the first two rounds alone, and never against another envelope.
+- A speech is checked for copying as it's handed in, against the first two rounds alone, and never against another envelope. Two envelopes that share ten words in a row are both accepted and read, and the Speaker judges them.
 - The Speaker may skip a member who is still awaited, who then can't hand in. Nobody is both skipped and has an envelope.
 - Until an envelope is opened, nobody but its author can find out anything about what it holds, even its length or whether it's a pass. That includes the Speaker.
 - No envelope is opened while a member is awaited. As soon as nobody is, they're opened one at a time, in the order of speaking. Each is read once, exactly as it was handed in.

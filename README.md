@@ -18,7 +18,7 @@ After two rounds, each member hands in one envelope, in any order. It holds a sp
 Once nobody is awaited, the envelopes are opened one at a time, in the order of speaking, and the Speaker rules on each speech. Words count in the order that they're read, so a new word in two allowed speeches is fresh in the first and a repeat in the second. If the debate is abandoned, its unopened envelopes stay sealed for good.
 
 ## No copying
-A speech is refused if ten of its words in a row also come in a row, in that order, in a speech already made in that debate. Words are compared as they are for the height. It doesn't matter whose that speech was, even the member's own, or how it's ruled on. The motion, other debates and repeats within one speech don't count, and anything shorter is for the Speaker to judge.
+A speech is refused if ten of its words in a row also come in a row, in that order, in a speech already made in that debate. Words are compared as they are for the height. It doesn't matter whose that speech was, even the member's own, or how it's ruled on. The motion, other debates and repeats within one speech don't count, and anything shorter is for the Speaker to judge. Changing one word, even to a look-alike such as a Cyrillic "а", can get a copy accepted. That's for the Speaker to judge too.
 
 The refusal names the earliest speech that's copied: "That copies ten words in a row from Ann's speech in round 1." The page shows that in place of the forecast as a member types. They keep their draft, and may try again. Speeches that were saved before this rule stay as they are.
 
@@ -34,12 +34,14 @@ Typing can't always show where a word ends, so the rule has its limits: "U.S.A."
 
 Case and invisible characters make no difference, but an accent on a letter or a digit does. An accent on anything else, or on nothing, is shown and ignored. The Turkish dotless ı isn't i, and I is taken as the capital of i, so "Işık" and "ışık" are different words.
 
+An invisible character doesn't end a word, even one that would be drawn as a blank. It's left out wherever a speech or a name is shown, unless it shapes an emoji or a letter, as a joiner does.
+
 A speech is refused if one of its words has letters from more than one of the Latin, Greek and Cyrillic alphabets, since that could disguise a repeat. Other look-alikes are for the Speaker to judge. "сор" wholly in Cyrillic is fresh after "cop", and so is "c0p".
 
 ## What's proved, and what's only tested
 `stet prove --thorough` proves the rules below. It trusts Stet's store, its sign-in, and its carrying of calls between the page and the server. These limits apply to all of them:
-- **What counts as a word is only tested.** That covers splitting a speech into words, ignoring case, punctuation and lone accents, and telling that a word mixes alphabets. The rules on copying, height and marks are proved for the words that were found.
-- **What the page draws is only tested.** The proofs stop at what it's sent, and at the marks and heights that it works out.
+- **What counts as a word is only tested.** That covers splitting a speech into words, ignoring case, punctuation, invisible characters and lone accents, and telling that a word mixes alphabets. The rules on copying, height and marks are proved for the words that were found.
+- **What the page draws is only tested.** The proofs stop at what it's sent, and at the marks and heights that it works out. So it's only tested that invisible characters move nothing, that a name keeps to its own place, and that a target stays covered.
 - A proof doesn't rule out a panic, unless it says so. Nor does it check data that another release saved.
 
 ### Playing
@@ -54,7 +56,7 @@ The first three rules hold for every call, even one that's added later.
 - **A move is accepted exactly when the rules allow it, and saves what was asked for.** That covers proposing, sitting down, unseating, opening, speaking, passing, handing in, ruling, skipping and abandoning.
   - A refused speech uses nothing up. The search for a copy finds the earliest speech that's copied, but the name and the round in the refusal are only tested.
   - A proposal is also refused if its new code happens to be taken, or if its proposer is over the day's limit. Counting toward that limit is only tested.
-  - The code that saves a move can't panic, except perhaps in an opening, in the store's own checks on a key, or in numbering namesakes for a copy's refusal.
+  - The code that saves a move can't panic, except perhaps in an opening, or in the store's own checks on a key.
 - **Each member is dealt a different target, which never changes.** It's a multiple of 5 other than 0, in the range that NOTES.md gives. That the draw is random is only tested.
 
 ### Scoring
@@ -66,7 +68,7 @@ The first three rules hold for every call, even one that's added later.
 ### What each person is sent
 - **The debate screen is sent what's saved:** the motion, the turns, the whole of the speech that awaits a ruling, and whether the closing speeches are sealed. In a sealed round, it's told who is awaited and who has handed in. You're always sent your own target and your own envelope.
 - **It's told what you may do:** "your move" exactly when you may speak, hand in or rule, whether you may abandon the debate, and whether you're barred from it.
-- **No two people in a debate are sent with exactly the same name,** and everyone is sent the same names for its Speaker, members and winners. Names can still look the same on the screen, as with an extra space in one. Which names count as the same, who gets which number, and the name of whoever proposed the next motion are only tested.
+- **No two people in a debate are sent with exactly the same name,** and everyone is sent the same names for its Speaker, members and winners. It's only tested that names count as the same when they differ just in case, invisible characters or the width of a gap. So are who gets which number, and the name of whoever proposed the next motion. Names in look-alike letters can still look the same.
 - **Your list has at most 50 current debates and 10 past ones at a time.** That it has all of yours, and nobody else's, is only tested.
 
 ### Secrets
@@ -80,10 +82,10 @@ These are checked on every call: the limits on a motion's length, and on a speec
 
 Everything else is only tested, by `stet test --thorough --scripts`. That includes that a visitor sees no debate, that the page's JavaScript finds the same words as the server does, and races, lost replies, crashes and restarts.
 
-Nothing checks whether the time that a reply takes gives a secret away. Nothing stops one person from playing with two accounts, or from coming back with another after being unseated. Whoever runs the server can read the targets and the envelopes in its files. REVIEWS.md has the known bugs and gaps.
+Nothing checks whether the time that a reply takes gives a secret away. Nothing stops one person from playing with two accounts, or from coming back with another after being unseated. Whoever runs the server can read the targets and the envelopes in its files. REVIEWS.md has the known gaps.
 
 ## Finding your way
-- share/ has the game's terms, words, scoring and rule against copying, which both sides use.
+- share/ has the game's terms, words, scoring and rule against copying, which both sides use. invisible.stet there says which characters are invisible, and how a speech or a name is shown without them.
 - src/ is the server. Start at debate.stet, which is what's saved. procedure.stet and state.stet say how it may change, and access.stet says who may see and do what. namesakes.stet says what each person is called. envelopes.stet and reading.stet are the sealed round, and copies.stet refuses a copied speech.
 - In src/, fair_moves.stet and verdict.stet say what the mutations and the queries are proved to do, and secrecy.stet proves that they keep the targets and the envelopes secret. None of those runs.
 - site/ is the page. Start at site/src/debate_screen.stet. It uses Stet's look, data table, tabs, dialogs, toasts, avatars, icons and relative times. The chart and the envelopes are drawn by hand, since Stet has no part for either.

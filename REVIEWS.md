@@ -1,4 +1,5 @@
 # Reviews
+Each review describes the commit that it names. Their four bugs have since been fixed, and so have gap 4 of the first review and gap 1 of the second. The owner has settled the first review's gap 3 as built. In its gap 2, the blank is no longer drawn. The other gaps stay as they are.
 
 ## 2027-01-08, of d4d30f7
 I ran the built server by its routes and in Chromium, at desktop and phone sizes, and over plain http. I tried:
