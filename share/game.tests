@@ -1,4 +1,5 @@
 import unicode
+import ./characters { characters_in }
 
 test "a speech has one to twenty words, not counting punctuation" {
   expect Speech.of(each("Aye", "aye ".repeat(20), "aye ! ".repeat(20))) is not none
@@ -16,16 +17,12 @@ test "a motion has up to 140 characters and a speech up to 400, however many byt
 // Unicode's own lists say which alphabet a letter is in, and the code doesn't use those.
 test "any letter of the three alphabets can share a word with its own, and not with the others" {
   alphabet = each("Latin", "Greek", "Cyrillic")
-  for range in (unicode.property_ranges(alphabet) else panic("it's known")).chunks(2) {
-    for code in range[0]..=range[1] {
-      letter = Char.of(u32(code)) else panic("it's a character")
-
-      // The next test has some letters that are counted as others.
-      if not unicode.is_letter(letter) or unicode.nfkc("{letter}") != "{letter}" { continue }
-      for (other_alphabet, other) in [("Latin", 'a'), ("Greek", 'α'), ("Cyrillic", 'ж')] {
-        for word in ["{letter}{other}", "{other}{letter}"] {
-          expect (word, Speech.of(word) is not none) == (word, alphabet == other_alphabet)
-        }
+  for letter in characters_in(alphabet) {
+    // The next test has some letters that are counted as others.
+    if not unicode.is_letter(letter) or unicode.nfkc("{letter}") != "{letter}" { continue }
+    for (other_alphabet, other) in [("Latin", 'a'), ("Greek", 'α'), ("Cyrillic", 'ж')] {
+      for word in ["{letter}{other}", "{other}{letter}"] {
+        expect (word, Speech.of(word) is not none) == (word, alphabet == other_alphabet)
       }
     }
   }

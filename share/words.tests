@@ -1,3 +1,5 @@
+import ./characters { characters_in }
+
 test "case and punctuation make no difference" {
   expect words_in("Order, ORDER! (order)") == ["order", "order", "order"]
   expect words_in("don't don’t don´t don\u{2bc}t dont") == List.filled(5, Text("dont"))
@@ -16,18 +18,14 @@ test "the dotless ı isn't i, and a phrase with no spaces or punctuation is one 
 
 // The dotless ı is left out, since its capital is also i's. README.md gives that limit.
 test "every letter in Unicode spells the same word in any case" {
-  ranges = unicode.property_ranges("Cased_Letter") else panic("it's known")
-  for range in ranges.chunks(2) {
-    for code in range[0]..=range[1] {
-      letter = Char.of(u32(code)) else panic("it's a character")
-      if letter == 'ı' { continue }
-      for recased in [
-        unicode.lower_char(letter),
-        unicode.upper_char(letter),
-        unicode.title_char(letter),
-      ] {
-        expect (letter, words_in("a{recased}a")) == (letter, words_in("a{letter}a"))
-      }
+  for letter in characters_in("Cased_Letter") {
+    if letter == 'ı' { continue }
+    for recased in [
+      unicode.lower_char(letter),
+      unicode.upper_char(letter),
+      unicode.title_char(letter),
+    ] {
+      expect (letter, words_in("a{recased}a")) == (letter, words_in("a{letter}a"))
     }
   }
 }
@@ -86,30 +84,24 @@ const hyphens: [Str] = ["-", "\u{2010}", "\u{2011}", "﹣", "－", "\u{58a}", "\
 const blank_symbols: [Str] = ["\u{2800}", "\u{1d159}", "\u{fffc}"]
 
 test "every mark, symbol and emoji in Unicode ends a word, but for the exceptions" {
-  ranges = unicode.property_ranges(each("P", "S", "Extended_Pictographic")) else panic("it's known")
-  for range in ranges.chunks(2) {
-    for code in range[0]..=range[1] {
-      mark = "{Char.of(u32(code)) else panic("it's a character")}"
-      is_ignored = apostrophes.has(mark) or hyphens.has(mark) or blank_symbols.has(mark)
-      expected = if is_ignored { "catsdogs" } else { "cats dogs" }
-      expect (mark, words_in("cats{mark}dogs").join(" ")) == (mark, expected)
-    }
+  for c in characters_in(each("P", "S", "Extended_Pictographic")) {
+    mark = "{c}"
+    is_ignored = apostrophes.has(mark) or hyphens.has(mark) or blank_symbols.has(mark)
+    expected = if is_ignored { "catsdogs" } else { "cats dogs" }
+    expect (mark, words_in("cats{mark}dogs").join(" ")) == (mark, expected)
   }
 }
 
 // An accent is a combining mark, or a character that Unicode reduces to those, such as a half-width
 // one.
 test "no accent in Unicode spells anything without a letter or digit under it" {
-  for range in (unicode.property_ranges(each("M", "L")) else panic("it's known")).chunks(2) {
-    for code in range[0]..=range[1] {
-      accent = "{Char.of(u32(code)) else panic("it's a character")}"
-      if unicode.nfkd(accent).trim().chars.list().any(c => unicode.mark_category(c) is none) {
-        continue
-      }
-
-      speech = "@ @tea d'@o i-@ce a-@-b 1,@000 no!@ ℹ@".replace("@", accent)
-      expect (code, words_in(speech).join(" ")) == (code, "tea do ice a b 1000 no")
+  for accent in characters_in(each("M", "L")) {
+    if unicode.nfkd("{accent}").trim().chars.list().any(c => unicode.mark_category(c) is none) {
+      continue
     }
+
+    speech = "@ @tea d'@o i-@ce a-@-b 1,@000 no!@ ℹ@".replace("@", "{accent}")
+    expect (u32(accent), words_in(speech).join(" ")) == (u32(accent), "tea do ice a b 1000 no")
   }
 }
 

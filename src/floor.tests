@@ -3,10 +3,10 @@ import tasks
 import test_tabs { BrowserTab, css }
 import unicode
 import server/scenarios { Reply, becomes_true, kill, start, wait }
+import ../share/characters { characters_in }
 import ./account { joined }
 import ./chair
 import ./dealing { stack_next_deal }
-import ./invisible { characters_in }
 import ./main { play }
 import ./scenes { House, gathered, opened }
 

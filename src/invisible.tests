@@ -4,6 +4,7 @@ import json
 import test_tabs { BrowserTab, css }
 import unicode
 import server/scenarios { Reply }
+import ../share/characters { characters_in }
 import ../share/game { Speech }
 import ../share/scoring
 import ../share/words
@@ -54,17 +55,6 @@ test "case 1: U+FFFC disguises neither a copy nor a repeat, and is no word" with
 
 test "a speech that's already saved is counted without its U+FFFC" {
   expect scoring.height_after([:allowed(cats), :allowed(split_repeats)]) == 9
-}
-
-pub fn characters_in(property: Str) -> List<Char> {
-  var found = List<Char>()
-  for range in (unicode.property_ranges(property) else panic("it's known")).chunks(2) {
-    for code in range[0]..=range[1] {
-      found.push(Char.of(u32(code)) else panic("it's a character"))
-    }
-  }
-
-  found
 }
 
 // Unicode's categories don't say what's drawn, so this asks the browser. Past U+FFFF it leaves out
