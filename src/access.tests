@@ -5,13 +5,13 @@ import server/two_worlds
 import ./account { joined, signed_in }
 import ./main { play }
 import ./people { invited }
-import ./seats
 import ./motions
 import ./chair
 import ./dealing { Lots, Lottery }
 import ./debates
 import ./envelopes
 import ./floor
+import ./scenes { gather }
 
 // The next test repeats a speech on many servers, so the same member has to be first on each.
 type SameLots {}
@@ -86,12 +86,6 @@ fn set_up_users(name: Str) -> Customer {
     refused: [(signed_out, "/_calls/account/my_name"), (clerk, only_for_admins)],
     leavers: [(leaver, admin.new_call(Server.people.set_disabled(leaver_id, true)))],
   }
-}
-
-fn gather(speaker: TestClient, members: [TestClient], motion: Text) -> Text {
-  code = speaker.send(Server.motions.propose(motion))
-  for member in members { member.send(Server.seats.sit_down(code)) }
-  code
 }
 
 fn play_some_turns(speaker: TestClient, members: [TestClient], code: Str) {

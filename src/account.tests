@@ -4,17 +4,16 @@ import server/scenarios {
   Checkpoint, Reply, TestClient, anonymous, as_user, becomes_true, checkpoint, last_as_reply,
 }
 import ./main { play }
-import ./people { invited }
+import ./people { invited, invited_as }
 
 // `Server.FILE.NAME(…)` makes the call that the page would. A client's `send` sends it and returns
 // the result, or fails as it would on the page. `post_call` returns the whole reply.
-pub fn joined(name: Str) -> TestClient {
-  if not anyone_may_join { return invited(name).0 }
-  joined_as(name, name)
-}
+pub fn joined(name: Str) -> TestClient { joined_as(name, name) }
 
-// Namesakes each need a `mailbox` of their own.
+// Their address is at `mailbox`, for a name that someone else has or that an address can't hold.
 pub fn joined_as(name: Str, mailbox: Str) -> TestClient {
+  if not anyone_may_join { return invited_as(name, mailbox, :member).0 }
+
   since = checkpoint()
   _ = post_join(name, none, mailbox)
   as_user(mailbox).with_login(post_join(name, mailed_code(mailbox, since), mailbox))

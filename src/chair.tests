@@ -2,7 +2,7 @@ import tasks
 import test_tabs { css }
 import server/scenarios { becomes_true, kill, move_clock, start, wait }
 import ./account { joined, signed_in }
-import ./scenes { gathered, opened }
+import ./scenes { gather, gathered, opened }
 import ./main { play }
 import ./seats
 import ./floor
@@ -98,8 +98,7 @@ test "either member may be drawn to speak first" {
     (sam, members) = (joined("Sam"), [joined("Ann"), joined("Bo")])
     var openers = Set<Text>()
     for _ in 0..40 {
-      code = sam.send(Server.motions.propose("More tea"))
-      for member in members { member.send(Server.seats.sit_down(code)) }
+      code = gather(sam, members, "More tea")
       sam.send(Server.chair.open(code))
       order = sam.send(Server.debates.show(code)).members
       expect order.map(member => member.has_floor) == [true, false]
@@ -195,11 +194,11 @@ test "each kind of move begins the wait afresh" {
   play(() => {
     stack_next_deal([5, 10])
     (house, move) = (gathered(["Ann", "Bo"]), each(Move.all))
-    if move is not :opening { house.speaker.send(Server.chair.open(house.code)) }
+    if move is not :opening { house.open() }
     if move is :ruling { house.speak("Hats") }
     move_clock(30h)
     match move {
-      :opening => house.speaker.send(Server.chair.open(house.code))
+      :opening => house.open()
       :speech => house.speak("Hats")
       :pass => house.member(0).send(Server.floor.pass(house.code, 0))
       :ruling => house.speaker.send(Server.chair.rule(house.code, 0, :allow))

@@ -1,10 +1,9 @@
 // The numbered cases are those of the ticket "Refuse a speech that's copied from another".
-import json
 import tasks
 import test_tabs { BrowserTab, css }
 import server/backend
 import server/private_rows { Private }
-import server/scenarios { Reply, becomes_true }
+import server/scenarios { becomes_true }
 import ../share/game { Speech }
 import ../share/scoring
 import ./dealing { stack_next_deal }
@@ -12,45 +11,19 @@ import ./debates
 import ./envelopes
 import ./floor
 import ./main { play }
-import ./motions
-import ./scenes { House, ann, bo, cy, opened }
-import ./seats
-import ./chair
+import ./scenes { House, about_to_begin, ann, bo, cats, cy, gather, in_last_round }
 
 with scenarios
 
-const cats: Speech = "Every cat in this land deserves a warm hat before the winter comes"
 const dogs: Speech = "Dogs need stout boots far more than any cat needs hats"
 const copies_ann = "That copies ten words in a row from Ann's speech in round 1."
 const too_long = "A speech has 1 to 20 words, in up to 400 characters."
 
-// Ann, Bo and Cy speak in that order, and aim for 10, -5 and 20.
-fn about_to_begin(is_sealed: Bool = false) -> House {
-  stack_next_deal([10, -5, 20])
-  opened(["Ann", "Bo", "Cy"], is_sealed: is_sealed)
-}
-
 // Ann has taken the House to 13.
-fn begun(is_sealed: Bool = false) -> House {
-  house = about_to_begin(is_sealed: is_sealed)
+fn begun() -> House {
+  house = about_to_begin()
   house.take_turn(cats)
   house
-}
-
-// The other five turns of the first two rounds have been passed.
-fn in_last_round(is_sealed: Bool) -> House {
-  house = begun(is_sealed: is_sealed)
-  for _ in 0..5 { house.pass() }
-  house
-}
-
-fn height(house: House) -> Int { scoring.height_after(house.shown().turns) }
-
-// The member sends this in the current turn, whether or not it's a Speech.
-fn post_speech(house: House, position: Int, speech: Str) -> Reply {
-  turn = house.shown().turns.size
-  body = json.fill(`{"code": ?, "turn": ?, "speech": ?}`, house.code, turn, speech)
-  house.member(position).post("/_calls/floor/speak", body)
 }
 
 test "case 1: a copy is refused and uses nothing up, and nine words in a row are accepted" {
@@ -58,9 +31,9 @@ test "case 1: a copy is refused and uses nothing up, and nine words in a row are
     house = begun()
     before = house.shown_to(house.member(bo))
     expect house.speak(cats) fails e and e.kind is :invalid and e.message == copies_ann
-    expect house.shown_to(house.member(bo)) == before and height(house) == 13
+    expect house.shown_to(house.member(bo)) == before and house.height() == 13
     house.take_turn("Every cat in this land deserves a warm hat today")
-    expect height(house) == 5
+    expect house.height() == 5
   })
 }
 
@@ -71,7 +44,7 @@ test "case 2: case and punctuation don't hide a copy, but the order of its words
       "Nonsense! CAT, in this land... deserves a warm hat—before the? Never."
     ) fails e and e.message == copies_ann
     house.take_turn("Before the winter comes, every cat in this land deserves a warm hat")
-    expect height(house) == 0
+    expect house.height() == 0
   })
 }
 
@@ -83,21 +56,21 @@ test "case 3: a speech that was ruled out can't be copied, even by its own membe
     house.pass()
     house.pass()
     expect house.speak(cats) fails e and e.message == copies_ann
-    expect height(house) == 0
+    expect house.height() == 0
   })
 }
 
 test "case 4: repeats within a speech don't count, and a speech's length is refused first" {
   play(() => {
     house = begun()
-    expect post_speech(house, bo, "hats ".repeat(20)).status() == 200
+    expect house.post_speech(bo, "hats ".repeat(20)).status() == 200
     house.rule(:allow)
-    expect height(house) == -5
-    expect post_speech(house, cy, "hats ".repeat(10)).contains("from Bo's speech in round 1.")
-    expect post_speech(house, cy, "hats ".repeat(21)).contains(too_long)
-    expect post_speech(house, cy, "hats ".repeat(9)).status() == 200
+    expect house.height() == -5
+    expect house.post_speech(cy, "hats ".repeat(10)).contains("from Bo's speech in round 1.")
+    expect house.post_speech(cy, "hats ".repeat(21)).contains(too_long)
+    expect house.post_speech(cy, "hats ".repeat(9)).status() == 200
     house.rule(:allow)
-    expect height(house) == -14
+    expect house.height() == -14
   })
 }
 
@@ -105,10 +78,10 @@ test "every other reason to refuse a speech comes first" {
   play(() => {
     house = about_to_begin()
     house.speak(cats)
-    expect post_speech(house, ann, cats).contains("You've given your speech")
+    expect house.post_speech(ann, cats).contains("You've given your speech")
     house.rule(:allow)
-    expect post_speech(house, cy, cats).contains("It isn't your turn.")
-    expect post_speech(house, bo, "{cats} h\u{430}ts").contains("A word can't mix")
+    expect house.post_speech(cy, cats).contains("It isn't your turn.")
+    expect house.post_speech(bo, "{cats} h\u{430}ts").contains("A word can't mix")
     expect house.member(bo).post_call(Server.floor.speak(house.code, 0, cats)).contains("moved on")
   })
 }
@@ -117,17 +90,17 @@ test "case 5: the earliest speech is named, and words from two speeches don't ad
   play(() => {
     house = begun()
     house.take_turn(dogs)
-    expect height(house) == 22
+    expect house.height() == 22
     both: Speech = "Dogs need stout boots far more than any cat needs. Every cat in this land deserves a warm hat before"
     expect house.speak(both) fails e and e.message == copies_ann
     house.take_turn("Warm hat before the winter comes? Dogs need stout boots far more")
-    expect height(house) == 10
+    expect house.height() == 10
   })
 }
 
 test "case 6: an envelope with a copy in it is refused, and its member is still awaited" {
   play(() => {
-    house = in_last_round(true)
+    house = in_last_round(from_ann: cats)
     before = house.shown_to(house.member(cy))
     expect house.hand_in(cy, :speech(cats)) fails e and e.message == copies_ann
     expect house.shown_to(house.member(cy)) == before and before.members[cy].seal == :awaited
@@ -138,13 +111,13 @@ test "case 6: an envelope with a copy in it is refused, and its member is still 
     house.hand_in(bo, :pass)
     house.rule(:allow)
     winners = house.shown().standings.filter(it => it.place == 1).map(it => it.name)
-    expect height(house) == 15 and winners == ["Ann", "Cy"]
+    expect house.height() == 15 and winners == ["Ann", "Cy"]
   })
 }
 
 test "case 6: with sealing off, a closing speech can't be copied" {
   play(() => {
-    house = in_last_round(false)
+    house = in_last_round(is_sealed: false, from_ann: cats)
     house.take_turn(dogs)
     expect house.speak(dogs) fails e
       and e.message == "That copies ten words in a row from Ann's speech in round 3."
@@ -154,7 +127,7 @@ test "case 6: with sealing off, a closing speech can't be copied" {
 // A refusal would tell its member what another envelope holds.
 test "two envelopes with the same speech are both accepted, and read for the Speaker to judge" {
   play(() => {
-    house = in_last_round(true)
+    house = in_last_round(from_ann: cats)
     house.hand_in(cy, :pass)
     handing_in = Server.envelopes.hand_in(house.code, :speech(dogs))
     simulate(only: [], () => {
@@ -169,13 +142,15 @@ test "two envelopes with the same speech are both accepted, and read for the Spe
 test "case 7: neither the motion nor another debate counts" {
   play(() => {
     first = begun()
-    code = first.speaker.send(Server.motions.propose(cats))
-    for member in first.members { member.client.send(Server.seats.sit_down(code)) }
+    second = House {
+      ..first,
+      code: gather(first.speaker, first.members.map(it => it.client), cats),
+    }
+
     stack_next_deal([10, -5, 20])
-    first.speaker.send(Server.chair.open(code, false))
-    second = House { ..first, code }
+    second.open()
     second.take_turn(cats)
-    expect height(second) == 13
+    expect second.height() == 13
   })
 }
 
@@ -209,7 +184,7 @@ test "cases 1 and 6: a member sees that it's a copy, and keeps their draft to tr
     with test_tabs {
   play(() => {
     is_sealed = each(false, true)
-    house = if is_sealed { in_last_round(true) } else { begun() }
+    house = if is_sealed { in_last_round(from_ann: cats) } else { begun() }
     (tab, button) =
       (house.tab(house.member(bo)), if is_sealed { "Hand it in" } else { "Give the speech" })
     tab.type("Your speech", cats)
@@ -264,14 +239,14 @@ test "the page calls a draft a copy just when the server does, and in the same w
     )
     tab.type("Your speech", draft)
     expect tab.texts(css("#copied")).join("") == warning
-    reply = post_speech(house, cy, draft)
+    reply = house.post_speech(cy, draft)
     expect reply.contains("That copies") != warning.is_empty() and reply.contains(warning)
   })
 }
 
 test "the page can't tell that a draft matches another member's envelope" with test_tabs {
   play(() => {
-    house = in_last_round(true)
+    house = in_last_round(from_ann: cats)
     house.hand_in(ann, :speech(dogs))
     tab = house.tab(house.member(bo))
     tab.type("Your speech", dogs)

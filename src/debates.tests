@@ -5,7 +5,7 @@ import server/scenarios { becomes_true, move_clock }
 import ./account { sign_in_by_form }
 import ./dealing { stack_next_deal }
 import ./main { play }
-import ./scenes { House, in_last_round, opened }
+import ./scenes { House, about_to_begin, ann, bo, in_last_round, opened }
 
 with scenarios
 
@@ -82,29 +82,32 @@ test "a target stays covered until its member shows it, however they come back" 
 
 type WayBack = reload | new_tab | back_button
 
-// Whoever is signed in on this tab signs out, and `name` signs in and opens the debate.
-fn hand_over(tab: BrowserTab, house: House, name: Str) {
+fn sign_in_as(tab: BrowserTab, house: House, position: Int) {
+  sign_in_by_form(tab, house.members[position].mailbox, "a-password")
+}
+
+// Whoever is signed in on this tab signs out, and a member signs in and opens the debate.
+fn hand_over(tab: BrowserTab, house: House, position: Int) {
   tab.click("Sign out")
-  sign_in_by_form(tab, name, "a-password")
+  sign_in_as(tab, house, position)
   tab.visit("/debates/{house.code}")
 }
 
 test "a target stays covered when its member signs out and lends their phone" with test_tabs {
   play(() => {
-    stack_next_deal([10, -5, 20])
-    house = opened(["Ann", "Bo", "Cy"])
-    tab = house.tab(house.member(0))
+    house = about_to_begin()
+    tab = house.tab(house.member(ann))
     tab.click("Cover my target")
 
-    hand_over(tab, house, "Bo")
+    hand_over(tab, house, bo)
     expect tab.texts(css("#my-target")) == ["−5"]
     tab.click("Cover my target")
     tab.click("Show my target")
 
-    hand_over(tab, house, "Ann")
+    hand_over(tab, house, ann)
     expect tab.count(css(".target, #my-target, #gap")) == 0
     tab.click("Show my target")
-    hand_over(tab, house, "Ann")
+    hand_over(tab, house, ann)
     expect tab.texts(css("#my-target, .target")) == ["10", "10 · You"]
   })
 }
@@ -119,11 +122,11 @@ test "in a shared browser, each target is covered exactly when its own member la
   play(() => {
     house = opened(["Ann", "Bo"])
     var tab = open_tab("/debates/{house.code}", browser: "phone")
-    var user = Text("Ann"), covered = Set<Text>()
-    sign_in_by_form(tab, user, "a-password")
+    var user = 0, covered = Set<Int>()
+    sign_in_as(tab, house, user)
     var rng = random.new(each(1, 2, 3, 4))
     for _ in 0..30 {
-      next = if rng.below(2) == 0 { "Ann" } else { "Bo" }
+      next = rng.below(2)
       match SharedStep.all[rng.below(SharedStep.all.size)] {
         :press_cover => if covered.add(user) {
           tab.click("Cover my target")
@@ -141,7 +144,7 @@ test "in a shared browser, each target is covered exactly when its own member la
           tab.close()
           move_clock(24h * 400)
           tab = open_tab("/debates/{house.code}", browser: "phone")
-          sign_in_by_form(tab, user, "a-password")
+          sign_in_as(tab, house, user)
         }
       }
 

@@ -1,8 +1,7 @@
 // The sealed round, up to its reading. The numbered cases are those of the ticket that brought
 // it in, "Seal the closing speeches".
-import json
 import test_tabs { BrowserTab, css }
-import server/scenarios { Reply, TestClient, becomes_true, move_clock, wait }
+import server/scenarios { TestClient, becomes_true, move_clock, wait }
 import ./account { joined }
 import ./chair
 import ./debates { Seal }
@@ -66,12 +65,6 @@ test "case 4: nobody hands in or is skipped for it until the second round is on 
   })
 }
 
-// Bo hands this in, whether or not it's a Speech.
-fn post_speech(house: House, speech: Str) -> Reply {
-  body = json.fill(`{"code": ?, "contents": {"speech": ?}}`, house.code, speech)
-  house.member(bo).post("/_calls/envelopes/hand_in", body)
-}
-
 test "case 4: a refused speech uses nothing up, whatever the page does" {
   play(() => {
     house = in_last_round()
@@ -81,9 +74,9 @@ test "case 4: a refused speech uses nothing up, whatever the page does" {
       ("a".repeat(401), "in up to 400 characters"),
       ("h\u{430}ts", "A word can't mix"),
     )
-    expect post_speech(house, speech).contains(refusal)
+    expect house.post_envelope(bo, speech).contains(refusal)
     expect movers(house) == ["Ann", "Bo", "Cy"]
-    expect post_speech(house, "Aye").status() == 200
+    expect house.post_envelope(bo, "Aye").status() == 200
   })
 }
 

@@ -1,8 +1,7 @@
-import json
 import tasks
 import test_tabs { BrowserTab, css }
 import unicode
-import server/scenarios { Reply, becomes_true, kill, start, wait }
+import server/scenarios { becomes_true, kill, start, wait }
 import ../share/characters { characters_in }
 import ./account { joined }
 import ./chair
@@ -123,9 +122,7 @@ test "the server refuses a speech of no words or of 21, whatever the page does" 
   play(() => {
     house = opened(["Ann", "Bo"])
     word_count = each(0, 20, 21)
-    speech = each("aye ", "aye,").repeat(word_count)
-    body = `{"code":"` + house.code + `","turn":0,"speech":"` + speech + `!"}`
-    reply = house.member(0).post("/_calls/floor/speak", body)
+    reply = house.post_speech(0, each("aye ", "aye,").repeat(word_count) + "!")
     expect reply.contains("A speech has 1 to 20 words") == (word_count != 20)
     expect (house.shown().awaiting_ruling is none) == (word_count != 20)
   })
@@ -231,13 +228,6 @@ test "the page and the server see through the same disguises" with test_tabs {
   })
 }
 
-// This goes straight to the server, whatever the page would say of it.
-fn post_speech(house: House, speech: Str) -> Reply {
-  turn = house.shown().turns.size
-  body = json.fill(`{"code": ?, "turn": ?, "speech": ?}`, house.code, turn, speech)
-  house.member(turn % 2).post("/_calls/floor/speak", body)
-}
-
 const mixes_alphabets = "A word can't mix Latin, Greek and Cyrillic letters."
 
 test "a repeat with a look-alike letter is refused, and the member keeps the floor" with test_tabs {
@@ -245,7 +235,7 @@ test "a repeat with a look-alike letter is refused, and the member keeps the flo
     house = opened(["Ann", "Bo"])
     expect_speech(house, "Cats deserve hats", "Cats deserve hats", "", "3")
     (tab, disguised) = (house.tab(house.member(1)), "Cats deserve h\u{430}ts")
-    expect post_speech(house, disguised).contains(mixes_alphabets)
+    expect house.post_speech(1, disguised).contains(mixes_alphabets)
 
     tab.type("Your speech", disguised)
     expect tab.has_text(css("#mixed-words"), "“h\u{430}ts” mixes alphabets")
@@ -263,7 +253,7 @@ test "a speech may have several alphabets, so long as no word does" with test_ta
     house = opened(["Ann", "Bo"])
     speech = "hats шляпы καπέλα Tシャツ café"
     expect_speech(house, speech, speech, "", "5")
-    expect post_speech(house, "hats-шляпы").contains(mixes_alphabets)
+    expect house.post_speech(1, "hats-шляпы").contains(mixes_alphabets)
     expect_speech(house, "hats/шляпы", "hats/ шляпы", "hats/ шляпы", "3")
   })
 }
@@ -286,7 +276,7 @@ test "the page names just the mixed words, and the server refuses just what it d
     tab.type("Your speech", speech)
     expect tab.texts(css("#mixed-words")).map(it => Text(it.cut_text(" alphabets.").0)).join("")
       == named
-    if each(true, false) { tab.click("Give the speech") } else { _ = post_speech(house, speech) }
+    if each(true, false) { tab.click("Give the speech") } else { _ = house.post_speech(0, speech) }
     expect (house.shown().awaiting_ruling == speech) == named.is_empty()
   })
 }
@@ -301,7 +291,7 @@ test "an accent with nothing under it is shown, but isn't a word and changes non
     house.speaker.send(Server.chair.rule(house.code, 0, :allow))
     expect house.tab(house.speaker).texts(css("#height, .record .speech")) == ["1", "tea \u{301}"]
 
-    expect post_speech(house, "\u{301}").contains("A speech has 1 to 20 words")
+    expect house.post_speech(1, "\u{301}").contains("A speech has 1 to 20 words")
     expect_speech(house, "\u{301}tea", "\u{301}tea", "\u{301}tea", "0")
     expect_speech(house, "te\u{301}a", "te\u{301}a", "", "1")
     tab.click("Words used")

@@ -1,55 +1,37 @@
 // Speeches with invisible characters in them. The numbered cases are those of the ticket "Five
 // faults: hidden characters, an uncovered target and muddled names".
-import json
 import test_tabs { BrowserTab, css }
 import unicode
-import server/scenarios { Reply }
+import server/scenarios
 import ../share/characters { characters_in }
 import ../share/game { Speech }
 import ../share/scoring
 import ../share/words
-import ./dealing { stack_next_deal }
 import ./main { play }
-import ./scenes { House, ann, bo, cy, in_last_round, opened }
+import ./scenes { about_to_begin, ann, bo, cats, cy, in_last_round }
 
 with scenarios
 
-// Ann, Bo and Cy speak in that order, and aim for 10, -5 and 20.
-fn about_to_begin() -> House {
-  stack_next_deal([10, -5, 20])
-  opened(["Ann", "Bo", "Cy"])
-}
-
-fn height(house: House) -> Int { scoring.height_after(house.shown().turns) }
-
-// The member sends this in the current turn, whether or not it's a Speech.
-fn post_speech(house: House, position: Int, speech: Str) -> Reply {
-  turn = house.shown().turns.size
-  body = json.fill(`{"code": ?, "turn": ?, "speech": ?}`, house.code, turn, speech)
-  house.member(position).post("/_calls/floor/speak", body)
-}
-
-const cats: Speech = "Every cat in this land deserves a warm hat before the winter comes"
 const split_repeats: Speech = "e\u{fffc}very c\u{fffc}at deser\u{fffc}ves wi\u{fffc}nter"
 
 test "case 1: U+FFFC disguises neither a copy nor a repeat, and is no word" with test_tabs {
   play(() => {
     house = about_to_begin()
     house.take_turn(cats)
-    expect height(house) == 13
+    expect house.height() == 13
 
     (tab, disguised) = (house.tab(house.member(bo)), cats.replace("warm", "wa\u{fffc}rm"))
     refusal = "That copies ten words in a row from Ann's speech in round 1."
     tab.type("Your speech", disguised)
     expect tab.texts(css("#copied")) == [refusal]
-    expect post_speech(house, bo, disguised).contains(refusal)
+    expect house.post_speech(bo, disguised).contains(refusal)
 
     tab.type("Your speech", split_repeats)
     expect tab.is_visible("4 of 20 words") and tab.count(css("#floor .word.repeat")) == 4
     tab.click("Give the speech")
     house.rule(:allow)
-    expect height(house) == 9
-    expect post_speech(house, cy, "\u{fffc}").contains("A speech has 1 to 20 words")
+    expect house.height() == 9
+    expect house.post_speech(cy, "\u{fffc}").contains("A speech has 1 to 20 words")
   })
 }
 
@@ -106,7 +88,7 @@ test "case 2: U+2800 can't make a backward Hebrew speech read forward" with test
   play(() => {
     (house, forward) = (about_to_begin(), "כל חתול בארץ הזאת ראוי לכובע חם לפני בוא החורף")
     house.take_turn(forward)
-    expect height(house) == 10
+    expect house.height() == 10
 
     (tab, backward) = (house.tab(house.member(bo)), forward.words().list().reversed())
     tab.type("Your speech", backward.join(" "))
@@ -119,7 +101,7 @@ test "case 2: U+2800 can't make a backward Hebrew speech read forward" with test
     expect layout(sam, "#floor") == plain
     anns = left_to_right(sam, newest)
     sam.click("Allow it")
-    expect height(house) == 0 and left_to_right(sam, newest) == anns.reversed()
+    expect house.height() == 0 and left_to_right(sam, newest) == anns.reversed()
   })
 }
 
@@ -128,7 +110,7 @@ test "case 3: a blank character inside a word draws no gap, and moves no letter"
   play(() => {
     house = about_to_begin()
     house.take_turn("שלום")
-    expect height(house) == 1
+    expect house.height() == 1
 
     tab = house.tab(house.member(bo))
     tab.type("Your speech", "שלום")
@@ -140,7 +122,7 @@ test "case 3: a blank character inside a word draws no gap, and moves no letter"
 
     tab.click("Give the speech")
     house.rule(:allow)
-    expect height(house) == 0
+    expect house.height() == 0
     house.take_turn("hats\u{2800}hats\u{2800}hats")
     expect house.tab(house.speaker).texts(css("#height, .record .speech"))
       == ["1", "hatshatshats", "שלום", "שלום"]
@@ -152,7 +134,7 @@ test "case 4: emoji and Persian keep the characters that shape them" with test_t
     house = about_to_begin()
     (emoji, persian) = ("Hats for 👨\u{200d}👩\u{200d}👧 and ❤\u{fe0f}", "می\u{200c}خواهم")
     house.take_turn(emoji)
-    expect height(house) == 3
+    expect house.height() == 3
     house.take_turn(persian)
     expect house.tab(house.speaker).texts(css("#height, .record .speech")) == ["4", persian, emoji]
   })

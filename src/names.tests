@@ -2,38 +2,24 @@
 // hidden characters, an uncovered target and muddled names".
 import test_tabs { BrowserTab, css }
 import server/scenarios { becomes_true, move_clock }
-import ./account { joined_as, signed_in }
+import ./account { signed_in }
 import ./chair
 import ./dealing { stack_next_deal }
 import ./main { play }
 import ./motions
-import ./scenes { House, Player }
-import ./seats
+import ./scenes { House, gathered }
 
 with scenarios
 
-// The members sit down in this order.
-fn gathered_by(speaker_name: Str, names: [Str]) -> House {
-  speaker = joined_as(speaker_name, "speaker")
-  var house = House { code: speaker.send(Server.motions.propose("Hats")), speaker, members: [] }
-  for seat, name in names {
-    client = joined_as(name, "member{seat}")
-    client.send(Server.seats.sit_down(house.code))
-    house.members.push(Player { name, client })
-  }
-
-  house
-}
-
 fn open_sealed(house: House, first_seat: Int = 0) {
   stack_next_deal([10, -5], first_seat: first_seat)
-  house.speaker.send(Server.chair.open(house.code, true))
+  house.open(is_sealed: true)
 }
 
 test "case 7: a Hebrew Speaker's name leaves its line on the order paper in order" with test_tabs {
   set_time_limit(2m)
   play(() => {
-    house = gathered_by("שרה", ["Ann"])
+    house = gathered(["Ann"], speaker_name: "שרה")
     _ = house.member(0).send(Server.motions.propose("Boots"))
     move_clock(70s)
     tab = house.member(0).open_tab("/")
@@ -48,7 +34,7 @@ test "case 7: a Hebrew Speaker's name leaves its line on the order paper in orde
 
 test "case 8: a name can't be turned around, or turn the text after it" with test_tabs {
   play(() => {
-    house = gathered_by("Sam", ["\u{202e}maS", "Bo"])
+    house = gathered(["\u{202e}maS", "Bo"])
     open_sealed(house)
     house.pass()
     tab = house.tab(house.speaker)
@@ -71,7 +57,7 @@ fn in_disguise(name: Str) -> Text {
 }
 
 fn gathered_in_disguise() -> House {
-  gathered_by(in_disguise(sarah), [in_disguise(david), in_disguise(ruth)])
+  gathered([in_disguise(david), in_disguise(ruth)], speaker_name: in_disguise(sarah))
 }
 
 // The `place` comes to show this name, and all the names on the screen keep to their own places. A
@@ -147,7 +133,7 @@ test "so does the name of whoever abandons a debate, and each on the list of peo
 test "case 7: of two who are awaited, the first to speak is further left" with test_tabs {
   set_time_limit(2m)
   play(() => {
-    (house, first_seat) = (gathered_by(sarah, [david, ruth]), each(0, 1))
+    (house, first_seat) = (gathered([david, ruth], speaker_name: sarah), each(0, 1))
     open_sealed(house, first_seat: first_seat)
     house.skip_turns(4)
     tab = house.tab(house.speaker)

@@ -1,14 +1,13 @@
 import random
 import test_tabs { css }
 import server/scenarios { becomes_true, move_clock }
-import ./account { joined_as }
+import ./account
 import ./chair
 import ./dealing { stack_next_deal }
 import ./floor
 import ./main { play }
 import ./motions
-import ./scenes { House, Player, gathered }
-import ./seats
+import ./scenes { gathered }
 
 test "the first with a name keeps it, and the others get the lowest numbers that are free" {
   expect tell_apart(["Sam", "Ann", "Ann", "Sam"]) == ["Sam", "Ann", "Ann (2)", "Sam (2)"]
@@ -88,21 +87,9 @@ test "no gap or invisible character changes who is numbered, or how" (picks: Pic
 
 // ## Through the page
 
-// Sam is the Speaker, and the members are in the order that they sat down.
-fn gathered_namesakes(names: [Str]) -> House {
-  var house = gathered([])
-  for seat, name in names {
-    client = joined_as(name, "member{seat}")
-    client.send(Server.seats.sit_down(house.code))
-    house.members.push(Player { name, client })
-  }
-
-  house
-}
-
 test "everyone sees namesakes numbered alike, whoever speaks first" with scenarios, test_tabs {
   play(() => {
-    (house, first_seat) = (gathered_namesakes(["Ann", "Ann", "Sam"]), each(0..3))
+    (house, first_seat) = (gathered(["Ann", "Ann", "Sam"]), each(0..3))
     names: List<Text> = ["Ann", "Ann (2)", "Sam (2)"]
     sam = house.tab(house.speaker)
     expect sam.texts(css(".benches .name")) == names and sam.is_visible("Unseat Ann (2)")
@@ -131,7 +118,7 @@ test "everyone sees namesakes numbered alike, whoever speaks first" with scenari
 test "names that differ only in a gap or an invisible character are numbered"
     with scenarios, test_tabs {
   play(() => {
-    house = gathered_namesakes(["Ann Lee", "Ann  Lee", "Ann\u{a0}Lee", "AnnLee", "Sam\u{200b}"])
+    house = gathered(["Ann Lee", "Ann  Lee", "Ann\u{a0}Lee", "AnnLee", "Sam\u{200b}"])
     for viewer in [copy house.speaker, house.member(1), house.member(4)] {
       tab = house.tab(viewer)
       expect tab.texts(css(".benches .name")).map(name => name.replace(" (you)", ""))
@@ -145,7 +132,7 @@ test "names that differ only in a gap or an invisible character are numbered"
 
 test "when a namesake gives up her seat, the others are numbered afresh" with scenarios, test_tabs {
   play(() => {
-    house = gathered_namesakes(["Ann", "ann", "Ann (2)"])
+    house = gathered(["Ann", "ann", "Ann (2)"])
     sam = house.tab(house.speaker)
     expect sam.texts(css(".benches .name")) == ["Ann", "ann (3)", "Ann (2)"]
     house.tab(house.member(0)).click("Give up my seat")
@@ -156,8 +143,8 @@ test "when a namesake gives up her seat, the others are numbered afresh" with sc
 test "a debate says which namesake abandoned it, and which proposed the next"
     with scenarios, test_tabs {
   play(() => {
-    house = gathered_namesakes(["Ann", "Ann"])
-    house.speaker.send(Server.chair.open(house.code))
+    house = gathered(["Ann", "Ann"])
+    house.open()
     move_clock(24h)
     house.member(1).send(Server.chair.abandon(house.code))
     _ = house.member(1).send(Server.motions.propose("More tea", house.code))
@@ -173,9 +160,9 @@ test "a debate says which namesake abandoned it, and which proposed the next"
 
 test "a copy's refusal says which namesake was copied, whoever speaks first" with scenarios {
   play(() => {
-    (house, first_seat) = (gathered_namesakes(["Ann", "Ann", "Sam"]), each(0..3))
+    (house, first_seat) = (gathered(["Ann", "Ann", "Sam"]), each(0..3))
     stack_next_deal([20, 5, -15], first_seat: first_seat)
-    house.speaker.send(Server.chair.open(house.code))
+    house.open()
     house.skip_turns(4)
     (author, copier) = (house.member((first_seat + 4) % 3), house.member((first_seat + 5) % 3))
     author.send(Server.floor.speak(house.code, 4, "a b c d e f g h i j"))

@@ -4,18 +4,15 @@ import tasks
 import test_tabs { css }
 import server/scenarios { becomes_true, kill, move_clock, start, wait }
 import ../share/game { Speech, Turn }
-import ../share/scoring
 import ./account { joined }
 import ./chair { Ruling }
-import ./envelopes { Contents }
+import ./envelopes
 import ./main { play }
 import ./scenes { House, ann, bo, cy, envelopes_on, in_last_round, opened }
 import ./debates
 import ./floor
 
 with scenarios
-
-fn height(house: House) -> Int { scoring.height_after(house.shown().turns) }
 
 fn closing_turns(house: House) -> List<Turn> { house.shown().turns[2 * house.members.size..] }
 
@@ -39,7 +36,7 @@ test "cases 1 and 2: words count in the order they're read, and targets wait for
       }
 
       house.rule(if position == bo { ruling_on_bo } else { :allow })
-      expect height(house) == heights[position]
+      expect house.height() == heights[position]
     }
 
     expect winners(house) == [winner]
@@ -55,7 +52,7 @@ test "case 3: a pass in the last place ends the debate with the ruling before it
     start([])
     expect house.shown().awaiting_ruling == "Boots, boots, boots!"
     house.rule(:allow)
-    expect house.shown().phase is :ended and height(house) == 4
+    expect house.shown().phase is :ended and house.height() == 4
     expect closing_turns(house).last() == :passed
   })
 }
@@ -75,7 +72,7 @@ test "case 5: a pass or a skip goes on the record when its place comes" {
 
     expect closing_turns(house)
       == [:passed, :skipped, if is_speech { :allowed("Hats off") } else { :passed }]
-    expect house.shown().phase is :ended and height(house) == 3
+    expect house.shown().phase is :ended and house.height() == 3
   })
 }
 
@@ -175,7 +172,7 @@ test "case 8: with sealing off, the last round is taken in turn" {
 
     heights = ["Dogs love warm hats", "Boots, boots, boots!", "Dogs deserve boots"].map(speech => {
       house.take_turn(speech)
-      height(house)
+      house.height()
     })
 
     expect heights == [5, 4, 1] and winners(house) == ["Bo, 6 away"]

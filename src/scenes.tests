@@ -1,8 +1,10 @@
 // Sets up a debate for a scene, and plays its turns.
+import json
 import test_tabs { BrowserTab, css }
-import server/scenarios { TestClient }
-import ./account { joined }
+import server/scenarios { Reply, TestClient }
 import ../share/game { Speech }
+import ../share/scoring
+import ./account { joined_as }
 import ./chair { Ruling }
 import ./dealing { stack_next_deal }
 import ./envelopes { Contents }
@@ -11,22 +13,36 @@ import ./debates { ShownDebate }
 import ./motions
 import ./seats
 
-pub data Player { name: Text, client: TestClient }
+// `mailbox` is what they sign in with.
+pub data Player { name: Text, mailbox: Text, client: TestClient }
 pub data House { code: Text, speaker: TestClient, members: List<Player> }
 
-// Sam proposes a motion, and these people sit down.
-pub fn gathered(names: [Str]) -> House {
-  speaker = joined("Sam")
-  code = speaker.send(Server.motions.propose("This House would give every cat a hat"))
-  members = names.map(name => Player { name, client: joined(name) })
-  for member in members { member.client.send(Server.seats.sit_down(code)) }
+// ## Setting up
+
+// The Speaker proposes a motion, and the members sit down in this order. Returns the debate's code.
+pub fn gather(speaker: TestClient, members: [TestClient], motion: Text) -> Text {
+  code = speaker.send(Server.motions.propose(motion))
+  for member in members { member.send(Server.seats.sit_down(code)) }
+  code
+}
+
+// The same, with a new account for each person. They may have any names, even the same one.
+pub fn gathered(names: [Str], speaker_name: Str = "Sam") -> House {
+  speaker = joined_as(speaker_name, "speaker")
+  var members = List<Player>()
+  for seat, name in names {
+    mailbox: Text = "member{seat}"
+    members.push(Player { name, client: joined_as(name, mailbox), mailbox })
+  }
+
+  code = gather(speaker, members.map(it => it.client), "This House would give every cat a hat")
   House { code, speaker, members }
 }
 
 // Sam opens the debate too. Its members are then in the order that was drawn.
 pub fn opened(names: [Str], is_sealed: Bool = false) -> House {
   var house = gathered(names)
-  house.speaker.send(Server.chair.open(house.code, is_sealed))
+  house.open(is_sealed: is_sealed)
   order = house.shown().members.map(member => member.name)
   house.members.sort_by(member => order.find(member.name) else panic("they sat down"))
   house
@@ -36,22 +52,33 @@ pub const ann = 0
 pub const bo = 1
 pub const cy = 2
 
-// Ann, Bo and Cy speak in that order, and aim for 10, -5 and 20. Ann has taken the House to 3, the
-// other turns have been passed, and Cy has yet to take her second.
-pub fn in_second_round(is_sealed: Bool = true) -> House {
+// Ann, Bo and Cy speak in that order, and aim for 10, -5 and 20.
+pub fn about_to_begin(is_sealed: Bool = false) -> House {
   stack_next_deal([10, -5, 20])
-  house = opened(["Ann", "Bo", "Cy"], is_sealed: is_sealed)
-  house.take_turn("Cats deserve hats")
+  opened(["Ann", "Bo", "Cy"], is_sealed: is_sealed)
+}
+
+// Ann opens with one of these, which take the House to 3 and to 13. Only the second can be copied.
+const short_speech: Speech = "Cats deserve hats"
+pub const cats: Speech = "Every cat in this land deserves a warm hat before the winter comes"
+
+// Ann's speech has been allowed, the other turns have been passed, and Cy has yet to take her
+// second.
+pub fn in_second_round(is_sealed: Bool = true, from_ann: Speech = short_speech) -> House {
+  house = about_to_begin(is_sealed: is_sealed)
+  house.take_turn(from_ann)
   for _ in 0..4 { house.pass() }
   house
 }
 
 // Cy has passed again too.
-pub fn in_last_round(is_sealed: Bool = true) -> House {
-  house = in_second_round(is_sealed: is_sealed)
+pub fn in_last_round(is_sealed: Bool = true, from_ann: Speech = short_speech) -> House {
+  house = in_second_round(is_sealed: is_sealed, from_ann: from_ann)
   house.pass()
   house
 }
+
+// ## Looking
 
 pub fn House.shown_to(self, viewer: TestClient) -> ShownDebate {
   viewer.send(Server.debates.show(@code))
@@ -67,6 +94,19 @@ pub fn House.member(self, position: Int) -> TestClient { @members[position].clie
 pub fn House.target(self, position: Int) -> Int {
   me = @shown_to(@member(position)).members.first_where(member => member.is_me)
   me?.target else panic("it hasn't been dealt")
+}
+
+pub fn House.height(self) -> Int { scoring.height_after(@shown().turns) }
+
+// What the row of envelopes says of each, as in "Ann Sealed".
+pub fn envelopes_on(tab: BrowserTab) -> List<Text> {
+  tab.texts(css(".envelopes :is(.name, .stage)")).chunks(2).map(pair => pair.join(" "))
+}
+
+// ## Moving
+
+pub fn House.open(self, is_sealed: Bool = false) {
+  @speaker.send(Server.chair.open(@code, is_sealed))
 }
 
 // Whoever has the floor gives this speech.
@@ -109,7 +149,13 @@ pub fn House.hand_in_all(self, from_cy: Contents = :speech("Dogs deserve boots")
   @hand_in(bo, :speech("Boots, boots, boots!"))
 }
 
-// What the row of envelopes says of each, as in "Ann Sealed".
-pub fn envelopes_on(tab: BrowserTab) -> List<Text> {
-  tab.texts(css(".envelopes :is(.name, .stage)")).chunks(2).map(pair => pair.join(" "))
+// These two go straight to the server, whether or not the text is a Speech.
+pub fn House.post_speech(self, position: Int, speech: Str) -> Reply {
+  body = json.fill(`{"code": ?, "turn": ?, "speech": ?}`, @code, @shown().turns.size, speech)
+  @member(position).post("/_calls/floor/speak", body)
+}
+
+pub fn House.post_envelope(self, position: Int, speech: Str) -> Reply {
+  body = json.fill(`{"code": ?, "contents": {"speech": ?}}`, @code, speech)
+  @member(position).post("/_calls/envelopes/hand_in", body)
 }
