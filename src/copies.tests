@@ -1,4 +1,4 @@
-// The numbered cases are those of the ticket "Refuse a speech that's copied from another".
+// No speech is accepted if it has ten words in a row from one that was already made.
 import tasks
 import test_tabs { BrowserTab, css }
 import server/backend
@@ -26,7 +26,7 @@ fn begun() -> House {
   house
 }
 
-test "case 1: a copy is refused and uses nothing up, and nine words in a row are accepted" {
+test "a copy is refused and uses nothing up, and nine words in a row are accepted" {
   play(() => {
     house = begun()
     before = house.shown_to(house.member(bo))
@@ -37,7 +37,7 @@ test "case 1: a copy is refused and uses nothing up, and nine words in a row are
   })
 }
 
-test "case 2: case and punctuation don't hide a copy, but the order of its words matters" {
+test "case and punctuation don't hide a copy, but the order of its words matters" {
   play(() => {
     house = begun()
     expect house.speak(
@@ -48,7 +48,7 @@ test "case 2: case and punctuation don't hide a copy, but the order of its words
   })
 }
 
-test "case 3: a speech that was ruled out can't be copied, even by its own member" {
+test "a speech that was ruled out can't be copied, even by its own member" {
   play(() => {
     house = about_to_begin()
     house.take_turn(cats, :rule_out)
@@ -60,7 +60,7 @@ test "case 3: a speech that was ruled out can't be copied, even by its own membe
   })
 }
 
-test "case 4: repeats within a speech don't count, and a speech's length is refused first" {
+test "repeats within a speech don't count, and a speech's length is refused first" {
   play(() => {
     house = begun()
     expect house.post_speech(bo, "hats ".repeat(20)).status() == 200
@@ -86,7 +86,7 @@ test "every other reason to refuse a speech comes first" {
   })
 }
 
-test "case 5: the earliest speech is named, and words from two speeches don't add up" {
+test "the earliest speech is named, and words from two speeches don't add up" {
   play(() => {
     house = begun()
     house.take_turn(dogs)
@@ -98,7 +98,7 @@ test "case 5: the earliest speech is named, and words from two speeches don't ad
   })
 }
 
-test "case 6: an envelope with a copy in it is refused, and its member is still awaited" {
+test "an envelope with a copy in it is refused, and its member is still awaited" {
   play(() => {
     house = in_last_round(from_ann: cats)
     before = house.shown_to(house.member(cy))
@@ -115,7 +115,7 @@ test "case 6: an envelope with a copy in it is refused, and its member is still 
   })
 }
 
-test "case 6: with sealing off, a closing speech can't be copied" {
+test "with sealing off, a closing speech can't be copied" {
   play(() => {
     house = in_last_round(is_sealed: false, from_ann: cats)
     house.take_turn(dogs)
@@ -139,7 +139,7 @@ test "two envelopes with the same speech are both accepted, and read for the Spe
   })
 }
 
-test "case 7: neither the motion nor another debate counts" {
+test "neither the motion nor another debate counts" {
   play(() => {
     first = begun()
     second = House {
@@ -154,7 +154,7 @@ test "case 7: neither the motion nor another debate counts" {
   })
 }
 
-test "case 7: a debate that was saved with a copy on its record has the same heights and winner" {
+test "a debate that was saved with a copy on its record has the same heights and winner" {
   saved = Debate {
     motion: "More hats",
     speaker_id: "Sam",
@@ -180,8 +180,7 @@ fn outlook(tab: BrowserTab) -> List<Text> {
   tab.texts(css("#floor form :is(#copied, .destination)"))
 }
 
-test "cases 1 and 6: a member sees that it's a copy, and keeps their draft to try again"
-    with test_tabs {
+test "a member sees that it's a copy, and keeps their draft to try again" with test_tabs {
   play(() => {
     is_sealed = each(false, true)
     house = if is_sealed { in_last_round(from_ann: cats) } else { begun() }
@@ -202,8 +201,7 @@ test "cases 1 and 6: a member sees that it's a copy, and keeps their draft to tr
   })
 }
 
-test "case 3: a draft is a copy as soon as the other speech is given, whatever the ruling"
-    with test_tabs {
+test "a draft is a copy as soon as the other speech is given, whatever the ruling" with test_tabs {
   play(() => {
     house = about_to_begin()
     tab = house.tab(house.member(bo))

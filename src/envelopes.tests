@@ -1,5 +1,4 @@
-// The sealed round, up to its reading. The numbered cases are those of the ticket that brought
-// it in, "Seal the closing speeches".
+// The sealed round, from its start until nobody is awaited. reading.tests has the rest.
 import test_tabs { BrowserTab, css }
 import server/scenarios { TestClient, becomes_true, move_clock, wait }
 import ./account { joined }
@@ -48,7 +47,7 @@ test "members hand in in any order, and each sees only their own envelope" {
   })
 }
 
-test "case 4: nobody hands in or is skipped for it until the second round is on the record" {
+test "nobody hands in or is skipped for it until the second round is on the record" {
   play(() => {
     house = in_second_round()
     house.speak("Caps too")
@@ -65,7 +64,7 @@ test "case 4: nobody hands in or is skipped for it until the second round is on 
   })
 }
 
-test "case 4: a refused speech uses nothing up, whatever the page does" {
+test "a refused speech uses nothing up, whatever the page does" {
   play(() => {
     house = in_last_round()
     (speech, refusal) = each(
@@ -80,7 +79,7 @@ test "case 4: a refused speech uses nothing up, whatever the page does" {
   })
 }
 
-test "case 4: an envelope can't be changed, skipped or ruled on" {
+test "an envelope can't be changed, skipped or ruled on" {
   play(() => {
     house = in_last_round()
     house.hand_in(cy, :speech("Dogs deserve boots"))
@@ -92,7 +91,7 @@ test "case 4: an envelope can't be changed, skipped or ruled on" {
   })
 }
 
-test "case 4: only a member hands in, and only the Speaker skips" {
+test "only a member hands in, and only the Speaker skips" {
   play(() => {
     (house, di) = (in_last_round(), joined("Di"))
     for outsider in [copy house.speaker, copy di] {
@@ -138,7 +137,7 @@ test "a member who is skipped can't hand in, or be skipped again" {
   })
 }
 
-test "case 7: handing in begins the wait afresh, and so does a skip" {
+test "handing in begins the wait afresh, and so does a skip" {
   play(() => {
     house = in_last_round()
     move_clock(30h)
@@ -176,7 +175,7 @@ test "sealing starts switched on, and everyone sees what the Speaker chose" with
 
 fn is_my_move(tab: BrowserTab) -> Bool { tab.title().starts_with("Your move") }
 
-test "case 1: each member's forecast goes by the first two rounds and their own speech"
+test "each member's forecast goes by the first two rounds and their own speech"
     with test_tabs {
   play(() => {
     house = in_last_round()
@@ -233,7 +232,7 @@ test "a draft of a closing speech is kept when the sealed round begins" with tes
   })
 }
 
-test "case 4: a speech that's blank or too long is explained, and isn't handed in" with test_tabs {
+test "a speech that's blank or too long is explained, and isn't handed in" with test_tabs {
   play(() => {
     (house, speech) = (in_last_round(), "aye ".repeat(each(0, 21)))
     tab = house.tab(house.member(bo))
@@ -259,7 +258,7 @@ test "a member is asked before passing, and it's handed in once whatever the net
   })
 }
 
-test "case 6: a member is told if they were skipped while their envelope was on its way"
+test "a member is told if they were skipped while their envelope was on its way"
     with test_tabs {
   play(() => {
     house = in_last_round()
@@ -313,7 +312,7 @@ test "the Speaker is asked by name before skipping, and everyone sees it at once
   })
 }
 
-test "case 6: the Speaker is told if the member handed in while they were being asked"
+test "the Speaker is told if the member handed in while they were being asked"
     with test_tabs {
   play(() => {
     house = in_last_round()

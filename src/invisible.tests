@@ -1,5 +1,4 @@
-// Speeches with invisible characters in them. The numbered cases are those of the ticket "Five
-// faults: hidden characters, an uncovered target and muddled names".
+// An invisible character changes neither a speech's words nor how it's drawn.
 import test_tabs { BrowserTab, css }
 import unicode
 import server/scenarios
@@ -14,7 +13,7 @@ with scenarios
 
 const split_repeats: Speech = "e\u{fffc}very c\u{fffc}at deser\u{fffc}ves wi\u{fffc}nter"
 
-test "case 1: U+FFFC disguises neither a copy nor a repeat, and is no word" with test_tabs {
+test "U+FFFC disguises neither a copy nor a repeat, and is no word" with test_tabs {
   play(() => {
     house = about_to_begin()
     house.take_turn(cats)
@@ -83,7 +82,7 @@ fn left_to_right(tab: BrowserTab, within: Str) -> List<Text> {
 
 const newest = ".record li:first-child"
 
-test "case 2: U+2800 can't make a backward Hebrew speech read forward" with test_tabs {
+test "U+2800 can't make a backward Hebrew speech read forward" with test_tabs {
   set_time_limit(2m)
   play(() => {
     (house, forward) = (about_to_begin(), "כל חתול בארץ הזאת ראוי לכובע חם לפני בוא החורף")
@@ -105,7 +104,7 @@ test "case 2: U+2800 can't make a backward Hebrew speech read forward" with test
   })
 }
 
-test "case 3: a blank character inside a word draws no gap, and moves no letter" with test_tabs {
+test "a blank character inside a word draws no gap, and moves no letter" with test_tabs {
   set_time_limit(2m)
   play(() => {
     house = about_to_begin()
@@ -129,7 +128,7 @@ test "case 3: a blank character inside a word draws no gap, and moves no letter"
   })
 }
 
-test "case 4: emoji and Persian keep the characters that shape them" with test_tabs {
+test "emoji and Persian keep the characters that shape them" with test_tabs {
   play(() => {
     house = about_to_begin()
     (emoji, persian) = ("Hats for 👨\u{200d}👩\u{200d}👧 and ❤\u{fe0f}", "می\u{200c}خواهم")

@@ -1,3 +1,4 @@
+// People in a debate who have the same name are told apart by a number.
 import random
 import test_tabs { css }
 import server/scenarios { becomes_true, move_clock }
@@ -26,7 +27,7 @@ test "case, a space at either end and how an accent is typed don't make a name d
 
 const pool: [Str] = ["Ann", "ann", "Ann (2)", "ANN (3)", "ann (2) (2)", "Bo", "B o"]
 
-// The ticket's rule, for names in ASCII.
+// NOTES.md's rule for numbering, for names in ASCII.
 fn by_the_book(names: [Text]) -> List<Text> {
   var shown = names.map(name => copy name)
   for at, name in names {

@@ -1,5 +1,4 @@
-// The reading of a sealed round, and its end. The numbered cases are those of the ticket
-// that brought it in, "Seal the closing speeches".
+// The reading of a sealed round's envelopes, and the debate's end.
 import tasks
 import test_tabs { css }
 import server/scenarios { becomes_true, kill, move_clock, start, wait }
@@ -20,7 +19,7 @@ fn winners(house: House) -> List<Text> {
   house.shown().standings.filter(it => it.place == 1).map(it => "{it.name}, {it.distance} away")
 }
 
-test "cases 1 and 2: words count in the order they're read, and targets wait for the last" {
+test "words count in the order they're read, and targets wait for the last" {
   play(() => {
     (ruling_on_bo, heights, winner) =
       each((Ruling.allow, [5, 4, 1], "Bo, 6 away"), (Ruling.rule_out, [5, 5, 4], "Ann, 6 away"))
@@ -43,7 +42,7 @@ test "cases 1 and 2: words count in the order they're read, and targets wait for
   })
 }
 
-test "case 3: a pass in the last place ends the debate with the ruling before it" {
+test "a pass in the last place ends the debate with the ruling before it" {
   play(() => {
     house = in_last_round()
     house.hand_in_all(from_cy: :pass)
@@ -57,7 +56,7 @@ test "case 3: a pass in the last place ends the debate with the ruling before it
   })
 }
 
-test "case 5: a pass or a skip goes on the record when its place comes" {
+test "a pass or a skip goes on the record when its place comes" {
   play(() => {
     (house, is_speech) = (in_last_round(), each(true, false))
     house.skip_awaited(bo)
@@ -86,7 +85,7 @@ test "a ruling that comes late doesn't land on the next envelope" {
   })
 }
 
-test "case 6: two envelopes that come at the same moment are both kept, and one is opened" {
+test "two envelopes that come at the same moment are both kept, and one is opened" {
   play(() => {
     house = in_last_round()
     house.hand_in(ann, :speech("Hats"))
@@ -104,7 +103,7 @@ test "case 6: two envelopes that come at the same moment are both kept, and one 
   })
 }
 
-test "case 6: if Bo hands in just as Sam skips him, one takes effect and the other is told" {
+test "if Bo hands in just as Sam skips him, one takes effect and the other is told" {
   play(() => {
     house = in_last_round()
     house.hand_in(ann, :pass)
@@ -138,7 +137,7 @@ test "the last envelope is kept and the first is opened, even if the server cras
   })
 }
 
-test "case 7: abandoning opens no envelope, and each author still sees their own" {
+test "abandoning opens no envelope, and each author still sees their own" {
   play(() => {
     (house, is_being_read) = (in_last_round(), each(true, false))
     if is_being_read {
@@ -161,7 +160,7 @@ test "case 7: abandoning opens no envelope, and each author still sees their own
   })
 }
 
-test "case 8: with sealing off, the last round is taken in turn" {
+test "with sealing off, the last round is taken in turn" {
   play(() => {
     house = in_last_round(is_sealed: false)
     expect house.members.map(it => house.shown_to(it.client).is_my_move) == [true, false, false]
@@ -221,7 +220,7 @@ test "whatever order they come in, each place is read once and in the order of s
 
 // ## Through the page
 
-test "cases 1 and 2: everyone sees each speech as it's opened, marked by all that's been read"
+test "everyone sees each speech as it's opened, marked by all that's been read"
     with test_tabs {
   play(() => {
     (house, is_bo_allowed) = (in_last_round(), each(true, false))
@@ -257,7 +256,7 @@ test "cases 1 and 2: everyone sees each speech as it's opened, marked by all tha
   })
 }
 
-test "case 7: after an abandoning, an author is shown their envelope, with no forecast"
+test "after an abandoning, an author is shown their envelope, with no forecast"
     with test_tabs {
   play(() => {
     house = in_last_round()
@@ -299,7 +298,7 @@ test "a ruling is called out, and so is each pass or skip that's read after it" 
   })
 }
 
-test "case 3: nobody else's page is sent or shows what would tell a speech from a pass"
+test "nobody else's page is sent or shows what would tell a speech from a pass"
     with test_tabs {
   play(() => {
     house = in_last_round()

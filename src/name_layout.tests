@@ -1,5 +1,4 @@
-// How names are drawn among other text. The numbered cases are those of the ticket "Five faults:
-// hidden characters, an uncovered target and muddled names".
+// Wherever a name is drawn, it keeps to its own place, and leaves the text around it in order.
 import test_tabs { BrowserTab, css }
 import server/scenarios { becomes_true, move_clock }
 import ./account { signed_in }
@@ -16,7 +15,7 @@ fn open_sealed(house: House, first_seat: Int = 0) {
   house.open(is_sealed: true)
 }
 
-test "case 7: a Hebrew Speaker's name leaves its line on the order paper in order" with test_tabs {
+test "a Hebrew Speaker's name leaves its line on the order paper in order" with test_tabs {
   set_time_limit(2m)
   play(() => {
     house = gathered(["Ann"], speaker_name: "שרה")
@@ -32,7 +31,7 @@ test "case 7: a Hebrew Speaker's name leaves its line on the order paper in orde
   })
 }
 
-test "case 8: a name can't be turned around, or turn the text after it" with test_tabs {
+test "a name can't be turned around, or turn the text after it" with test_tabs {
   play(() => {
     house = gathered(["\u{202e}maS", "Bo"])
     open_sealed(house)
@@ -118,7 +117,7 @@ test "each name keeps to its own place, from the taking of seats to the result" 
   })
 }
 
-test "so does the name of whoever abandons a debate, and each on the list of people"
+test "a name keeps to its own place in an abandoned debate, and on the list of people"
     with test_tabs {
   play(() => {
     house = gathered_in_disguise()
@@ -130,7 +129,7 @@ test "so does the name of whoever abandons a debate, and each on the list of peo
   })
 }
 
-test "case 7: of two who are awaited, the first to speak is further left" with test_tabs {
+test "of two who are awaited, the first to speak is further left" with test_tabs {
   set_time_limit(2m)
   play(() => {
     (house, first_seat) = (gathered([david, ruth], speaker_name: sarah), each(0, 1))
