@@ -1,5 +1,15 @@
 import ./words { words_in }
 
+test "an invisible character changes nothing, wherever it's put" (start: Text, end: Text) {
+  unseen = each("\u{200b}", "\u{ad}", "\u{fe0f}", "\u{3164}", "\u{7}", "\u{fff9}")
+  expect words_in("{start}{unseen}{end}") == words_in("{start}{end}")
+}
+
+test "a character that common fonts leave blank doesn't end a word" {
+  blank = each("\u{f6d1}", "\u{fb37}", "\u{fb3d}", "\u{fb3f}", "\u{fb42}", "\u{fb45}")
+  expect words_in("wa{blank}rm") == ["warm"]
+}
+
 test "each gap is shown as one plain space, whatever is in it" {
   expect as_shown(" tea\u{a0}\u{2800} and\u{2029}\u{200d}\ncake\u{3164} ") == "tea and cake"
   expect as_shown(each("", " ", "\u{200b}", "\u{200d} \u{fe0f}")) == ""

@@ -56,16 +56,6 @@ test "an apostrophe or a single hyphen changes nothing inside a word" (start: Te
   expect words_in("{start}a{each("-", "'")}b{end}") == words_in("{start}ab{end}")
 }
 
-test "an invisible character changes nothing, wherever it's put" (start: Text, end: Text) {
-  unseen = each("\u{200b}", "\u{ad}", "\u{fe0f}", "\u{3164}", "\u{7}", "\u{fff9}")
-  expect words_in("{start}{unseen}{end}") == words_in("{start}{end}")
-}
-
-test "a character that common fonts leave blank doesn't end a word" {
-  blank = each("\u{f6d1}", "\u{fb37}", "\u{fb3d}", "\u{fb3f}", "\u{fb42}", "\u{fb45}")
-  expect words_in("wa{blank}rm") == ["warm"]
-}
-
 test "a comma or full stop is ignored only directly between two digits" {
   expect words_in("1,000,000.50") == ["100000050"]
   expect words_in(each("1, 2", "1 ,2", "1..2", "1,-2", "1',2", "1:2")) == ["1", "2"]

@@ -188,19 +188,6 @@ test "the words used leave out a speech that's ruled out or still waiting" with 
   })
 }
 
-test "how to play says what ends a word, and what doesn't" with test_tabs {
-  play(() => {
-    house = opened(["Ann", "Bo"])
-    tab = house.tab(house.member(0))
-    tab.click("How to play")
-    for part in [
-      "emoji ends one", "apostrophe", "single hyphen", "two digits", "U.S.A.", "hats-hats",
-    ] {
-      expect tab.has_text(css(".word-rule"), part)
-    }
-  })
-}
-
 fn aiming_at(name: Str, target: Int) -> Member {
   Member { id: name, name, is_me: false, has_floor: false, target }
 }

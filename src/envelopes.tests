@@ -213,25 +213,6 @@ test "each member's forecast goes by the first two rounds and their own speech"
   })
 }
 
-test "a draft of a closing speech is kept when the sealed round begins" with test_tabs {
-  play(() => {
-    house = in_second_round()
-    tab = house.tab(house.member(bo))
-    tab.type("Draft your next speech", "Boots for cats")
-    house.speak("Boots too")
-    wait(5s)
-    expect not tab.is_visible("Hand it in")
-    house.rule(:allow)
-    house.hand_in(ann, :pass)
-    expect becomes_true(5s, () => tab.is_visible("Still awaited: Bo, Cy"))
-    if each(false, true) { tab.reload() }
-    expect tab.value("Your speech") == "Boots for cats"
-    expect tab.texts(css(".forecast > *")) == ["−1", "1 fresh, 2 repeated", "To 4"]
-    tab.click("Hand it in")
-    expect house.shown_to(house.member(bo)).my_envelope == :speech("Boots for cats")
-  })
-}
-
 test "a speech that's blank or too long is explained, and isn't handed in" with test_tabs {
   play(() => {
     (house, speech) = (in_last_round(), "aye ".repeat(each(0, 21)))

@@ -7,7 +7,7 @@ import ../share/game { Speech }
 import ../share/scoring
 import ../share/words
 import ./main { play }
-import ./scenes { about_to_begin, ann, bo, cats, cy, in_last_round }
+import ./scenes { about_to_begin, ann, bo, cats, cy, in_last_round, opened }
 
 with scenarios
 
@@ -81,6 +81,18 @@ fn left_to_right(tab: BrowserTab, within: Str) -> List<Text> {
 }
 
 const newest = ".record li:first-child"
+
+test "words that are typed backward can't be drawn as if they weren't" with test_tabs {
+  play(() => {
+    house = opened(["Ann", "Bo"])
+    house.take_turn("Cats deserve hats")
+    house.speak("\u{202e}stah evresed staC")  // That character means "draw this right to left".
+    sam = house.tab(house.speaker)
+    expect sam.texts(css("#floor .speech")) == ["stah evresed staC"]
+    sam.click(each("Allow it", "Rule it off topic"))
+    expect sam.texts(css(".record .speech, .record del"))[0] == "stah evresed staC"
+  })
+}
 
 test "U+2800 can't make a backward Hebrew speech read forward" with test_tabs {
   set_time_limit(2m)
@@ -172,6 +184,25 @@ test "an invisible character takes no room in a speech and moves nothing, wherev
       plain = layout_of_draft(tab, batch.map(_ => places.replace("@", "")).join(" "))
       drawn = layout_of_draft(tab, batch.map(c => places.replace("@", "{c}")).join(" "))
       expect (batch, drawn == plain) == (batch, true)
+    }
+  })
+}
+
+// Digits have no direction of their own, so the weakest of these characters can move them.
+test "no invisible character changes the order in which a browser draws a speech" with test_tabs {
+  set_time_limit(3m)
+  play(() => {
+    house = opened(["Ann", "Bo"])
+    tab = house.tab(house.member(0))
+
+    // Some format characters, such as the Arabic number sign, can be seen, so they have to be
+    // shown.
+    formats = characters_in("Format").filter(it => unicode.is_default_ignorable(it))
+    for unseen in formats + characters_in("Control").filter(it => not it.is_space()) {
+      tab.type("Your speech", "{unseen}1 {unseen}2 {unseen}a {unseen}b")
+      lefts = tab.bounding_boxes(css("#floor .word")).map(box => box.x)
+      is_in_order = lefts is [first, second, third, fourth] and first < second < third < fourth
+      expect (unseen, is_in_order) == (unseen, true)
     }
   })
 }

@@ -159,3 +159,38 @@ pub fn House.post_envelope(self, position: Int, speech: Str) -> Reply {
   body = json.fill(`{"code": ?, "contents": {"speech": ?}}`, @code, speech)
   @member(position).post("/_calls/envelopes/hand_in", body)
 }
+
+// ## Through the page
+
+// Follows a speech from its typing to the record. `marks` is the text of each word's mark, with
+// spaces between them, and `repeats` is the same for the repeats alone. Give what's `typed` if it
+// isn't shown just as it is.
+pub fn House.expect_speech(
+  self,
+  speech: Str,
+  marks: Str,
+  repeats: Str,
+  height: Str,
+  typed: Str? = none,
+) {
+  member = @tab(@member(@shown().turns.size % @members.size))
+  member.type("Your speech", typed else speech)
+  expect member.is_visible("{marks.words().list().size} of 20 words")
+  expect_marks(member, "#floor", speech, marks, repeats)
+  forecast = member.texts(css(".destination"))
+  expect forecast is [only] and only.ends_with(" {height}")
+  member.click("Give the speech")
+
+  sam = @tab(@speaker)
+  expect_marks(sam, "#floor", speech, marks, repeats)
+  expect sam.texts(css(".destination")) == forecast
+  sam.click("Allow it")
+  expect sam.texts(css("#height")) == [height]
+  expect_marks(sam, ".record li:first-child", speech, marks, repeats)
+}
+
+fn expect_marks(tab: BrowserTab, within: Str, speech: Str, marks: Str, repeats: Str) {
+  expect tab.texts(css("{within} .speech")) == [speech]
+  expect tab.texts(css("{within} .word")).join(" ") == marks
+  expect tab.texts(css("{within} .word.repeat")).join(" ") == repeats
+}
