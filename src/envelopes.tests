@@ -175,8 +175,7 @@ test "sealing starts switched on, and everyone sees what the Speaker chose" with
 
 fn is_my_move(tab: BrowserTab) -> Bool { tab.title().starts_with("Your move") }
 
-test "each member's forecast goes by the first two rounds and their own speech"
-    with test_tabs {
+test "each member's forecast goes by the first two rounds and their own speech" with test_tabs {
   play(() => {
     house = in_last_round()
     tabs = house.members.map(it => house.tab(it.client)) + [house.tab(house.speaker)]
@@ -239,8 +238,7 @@ test "a member is asked before passing, and it's handed in once whatever the net
   })
 }
 
-test "a member is told if they were skipped while their envelope was on its way"
-    with test_tabs {
+test "a member is told if they were skipped while their envelope was on its way" with test_tabs {
   play(() => {
     house = in_last_round()
     slow = house.tab(house.member(bo))
@@ -293,8 +291,7 @@ test "the Speaker is asked by name before skipping, and everyone sees it at once
   })
 }
 
-test "the Speaker is told if the member handed in while they were being asked"
-    with test_tabs {
+test "the Speaker is told if the member handed in while they were being asked" with test_tabs {
   play(() => {
     house = in_last_round()
     sam = house.tab(house.speaker)

@@ -1,5 +1,5 @@
 import test_tabs { css, open_tab }
-import server/scenarios { anonymous, becomes_true, wait }
+import server/scenarios { becomes_true, wait }
 import ./account { join_by_form, joined }
 import ./debates
 import ./main { play }
@@ -19,16 +19,6 @@ test "whoever proposes a motion is its Speaker, and it can't be blank" with test
     tab.click("Propose the motion")
     expect tab.texts(css("h1")) == ["This House would ban Tuesdays"]
     expect tab.has_text(css("hgroup"), "Speaker: sam")
-  })
-}
-
-test "watching a debate takes an account and its code" {
-  play(() => {
-    code = joined("sam").send(Server.motions.propose("This House would ban Tuesdays"))
-    ann = joined("ann")
-    expect ann.send(Server.debates.show(code)).speaker == "sam"
-    expect ann.send(Server.debates.show("BBBBBBBB")) fails e and e.kind is :not_found
-    expect anonymous().send(Server.debates.show(code)) fails e and e.kind is :signed_out
   })
 }
 

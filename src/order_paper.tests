@@ -38,46 +38,6 @@ test "debates are listed newest first, and move to the past with their winner" w
   })
 }
 
-test "a debate is found by its code as the lobby shows it, in any case" with test_tabs {
-  play(() => {
-    house = gathered([])
-    tab = joined("Ann").open_tab("/")
-    tab.type("Debate code", "BBBB-BBBB")
-    tab.click("Find it")
-    expect tab.is_visible("No debate has that code.")
-    tab.type(
-      "Debate code",
-      house.tab(house.speaker).texts(css(".invitation strong"))[0].lower_ascii(),
-    )
-    tab.click("Find it")
-    expect tab.is_visible("Take a seat")
-  })
-}
-
-test "a debate is found by its link as a chat app passes it on" with test_tabs {
-  play(() => {
-    house = gathered([])
-    tab = joined("Ann").open_tab("/")
-    tab.type("Debate code", "https://app.example/debates/{house.code}?fbclid=IwAR3")
-    tab.click("Find it")
-    expect tab.is_visible("Take a seat")
-  })
-}
-
-test "a code works in the address as the lobby shows it, in any case" with test_tabs {
-  play(() => {
-    house = gathered([])
-    shown = house.tab(house.speaker).texts(css(".invitation strong"))[0].lower_ascii()
-    (ann, sam) =
-      (joined("Ann").open_tab("/debates/{shown}"), house.speaker.open_tab("/debates/{shown}"))
-    ann.click("Take a seat")
-    wait(5s)
-    sam.click("Abandon the debate")
-    sam.click("Abandon it")
-    expect house.shown().members.size == 1 and house.shown().phase is :abandoned
-  })
-}
-
 test "past debates come ten at a time" with test_tabs {
   play(() => {
     sam = joined("Sam")

@@ -220,8 +220,7 @@ test "whatever order they come in, each place is read once and in the order of s
 
 // ## Through the page
 
-test "everyone sees each speech as it's opened, marked by all that's been read"
-    with test_tabs {
+test "everyone sees each speech as it's opened, marked by all that's been read" with test_tabs {
   play(() => {
     (house, is_bo_allowed) = (in_last_round(), each(true, false))
     house.hand_in_all()
@@ -256,8 +255,7 @@ test "everyone sees each speech as it's opened, marked by all that's been read"
   })
 }
 
-test "after an abandoning, an author is shown their envelope, with no forecast"
-    with test_tabs {
+test "after an abandoning, an author is shown their envelope, with no forecast" with test_tabs {
   play(() => {
     house = in_last_round()
     house.hand_in_all()
@@ -298,8 +296,7 @@ test "a ruling is called out, and so is each pass or skip that's read after it" 
   })
 }
 
-test "nobody else's page is sent or shows what would tell a speech from a pass"
-    with test_tabs {
+test "nobody else's page is sent or shows what would tell a speech from a pass" with test_tabs {
   play(() => {
     house = in_last_round()
     tabs = [house.member(ann), house.member(bo), copy house.speaker, joined("Di")].map(

@@ -134,6 +134,15 @@ pub fn House.skip_turns(self, count: Int) {
   for turn in first..first + count { @speaker.send(Server.chair.skip(@code, turn)) }
 }
 
+// Takes five of two members' six turns, which leave the House at 10, 10, 16, 16 and -2.
+pub fn House.play_five_turns(self) {
+  @take_turn("Every cat deserves a hat, for dignity and warm ears.")
+  @take_turn("My dog prefers sausages.", :rule_out)
+  @take_turn("My dog agrees: one CAT, some tiny fedora!")
+  @skip_turns(1)
+  @take_turn("hat ".repeat(18))
+}
+
 pub fn House.hand_in(self, position: Int, contents: Contents) {
   @member(position).send(Server.envelopes.hand_in(@code, contents))
 }
