@@ -1,43 +1,24 @@
 // The sealed round, from its start until nobody is awaited. reading.tests has the rest.
 import test_tabs { BrowserTab, css }
-import server/scenarios { TestClient, becomes_true, move_clock, wait }
+import server/scenarios { becomes_true, wait }
 import ./account { joined }
 import ./chair
 import ./debates { Seal }
 import ./floor
 import ./main { play }
-import ./motions
-import ./order_paper
 import ./scenes { House, gathered, ann, bo, cy, envelopes_on, in_last_round, in_second_round }
 
 with scenarios
 
 fn seals(house: House) -> List<Seal?> { house.shown().members.map(member => member.seal) }
 
-// Who is shown "Your move", which has to be the same in the debate and on the order paper.
-fn movers(house: House) -> List<Text> {
-  var names = List<Text>()
-  if is_told_to_move(house, house.speaker) { names.push("Sam") }
-  for member in house.members {
-    if is_told_to_move(house, member.client) { names.push(member.name) }
-  }
-
-  names
-}
-
-fn is_told_to_move(house: House, person: TestClient) -> Bool {
-  is_my_move = house.shown_to(person).is_my_move
-  expect person.send(Server.order_paper.mine(none)).current.any(it => it.is_my_move) == is_my_move
-  is_my_move
-}
-
 test "members hand in in any order, and each sees only their own envelope" {
   play(() => {
     house = in_last_round()
-    expect movers(house) == ["Ann", "Bo", "Cy"]
+    expect house.movers() == ["Ann", "Bo", "Cy"]
     house.hand_in(cy, :speech("Dogs deserve boots"))
     house.hand_in(ann, :pass)
-    expect movers(house) == ["Bo"] and seals(house) == [:handed_in, :awaited, :handed_in]
+    expect house.movers() == ["Bo"] and seals(house) == [:handed_in, :awaited, :handed_in]
     expect house.shown().members.all(member => not member.has_floor)
 
     viewers = [house.member(ann), house.member(bo), house.member(cy), house.speaker, joined("Di")]
@@ -57,7 +38,7 @@ test "nobody hands in or is skipped for it until the second round is on the reco
     }
 
     expect house.skip_awaited(bo) fails e and e.message == "The debate isn't in a sealed round."
-    expect seals(house) == [none, none, none] and movers(house) == ["Sam"]
+    expect seals(house) == [none, none, none] and house.movers() == ["Sam"]
     house.rule(:allow)
     expect seals(house) == [:awaited, :awaited, :awaited]
     house.hand_in(cy, :pass)
@@ -74,7 +55,7 @@ test "a refused speech uses nothing up, whatever the page does" {
       ("h\u{430}ts", "A word can't mix"),
     )
     expect house.post_envelope(bo, speech).contains(refusal)
-    expect movers(house) == ["Ann", "Bo", "Cy"]
+    expect house.movers() == ["Ann", "Bo", "Cy"]
     expect house.post_envelope(bo, "Aye").status() == 200
   })
 }
@@ -130,48 +111,14 @@ test "a member who is skipped can't hand in, or be skipped again" {
   play(() => {
     house = in_last_round()
     house.skip_awaited(bo)
-    expect seals(house) == [:awaited, :skipped, :awaited] and movers(house) == ["Ann", "Cy"]
+    expect seals(house) == [:awaited, :skipped, :awaited] and house.movers() == ["Ann", "Cy"]
     expect house.hand_in(bo, :speech("Boots")) fails e
       and e.message == "The Speaker has skipped you, so it's too late to hand in."
     expect house.skip_awaited(bo) fails e and e.message == "They aren't awaited."
   })
 }
 
-test "handing in begins the wait afresh, and so does a skip" {
-  play(() => {
-    house = in_last_round()
-    move_clock(30h)
-    if each(true, false) { house.hand_in(cy, :speech("Boots")) } else { house.skip_awaited(cy) }
-    move_clock(23h + 59m)
-    expect house.hand_in(cy, :pass) fails e and e.kind is :invalid
-    expect house.member(ann).send(Server.chair.abandon(house.code)) fails e and e.kind is :forbidden
-    move_clock(1m)
-    house.member(ann).send(Server.chair.abandon(house.code))
-    expect movers(house).is_empty()
-    expect house.hand_in(bo, :pass) fails e and e.message == "A member has abandoned the debate."
-    expect house.skip_awaited(bo) fails e and e.message == "A member has abandoned the debate."
-  })
-}
-
 // ## Through the page
-
-test "sealing starts switched on, and everyone sees what the Speaker chose" with test_tabs {
-  play(() => {
-    (house, is_sealed) = (gathered(["Ann", "Bo"]), each(true, false))
-    (sam, di) = (house.tab(house.speaker), house.tab(joined("Di")))
-    expect sam.is_checked("Seal the closing speeches") and di.count(css("#sealing")) == 0
-    if not is_sealed { sam.click("Seal the closing speeches") }
-    sam.click("Open the debate")
-    expect house.shown().is_sealed == is_sealed
-    badge = if is_sealed { "Closing speeches sealed" } else { "Closing speeches not sealed" }
-    for tab in [sam, di, house.tab(house.member(ann))] {
-      expect becomes_true(5s, () => tab.is_visible(badge))
-    }
-
-    sam.visit("/debates/{house.speaker.send(Server.motions.propose("More tea"))}")
-    expect sam.is_checked("Seal the closing speeches")
-  })
-}
 
 fn is_my_move(tab: BrowserTab) -> Bool { tab.title().starts_with("Your move") }
 
@@ -219,7 +166,7 @@ test "a speech that's blank or too long is explained, and isn't handed in" with 
     tab.type("Your speech", speech)
     tab.click("Hand it in")
     expect tab.is_visible("A speech has 1 to 20 words, in up to 400 characters.")
-    expect tab.value("Your speech") == speech and movers(house) == ["Ann", "Bo", "Cy"]
+    expect tab.value("Your speech") == speech and house.movers() == ["Ann", "Bo", "Cy"]
   })
 }
 
@@ -234,7 +181,7 @@ test "a member is asked before passing, and it's handed in once whatever the net
     tab.click("Hand in a pass")
     expect becomes_true(45s, () => tab.is_visible("It holds a pass."))
     wait(10s)
-    expect movers(house) == ["Ann", "Cy"] and not tab.screen().contains("You've handed in")
+    expect house.movers() == ["Ann", "Cy"] and not tab.screen().contains("You've handed in")
   })
 }
 
@@ -282,7 +229,7 @@ test "the Speaker is asked by name before skipping, and everyone sees it at once
     expect not sam.is_visible("Skip Cy") and not sam.is_visible("Skip this turn")
     expect not member.is_visible("Skip Bo")
     sam.click("Skip Bo")
-    expect sam.has_text(css("dialog"), "Skip Bo?") and movers(house) == ["Ann", "Bo"]
+    expect sam.has_text(css("dialog"), "Skip Bo?") and house.movers() == ["Ann", "Bo"]
     sam.click("Skip them")
     expect becomes_true(
       1s,

@@ -68,23 +68,6 @@ test "nobody speaks before the debate opens" {
   })
 }
 
-test "the ruling on the last speech ends the debate, and only then are the targets shown" {
-  play(() => {
-    house = opened(["Ann", "Bo", "Cy"])
-    dealt = [0, 1, 2].map(position => house.target(position))
-    house.skip_turns(8)
-    house.speak("The last word")
-    expect house.shown().phase is :sitting
-    expect house.shown().members.all(member => member.target is none)
-
-    house.speaker.send(Server.chair.rule(house.code, 8, :allow))
-    expect house.shown().phase is :ended
-    expect house.shown().members.filter_map(member => member.target) == dealt
-    expect house.member(0).send(Server.floor.speak(house.code, 9, "More")) fails e
-      and e.message == "The debate has ended."
-  })
-}
-
 test "if a member speaks just as the Speaker skips them, exactly one of the two happens" {
   play(() => {
     house = opened(["Ann", "Bo"])

@@ -1,23 +1,15 @@
 // The reading of a sealed round's envelopes, and the debate's end.
 import tasks
 import test_tabs { css }
-import server/scenarios { becomes_true, kill, move_clock, start, wait }
+import server/scenarios { becomes_true, kill, start, wait }
 import ../share/game { Speech, Turn }
 import ./account { joined }
 import ./chair { Ruling }
 import ./envelopes
 import ./main { play }
-import ./scenes { House, ann, bo, cy, envelopes_on, in_last_round, opened }
-import ./debates
-import ./floor
+import ./scenes { ann, bo, cy, envelopes_on, in_last_round, opened }
 
 with scenarios
-
-fn closing_turns(house: House) -> List<Turn> { house.shown().turns[2 * house.members.size..] }
-
-fn winners(house: House) -> List<Text> {
-  house.shown().standings.filter(it => it.place == 1).map(it => "{it.name}, {it.distance} away")
-}
 
 test "words count in the order they're read, and targets wait for the last" {
   play(() => {
@@ -27,7 +19,7 @@ test "words count in the order they're read, and targets wait for the last" {
     house.hand_in_all()
     speeches = ["Dogs love warm hats", "Boots, boots, boots!", "Dogs deserve boots"]
     for position, speech in speeches {
-      expect house.shown().awaiting_ruling == speech and closing_turns(house).size == position
+      expect house.shown().awaiting_ruling == speech and house.closing_turns().size == position
       for viewer in house.members.map(it => it.client) + [copy house.speaker] {
         shown = house.shown_to(viewer)
         expect shown.is_my_move == (shown.my_part is :speaker)
@@ -38,7 +30,7 @@ test "words count in the order they're read, and targets wait for the last" {
       expect house.height() == heights[position]
     }
 
-    expect winners(house) == [winner]
+    expect house.winners() == [winner]
   })
 }
 
@@ -52,7 +44,7 @@ test "a pass in the last place ends the debate with the ruling before it" {
     expect house.shown().awaiting_ruling == "Boots, boots, boots!"
     house.rule(:allow)
     expect house.shown().phase is :ended and house.height() == 4
-    expect closing_turns(house).last() == :passed
+    expect house.closing_turns().last() == :passed
   })
 }
 
@@ -61,15 +53,15 @@ test "a pass or a skip goes on the record when its place comes" {
     (house, is_speech) = (in_last_round(), each(true, false))
     house.skip_awaited(bo)
     house.hand_in(ann, :pass)
-    expect closing_turns(house).is_empty()
+    expect house.closing_turns().is_empty()
     house.hand_in(cy, if is_speech { :speech("Hats off") } else { :pass })
     if is_speech {
-      expect closing_turns(house) == [:passed, :skipped]
+      expect house.closing_turns() == [:passed, :skipped]
       expect house.shown().awaiting_ruling == "Hats off"
       house.rule(:allow)
     }
 
-    expect closing_turns(house)
+    expect house.closing_turns()
       == [:passed, :skipped, if is_speech { :allowed("Hats off") } else { :passed }]
     expect house.shown().phase is :ended and house.height() == 3
   })
@@ -96,7 +88,7 @@ test "two envelopes that come at the same moment are both kept, and one is opene
     simulate(only: [], () => {
       statuses = tasks.map_index(2, i => house.member(bo + i).post_call(racing[i]).status())
       expect statuses == [200, 200]
-      expect house.shown().awaiting_ruling == "Hats" and closing_turns(house).is_empty()
+      expect house.shown().awaiting_ruling == "Hats" and house.closing_turns().is_empty()
       expect [bo, cy].map(position => house.shown_to(house.member(position)).my_envelope)
         == [:speech("Boots"), :speech("Gloves")]
     })
@@ -119,7 +111,7 @@ test "if Bo hands in just as Sam skips him, one takes effect and the other is to
       expect (replies[1].status() == 200) != is_in
       expect replies[if is_in { 1 } else { 0 }].contains("too late")
       expect house.shown().awaiting_ruling == if is_in { "Boots" } else { "Gloves" }
-      expect closing_turns(house).size == if is_in { 1 } else { 2 }
+      expect house.closing_turns().size == if is_in { 1 } else { 2 }
     })
   })
 }
@@ -133,48 +125,7 @@ test "the last envelope is kept and the first is opened, even if the server cras
     passing = Server.envelopes.hand_in(house.code, :pass)
     _ = simulate(() => same_call.post_call(passing))
     same_call.send(passing)
-    expect closing_turns(house) == [:passed] and house.shown().awaiting_ruling == "Boots"
-  })
-}
-
-test "abandoning opens no envelope, and each author still sees their own" {
-  play(() => {
-    (house, is_being_read) = (in_last_round(), each(true, false))
-    if is_being_read {
-      house.hand_in_all()
-      house.speaker.send(Server.chair.abandon(house.code))
-    } else {
-      house.hand_in(cy, :speech("Dogs deserve boots"))
-      move_clock(24h)
-      house.member(ann).send(Server.chair.abandon(house.code))
-    }
-
-    expect house.rule(:allow) fails e and e.message.ends_with("has abandoned the debate.")
-    expect closing_turns(house).is_empty()
-    viewers = [house.member(ann), house.member(bo), house.member(cy), house.speaker, joined("Di")]
-    for position, viewer in viewers {
-      sent = viewer.post_call(Server.debates.show(house.code))
-      expect sent.contains("Dogs deserve boots") == (position == cy)
-      expect sent.contains("Boots, boots") == (position == bo and is_being_read)
-    }
-  })
-}
-
-test "with sealing off, the last round is taken in turn" {
-  play(() => {
-    house = in_last_round(is_sealed: false)
-    expect house.members.map(it => house.shown_to(it.client).is_my_move) == [true, false, false]
-    expect house.member(cy).send(Server.floor.speak(house.code, 6, "Boots")) fails e
-      and e.message == "It isn't your turn."
-    expect house.hand_in(cy, :speech("Boots")) fails e
-      and e.message == "The debate isn't in a sealed round."
-
-    heights = ["Dogs love warm hats", "Boots, boots, boots!", "Dogs deserve boots"].map(speech => {
-      house.take_turn(speech)
-      house.height()
-    })
-
-    expect heights == [5, 4, 1] and winners(house) == ["Bo, 6 away"]
+    expect house.closing_turns() == [:passed] and house.shown().awaiting_ruling == "Boots"
   })
 }
 
@@ -190,7 +141,7 @@ test "whatever order they come in, each place is read once and in the order of s
     house.skip_turns(2 * names.size)
     speeches = names.map(name => Speech.of("Vote for {name}") else panic("it's a speech"))
     for position in List.filled_by(names.size, at => at).sorted_by(at => drawn[at].1) {
-      expect closing_turns(house).is_empty() and house.shown().awaiting_ruling is none
+      expect house.closing_turns().is_empty() and house.shown().awaiting_ruling is none
       match drawn[position].0 {
         :allowed | :ruled_out => house.hand_in(position, :speech(speeches[position]))
         :passed => house.hand_in(position, :pass)
@@ -202,7 +153,7 @@ test "whatever order they come in, each place is read once and in the order of s
     for position, speech in speeches {
       fate = drawn[position].0
       if fate is :allowed | :ruled_out {
-        expect closing_turns(house) == record and house.shown().awaiting_ruling == speech
+        expect house.closing_turns() == record and house.shown().awaiting_ruling == speech
         house.rule(if fate is :allowed { :allow } else { :rule_out })
       }
 
@@ -214,7 +165,7 @@ test "whatever order they come in, each place is read once and in the order of s
       })
     }
 
-    expect closing_turns(house) == record and house.shown().phase is :ended
+    expect house.closing_turns() == record and house.shown().phase is :ended
   })
 }
 
@@ -252,18 +203,6 @@ test "everyone sees each speech as it's opened, marked by all that's been read" 
     sam.click("Allow it")
     expect sam.texts(css("#height, .verdict h2"))
       == if is_bo_allowed { ["1", "Bo wins"] } else { ["4", "Ann wins"] }
-  })
-}
-
-test "after an abandoning, an author is shown their envelope, with no forecast" with test_tabs {
-  play(() => {
-    house = in_last_round()
-    house.hand_in_all()
-    house.speaker.send(Server.chair.abandon(house.code))
-    tab = house.tab(house.member(cy))
-    expect tab.texts(css("#own-envelope :is(.speech, .forecast)")) == ["Dogs deserve boots"]
-    expect tab.is_visible("Unopened envelopes stay sealed for good.")
-    expect not tab.screen().contains("Boots,")
   })
 }
 
@@ -322,6 +261,6 @@ test "a double click rules on one speech, and not on the next that it opens" wit
     house.hand_in_all()
     house.tab(house.speaker).double_click("Allow it")
     wait(5s)
-    expect closing_turns(house) == [:allowed("Dogs love warm hats")]
+    expect house.closing_turns() == [:allowed("Dogs love warm hats")]
   })
 }

@@ -2,7 +2,7 @@
 import json
 import test_tabs { BrowserTab, css }
 import server/scenarios { Reply, TestClient }
-import ../share/game { Speech }
+import ../share/game { Speech, Turn }
 import ../share/scoring
 import ./account { joined_as }
 import ./chair { Ruling }
@@ -11,6 +11,7 @@ import ./envelopes { Contents }
 import ./floor
 import ./debates { ShownDebate }
 import ./motions
+import ./order_paper
 import ./seats
 
 // `mailbox` is what they sign in with.
@@ -97,6 +98,30 @@ pub fn House.target(self, position: Int) -> Int {
 }
 
 pub fn House.height(self) -> Int { scoring.height_after(@shown().turns) }
+
+pub fn House.closing_turns(self) -> List<Turn> { @shown().turns[2 * @members.size..] }
+
+// Each is given as in "Bo, 6 away".
+pub fn House.winners(self) -> List<Text> {
+  @shown().standings.filter(it => it.place == 1).map(it => "{it.name}, {it.distance} away")
+}
+
+// Who is shown "Your move", which has to be the same in the debate and on the order paper.
+pub fn House.movers(self) -> List<Text> {
+  var names = List<Text>()
+  if @is_told_to_move(@speaker) { names.push("Sam") }
+  for member in @members {
+    if @is_told_to_move(member.client) { names.push(member.name) }
+  }
+
+  names
+}
+
+fn House.is_told_to_move(self, person: TestClient) -> Bool {
+  is_my_move = @shown_to(person).is_my_move
+  expect person.send(Server.order_paper.mine(none)).current.any(it => it.is_my_move) == is_my_move
+  is_my_move
+}
 
 // What the row of envelopes says of each, as in "Ann Sealed".
 pub fn envelopes_on(tab: BrowserTab) -> List<Text> {

@@ -6,7 +6,7 @@ import ./chair
 import ./debates
 import ./main { play }
 import ./motions
-import ./scenes { gathered }
+import ./scenes { gathered, opened }
 
 with scenarios
 
@@ -44,6 +44,16 @@ test "a member can't unseat another" {
     expect bo.send(unseat_ann) fails e and e.kind is :forbidden
     sam.send(unseat_ann)
     expect seated(sam, code) == ["bo"]
+  })
+}
+
+test "nobody comes or goes once the debate has opened" {
+  play(() => {
+    house = opened(["Ann", "Bo"])
+    expect joined("Cy").send(Server.seats.sit_down(house.code)) fails e
+      and e.message == "The debate has already opened."
+    expect house.speaker.send(Server.seats.unseat(house.code, house.shown().members[0].id)) fails e
+      and e.message == "The debate has already opened."
   })
 }
 
