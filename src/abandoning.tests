@@ -10,7 +10,7 @@ import ./floor
 import ./main { play }
 import ./motions
 import ./order_paper
-import ./scenes { ann, bo, cy, gathered, in_last_round, opened }
+import ./scenes { ann, bo, cy, envelopes_on, gathered, in_last_round, in_second_round, opened }
 
 with scenarios
 
@@ -28,6 +28,19 @@ test "the Speaker alone can abandon a lively debate, which stops it and shows no
     expect house.shown().members.all(member => member.target is none)
     expect house.member(0).send(Server.floor.speak(house.code, 0, "Wait!")) fails e
       and e.message == "The Speaker has abandoned the debate."
+  })
+}
+
+test "a debate that's abandoned with nobody seated is shown empty" with test_tabs {
+  play(() => {
+    house = gathered([])
+    tab = house.tab(house.speaker)
+    tab.click("Abandon the debate")
+    tab.click("Abandon it")
+    expect tab.is_visible("The Speaker abandoned this debate")
+    expect tab.is_visible("The benches are empty.")
+    expect tab.is_visible("Nothing is on the record yet.")
+    expect tab.texts(css("#height")) == ["0"] and tab.count(css(".envelopes")) == 0
   })
 }
 
@@ -208,5 +221,35 @@ test "after an abandoning, an author is shown their envelope, with no forecast" 
     expect tab.texts(css("#own-envelope :is(.speech, .forecast)")) == ["Dogs deserve boots"]
     expect tab.is_visible("Unopened envelopes stay sealed for good.")
     expect not tab.screen().contains("Boots,")
+  })
+}
+
+test "an envelope that's abandoned before its ruling is marked as opened, but only its author sees it"
+    with test_tabs {
+  play(() => {
+    house = in_last_round()
+    house.hand_in_all()
+    house.speaker.send(Server.chair.abandon(house.code))
+
+    (sam, author) = (house.tab(house.speaker), house.tab(house.member(ann)))
+    expect envelopes_on(sam) == ["Ann Opened", "Bo Sealed", "Cy Sealed"]
+    expect sam.texts(css("#height")) == ["3"] and not sam.screen().contains("love")
+    expect not sam.is_visible("Allow it") and not sam.is_visible("Rule it off topic")
+    expect envelopes_on(author) == ["Ann (you) Opened", "Bo Sealed", "Cy Sealed"]
+    expect author.texts(css("#own-envelope :is(h2, .speech, .forecast)"))
+      == ["Your envelope", "Dogs love warm hats"]
+  })
+}
+
+test "a debate that's abandoned before its sealed round still marks it, but has no envelopes"
+    with test_tabs {
+  play(() => {
+    house = in_second_round()
+    house.speaker.send(Server.chair.abandon(house.code))
+    tab = house.tab(each(copy house.speaker, house.member(cy)))
+    expect tab.is_visible("The Speaker abandoned this debate")
+    expect tab.is_visible("Closing speeches sealed")
+    expect tab.count(css(".sealed-round[x='70%'][width='30%'], .sealed-label")) == 2
+    expect tab.count(css(".envelopes")) == 0 and not tab.screen().contains("Unopened envelopes")
   })
 }

@@ -11,7 +11,7 @@ import ./debates
 import ./envelopes
 import ./floor
 import ./main { play }
-import ./scenes { House, about_to_begin, ann, bo, cats, cy, gather, in_last_round }
+import ./scenes { House, about_to_begin, ann, bo, cats, cy, in_last_round }
 
 with scenarios
 
@@ -142,11 +142,7 @@ test "two envelopes with the same speech are both accepted, and read for the Spe
 test "neither the motion nor another debate counts" {
   play(() => {
     first = begun()
-    second = House {
-      ..first,
-      code: gather(first.speaker, first.members.map(it => it.client), cats),
-    }
-
+    second = first.gathered_again(cats)
     stack_next_deal([10, -5, 20])
     second.open()
     second.take_turn(cats)

@@ -1,7 +1,7 @@
 // A member may cover their target, which then stays covered in that browser until they show it.
 import random
 import test_tabs { BrowserTab, css, open_tab }
-import server/scenarios { move_clock }
+import server/scenarios { becomes_true, move_clock }
 import ./account { sign_in_by_form }
 import ./main { play }
 import ./scenes { House, about_to_begin, ann, bo, opened }
@@ -41,6 +41,25 @@ test "a target stays covered until its member shows it, however they come back" 
       }
     }
 
+    expect tab.count(css(".target, #my-target, #gap")) == 0
+    tab.click("Show my target")
+    expect tab.count(css(".target, #my-target, #gap")) == 3
+  })
+}
+
+test "a cover is lifted at the end, and is back for the member's next debate" with test_tabs {
+  play(() => {
+    house = about_to_begin()
+    tab = house.tab(house.member(ann))
+    tab.click("Cover my target")
+    house.take_turn("Cats deserve hats")
+    house.skip_turns(8)
+    expect becomes_true(5s, () => tab.is_visible("Ann wins"))
+    expect tab.texts(css(".target")) == ["10 · You", "−5 · Bo", "20 · Cy"]
+
+    next = house.gathered_again("More tea")
+    next.open()
+    tab.visit("/debates/{next.code}")
     expect tab.count(css(".target, #my-target, #gap")) == 0
     tab.click("Show my target")
     expect tab.count(css(".target, #my-target, #gap")) == 3

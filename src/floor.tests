@@ -5,7 +5,7 @@ import server/scenarios { becomes_true, kill, start, wait }
 import ./account { joined }
 import ./chair
 import ./main { play }
-import ./scenes { gathered, opened }
+import ./scenes { about_to_begin, gathered, opened }
 
 with scenarios
 
@@ -155,6 +155,20 @@ test "a member is told if they were skipped while their speech was on its way" w
     next.click("Pass")
     next.click("Pass my turn")
     expect house.shown().turns == [:skipped, :passed]
+  })
+}
+
+test "a skip that's confirmed after its member has passed doesn't land on the next" with test_tabs {
+  play(() => {
+    house = about_to_begin()
+    sam = house.tab(house.speaker)
+    sam.click("Skip this turn")
+    expect sam.has_text(css("dialog"), "Skip Ann?")
+    house.pass()
+    expect becomes_true(5s, () => sam.has_text(css("#floor"), "Bo has the floor"))
+    sam.click("Skip them")
+    expect sam.has_text(css("body"), "The debate has moved on from that turn.")
+    expect house.shown().turns == [:passed] and sam.is_visible("Bo has the floor")
   })
 }
 

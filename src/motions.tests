@@ -1,9 +1,9 @@
 import test_tabs { css, open_tab }
-import server/scenarios { becomes_true, wait }
+import server/scenarios { becomes_true, kill, start, wait }
 import ./account { join_by_form, joined }
 import ./debates
 import ./main { play }
-import ./scenes { opened }
+import ./scenes { gathered, opened }
 
 with scenarios
 
@@ -78,6 +78,8 @@ test "the gallery is shown the way to the next debate too, where every seat is f
   })
 }
 
+const too_many = "You can propose up to 100 motions a day. Please try again tomorrow."
+
 // Debates are kept for good, and a full server refuses everyone's.
 test "one account can propose 100 motions a day and no more, which holds up nobody else" {
   play(() => {
@@ -92,4 +94,19 @@ test "one account can propose 100 motions a day and no more, which holds up nobo
   })
 }
 
-const too_many = "You can propose up to 100 motions a day. Please try again tomorrow."
+test "a next motion that's refused counts toward the day's limit, until the server restarts" {
+  play(() => {
+    house = gathered([])
+    for _ in 0..99 {
+      expect house.speaker.send(Server.motions.propose("More tea", house.code)) fails e
+        and e.message == "This debate isn't over yet."
+    }
+
+    proposing = Server.motions.propose("More cake")
+    expect house.speaker.send(proposing) fails e and e.message == too_many
+    kill()
+    start([])
+    expect house.speaker.send(Server.debates.show(house.speaker.send(proposing))).motion
+      == "More cake"
+  })
+}

@@ -235,6 +235,26 @@ test "a ruling is called out, and so is each pass or skip that's read after it" 
   })
 }
 
+test "skipping every member ends the debate at once, and each skip is called out" with test_tabs {
+  play(() => {
+    house = in_last_round()
+    sam = house.tab(house.speaker)
+    for name in ["Cy", "Ann", "Bo"] {
+      sam.click("Skip {name}")
+      sam.click("Skip them")
+    }
+
+    expect sam.texts(css("#height, .verdict h2")) == ["3", "Ann wins"]
+    expect envelopes_on(sam) == ["Ann Skipped", "Bo Skipped", "Cy Skipped"]
+    for name in ["Ann", "Bo", "Cy"] {
+      expect sam.has_text(css(".toasts"), "The Speaker skipped {name}.")
+    }
+
+    expect sam.texts(css(".byline"))[..4]
+      == ["Cy · Round 3 Sealed", "Bo · Round 3 Sealed", "Ann · Round 3 Sealed", "Cy · Round 2"]
+  })
+}
+
 test "nobody else's page is sent or shows what would tell a speech from a pass" with test_tabs {
   play(() => {
     house = in_last_round()

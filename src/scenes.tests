@@ -130,6 +130,11 @@ pub fn envelopes_on(tab: BrowserTab) -> List<Text> {
 
 // ## Moving
 
+// The same people gather for another debate, in the order that they speak in this one.
+pub fn House.gathered_again(self, motion: Text) -> House {
+  House { ..self, code: gather(@speaker, @members.map(it => it.client), motion) }
+}
+
 pub fn House.open(self, is_sealed: Bool = false) {
   @speaker.send(Server.chair.open(@code, is_sealed))
 }

@@ -80,6 +80,20 @@ test "the Speaker watches the benches fill, and can open the debate once two hav
   })
 }
 
+test "someone who finds the House full is offered a seat as soon as one is given up"
+    with test_tabs {
+  play(() => {
+    house = gathered(["Ann", "Bo", "Cy", "Di", "Ed", "Flo", "Gwen", "Hal"])
+    ivy = house.tab(joined("Ivy"))
+    expect ivy.is_visible("The House is full") and not ivy.is_visible("Take a seat")
+
+    house.member(0).send(Server.seats.unseat(house.code, house.shown().members[0].id))
+    expect becomes_true(5s, () => ivy.is_visible("There's room for you"))
+    ivy.click("Take a seat")
+    expect seated(house.speaker, house.code).find("Ivy") == 7
+  })
+}
+
 test "whoever the Speaker unseats is kept out of that debate, and of no other" with test_tabs {
   play(() => {
     house = gathered(["Ann", "Bo", "Cy"])
