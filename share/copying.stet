@@ -1,5 +1,5 @@
 // When a speech is a copy of another, which the server refuses and the page warns of.
-import ./game { Turn }
+import ./game { Turn, round_of }
 import ./names { in_sentence }
 import ./words { words_in }
 
@@ -59,6 +59,6 @@ fn share_a_run(words: [Text], earlier: [Text]) -> Bool {
 
 // `name` is that of the member whose `turn` was copied.
 pub fn refusal(name: Str, turn: Size, member_count: Size) -> Text {
-  round = turn / member_count + 1
+  round = round_of(turn, member_count)
   "That copies ten words in a row from {in_sentence(name)}'s speech in round {round}."
 }

@@ -23,7 +23,10 @@ pub type Speech = ShortText
 // speeches would make an old one unreadable, and the server wouldn't start.
 pub type Turn = allowed(Text) | ruled_out(Text) | passed | skipped
 
-// The turn with which the last round begins, counting from 0.
+// Turns count from 0, and rounds from 1.
+pub fn round_of(turn: Size, member_count: Size) -> Int { turn / member_count + 1 }
+
+// The turn with which the last round begins.
 pub fn first_closing_turn(member_count: Int) -> Int { (rounds - 1) * member_count }
 
 // What a member hands in for a sealed round. As in a Turn, its speech is saved as any text.

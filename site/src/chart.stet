@@ -8,6 +8,7 @@ import ./flight { Leg, height_text }
 import ./floating_house { Cloud, FloatingHouse }
 import ./name { Name }
 import ./scale { Scale }
+import ./turns
 
 pub view Chart(debate: ShownDebate, legs: [Leg]) {
   // The browser keeps this, so that coming back doesn't show the target to a rival. Of the areas
@@ -152,5 +153,5 @@ fn label_place(debate: ShownDebate, target: Int) -> LabelPlace {
   shown = debate.members.filter_map(member => member.target)
   has_neighbor = shown.has(target - target_step) or shown.has(target + target_step)
   if has_neighbor and target % (2 * target_step) != 0 { return :indented }
-  if 2 * debate.turns.size < rounds * debate.members.size { :ahead } else { :behind }
+  if 2 * turns.current(debate) < turns.in_all(debate) { :ahead } else { :behind }
 }

@@ -1,12 +1,12 @@
 // A sealed round's envelopes, which fill as they come in and open as they're read.
 import widgets/dialog
-import ../../share/game { first_closing_turn }
 import ../../share/invisible { as_shown }
 import ../../share/names { in_sentence }
 import ../../src/debates { Member, ShownDebate }
 import ../../src/envelopes
 import ./flight { Leg, change_text }
 import ./name { Name }
+import ./turns
 
 // `look` is how the envelope is drawn, and `mark` is what's written on the letter in it.
 table Stage | label: Str      | look: Literal | mark: Str {
@@ -21,13 +21,13 @@ table Stage | label: Str      | look: Literal | mark: Str {
 }
 
 fn stage_of(debate: ShownDebate, position: Int) -> Stage {
-  turn = first_closing_turn(debate.members.size) + position
+  turn = turns.closing(debate, position)
   match debate.turns.get(turn) {
     some(:allowed(_)) => :allowed
     some(:ruled_out(_)) => :ruled_out
     some(:passed) => :passed
     some(:skipped) => :skipped
-    none if turn == debate.turns.size and debate.awaiting_ruling is not none => :opened
+    none if turn == turns.current(debate) and debate.awaiting_ruling is not none => :opened
     none => match debate.members[position].seal {
       some(:handed_in) => :sealed
       some(:skipped) => :skipped
@@ -37,14 +37,12 @@ fn stage_of(debate: ShownDebate, position: Int) -> Stage {
 }
 
 pub view EnvelopeRow(debate: ShownDebate, legs: [Leg]) {
-  live closing_legs = legs.filter(leg => leg.number >= first_closing_turn(debate.members.size))
-
   <section class="envelopes" aria-label="The envelopes">
     <h2>"Closing speeches"</h2>
     <ol style.max-width="{debate.members.size * 13}rem">
       for position, member in debate.members key member.id {
         stage = stage_of(debate, position)
-        lift = flight.lift(@closing_legs.get(position)?.pieces else [])
+        lift = flight.lift(legs.get(turns.closing(debate, position))?.pieces else [])
         <li class="seat-{position} {stage.look}" aria-current={if member.has_floor { "step" }}>
           <Drawing mark={if stage is :allowed { change_text(lift) } else { stage.mark }}/>
           <strong class="name">

@@ -2,7 +2,8 @@
 import ../../share/game { Turn }
 import ../../share/scoring { height_by_the_book }
 import ../../share/words
-import ../../src/debates { Member, ShownDebate }
+import ../../src/debates { ShownDebate }
+import ./turns
 
 pub table Effect | lift: Int {
   fresh          | 1
@@ -132,7 +133,7 @@ pub fn legs(debate: ShownDebate) -> List<Leg> {
 
     pieces = if turn is :allowed(speech) { mark(speech, said) } else { [] }
     said.append(scoring.words_that_count(turn))
-    position = number % debate.members.size
+    position = turns.position_for(debate, number)
     name = debate.members[position].name
     flown.push(Leg { number, turn, position, name, pieces, height: scoring.height_of(said) })
   }

@@ -8,10 +8,12 @@ import ../../src/debates { ShownDebate }
 import ./flight
 import ./name { Name }
 import ./speech { Forecast, MarkedSpeech }
-import ./speech_form { SpeechForm, my_next_turn }
+import ./speech_form { SpeechForm }
+import ./turns
 
 pub view Floor(debate: ShownDebate) {
-  live member = debate.members[debate.turns.size % debate.members.size]
+  live turn = turns.current(debate)
+  live member = turns.member_for(debate, @turn)
   live said = scoring.words_said(debate.turns)
   live is_sealed_round = @member.seal is not none
 
@@ -33,7 +35,7 @@ pub view Floor(debate: ShownDebate) {
     <MarkedSpeech pieces={pieces}/>
     <Forecast pieces={pieces} height={scoring.height_of(@said)}/>
     if debate.my_part is :speaker {
-      <RulingButtons code={debate.code} turn={debate.turns.size}/>
+      <RulingButtons code={debate.code} turn={@turn}/>
     } else {
       <p class="muted">"The Speaker is deciding whether that was on topic."</p>
     }
@@ -41,13 +43,19 @@ pub view Floor(debate: ShownDebate) {
     <Awaited debate={debate}/>
   } else if debate.my_part is :speaker {
     <p class="muted">"You'll rule on their speech when it comes."</p>
-    <SkipButton code={debate.code} turn={debate.turns.size} name={@member.name}/>
+    <SkipButton code={debate.code} turn={@turn} name={@member.name}/>
   } else if debate.my_part is :onlooker {
     <p class="muted">"You're watching from the gallery."</p>
   }
 
-  if my_next_turn(debate) is some(turn) {
-    <SpeechForm key={turn} debate={debate} turn={turn} is_sealed={@is_sealed_round} said={@said}/>
+  if turns.my_next(debate) is some(my_turn) {
+    <SpeechForm
+      key={my_turn}
+      debate={debate}
+      turn={my_turn}
+      is_sealed={@is_sealed_round}
+      said={@said}
+    />
   }
 }
 

@@ -1,7 +1,7 @@
 // What there is to read under the chart.
 import icons { Icon }
 import widgets/tabs
-import ../../share/game { rounds }
+import ../../share/game { round_of, rounds }
 import ../../share/invisible { as_shown }
 import ../../share/scoring
 import ../../src/debates { ShownDebate }
@@ -46,7 +46,7 @@ view Record(debate: ShownDebate, legs: [Leg]) {
 }
 
 view Entry(debate: ShownDebate, leg: Leg) {
-  live round = leg.number / debate.members.size + 1
+  live round = round_of(leg.number, debate.members.size)
 
   <li class="seat-{leg.position}">
     <SeatAvatar name={leg.name}/>

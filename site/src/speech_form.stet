@@ -2,28 +2,16 @@
 import icons { Icon }
 import widgets/dialog
 import ../../share/copying
-import ../../share/game { Speech, max_words, rounds }
+import ../../share/game { Speech, max_words }
 import ../../share/invisible { as_shown }
 import ../../share/scoring
 import ../../share/words
-import ../../src/debates { Member, ShownDebate }
+import ../../src/debates { ShownDebate }
 import ../../src/envelopes
 import ../../src/floor
 import ./flight
 import ./speech { Forecast, MarkedSpeech, SealedCaveat }
-
-// The next turn on which this person will speak, if they have one left.
-pub fn my_next_turn(debate: ShownDebate) -> Int? {
-  me = try debate.members.first_where(member => member.is_me)
-  if me.seal is some(:handed_in | :skipped) { return none }
-
-  first_open = debate.turns.size + if debate.awaiting_ruling is none { 0 } else { 1 }
-  for turn in first_open..rounds * debate.members.size {
-    if debate.members[turn % debate.members.size].is_me { return turn }
-  }
-
-  none
-}
+import ./turns
 
 // A draft is kept when a sealed round begins, since the same form then hands it in.
 pub view SpeechForm(debate: ShownDebate, turn: Int, is_sealed: Bool, said: [Text]) {
@@ -62,7 +50,7 @@ pub view SpeechForm(debate: ShownDebate, turn: Int, is_sealed: Bool, said: [Text
     </div>
     if not @mixed_words.is_empty() {
       <MixedWords mixed={@mixed_words}/>
-    } else if copy_refusal(@draft, @made, debate.members) is some(refusal) {
+    } else if copy_refusal(@draft, @made, debate) is some(refusal) {
       <p id="copied" class="alert danger" role="alert">{refusal}</p>
     } else if @word_count > 0 {
       <MarkedSpeech pieces={@pieces}/>
@@ -85,9 +73,9 @@ pub view SpeechForm(debate: ShownDebate, turn: Int, is_sealed: Bool, said: [Text
 }
 
 // What the server would say of a copy. It gives any other reason to refuse a speech first.
-fn copy_refusal(draft: Str, made: [List<Text>], members: [Member]) -> Text? {
+fn copy_refusal(draft: Str, made: [List<Text>], debate: ShownDebate) -> Text? {
   turn = try copying.copied_turn(try Speech.of(draft), made)
-  copying.refusal(members[turn % members.size].name, turn, members.size)
+  copying.refusal(turns.member_for(debate, turn).name, turn, debate.members.size)
 }
 
 // This takes the forecast's place, since the speech can't be given as it is.
