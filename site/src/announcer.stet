@@ -1,11 +1,12 @@
 // Calls out a turn that counted for nothing, which is easy to miss since the House doesn't move.
 import widgets/toasts
-import ../../share/game
 import ../../share/names { in_sentence }
 import ../../src/debates { ShownDebate }
 import ./flight { Leg }
+import ./sealed_round
 
-// In a sealed round, one move can put several on the record.
+// Only the latest turn is called out, except in a sealed round, where one move can put several on
+// the record.
 pub view Announcer(debate: ShownDebate, legs: [Leg]) {
   var announced = legs.size
 
@@ -16,8 +17,7 @@ pub view Announcer(debate: ShownDebate, legs: [Leg]) {
     unannounced = legs[@announced..]
     @announced = legs.size
     for leg in unannounced {
-      is_sealed = debate.is_sealed and leg.number >= game.first_closing_turn(debate.members.size)
-      if not is_sealed and leg.number < legs.size - 1 { continue }
+      if not sealed_round.has_turn(debate, leg.number) and leg.number < legs.size - 1 { continue }
       name = in_sentence(leg.name)
       match leg.turn {
         :allowed(_) => {}

@@ -8,6 +8,7 @@ import ./flight { Leg, height_text }
 import ./floating_house { Cloud, FloatingHouse }
 import ./name { Name }
 import ./scale { Scale }
+import ./sealed_round
 import ./turns
 
 pub view Chart(debate: ShownDebate, legs: [Leg]) {
@@ -21,7 +22,7 @@ pub view Chart(debate: ShownDebate, legs: [Leg]) {
   <figure
     class="sky"
     class.ended={debate.phase is :ended}
-    class.closing={debate.phase is :sitting and debate.members[0].seal is not none}
+    class.closing={debate.phase is :sitting and sealed_round.has_begun(debate)}
     aria-label="The flight so far"
   >
     <Cloud class="cloud high"/>

@@ -19,12 +19,13 @@ import ./next_debate { NextDebate }
 import ./own_envelope { OwnEnvelope }
 import ./papers { Papers }
 import ./result { Result }
+import ./sealed_round
 
 view DebateScreen(typed_code: Text) at "/debates/{typed_code}" in Shell {
   live debate = await Server.debates.show(codes.from_typed(typed_code))
   live legs = flight.legs(@debate)
   live is_over = @debate.phase is :ended | :abandoned
-  live is_sealed_round = @debate.members.any(member => member.seal is not none)
+  live is_sealed_round = sealed_round.has_begun(@debate)
 
   // A hidden tab doesn't follow changes, but its title still has to say whose move it is.
   task refresh_while_hidden {

@@ -6,42 +6,15 @@ import ../../src/debates { Member, ShownDebate }
 import ../../src/envelopes
 import ./flight { Leg, change_text }
 import ./name { Name }
+import ./sealed_round
 import ./turns
-
-// `look` is how the envelope is drawn, and `mark` is what's written on the letter in it.
-table Stage | label: Str      | look: Literal | mark: Str {
-  awaited   | "Awaited"       | "unfilled"    | ""
-  missing   | "Not handed in" | "unfilled"    | ""
-  skipped   | "Skipped"       | "struck"      | ""
-  sealed    | "Sealed"        | "closed"      | ""
-  opened    | "Opened"        | "open"        | "“ ”"
-  allowed   | "Allowed"       | "open"        | ""
-  ruled_out | "Off topic"     | "open"        | "✕"
-  passed    | "Passed"        | "open"        | "Pass"
-}
-
-fn stage_of(debate: ShownDebate, position: Int) -> Stage {
-  turn = turns.closing(debate, position)
-  match debate.turns.get(turn) {
-    some(:allowed(_)) => :allowed
-    some(:ruled_out(_)) => :ruled_out
-    some(:passed) => :passed
-    some(:skipped) => :skipped
-    none if turn == turns.current(debate) and debate.awaiting_ruling is not none => :opened
-    none => match debate.members[position].seal {
-      some(:handed_in) => :sealed
-      some(:skipped) => :skipped
-      else => if debate.phase is :sitting { :awaited } else { :missing }
-    }
-  }
-}
 
 pub view EnvelopeRow(debate: ShownDebate, legs: [Leg]) {
   <section class="envelopes" aria-label="The envelopes">
     <h2>"Closing speeches"</h2>
     <ol style.max-width="{debate.members.size * 13}rem">
       for position, member in debate.members key member.id {
-        stage = stage_of(debate, position)
+        stage = sealed_round.stage_of(debate, position)
         lift = flight.lift(legs.get(turns.closing(debate, position))?.pieces else [])
         <li class="seat-{position} {stage.look}" aria-current={if member.has_floor { "step" }}>
           <Drawing mark={if stage is :allowed { change_text(lift) } else { stage.mark }}/>

@@ -7,6 +7,7 @@ import ../../src/chair
 import ../../src/debates { ShownDebate }
 import ./flight
 import ./name { Name }
+import ./sealed_round
 import ./speech { Forecast, MarkedSpeech }
 import ./speech_form { SpeechForm }
 import ./turns
@@ -15,7 +16,7 @@ pub view Floor(debate: ShownDebate) {
   live turn = turns.current(debate)
   live member = turns.member_for(debate, @turn)
   live said = scoring.words_said(debate.turns)
-  live is_sealed_round = @member.seal is not none
+  live is_sealed_round = sealed_round.has_begun(debate)
 
   <h2 aria-live="polite">
     if not @is_sealed_round {
@@ -49,13 +50,7 @@ pub view Floor(debate: ShownDebate) {
   }
 
   if turns.my_next(debate) is some(my_turn) {
-    <SpeechForm
-      key={my_turn}
-      debate={debate}
-      turn={my_turn}
-      is_sealed={@is_sealed_round}
-      said={@said}
-    />
+    <SpeechForm key={my_turn} debate={debate} turn={my_turn} said={@said}/>
   }
 }
 

@@ -1,7 +1,7 @@
 // What there is to read under the chart.
 import icons { Icon }
 import widgets/tabs
-import ../../share/game { round_of, rounds }
+import ../../share/game { round_of }
 import ../../share/invisible { as_shown }
 import ../../share/scoring
 import ../../src/debates { ShownDebate }
@@ -9,6 +9,7 @@ import ./benches { SeatAvatar }
 import ./flight { Leg, height_text }
 import ./how_to_play { HowToPlay }
 import ./name { Name }
+import ./sealed_round
 import ./speech { Change, MarkedSpeech }
 
 table Paper | title: Str {
@@ -54,7 +55,7 @@ view Entry(debate: ShownDebate, leg: Leg) {
       <p class="byline">
         <strong><Name name={leg.name}/></strong>
         <small class="muted">" · Round {@round}"</small>
-        if debate.is_sealed and @round == rounds {
+        if sealed_round.has_turn(debate, leg.number) {
           " "
           <span class="badge"><Icon name={icons.mail}/>"Sealed"</span>
         }

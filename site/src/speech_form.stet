@@ -10,12 +10,14 @@ import ../../src/debates { ShownDebate }
 import ../../src/envelopes
 import ../../src/floor
 import ./flight
+import ./sealed_round
 import ./speech { Forecast, MarkedSpeech, SealedCaveat }
 import ./turns
 
 // A draft is kept when a sealed round begins, since the same form then hands it in.
-pub view SpeechForm(debate: ShownDebate, turn: Int, is_sealed: Bool, said: [Text]) {
+pub view SpeechForm(debate: ShownDebate, turn: Int, said: [Text]) {
   var draft = ""
+  live is_sealed_round = sealed_round.has_begun(debate)
   live pieces = flight.mark(@draft, said)
   live word_count = @pieces.count(piece => piece.effect is not :no_word)
   live mixed_words = words.mixed_words(as_shown(@draft))
@@ -27,7 +29,7 @@ pub view SpeechForm(debate: ShownDebate, turn: Int, is_sealed: Bool, said: [Text
   <form
     key={turn}
     on.submit={
-      if is_sealed {
+      if @is_sealed_round {
         await hand_in(form)
       } else {
         await Server.floor.speak(debate.code, turn, form)
@@ -55,18 +57,26 @@ pub view SpeechForm(debate: ShownDebate, turn: Int, is_sealed: Bool, said: [Text
     } else if @word_count > 0 {
       <MarkedSpeech pieces={@pieces}/>
       <Forecast pieces={@pieces} height={scoring.height_of(said)}/>
-      if is_sealed { <SealedCaveat/> }
+      if @is_sealed_round { <SealedCaveat/> }
     }
-    if is_sealed {
+    if @is_sealed_round {
       <p>"Once it's handed in, your envelope can't be changed or taken back."</p>
       <div class="choices">
         <button class="primary"><Icon name={icons.mail}/>"Hand it in"</button>
-        <SealedPassButton code={debate.code}/>
+        <PassButton
+          detail="Nobody can tell that it's a pass until it's opened. It can't be changed or taken back."
+          accept="Hand in a pass"
+          on.pass={await Server.envelopes.hand_in(debate.code, :pass)}
+        />
       </div>
     } else if debate.is_my_move {
       <div class="choices">
         <button class="primary"><Icon name={icons.megaphone}/>"Give the speech"</button>
-        <PassButton code={debate.code} turn={turn}/>
+        <PassButton
+          detail="That uses up one of your three turns."
+          accept="Pass my turn"
+          on.pass={await Server.floor.pass(debate.code, turn)}
+        />
       </div>
     }
   </form>
@@ -88,35 +98,12 @@ view MixedWords(mixed: [Text]) {
   </p>
 }
 
-view PassButton(code: Text, turn: Int) {
+// Each turn has a form of its own, so the question goes when its turn does.
+view PassButton(detail: Text, accept: Text, on.pass) {
   <button
     type="button"
     on.click={
-      asked_about = turn
-      if await dialog.confirm(
-        "Say nothing?",
-        detail: "That uses up one of your three turns.",
-        accept: "Pass my turn",
-      ) {
-        await Server.floor.pass(code, asked_about)
-      }
-    }
-  >
-    "Pass"
-  </button>
-}
-
-view SealedPassButton(code: Text) {
-  <button
-    type="button"
-    on.click={
-      if await dialog.confirm(
-        "Say nothing?",
-        detail: "Nobody can tell that it's a pass until it's opened. It can't be changed or taken back.",
-        accept: "Hand in a pass",
-      ) {
-        await Server.envelopes.hand_in(code, :pass)
-      }
+      if await dialog.confirm("Say nothing?", detail: detail, accept: accept) { await on.pass() }
     }
   >
     "Pass"
