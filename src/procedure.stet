@@ -1,12 +1,17 @@
-// The rules of procedure: how one change, made by `user_id`, may take a debate from what it `was`
-// to what it is `now`. `State.rules` holds every change to these. The mutations don't call them,
-// but make their own checks, so a slip in one is caught by the other.
+// The rules of procedure: what one change, made by `user_id`, may do. `State.rules` holds every
+// change to these. The mutations don't call them, but make their own checks, so a slip in one is
+// caught by the other.
+import server/private_rows
 import ../share/copying
 import ../share/game { Envelope, Speech, Turn, min_members }
-import ./debate { Debate }
+import ./debate { Debate, has_no_repeats }
 import ./fair_moves
+import ./state { State }
 
-pub fn begins_in_order(debate: Debate, user_id: Str) -> Bool {
+// ## One debate
+// These compare a debate as it `was` with what it is `now`.
+
+fn begins_in_order(debate: Debate, user_id: Str) -> Bool {
   debate.speaker_id == user_id
     and debate.member_ids.is_empty()
     and debate.barred_ids.is_empty()
@@ -20,7 +25,7 @@ pub fn begins_in_order(debate: Debate, user_id: Str) -> Bool {
     and debate.skipped_ids.is_empty()
 }
 
-pub fn keeps_speaker_and_motion(was: Debate, now: Debate) -> Bool {
+fn keeps_speaker_and_motion(was: Debate, now: Debate) -> Bool {
   now.speaker_id == was.speaker_id and now.motion == was.motion
 }
 
@@ -132,7 +137,7 @@ pub fn turn_is_in_order(was: Debate, now: Debate, user_id: Str) -> Bool {
 
 // In a sealed round, the Speaker may rule on the speech that's open. Then, just if nobody is
 // awaited and the debate goes on, its places are read as far as the next speech, or to the end.
-pub fn reading_is_in_order(
+fn reading_is_in_order(
   was: Debate,
   now: Debate,
   user_id: Str,
@@ -178,4 +183,81 @@ pub fn wait_is_in_order(was: Debate, now: Debate, time: Moment) -> Bool {
 pub fn sequel_is_in_order(was: Debate, now: Debate, user_id: Str) -> Bool {
   took_part = user_id == was.speaker_id or was.member_ids.has(user_id)
   now.sequel_code == was.sequel_code or (was.sequel_code is none and was.is_over() and took_part)
+}
+
+// ## Whole tables
+// These compare the State `before` a change and `after` it. Only `State.rules` may call those that
+// look inside a target or an envelope, as main.stet claims.
+
+pub fn sets_only_own_name(before: State, after: State, user_id: Str) -> Bool {
+  after.names.all_changes(before.names, (member_id, _, _) => member_id == user_id)
+}
+
+// No debate is ever removed.
+pub fn debates_begin_and_last(before: State, after: State, user_id: Str) -> Bool {
+  after.debates.all_changes(before.debates, (_, old_row, new_row) => {
+    now = new_row else return false
+    was = old_row else return begins_in_order(now, user_id)
+    keeps_speaker_and_motion(was, now)
+  })
+}
+
+pub fn targets_are_dealt_once(before: State, after: State) -> Bool {
+  after.targets.all_changes(before.targets, ((code, member_id), old_target, target) => {
+    old_target is none
+      and target?.owner == member_id
+      and before.debates.get(code)?.status == :gathering
+      and after.debates.get(code)?.status == :opened
+  })
+}
+
+pub fn targets_all_differ(before: State, after: State) -> Bool {
+  after.debates.all_changes(before.debates, (code, was, now) => {
+    if was?.status != :gathering or now?.status != :opened { return true }
+    member_ids = now?.member_ids else []
+    dealt = member_ids.filter_map(
+      id => copy (try after.targets.get((code, id))).read(private_rows.read_as(id))
+    )
+    dealt.size == member_ids.size and has_no_repeats(dealt)
+  })
+}
+
+pub fn envelopes_are_saved_once(before: State, after: State, user_id: Str) -> Bool {
+  only_adds_envelopes_handed_in(before, after)
+    and leaves_no_envelope_missing(before, after, user_id)
+}
+
+fn only_adds_envelopes_handed_in(before: State, after: State) -> Bool {
+  after.envelopes.all_changes(before.envelopes, ((code, member_id), old_row, new_row) => {
+    (none, some(stored)) = (old_row, new_row) else return false
+    envelope = stored.read(private_rows.read_as(member_id)) else return false
+    was = before.debates.get(code) else return false
+    if envelope is :speech(speech) and not may_be_said(was, speech) { return false }
+    not has_handed_in(before, code, member_id) and has_handed_in(after, code, member_id)
+  })
+}
+
+fn leaves_no_envelope_missing(before: State, after: State, user_id: Str) -> Bool {
+  after.debates.all_changes(before.debates, (code, _, _) => {
+    has_handed_in(before, code, user_id)
+      or not has_handed_in(after, code, user_id)
+      or after.envelopes.has((code, user_id))
+  })
+}
+
+fn has_handed_in(db: State, code: Str, member_id: Str) -> Bool {
+  db.debates.get(code) is some(debate) and debate.handed_in_ids.has(member_id)
+}
+
+pub fn envelopes_are_read_in_order(before: State, after: State, user_id: Str) -> Bool {
+  State { debates, envelopes, .. } = after
+  debates.all_changes(before.debates, (code, old_row, new_row) => {
+    (some(was), some(now)) = (old_row, new_row) else return true
+    reading_is_in_order(
+      was,
+      now,
+      user_id,
+      id => copy (try envelopes.get((code, id))).read(private_rows.read_as(id)),
+    )
+  })
 }

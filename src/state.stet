@@ -5,7 +5,7 @@ import server/private_rows { Private }
 import server/saved_state
 import server/store
 import ../share/game { Envelope }
-import ./debate { Debate, DebateIndexes, has_no_repeats }
+import ./debate { Debate, DebateIndexes }
 import ./procedure
 import ./roles { Role }
 
@@ -54,152 +54,109 @@ pub State is saved_state.Stored {
   staff_role = Role.staff.rank()  // The lowest rank for an export that takes `Staff`.
 
   // This runs after every change, whichever mutation, job or sign-up made it. If a rule is broken,
-  // nothing is saved.
+  // nothing is saved. The `proved require` under each rule has it proved that no change breaks it.
+  // procedure.stet spells the rules out.
   fn rules(before: State, after: State, edit tx: saved_state.Tx) {
-    // A new table won't compile until it's listed here. Give it a rule, or write `name: _`.
-    State { names, debates, targets, envelopes } = after
+    // A new table won't compile until it's listed here, so that it's given a rule too.
+    State { names: _, debates: _, targets: _, envelopes: _ } = after
+    (user, time) = (tx.user_id, tx.now)
 
-    only_own_name = names.all_changes(before.names, (member_id, _, _) => member_id == tx.user_id)
-    tx.guard_rule(
+    var kept = tx.keeps_rule(
       "only staff can set someone else's name",
-      only_own_name or tx.role >= Role.staff.rank(),
+      tx.role >= Role.staff.rank() or procedure.sets_only_own_name(before, after, user),
     )
+    proved require kept
 
-    has_one_speaker = debates.all_changes(before.debates, (_, old_row, new_row) => {
-      now = new_row else return false
-      was = old_row else return procedure.begins_in_order(now, tx.user_id)
-      procedure.keeps_speaker_and_motion(was, now)
-    })
-
-    kept_speaker =
-      tx.keeps_rule("a debate keeps its motion, and its proposer as Speaker", has_one_speaker)
-    proved require kept_speaker
-
-    seated_in_order =
-      every_edit(before, after, (was, now) => procedure.seats_are_in_order(was, now, tx.user_id))
-    kept_seats = tx.keeps_rule("members seat themselves, until the debate opens", seated_in_order)
-    proved require kept_seats
-
-    barred_in_order =
-      every_edit(before, after, (was, now) => procedure.bars_are_in_order(was, now, tx.user_id))
-    kept_bars = tx.keeps_rule("whoever the Speaker unseats never sits again", barred_in_order)
-    proved require kept_bars
-
-    opened_in_order = every_edit(
-      before,
-      after,
-      (was, now) => procedure.status_is_in_order(was, now, tx.user_id, tx.now),
+    kept = tx.keeps_rule(
+      "a debate keeps its motion, and its proposer as Speaker",
+      procedure.debates_begin_and_last(before, after, user),
     )
-    kept_status = tx.keeps_rule(
+    proved require kept
+
+    kept = tx.keeps_rule(
+      "members seat themselves, until the debate opens",
+      every_edit(before, after, (was, now) => procedure.seats_are_in_order(was, now, user)),
+    )
+    proved require kept
+
+    kept = tx.keeps_rule(
+      "whoever the Speaker unseats never sits again",
+      every_edit(before, after, (was, now) => procedure.bars_are_in_order(was, now, user)),
+    )
+    proved require kept
+
+    kept = tx.keeps_rule(
       "only the Speaker opens a debate, or abandons one that hasn't stalled",
-      opened_in_order,
+      every_edit(before, after, (was, now) => procedure.status_is_in_order(was, now, user, time)),
     )
-    proved require kept_status
+    proved require kept
 
-    chosen_once = every_edit(before, after, (was, now) => procedure.sealing_is_in_order(was, now))
-    kept_choice = tx.keeps_rule("sealing is chosen as a debate opens, for good", chosen_once)
-    proved require kept_choice
+    kept = tx.keeps_rule(
+      "sealing is chosen as a debate opens, for good",
+      every_edit(before, after, procedure.sealing_is_in_order),
+    )
+    proved require kept
 
-    taken_in_turn =
-      every_edit(before, after, (was, now) => procedure.turn_is_in_order(was, now, tx.user_id))
-    kept_turns = tx.keeps_rule("members speak in turn, and only the Speaker rules", taken_in_turn)
-    proved require kept_turns
+    kept = tx.keeps_rule(
+      "members speak in turn, and only the Speaker rules",
+      every_edit(before, after, (was, now) => procedure.turn_is_in_order(was, now, user)),
+    )
+    proved require kept
 
-    well_worded =
-      every_edit(before, after, (was, now) => procedure.new_speech_is_in_order(was, now))
-    kept_wording = tx.keeps_rule("a new speech keeps to the rules for its words", well_worded)
-    proved require kept_wording
+    kept = tx.keeps_rule(
+      "a new speech keeps to the rules for its words",
+      every_edit(before, after, procedure.new_speech_is_in_order),
+    )
+    proved require kept
 
-    only_added_to = every_edit(before, after, (was, now) => procedure.keeps_the_record(was, now))
-    kept_record = tx.keeps_rule("the record is never rewritten", only_added_to)
-    proved require kept_record
+    kept = tx.keeps_rule(
+      "the record is never rewritten",
+      every_edit(before, after, procedure.keeps_the_record),
+    )
+    proved require kept
 
-    timed = every_edit(before, after, (was, now) => procedure.wait_is_in_order(was, now, tx.now))
-    kept_time = tx.keeps_rule("a debate has the time of its last move", timed)
-    proved require kept_time
+    kept = tx.keeps_rule(
+      "a debate has the time of its last move",
+      every_edit(before, after, (was, now) => procedure.wait_is_in_order(was, now, time)),
+    )
+    proved require kept
 
-    followed_once =
-      every_edit(before, after, (was, now) => procedure.sequel_is_in_order(was, now, tx.user_id))
-    kept_sequel =
-      tx.keeps_rule("a debate has one sequel, from someone who took part", followed_once)
-    proved require kept_sequel
+    kept = tx.keeps_rule(
+      "a debate has one sequel, from someone who took part",
+      every_edit(before, after, (was, now) => procedure.sequel_is_in_order(was, now, user)),
+    )
+    proved require kept
 
-    dealt_once = targets.all_changes(before.targets, ((code, member_id), old_target, target) => {
-      old_target is none
-        and target?.owner == member_id
-        and before.debates.get(code)?.status == :gathering
-        and debates.get(code)?.status == :opened
-    })
-
-    kept_targets = tx.keeps_rule(
+    kept = tx.keeps_rule(
       "a target is dealt to its member as the debate opens, and never changes",
-      dealt_once,
+      procedure.targets_are_dealt_once(before, after),
     )
-    proved require kept_targets
+    proved require kept
 
-    all_differ = debates.all_changes(before.debates, (code, was, now) => {
-      if was?.status != :gathering or now?.status != :opened { return true }
-      member_ids = now?.member_ids else []
-      dealt = member_ids.filter_map(
-        id => copy (try targets.get((code, id))).read(private_rows.read_as(id))
-      )
-      dealt.size == member_ids.size and has_no_repeats(dealt)
-    })
-
-    kept_apart = tx.keeps_rule("every member is dealt a different target", all_differ)
-    proved require kept_apart
-
-    handed_in_in_order = every_edit(
-      before,
-      after,
-      (was, now) => procedure.handing_in_is_in_order(was, now, tx.user_id),
+    kept = tx.keeps_rule(
+      "every member is dealt a different target",
+      procedure.targets_all_differ(before, after),
     )
-    kept_awaited = tx.keeps_rule(
+    proved require kept
+
+    kept = tx.keeps_rule(
       "a member who is awaited hands in, or the Speaker skips them",
-      handed_in_in_order,
+      every_edit(before, after, (was, now) => procedure.handing_in_is_in_order(was, now, user)),
     )
-    proved require kept_awaited
+    proved require kept
 
-    sealed_once = envelopes.all_changes(before.envelopes, ((code, member_id), old_row, new_row) => {
-      (none, some(stored)) = (old_row, new_row) else return false
-      envelope = stored.read(private_rows.read_as(member_id)) else return false
-      was = before.debates.get(code) else return false
-      if envelope is :speech(speech) and not procedure.may_be_said(was, speech) { return false }
-      not has_handed_in(before, code, member_id) and has_handed_in(after, code, member_id)
-    })
-
-    none_missing = debates.all_changes(before.debates, (code, _, _) => {
-      has_handed_in(before, code, tx.user_id)
-        or not has_handed_in(after, code, tx.user_id)
-        or envelopes.has((code, tx.user_id))
-    })
-
-    kept_envelopes = tx.keeps_rule(
+    kept = tx.keeps_rule(
       "an envelope is saved as its author hands in, and never changes",
-      sealed_once and none_missing,
+      procedure.envelopes_are_saved_once(before, after, user),
     )
-    proved require kept_envelopes
+    proved require kept
 
-    read_in_order = debates.all_changes(before.debates, (code, old_row, new_row) => {
-      (some(was), some(now)) = (old_row, new_row) else return true
-      procedure.reading_is_in_order(
-        was,
-        now,
-        tx.user_id,
-        id => copy (try envelopes.get((code, id))).read(private_rows.read_as(id)),
-      )
-    })
-
-    kept_reading = tx.keeps_rule(
+    kept = tx.keeps_rule(
       "envelopes are read in order once nobody is awaited, just as they were handed in",
-      read_in_order,
+      procedure.envelopes_are_read_in_order(before, after, user),
     )
-    proved require kept_reading
+    proved require kept
   }
-}
-
-fn has_handed_in(db: State, code: Str, member_id: Str) -> Bool {
-  db.debates.get(code) is some(debate) and debate.handed_in_ids.has(member_id)
 }
 
 // Tests each debate that a change has edited, as it was and as it is now.
