@@ -164,7 +164,7 @@ test "a debate that was saved with a copy on its record has the same heights and
   db.debates.insert("HATS", saved)
   db.targets.insert(("HATS", "Ann"), Private("Ann", 10))
   db.targets.insert(("HATS", "Bo"), Private("Bo", -5))
-  shown = debates.describe(backend.fake_user("Sam"), db, "HATS", saved)
+  shown = debates.show(backend.fake_user("Sam"), db, Moment.epoch(), "HATS")
   expect [1, 2, 6].map(count => scoring.height_after(shown.turns[..count])) == [13, 0, 0]
   expect shown.standings.map(it => "{it.member_id} {it.distance}") == ["Bo 5", "Ann 10"]
 }

@@ -1,12 +1,12 @@
-// What the screens are told about debates.
+// What the debate screen is told.
 import fields
 import server/backend { Now, User }
 import ../share/game { Envelope, Part, Phase, Turn }
-import ../share/scoring
 import ./access
 import ./debate { Debate }
 import ./fair_moves
 import ./namesakes
+import ./standings
 import ./state { State }
 import ./verdict
 
@@ -18,8 +18,8 @@ pub data Member {
   name: Text,
   is_me: Bool,
   has_floor: Bool,
-  target: Int?,        // none while it's hidden from whoever is asking
-  seal: Seal? = none,  // none until a sealed round begins
+  target: Int?,  // none while it's hidden from whoever is asking
+  seal: Seal?,   // none until a sealed round begins
 }
 
 pub data Standing { member_id: Text, place: Int, name: Text, target: Int, distance: Int }
@@ -36,15 +36,15 @@ pub data ShownDebate {
   am_barred: Bool,
   is_my_move: Bool,
   phase: Phase,
-  is_sealed: Bool = false,  // whether its closing speeches are
-  members: List<Member>,    // in the order that they speak
+  is_sealed: Bool,        // the Speaker's choice for the closing speeches, in whichever round
+  members: List<Member>,  // in the order that they speak
   turns: List<Turn>,
   awaiting_ruling: Text?,
   standings: List<Standing>,  // empty until the end, and then the winners first
   sequel: Sequel?,
   abandoner: Text?,  // the member who abandoned it, and none if the Speaker did
-  may_abandon: Bool = false,
-  my_envelope: Envelope? = none,
+  may_abandon: Bool,
+  my_envelope: Envelope?,
 }
 
 export query show(user: User, db: State, now: Now, code: Text) -> ShownDebate {
@@ -119,20 +119,35 @@ export query show(user: User, db: State, now: Now, code: Text) -> ShownDebate {
   }
 
   watched = access.debate_to_watch(db, code)
+  names = namesakes.names_in(db, watched)
+  members = members_of(user, db, code, watched, names)
   ShownDebate {
-    ..describe(user, db, code, watched),
+    code,
+    motion: watched.motion,
+    speaker: namesakes.name_of(watched.speaker_id, watched, names),
+    my_part: access.part_in(watched, user),
+    am_barred: access.is_barred(watched, user),
+    is_my_move: watched.is_waiting_for(user.id),
+    phase: watched.phase(),
+    is_sealed: watched.is_sealed,
+    standings: if watched.phase() is :ended {
+      standings.at_end(db, code, watched, members)
+    } else {
+      []
+    },
+    members,
+    turns: watched.turns,
+    awaiting_ruling: watched.awaiting_ruling,
+    sequel: sequel_to(db, watched, names),
+    abandoner: watched.abandoner_id.map(id => namesakes.name_of(id, watched, names)),
     may_abandon: access.may_abandon(watched, user, now),
     my_envelope: access.own_envelope(db, user, code),
   }
 }
 
-// This leaves out what depends on the time, so that the order paper needn't be run as that passes.
-// Nor does it look in an envelope.
-pub fn describe(user: User, db: State, code: Str, debate: Debate) -> ShownDebate {
-  claim verdict.are_the_standings(result.standings, db, code, debate)
-
-  names = namesakes.names_in(db, debate)
-  members = debate.speaking_order().map(id => Member {
+// The members as `user` may see them, in the order that they speak.
+pub fn members_of(user: User, db: State, code: Str, debate: Debate, names: [Text]) -> List<Member> {
+  debate.speaking_order().map(id => Member {
     id,
     name: namesakes.name_of(id, debate, names),
     is_me: id == user.id,
@@ -140,41 +155,6 @@ pub fn describe(user: User, db: State, code: Str, debate: Debate) -> ShownDebate
     target: access.target(db, user, code, id),
     seal: seal_of(debate, id),
   })
-
-  standings: List<Standing> = if debate.phase() is :ended {
-    height = scoring.height_after(debate.turns)
-    ranked = rank(members, height)
-
-    // The targets that were ranked are the saved ones, in another order.
-    spec ranked_targets = verdict.saved_targets(db, code, debate.speaking_order())
-    spec targets = verdict.saved_targets(db, code, debate.member_ids)
-    prove members.map(member => member.id) == debate.speaking_order()
-    prove members.map(member => member.target else 0) == ranked_targets
-    prove every it in ranked { it.place == verdict.place_among(targets, it.target, height) } by {
-      verdict.order_changes_no_place(ranked_targets, targets, it.target, height)
-    }
-
-    ranked
-  } else {
-    []
-  }
-
-  ShownDebate {
-    code,
-    motion: debate.motion,
-    speaker: namesakes.name_of(debate.speaker_id, debate, names),
-    my_part: access.part_in(debate, user),
-    am_barred: access.is_barred(debate, user),
-    is_my_move: debate.is_waiting_for(user.id),
-    phase: debate.phase(),
-    is_sealed: debate.is_sealed,
-    members,
-    turns: debate.turns,
-    awaiting_ruling: debate.awaiting_ruling,
-    standings,
-    sequel: sequel_to(db, debate, names),
-    abandoner: debate.abandoner_id.map(id => namesakes.name_of(id, debate, names)),
-  }
 }
 
 fn seal_of(debate: Debate, member_id: Str) -> Seal? {
@@ -188,39 +168,3 @@ fn sequel_to(db: State, debate: Debate, names: [Text]) -> Sequel? {
   (code, next) = try access.sequel_to(db, debate)
   Sequel { code, motion: next.motion, speaker: namesakes.name_of(next.speaker_id, debate, names) }
 }
-
-fn rank(members: [Member], height: Int) -> List<Standing> {
-  claim is_permutation(result.map(standing => standing.member_id), members.map(member => member.id))
-  claim every standing in result {
-    any member in members {
-      member.id == standing.member_id
-        and member.name == standing.name
-        and member.target == standing.target
-    }
-  }
-
-  claim every standing in result { standing.distance == (standing.target - height).abs() }
-  claim every standing in result {
-    standing.place
-      == verdict.place_among(members.map(member => member.target else 0), standing.target, height)
-  }
-
-  claim every at in 1..result.size { result[at - 1].place <= result[at].place }
-
-  targets = members.map(member => member.shown_target())
-  prove targets == members.map(member => member.target else 0)
-  standings = members.map(member => {
-    target = member.shown_target()
-    Standing {
-      member_id: member.id,
-      place: scoring.place(target, targets, height),
-      name: member.name,
-      target,
-      distance: scoring.distance(target, height),
-    }
-  })
-
-  standings.sorted_by(standing => standing.place)
-}
-
-fn Member.shown_target(self) -> Int { @target else panic("every target is shown at the end") }

@@ -4,7 +4,9 @@ import server/store
 import ../share/game { Phase }
 import ./access
 import ./debate { Debate, Debates }
-import ./debates
+import ./debates { Standing }
+import ./namesakes
+import ./standings
 import ./state { State }
 import ./verdict
 
@@ -76,15 +78,21 @@ pub fn listings(user: User, db: State, rows: [Row]) -> List<Listing> {
 fn listing(user: User, db: State, code: Text, debate: Debate) -> Listing {
   claim verdict.are_the_winners(result.winners, db, code, debate)
 
-  shown = debates.describe(user, db, code, debate)
-  proof verdict.winners_are_placed_first(shown.standings, db, code, debate)
+  names = namesakes.names_in(db, debate)
+  ranked: List<Standing> = if debate.phase() is :ended {
+    standings.at_end(db, code, debate, debates.members_of(user, db, code, debate, names))
+  } else {
+    []
+  }
+
+  proof verdict.winners_are_placed_first(ranked, db, code, debate)
   Listing {
     code,
-    motion: shown.motion,
-    speaker: shown.speaker,
+    motion: debate.motion,
+    speaker: namesakes.name_of(debate.speaker_id, debate, names),
     proposed_at: debate.proposed_at,
-    phase: shown.phase,
-    is_my_move: shown.is_my_move,
-    winners: shown.standings.filter(standing => standing.place == 1).map(winner => winner.name),
+    phase: debate.phase(),
+    is_my_move: debate.is_waiting_for(user.id),
+    winners: ranked.filter(standing => standing.place == 1).map(winner => winner.name),
   }
 }

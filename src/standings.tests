@@ -8,7 +8,7 @@ import ./scenes { opened }
 with scenarios
 
 fn aiming_at(name: Str, target: Int) -> Member {
-  Member { id: name, name, is_me: false, has_floor: false, target }
+  Member { id: name, name, is_me: false, has_floor: false, target, seal: none }
 }
 
 test "the standings put the nearest first, and equally near targets share a place" {
