@@ -83,8 +83,8 @@ pub fn Debate.has_reached_sealed_round(self) -> Bool {
   @is_sealed and @turns.size >= first_closing_turn(@member_ids.size)
 }
 
-// Whether the sealed round is waiting for this person's envelope.
-pub fn Debate.is_awaiting(self, user_id: Str) -> Bool {
+// Whether this member has yet to hand in, in a sealed round that's under way.
+pub fn Debate.awaits_envelope_from(self, user_id: Str) -> Bool {
   @phase() is :sitting
     and @has_reached_sealed_round()
     and @member_ids.has(user_id)
@@ -105,9 +105,9 @@ pub fn Debate.floor_holder(self) -> Text? {
   @member_for(@turns.size)
 }
 
-// Whether this person has to act for the debate to go on.
-pub fn Debate.is_waiting_for(self, user_id: Str) -> Bool {
-  if @is_awaiting(user_id) { return true }
+// Whether this person has to speak, hand in or rule for the debate to go on.
+pub fn Debate.is_to_move(self, user_id: Str) -> Bool {
+  if @awaits_envelope_from(user_id) { return true }
   member_id = @floor_holder() else return false
   user_id == if @awaiting_ruling is none { member_id } else { @speaker_id }
 }
@@ -115,7 +115,10 @@ pub fn Debate.is_waiting_for(self, user_id: Str) -> Bool {
 // The member whose place in the sealed round is due to be read.
 pub fn Debate.next_to_read(self) -> Text? {
   if @phase() is not :sitting or not @has_reached_sealed_round() { return none }
-  if @awaiting_ruling is not none or @member_ids.any(id => @is_awaiting(id)) { return none }
+  if @awaiting_ruling is not none or @member_ids.any(id => @awaits_envelope_from(id)) {
+    return none
+  }
+
   @member_for(@turns.size)
 }
 

@@ -38,5 +38,5 @@ test "a debate that was saved in its second round before there was sealing goes 
   }
 
   saved.turns.push(:passed)
-  expect saved.floor_holder() == "ann" and not saved.is_waiting_for("bo")
+  expect saved.floor_holder() == "ann" and not saved.is_to_move("bo")
 }

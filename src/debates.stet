@@ -127,7 +127,7 @@ export query show(user: User, db: State, now: Now, code: Text) -> ShownDebate {
     speaker: namesakes.name_of(watched.speaker_id, watched, names),
     my_part: access.part_in(watched, user),
     am_barred: access.is_barred(watched, user),
-    is_my_move: watched.is_waiting_for(user.id),
+    is_my_move: watched.is_to_move(user.id),
     phase: watched.phase(),
     is_sealed: watched.is_sealed,
     standings: if watched.phase() is :ended {

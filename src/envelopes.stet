@@ -84,7 +84,7 @@ export mutation skip(user: User, edit db: State, edit tx: Tx, code: Text, member
     fail calls.invalid("They've handed in their envelope, so it's too late to skip them.")
   }
 
-  if not debate.is_awaiting(member_id) { fail calls.invalid("They aren't awaited.") }
+  if not debate.awaits_envelope_from(member_id) { fail calls.invalid("They aren't awaited.") }
 
   debate.skipped_ids.push(member_id)
   debate.moved_at = tx.now

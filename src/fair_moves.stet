@@ -1,10 +1,9 @@
-// Which moves NOTES.md allows. Each mutation claims to succeed exactly when its move is fair, and
+// Which moves the game allows. Each mutation claims to succeed exactly when its move is fair, and
 // to save what was asked for. None of this runs, and it shares no code with the mutations' checks
 // but the splitting of a speech into words.
 //
 // A panic would refuse a fair move too, so most also claim to have none. They leave out the store's
-// own test that a key has its table's type, which a proof can't follow. Those that take a
-// speech also leave out the numbering of namesakes, which they only do to refuse a copy.
+// own checks on a key, such as that it has its table's type, which a proof can't follow.
 import server/private_rows
 import ../share/copying { copies_by_the_book }
 import ../share/game { Envelope, Turn }

@@ -92,7 +92,7 @@ fn listing(user: User, db: State, code: Text, debate: Debate) -> Listing {
     speaker: namesakes.name_of(debate.speaker_id, debate, names),
     proposed_at: debate.proposed_at,
     phase: debate.phase(),
-    is_my_move: debate.is_waiting_for(user.id),
+    is_my_move: debate.is_to_move(user.id),
     winners: ranked.filter(standing => standing.place == 1).map(winner => winner.name),
   }
 }

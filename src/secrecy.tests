@@ -1,5 +1,7 @@
-// secrecy.stet's proofs cover the exports that it lists. This tries every route of the real server,
-// including those for accounts and any that's added later.
+// secrecy.stet's proofs cover the exports that it lists. This looks for leaks in the real server,
+// by each route that two_worlds can find arguments for, including those for accounts. It finds none
+// for envelopes/skip, nor for envelopes/hand_in in the first test, so those rest on their proofs.
+// `stet test` lists any other route that it misses under "Not tested".
 import server/scenarios { Reply, TestClient, anonymous, checkpoint, kill, move_clock, start }
 import server/two_worlds
 import ./account { joined, mailed_code, signed_in }

@@ -11,7 +11,8 @@ pub table Effect | lift: Int {
   no_word        | 0
 }
 
-pub data Piece { text: Text, effect: Effect, touches_next: Bool }
+// A `words.Piece` of a speech, with what it does to the House.
+pub data MarkedPiece { text: Text, effect: Effect, touches_next: Bool }
 
 // The brief's rule for one word, which follows those said `earlier`.
 spec fn effect_by_the_book(word: Text?, earlier: [Text]) -> Effect {
@@ -20,7 +21,7 @@ spec fn effect_by_the_book(word: Text?, earlier: [Text]) -> Effect {
 }
 
 // Marks what each piece of a speech does, if it follows the words that have been `said`.
-pub fn mark(speech: Str, said: [Text]) -> List<Piece> {
+pub fn mark(speech: Str, said: [Text]) -> List<MarkedPiece> {
   // The marks add up to what the House does if the speech is allowed.
   claim height_by_the_book(said) + lift(result) == height_by_the_book(said + words.words_in(speech))
 
@@ -35,7 +36,7 @@ pub fn mark(speech: Str, said: [Text]) -> List<Piece> {
   }
 
   pieces = words.pieces(speech)
-  var heard = Set.of(said), marked = List<Piece>()
+  var heard = Set.of(said), marked = List<MarkedPiece>()
   for at, piece in pieces {
     invariant height_by_the_book(said) + lift(marked)
       == height_by_the_book(said + pieces[..at].filter_map(it => it.word()))
@@ -48,13 +49,13 @@ pub fn mark(speech: Str, said: [Text]) -> List<Piece> {
       none => :no_word
     }
 
-    marked.push(Piece { text: piece.text, effect, touches_next: piece.touches_next })
+    marked.push(MarkedPiece { text: piece.text, effect, touches_next: piece.touches_next })
   }
 
   marked
 }
 
-pub fn lift(pieces: [Piece]) -> Int { pieces.sum(piece => piece.effect.lift) }
+pub fn lift(pieces: [MarkedPiece]) -> Int { pieces.sum(piece => piece.effect.lift) }
 
 // A forecast is worked out from the words said `earlier`, and is where the speech leaves the House
 // once it's allowed.
@@ -74,7 +75,7 @@ pub data Leg {
   turn: Turn,
   position: Size,
   name: Text,
-  pieces: List<Piece>,
+  pieces: List<MarkedPiece>,
   height: Int,
 }
 

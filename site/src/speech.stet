@@ -1,8 +1,8 @@
 // A speech, with what each word does to the House.
 import ../../share/invisible { as_shown }
-import ./flight { Piece, change_text, height_text }
+import ./flight { MarkedPiece, change_text, height_text }
 
-pub view MarkedSpeech(pieces: [Piece]) {
+pub view MarkedSpeech(pieces: [MarkedPiece]) {
   <p class="speech">
     for i, piece in pieces key i {
       shown = as_shown(piece.text)
@@ -14,7 +14,7 @@ pub view MarkedSpeech(pieces: [Piece]) {
 }
 
 // Where a speech would take the House from `height`, if it were allowed.
-pub view Forecast(pieces: [Piece], height: Int) {
+pub view Forecast(pieces: [MarkedPiece], height: Int) {
   live fresh = pieces.count(piece => piece.effect is :fresh)
   live repeats = pieces.count(piece => piece.effect is :repeat)
   live change = flight.lift(pieces)
