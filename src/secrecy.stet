@@ -5,7 +5,6 @@ import server/backend { Now, Staff, Tx, User }
 import server/private_rows { Private }
 import ../share/game { Envelope, Speech }
 import ./access
-import ./account
 import ./chair { Opening, Ruling }
 import ./debate { Debate }
 import ./debates

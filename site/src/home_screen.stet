@@ -1,5 +1,4 @@
 // The first screen, where people begin a debate, join one, or go back to one of theirs.
-import calls
 import router
 import ../../src/debates
 import ../../src/motions
