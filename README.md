@@ -1,94 +1,119 @@
 # The Rising House
 
-A speechmaking game for a Speaker and two to eight members, each on their own phone or computer. The Speaker proposes a silly motion, and each member is dealt a secret target height. Every word that's new to the debate lifts the floating parliament, and every repeat lowers it. After three speeches each, the nearest target wins. NOTES.md has the rules in full.
+The Rising House is a speechmaking game for a Speaker and two to eight members, each on their own phone or computer. The Speaker proposes a silly motion, and each member is dealt a secret target height for a floating parliament. Members take turns to give speeches of up to twenty words. Every word that's new to the debate lifts the House by one, and every repeat lowers it by one.
 
-    stet run --watch    # then open http://127.0.0.1:8081. It needs Node 22.15 or later.
+The Speaker rules on each speech, and one that's ruled off topic counts for nothing. After three speeches each, the member whose target is nearest to the House wins. Members who are equally near share the win.
 
-Create an account with the code that it prints in place of an email. Propose a motion, and give your friends its link or its code. To try it alone, use three browser profiles. Anyone else who signs in and has the code can watch. Their screen, like the Speaker's, shows no targets until the end, so it can go on a TV.
+## Play a first debate
+You need Stet, and Node 22.15 or later. Run this in the project's folder, and open http://127.0.0.1:8081 once it says to.
 
-To play on a local network with no mail relay, run this, and read each friend their sign-up code from its log:
+    stet run --watch
 
-    stet build && SMTP=log HOST=0.0.0.0 STET_BEHIND_PROXY=none tmp/main    # on port 8080
+To play alone, use three browser profiles, one for the Speaker and one for each member.
 
-## Sealed closing speeches
+1. In each profile, press "Create an account", fill in the form with an address of its own, such as sam@example.com, and press "Join". No mail is sent. The terminal prints a code instead, so enter that and press "Join" again.
+2. As the Speaker, type "This House would give every cat a hat" and press "Propose the motion". Open that page's address in the other two profiles, and press "Take a seat" in each.
+3. As the Speaker, press "Open the debate". Each member now sees their own target, and who speaks first is drawn by lot.
+4. Play the first two rounds as in the table. The member who has the floor types the speech and presses "Give the speech", and then the Speaker rules on it.
+5. The third round is sealed. Both members type their speeches and press "Hand it in", and then the Speaker rules on each as it's opened.
+
+| Round | Member | Speech | The Speaker presses | Height | Why |
+|-|-|-|-|-|-|
+| 1 | First | Cats deserve hats | Allow it | 3 | All three words are new. |
+| 1 | Second | Dogs deserve boots | Allow it | 4 | Two are new, and "deserve" is a repeat. |
+| 2 | First | I had soup for lunch | Rule it off topic | 4 | It counts for nothing. |
+| 2 | Second | Hats, hats, HATS! | Allow it | 1 | All three are repeats. |
+| 3 | First | Warm ears make happy cats | Allow it | 4 | Four are new, and "cats" is a repeat. |
+| 3 | Second | Warm paws matter more | Allow it | 6 | Three are new, but the first envelope has just used "warm". |
+
+The House comes to rest at 6. Everyone is then shown both targets, and the one that's nearer to 6 wins.
+
+To play with friends on a local network, run this instead. They open port 8080 of your machine, and you read each of them their sign-up code from the terminal.
+
+    stet build && SMTP=log HOST=0.0.0.0 STET_BEHIND_PROXY=none tmp/main
+
+Anyone who signs in and has a debate's link or code can watch it. Their screen, like the Speaker's, shows no targets until the end, so it can go on a TV.
+
+## More of the rules
+These three matter in every debate. NOTES.md has the rest.
+
+### Sealed closing speeches
 Whoever speaks last can see the height, and nobody can answer them. So the last round is sealed, unless the Speaker switches that off as they open the debate.
 
 After two rounds, each member hands in one envelope, in any order. It holds a speech or a pass, and can't be changed or taken back. Everyone sees who is still awaited, and the Speaker may skip them. Only its author sees what an envelope holds, and their forecast goes by the first two rounds alone, so they have to guess what the others will do.
 
-Once nobody is awaited, the envelopes are opened one at a time, in the order of speaking, and the Speaker rules on each speech. Words count in the order that they're read, so a new word in two allowed speeches is fresh in the first and a repeat in the second. If the debate is abandoned, its unopened envelopes stay sealed for good.
+Once nobody is awaited, the envelopes are opened one at a time, in the order of speaking, and the Speaker rules on each speech. Words count in the order that they're read. If the debate is abandoned, its unopened envelopes stay sealed for good.
 
-## No copying
-A speech is refused if ten of its words in a row also come in a row, in that order, in a speech already made in that debate. Words are compared as they are for the height. It doesn't matter whose that speech was, even the member's own, or how it's ruled on. The motion, other debates and repeats within one speech don't count, and anything shorter is for the Speaker to judge. Changing one word, even to a look-alike such as a Cyrillic "а", can get a copy accepted. That's for the Speaker to judge too.
+### No copying
+A speech is refused if ten of its words in a row come from one that was already made in that debate, even if that was the member's own or was ruled off topic. The refusal names the earliest speech that's copied, and its member: "That copies ten words in a row from Ann's speech in round 1." The page shows that in place of the forecast as a member types, and they may try again. Any other reason to refuse the speech is given first.
 
-The refusal names the earliest speech that's copied: "That copies ten words in a row from Ann's speech in round 1." The page shows that in place of the forecast as a member types. They keep their draft, and may try again. Speeches that were saved before this rule stay as they are.
-
-A sealed speech is checked as it's handed in, against the first two rounds. It isn't compared with the other envelopes, since a refusal would give away what one holds. If two envelopes match, both are read, and the Speaker judges them.
-
-## What counts as a word
+### What counts as a word
 Any visible punctuation mark, symbol or emoji ends a word, as a space does, so "hats,and" is two words. These are the exceptions, which are ignored:
-- an apostrophe, however the keyboard types it, so "don't" and "don’t" are both "dont"
-- a single hyphen, so "ice-cream" is "icecream". Two or more together end a word.
-- a comma or full stop directly between two digits, so "1,000" is "1000".
+- An apostrophe is ignored however the keyboard types it, so "don't" and "don’t" are both "dont".
+- A single hyphen is ignored, so "ice-cream" is "icecream". Two or more together end a word.
+- A comma or full stop is ignored directly between two digits, so "1,000" is "1000".
 
-Typing can't always show where a word ends, so the rule has its limits: "U.S.A." is three words, and "hats-hats" is one, for the Speaker to judge. A phrase with no spaces or punctuation, as in Chinese, Japanese or Thai, is one word too.
+Case and invisible characters make no difference, but an accent on a letter or a digit does. An accent on anything else, or on nothing, is shown and ignored. There's no dictionary, so "cat" and "cats" are different words, and nonsense is for the Speaker to rule out.
 
-Case and invisible characters make no difference, but an accent on a letter or a digit does. An accent on anything else, or on nothing, is shown and ignored. The Turkish dotless ı isn't i, and I is taken as the capital of i, so "Işık" and "ışık" are different words.
+A speech is refused if one of its words has letters from more than one of the Latin, Greek and Cyrillic alphabets, since that could disguise a repeat.
 
-An invisible character doesn't end a word, even one that would be drawn as a blank. It's left out wherever a speech or a name is shown, unless it shapes an emoji or a letter, as a joiner does.
+## Limits
+A motion has up to 140 characters, and a speech up to 400. An account may propose 100 motions in any 24 hours. Turns have no time limit, and nobody can rule or skip for a Speaker who has left, though a member may abandon the debate after 24 hours without a move.
 
-A speech is refused if one of its words has letters from more than one of the Latin, Greek and Cyrillic alphabets, since that could disguise a repeat. Other look-alikes are for the Speaker to judge. "сор" wholly in Cyrillic is fresh after "cop", and so is "c0p".
+**Some things are left for the Speaker to judge.**
+- Typing doesn't always show where a word ends. "U.S.A." is three words, and "hats-hats" is one. So is a phrase with no spaces or punctuation, as in Chinese, Japanese or Thai.
+- A repeat can count as fresh. After "cop", both "c0p" and "сор" wholly in Cyrillic are new words. "Işık" and "ışık" differ too, since I is taken as the capital of i, and not of the Turkish dotless ı.
+- Changing one word can get a copy accepted, even if the change is to a look-alike such as a Cyrillic "а", or only joins two words with a hyphen or an invisible character.
+- Two envelopes can hold the same speech, and both are read. They aren't compared, since a refusal would give away what one holds.
+
+**The game takes some things on trust.**
+- Nothing stops one person from playing with two accounts, or from coming back with another after being unseated.
+- Names in look-alike letters can look the same. A name or a motion that has only invisible characters is accepted, and looks blank.
+- Whoever runs the server can read the targets and the unopened envelopes in its files.
+- A result is worked out from the speeches each time, so a release that changes what counts as a word can change who won an old debate.
+
+**The page has some rough edges.**
+- On a phone, long names under the envelopes are cut short, so two can look the same. The question before a skip has the whole name.
+- A right-to-left speech with a Latin word in it is laid out from the left, though it's counted correctly.
+- A reload doesn't always put a draft back in its box, as when its member has spoken since the page loaded. A notice then quotes the draft.
+- The box for a draft moves down while another member's speech awaits its ruling.
+- A covered target can't be shown again once its debate is abandoned.
+- When the House flies very high, the targets' labels can overlap on the final chart. The standings have them all.
 
 ## What's proved, and what's only tested
-`stet prove --thorough` proves the rules below. It trusts Stet's store, its sign-in, and its carrying of calls between the page and the server. These limits apply to all of them:
-- **What counts as a word is only tested.** That covers splitting a speech into words, ignoring case, punctuation, invisible characters and lone accents, and telling that a word mixes alphabets. The rules on copying, height and marks are proved for the words that were found.
-- **What the page draws is only tested.** The proofs stop at what it's sent, and at the marks and heights that it works out. So it's only tested that invisible characters move nothing, that a name keeps to its own place, and that a target stays covered.
-- A proof doesn't rule out a panic, unless it says so. Nor does it check data that another release saved.
 
-### Playing
-The first three rules hold for every call, even one that's added later.
-- **Nobody breaks the procedure.**
-  - People seat themselves, and only until the debate opens. Whoever the Speaker unseats is barred from that debate for good, and nobody else is.
-  - Only the Speaker opens, rules or skips. Sealing is chosen as the debate opens, and never changes.
-  - Members speak only in their turn, or by envelope in a sealed round, and for three rounds at most. No motion, speech or ruling is changed afterward.
-  - Only the Speaker may abandon a debate, until it has opened and gone 24 hours without a move. Then its members may too. That's by the server's clock, and counts from the proposal if an earlier release saved the last move.
-- **Envelopes are read fairly.** Only a member who is awaited hands in or is skipped, and an envelope never changes. None is opened while a member is awaited, or by abandoning. Once nobody is awaited, each is read once, just as it was handed in, in the order of speaking. The reading waits at each speech for the Speaker's ruling.
-- **A copy is refused.** No speech is accepted, on the floor or in an envelope, if it has ten words in a row from a speech that's on the record by then, however that was ruled on. Envelopes aren't compared with each other, so two closing speeches can still be the same.
-- **A move is accepted exactly when the rules allow it, and saves what was asked for.** That covers proposing, sitting down, unseating, opening, speaking, passing, handing in, ruling, skipping and abandoning.
-  - A refused speech uses nothing up. The search for a copy finds the earliest speech that's copied, but the name and the round in the refusal are only tested.
-  - A proposal is also refused if its new code happens to be taken, or if its proposer is over the day's limit. Counting toward that limit is only tested.
-  - The code that saves a move can't panic, except perhaps in an opening, or in the store's own checks on a key.
-- **Each member is dealt a different target, which never changes.** It's a multiple of 5 other than 0, in the range that NOTES.md gives. That the draw is random is only tested.
+### Proved
+`stet prove --thorough` proves these for every input. The proofs take a speech's words as they were found, and trust Stet's store, its sign-in, and its carrying of calls between the page and the server. They don't rule out a panic unless they say so, and don't check data that another release saved.
 
-### Scoring
-- **The height follows the words.** A word's first use adds one, each later use subtracts one, and only a speech that's allowed counts.
-- **The nearest target wins.** The standings have each member once, with their target and its distance from the final height, behind everyone who came nearer. The list of debates names just those who came nearest. There are no standings or winners before the end.
-- **Each word gets its own mark.** On the record, it's marked fresh exactly when it isn't in an earlier allowed speech, or earlier in its own. A speech's marks add up to how far it moves the House. A draft, an envelope and a speech that awaits its ruling are marked by the same code, but that they're compared with the right earlier words is only tested.
-- **The chart and the record are given the true height after each turn,** so they end at the height that decides the winner.
+- **No call breaks the procedure,** even one that's added later. People seat themselves, only the Speaker opens, rules or skips, and members speak in turn for three rounds at most. Whoever is unseated stays out. No motion, speech, ruling, target, envelope or choice of sealing is changed afterward. A member can abandon a debate only after 24 hours without a move.
+- **No call reads the envelopes unfairly.** None is opened while a member is awaited, or by abandoning. Each is read once, just as it was handed in, in the order of speaking.
+- **No call accepts a copy.** A speech is refused if, when it's given or handed in, ten of its words in a row come from one that's on the record.
+- **A move is accepted exactly when the rules allow it, and saves what was asked for.** A refused speech uses nothing up. A proposal also needs its new code to be free, and its proposer to be within the day's limit. The code that saves a move can't panic, except perhaps in an opening or in the store's own checks on a key.
+- **Each member is dealt a different target,** in the range that NOTES.md gives.
+- **The height follows the words.** A first use adds one, each later use subtracts one, and only an allowed speech counts. The chart and the record are given the true height after each turn, and each word on the record gets the mark that it earned.
+- **The nearest target wins,** in the standings and in the list of debates, and nobody wins before the end.
+- **The debate screen is sent what's saved,** including your own target and envelope. It's told "your move" exactly when you may speak, hand in or rule, and whether you may abandon the debate or are barred from it. Everyone is sent the same names for its Speaker and members, and no two of those are exactly the same. Your list has at most 50 current debates and 10 past ones at a time.
+- **Targets and envelopes are secret.** Nothing that the debate screen or the list of debates is sent depends on someone else's target before the end, or on what their unopened envelope holds. No move gives either away, by its reply or by anything that it saves, apart from opening an envelope when its place comes. Nor does giving a role, disabling an account or withdrawing an invitation. No other route can read a saved target or envelope, or check a guess against one, though it could tell whether two saved ones are equal.
 
-### What each person is sent
-- **The debate screen is sent what's saved:** the motion, the turns, the whole of the speech that awaits a ruling, and whether the closing speeches are sealed. In a sealed round, it's told who is awaited and who has handed in. You're always sent your own target and your own envelope.
-- **It's told what you may do:** "your move" exactly when you may speak, hand in or rule, whether you may abandon the debate, and whether you're barred from it.
-- **No two people in a debate are sent with exactly the same name,** and everyone is sent the same names for its Speaker, members and winners. It's only tested that names count as the same when they differ just in case, invisible characters or the width of a gap. So are who gets which number, and the name of whoever proposed the next motion. Names in look-alike letters can still look the same.
-- **Your list has at most 50 current debates and 10 past ones at a time.** That it has all of yours, and nobody else's, is only tested.
+### Only tested
+`stet test --thorough --scripts` tests these, and nothing proves them.
 
-### Secrets
-- **Targets are secret.** Until a debate ends, nothing that the debate screen or the list of debates is sent depends on anyone else's target. Abandoning a debate shows nobody a target.
-- **Envelopes are secret.** Until someone else's envelope is opened, nothing that those two screens are sent depends on what it holds, even its length or whether it's a pass.
-- **No move gives either away,** by its reply, by a refusal or by anything else that it saves, apart from opening an envelope when its place comes. That includes dealing the targets and handing in, though an author is told if their own envelope is a copy. Nor does giving a role, disabling an account or withdrawing an invitation.
-- **No other route can read a saved target or envelope,** or check a guess against one, though it could tell whether two saved ones are equal. Beyond that, routes such as joining, signing in and inviting are only tested for leaks, by playing with two different deals and two different envelopes.
+- **What counts as a word is only tested,** along with telling that a word mixes alphabets, and that the page finds the same words as the server.
+- **What the page draws is only tested.** That includes the sealed round's envelopes, the cover on a target, and how names and invisible characters are shown. It also includes which earlier words a draft, an envelope or a speech that awaits its ruling is marked against.
+- **Some of the naming is only tested:** which names count as the same, who gets which number, the name of whoever proposed the next motion, and the name and the round in a copy's refusal.
+- **Accounts and lists are only tested.** A visitor sees no debate, your list has all of your debates and nobody else's, and proposals are counted toward the day's limit. Routes such as joining, signing in and inviting are tested for leaks by playing with two different deals and two different envelopes.
+- **Chance and accidents are only tested:** that the deal is random, and that the game survives races, lost replies, crashes and restarts.
 
-### Not proved
-These are checked on every call: the limits on a motion's length, and on a speech's length, words and alphabets. So are the limit of eight seats, that nobody has two, and that the Speaker and anyone who is barred have none.
+Some rules are checked on every call instead. Those are the limits on a motion's length and on a speech's length, words and alphabets. So are the limit of eight seats, that nobody has two, and that the Speaker and anyone who is barred have none.
 
-Everything else is only tested, by `stet test --thorough --scripts`. That includes that a visitor sees no debate, that the page's JavaScript finds the same words as the server does, and races, lost replies, crashes and restarts.
-
-Nothing checks whether the time that a reply takes gives a secret away. Nothing stops one person from playing with two accounts, or from coming back with another after being unseated. Whoever runs the server can read the targets and the envelopes in its files. REVIEWS.md has the known gaps.
+Nothing checks whether the time that a reply takes gives a secret away.
 
 ## Finding your way
 - share/ has the game's terms, words, scoring and rule against copying, which both sides use. invisible.stet there says which characters are invisible, and how a speech or a name is shown without them.
-- src/ is the server. Start at debate.stet, which is what's saved. procedure.stet and state.stet say how it may change, and access.stet says who may see and do what. namesakes.stet says what each person is called. envelopes.stet and reading.stet are the sealed round, and copies.stet refuses a copied speech.
-- In src/, fair_moves.stet and verdict.stet say what the mutations and the queries are proved to do, and secrecy.stet proves that they keep the targets and the envelopes secret. None of those runs.
-- site/ is the page. Start at site/src/debate_screen.stet. It uses Stet's look, data table, tabs, dialogs, toasts, avatars, icons and relative times. The chart and the envelopes are drawn by hand, since Stet has no part for either.
+- src/ is the server. Start at debate.stet, which is what's saved. state.stet lists the rules for changing it, procedure.stet spells them out, and access.stet says who may see and do what. envelopes.stet and reading.stet are the sealed round. debates.stet and order_paper.stet answer the two main screens, with names from namesakes.stet and the result from standings.stet.
+- In src/, fair_moves.stet and verdict.stet say what the mutations and the queries are proved to do, and secrecy.stet proves that they keep the targets and the envelopes secret. None of those runs. They, procedure.stet and each function that's "by the book" look like copies of the code because they check it, so keep them apart from it and from each other.
+- site/ is the page. Start at site/src/debate_screen.stet. turns.stet there says whose each turn is, and sealed_round.stet says where the sealed round has got to. The page uses Stet's look, data table, tabs, dialogs, toasts, avatars, icons and relative times. The chart and the envelopes are drawn by hand, since Stet has no part for either.
+- Each file of tests is named for its rule or its module, such as src/cover.tests or src/abandoning.tests. Those in share/ try a rule by itself, and most in src/ play it through the server and the page, with the helpers in src/scenes.tests.
 - Accounts are the starter's. Anyone can join, with a code that's mailed to them. Staff can invite and disable people. Admins give roles, and can demote or disable each other.
 - After changing a saved type, run `stet accept`, and commit what it writes.
 
