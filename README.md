@@ -11,7 +11,7 @@ You need Stet, and Node 22.15 or later. Run this in the project's folder, and op
 
 To play alone, use three browser profiles, one for the Speaker and one for each member.
 
-1. In each profile, press "Create an account", fill in the form with an address of its own, such as sam@example.com, and press "Join". No mail is sent. The terminal prints a code instead, so enter that and press "Join" again.
+1. In each profile, press "Create an account", and give a name, a password of 8 characters or more, and an address of its own, such as sam@example.com. Press "Join". No mail is sent. The terminal prints a code instead, so enter that and press "Join" again.
 2. As the Speaker, type "This House would give every cat a hat" and press "Propose the motion". Open that page's address in the other two profiles, and press "Take a seat" in each.
 3. As the Speaker, press "Open the debate". Each member now sees their own target, and who speaks first is drawn by lot.
 4. Play the first two rounds as in the table. The member who has the floor types the speech and presses "Give the speech", and then the Speaker rules on it.

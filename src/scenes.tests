@@ -1,4 +1,4 @@
-// Sets up a debate for a scene, and plays its turns.
+// The helpers that scenes share, which set up a debate, look at it and make its moves.
 import json
 import test_tabs { BrowserTab, css }
 import server/scenarios { Reply, TestClient }
@@ -47,6 +47,11 @@ pub fn opened(names: [Str], is_sealed: Bool = false) -> House {
   order = house.shown().members.map(member => member.name)
   house.members.sort_by(member => order.find(member.name) else panic("they sat down"))
   house
+}
+
+// The same people gather for another debate, in the order that they speak in this one.
+pub fn House.gathered_again(self, motion: Text) -> House {
+  House { ..self, code: gather(@speaker, @members.map(it => it.client), motion) }
 }
 
 pub const ann = 0
@@ -129,11 +134,6 @@ pub fn envelopes_on(tab: BrowserTab) -> List<Text> {
 }
 
 // ## Moving
-
-// The same people gather for another debate, in the order that they speak in this one.
-pub fn House.gathered_again(self, motion: Text) -> House {
-  House { ..self, code: gather(@speaker, @members.map(it => it.client), motion) }
-}
 
 pub fn House.open(self, is_sealed: Bool = false) {
   @speaker.send(Server.chair.open(@code, is_sealed))
